@@ -1,0 +1,57 @@
+// The squared paper that a labyrinth is laid out on: its rooms, and the passages between them.
+
+pub type Direction = north | east | south | west
+
+// Turns clockwise by some right angles.
+pub fn Direction.turned(self, quarters: Int) -> Direction {
+  Direction.all[(Int(self) + quarters).floor_mod(4)]
+}
+
+// Columns count from the west, and rows from the north.
+pub data Room { x: Int, y: Int }
+
+pub fn Room.next(self, direction: Direction) -> Room {
+  match direction {
+    :north => Room { x: @x, y: @y - 1 }
+    :east => Room { x: @x + 1, y: @y }
+    :south => Room { x: @x, y: @y + 1 }
+    :west => Room { x: @x - 1, y: @y }
+  }
+}
+
+// The direction in which to set out for another room in the same row or column.
+pub fn Room.toward(self, other: Room) -> Direction {
+  if other.y == @y {
+    return if other.x > @x { :east } else { :west }
+  }
+
+  if other.y > @y { :south } else { :north }
+}
+
+pub fn Room.distance(self, other: Room) -> Int { (@x - other.x).abs() + (@y - other.y).abs() }
+
+// A passage belongs to the room on its west or north, so that it has only one name.
+pub type Side = east | south
+pub data Passage { room: Room, side: Side }
+
+pub fn Room.passage(self, direction: Direction) -> Passage {
+  match direction {
+    :north => Passage { room: @next(:north), side: :south }
+    :east => Passage { room: self, side: :east }
+    :south => Passage { room: self, side: :south }
+    :west => Passage { room: @next(:west), side: :east }
+  }
+}
+
+// The room on the passage's other side.
+pub fn Passage.beyond(self) -> Room {
+  @room.next(if @side == :east { :east } else { :south })
+}
+
+// Anything that can be looked at, remembered or changed.
+pub type Spot = room(Room) | passage(Passage)
+
+// Whether this is one of the room's four passages.
+pub fn Spot.borders(self, room: Room) -> Bool {
+  self is :passage(passage) and (passage.room == room or passage.beyond() == room)
+}

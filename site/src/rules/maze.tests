@@ -1,0 +1,58 @@
+import ./plan
+
+const drawing = """
+  +---+---+---+
+  | >     | P |
+  +   +---+   +
+  |     *     |
+  +---+---+---+
+  """
+
+test "a drawing gives the walls, the doors and the landmarks" {
+  maze = plan.read(drawing)
+  expect (maze.width, maze.height, maze.walls.size) == (3, 2, 2)
+  expect (maze.entrance, maze.exit) == (Room { x: 0, y: 0 }, Room { x: 1, y: 1 })
+  expect maze.room_of(:pool) == Room { x: 2, y: 0 }
+  expect Direction.all.filter(way => maze.is_open(maze.entrance, way)) == [:east, :south]
+  expect Direction.all.filter(way => maze.is_open(maze.exit, way)) == [:east, :west]
+  expect maze.spots().size == 6 + 7
+}
+
+test "a lamp shows the sides of the rooms in line with it, and nothing round a corner" {
+  maze = plan.read(drawing)
+  expect maze.shows(maze.entrance, :passage(Room { x: 1, y: 0 }.passage(:east)))
+  expect maze.shows(maze.entrance, :passage(maze.exit.passage(:west)))
+  expect not maze.shows(maze.entrance, :passage(maze.exit.passage(:east)))
+  expect not maze.shows(maze.entrance, :room(maze.exit))
+  expect not maze.shows(maze.entrance, :room(Room { x: 2, y: 0 }))
+}
+
+type Small = Int where 0 <= it < 4
+
+// The plain way to find what's lit is to walk down each corridor until a wall stops you.
+fn lit_by_walking(maze: Maze, from: Room) -> Set<Spot> {
+  var lit = Set<Spot>()
+  for direction in Direction.all {
+    var room = from
+    loop {
+      lit.add(:room(room))
+      for side in Direction.all { lit.add(:passage(room.passage(side))) }
+      if not maze.is_open(room, direction) { break }
+      room = room.next(direction)
+    }
+  }
+
+  lit
+}
+
+test "sight matches a walk down each corridor" (
+  walls: List<(Small, Small, Direction)>,
+  x: Small,
+  y: Small,
+) {
+  from = Room { x, y }
+  var maze = Maze { width: 4, height: 4, entrance: from, exit: from }
+  for (column, row, side) in walls { maze.walls.add(Room { x: column, y: row }.passage(side)) }
+  lit = lit_by_walking(maze, from)
+  for spot in maze.spots() { expect maze.shows(from, spot) == lit.has(spot) }
+}
