@@ -1,0 +1,83 @@
+// What one visitor believes about the labyrinth, and the doubts that come of being wrong.
+import ./grid { Spot }
+import ./maze { Look }
+
+// Something that a visitor sees. If they ink it on their map, they'll know it for good.
+pub data Sighting { spot: Spot, look: Look, is_inked: Bool = false }
+
+// The last that a visitor saw of a spot.
+pub data Note { look: Look, step: Int, is_inked: Bool }
+
+// A time when the labyrinth contradicted the map, or else the memory.
+pub data Doubt { spot: Spot, believed: Look, found: Look, step: Int, was_inked: Bool }
+
+// What isn't on the map is remembered for `span` steps after it was last seen.
+pub type Mind {
+  pub readonly span: Int,
+  pub readonly notes: Map<Spot, Note> = Map(),
+  pub readonly doubts: List<Doubt> = [],
+}
+  claim every doubt in @doubts { doubt.believed != doubt.found }
+
+pub fn Mind.new(span: Int) -> Mind { Mind { span } }
+
+// What the visitor still knows of a spot at this step, by map or by memory.
+pub fn Mind.recall(self, spot: Spot, step: Int) -> Note? {
+  note = try @notes.get(spot)
+  if note.is_inked or step - note.step <= @span { note } else { none }
+}
+
+pub fn Mind.has_inked(self, spot: Spot) -> Bool { @notes.get(spot) is some(note) and note.is_inked }
+
+// The doubt that a sighting would raise, if any.
+pub fn Mind.doubt_of(self, sighting: Sighting, step: Int) -> Doubt? {
+  claim (result is not none)
+    == (@notes.get(sighting.spot) is some(note)
+      and (note.is_inked or step <= note.step + @span)
+      and note.look != sighting.look)
+
+  note = try @recall(sighting.spot, step)
+  if note.look == sighting.look { return none }
+  Doubt {
+    spot: sighting.spot,
+    believed: note.look,
+    found: sighting.look,
+    step,
+    was_inked: note.is_inked,
+  }
+}
+
+// Compares what's in sight with what was believed, and then believes what's in sight. This is the
+// only function that can add a doubt.
+pub fn Mind.observe(edit self, sightings: [Sighting], step: Int) {
+  claim @doubts == old @doubts + sightings.filter_map(it => (old self).doubt_of(it, step))
+
+  // The map is corrected, but nothing is ever rubbed off it.
+  claim every spot, note in old @notes {
+    if note.is_inked { @has_inked(spot) }
+  }
+
+  raised = sightings.filter_map(it => @doubt_of(it, step))
+  @doubts.append(raised)
+  for sighting in sightings {
+    is_inked = sighting.is_inked or @has_inked(sighting.spot)
+    @notes[sighting.spot] = Note { look: sighting.look, step, is_inked }
+  }
+}
+
+pub table Suspicion | label: Str {
+  at_ease           | "Suspects nothing"
+  uneasy            | "Uneasy"
+  certain           | "Knows it's arranged"
+}
+
+// One oddity can be blamed on bad light, but two can't.
+pub fn Mind.suspicion(self) -> Suspicion {
+  claim (result == :at_ease) == @doubts.is_empty()
+
+  match @doubts.size {
+    0 => :at_ease
+    1 => :uneasy
+    else => :certain
+  }
+}
