@@ -1,0 +1,71 @@
+import ./plan
+
+const crossroads = """
+  +---+---+---+---+
+  |   |   |     * |
+  +   +   +---+---+
+  |     >         |
+  +---+   +---+---+
+  |               |
+  +---+---+---+---+
+  """
+
+fn standing(hero: Hero, maze: Maze, x: Int, y: Int) -> Visitor {
+  var visitor = Visitor(hero, Room { x, y })
+  visitor.arrive(maze, [], 0)
+  visitor
+}
+
+fn ways_of(maze: Maze, party: [Visitor]) -> List<Direction?> {
+  choose_all(maze, party).map(choice => choice.direction)
+}
+
+test "at a fork, each hero goes by habit" {
+  maze = plan.read(crossroads)
+  expect ways_of(maze, [standing(:ianthe, maze, 1, 1)]) == [some(:north)]
+  expect ways_of(maze, [standing(:kallisto, maze, 1, 1)]) == [some(:east)]
+  expect ways_of(maze, [standing(:philon, maze, 1, 1)]) == [some(:south)]
+}
+
+test "daylight beats habit, and the nearest encounter beats daylight" {
+  var maze = plan.read(crossroads)
+  maze.exit = Room { x: 1, y: 0 }
+  philon = standing(:philon, maze, 1, 1)
+  expect choose_all(maze, [philon]) == [Choice { direction: :north, reason: :daylight }]
+  maze.encounters[Room { x: 3, y: 1 }] = :lion
+  expect choose_all(maze, [philon]) == [Choice { direction: :east, reason: :curious(:lion) }]
+  maze.encounters[Room { x: 0, y: 1 }] = :poet
+  expect choose_all(maze, [philon]) == [Choice { direction: :west, reason: :curious(:poet) }]
+}
+
+test "from a dead end, the map leads back to the nearest room that hasn't been walked" {
+  maze = plan.read(crossroads)
+  var philon = standing(:philon, maze, 1, 1)
+  for step, x in [2, 3, 2] {
+    philon.room = Room { x, y: 1 }
+    philon.arrive(maze, [], step + 1)
+  }
+
+  expect choose_all(maze, [philon]) == [Choice { direction: :west, reason: :exploring }]
+}
+
+test "friends follow the first of them, unless they want to be alone" {
+  maze = plan.read(crossroads)
+  var party = [standing(:ianthe, maze, 1, 1), standing(:chloe, maze, 1, 1)]
+  expect choose_all(maze, party)[1] == Choice { direction: :north, reason: :following(:ianthe) }
+  party[1].solitude = 1
+  expect ways_of(maze, party) == [some(:north), some(:east)]
+}
+
+test "when friends catch sight of each other, the leader waits and the other comes" {
+  maze = plan.read(crossroads)
+  expect ways_of(maze, [standing(:ianthe, maze, 0, 1), standing(:melitta, maze, 3, 1)])
+    == [none, some(:west)]
+}
+
+test "someone who is walled in stays put" {
+  var maze = plan.read(crossroads)
+  for way in Direction.all { maze.walls.add(maze.entrance.passage(way)) }
+  expect choose_all(maze, [standing(:philon, maze, 1, 1)])
+    == [Choice { direction: none, reason: :pacing }]
+}
