@@ -81,6 +81,7 @@ pub fn Maze.is_in_line(self, from: Room, to: Room) -> Bool {
 pub fn Maze.shows(self, from: Room, spot: Spot) -> Bool {
   match spot {
     :room(room) => @is_in_line(from, room)
-    :passage(passage) => @is_in_line(from, passage.room) or @is_in_line(from, passage.beyond())
+    :passage(passage) => @has_passage(passage)
+      and (@is_in_line(from, passage.room) or @is_in_line(from, passage.beyond()))
   }
 }

@@ -39,7 +39,9 @@ fn choose(maze: Maze, visitor: Visitor, party: [Visitor], earlier: [Choice]) -> 
   var ways = visitor.hero().habit.turns.map(turn => visitor.facing.turned(turn))
   ways.retain(way => maze.is_open(visitor.room, way))
   if not visitor.is_sociable() {
-    ways.retain(way => not is_taken(visitor.room.next(way), party, earlier))
+    ways.retain(
+      way => not corridor(maze, visitor.room, way).any(it => is_taken(it, party, earlier))
+    )
   }
 
   go_by_sight(maze, visitor, ways)

@@ -1,0 +1,177 @@
+// One party's visit: what the host may change, and what happens when the party takes a step.
+import ./encounters { Encounter }
+import ./grid { Passage, Room, Spot }
+import ./heroes { Hero }
+import ./maze { Maze }
+import ./visitor { Visitor }
+import ./wayfinding { Choice, choose_all }
+
+// How many things the host can move between one step and the next.
+pub const labours_per_step = 2
+
+pub type Change = shift(Passage) | place(Encounter, Room) | send_off(Encounter)
+
+pub type Refusal =
+  | visit_over
+  | out_of_bounds
+  | seen_by(Hero, Spot)
+  | room_taken
+  | not_movable
+  | no_labour_left
+
+// Something that takes a labour to move.
+type Piece = wall(Passage) | player(Encounter)
+
+pub type Visit {
+  pub readonly maze: Maze,
+  pub readonly visitors: List<Visitor>,
+  // The encounters that the host has on hand, and the number of steps that the lamps will last.
+  pub readonly company: List<Encounter>,
+  pub readonly oil: Int,
+  pub readonly step: Int = 0,
+  // The maze as the visitors last looked at it, and the pieces that have been moved since.
+  pub readonly last_seen: Maze,
+  moved: Set<Piece> = Set(),
+  earlier_labours: Int = 0,
+}
+  // Whatever was in someone's sight after the last step still looks the same.
+  claim every visitor in @visitors {
+    every spot: Spot {
+      if visitor.sees(@last_seen, spot) { @maze.look(spot) == @last_seen.look(spot) }
+    }
+  }
+  claim every visitor in @visitors {
+    every spot: Spot { visitor.sees(@maze, spot) == visitor.sees(@last_seen, spot) }
+  }
+  claim @moved.size <= labours_per_step
+
+pub fn Visit.new(
+  take maze: Maze,
+  take visitors: List<Visitor>,
+  take company: List<Encounter>,
+  oil: Int,
+) -> Visit {
+  look_around(edit visitors, maze, 0)
+  Visit { maze, visitors, company, oil, last_seen: maze }
+}
+
+pub fn Visit.is_everyone_home(self) -> Bool { @visitors.all(visitor => visitor.is_home) }
+
+pub fn Visit.is_over(self) -> Bool { @step >= @oil or @is_everyone_home() }
+
+pub fn Visit.labours_left(self) -> Int { labours_per_step - @moved.size }
+
+pub fn Visit.labours_spent(self) -> Int { @earlier_labours + @moved.size }
+
+// The first visitor who can see this spot, if anyone can.
+pub fn Visit.watcher(self, spot: Spot) -> Hero? {
+  claim (result is none) == @visitors.all(visitor => not visitor.sees(@maze, spot))
+
+  @visitors.first_where(visitor => visitor.sees(@maze, spot))?.story.hero
+}
+
+pub fn Visit.change(edit self, change: Change) {
+  // No passage or room changes while someone can see it.
+  claim every visitor in @visitors {
+    every spot: Spot {
+      if visitor.sees(old @maze, spot) { @maze.look(spot) == (old @maze).look(spot) }
+    }
+  }
+
+  // Nor does a change show anyone something new, or hide something from them.
+  claim every visitor in @visitors {
+    every spot: Spot { visitor.sees(@maze, spot) == visitor.sees(old @maze, spot) }
+  }
+
+  // No visitor is moved, told anything or made suspicious by the change itself.
+  claim identical(@visitors, old @visitors)
+  claim if fails { identical(self, old self) }
+
+  // A passage that nobody can see does shift, if there's time and labour left.
+  claim if change is :shift(passage)
+      and (old @maze).has_passage(passage)
+      and (old self).watcher(:passage(passage)) is none
+      and not old @is_over()
+      and old @labours_left() > 0 {
+    succeeds and @maze.walls.has(passage) != (old @maze).walls.has(passage)
+  }
+
+  if @is_over() { fail Refusal.visit_over }
+  match change {
+    :shift(passage) => @shift(passage)
+    :place(encounter, room) => @move_player(encounter, room)
+    :send_off(encounter) => @move_player(encounter, none)
+  }
+}
+
+fn Visit.shift(edit self, passage: Passage) {
+  if not @maze.has_passage(passage) { fail Refusal.out_of_bounds }
+  @check_unseen(:passage(passage))
+  is_wall = not @maze.walls.has(passage)
+  spend(edit @moved, :wall(passage), is_wall == @last_seen.walls.has(passage))
+  if is_wall { @maze.walls.add(passage) } else { @maze.walls.swap_remove(passage) }
+}
+
+// Moves a player to a room, or else off the stage.
+fn Visit.move_player(edit self, encounter: Encounter, to: Room?) {
+  if not @company.has(encounter) { fail Refusal.not_movable }
+  from = @maze.room_of(encounter)
+  if from == to { return }
+  if from is some(room) { @check_unseen(:room(room)) }
+  if to is some(room) {
+    if not @maze.has_room(room) { fail Refusal.out_of_bounds }
+    @check_unseen(:room(room))
+    if room == @maze.exit or @maze.encounters.has(room) { fail Refusal.room_taken }
+  }
+
+  spend(edit @moved, :player(encounter), to == @last_seen.room_of(encounter))
+  if from is some(room) { @maze.encounters.swap_remove(room) }
+  if to is some(room) { @maze.encounters[room] = encounter }
+}
+
+fn Visit.check_unseen(self, spot: Spot) {
+  if @watcher(spot) is some(hero) { fail Refusal.seen_by(hero, spot) }
+}
+
+// A piece costs one labour however often it's moved, and none if it's put back before the next
+// step.
+fn spend(edit moved: Set<Piece>, piece: Piece, is_put_back: Bool) {
+  if is_put_back {
+    moved.swap_remove(piece)
+    return
+  }
+
+  if not moved.has(piece) and moved.size >= labours_per_step { fail Refusal.no_labour_left }
+  moved.add(piece)
+}
+
+// What each visitor means to do next.
+pub fn Visit.choices(self) -> List<Choice> { choose_all(@maze, @visitors) }
+
+// Lets everyone take one step.
+pub fn Visit.walk(edit self) {
+  claim identical(@maze, old @maze)
+  claim fails == old @is_over()
+
+  if @is_over() { fail Refusal.visit_over }
+  choices = @choices()
+  for i, edit visitor in @visitors {
+    direction = choices[i].direction else continue
+    visitor.room = visitor.room.next(direction)
+    visitor.facing = direction
+  }
+
+  @step += 1
+  look_around(edit @visitors, @maze, @step)
+  @last_seen = @maze
+  @earlier_labours += @moved.size
+  @moved = Set()
+}
+
+fn look_around(edit visitors: List<Visitor>, maze: Maze, step: Int) {
+  present = visitors.filter(it => not it.is_home).map(it => (it.hero(), it.room))
+  for edit visitor in visitors {
+    beside = present.filter(((hero, room)) => room == visitor.room and hero != visitor.hero())
+    visitor.arrive(maze, beside.map(it => it.0), step)
+  }
+}
