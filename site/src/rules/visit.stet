@@ -3,7 +3,7 @@ import ./encounters { Encounter }
 import ./grid { Passage, Room, Spot }
 import ./heroes { Hero }
 import ./maze { Maze }
-import ./visitor { Visitor }
+import ./visitor { Visitor, doubts_are_fair }
 import ./wayfinding { Choice, choose_all }
 
 // How many things the host can move between one step and the next.
@@ -152,6 +152,10 @@ pub fn Visit.choices(self) -> List<Choice> { choose_all(@maze, @visitors) }
 pub fn Visit.walk(edit self) {
   claim identical(@maze, old @maze)
   claim fails == old @is_over()
+  claim @visitors.size == old @visitors.size
+  claim every i, visitor in @visitors {
+    doubts_are_fair((old @visitors)[i].mind, visitor, @maze, @step)
+  }
 
   if @is_over() { fail Refusal.visit_over }
   choices = @choices()
@@ -169,6 +173,11 @@ pub fn Visit.walk(edit self) {
 }
 
 fn look_around(edit visitors: List<Visitor>, maze: Maze, step: Int) {
+  claim visitors.size == old visitors.size
+  claim every i, visitor in visitors {
+    doubts_are_fair((old visitors)[i].mind, visitor, maze, step)
+  }
+
   present = visitors.filter(it => not it.is_home).map(it => (it.hero(), it.room))
   for edit visitor in visitors {
     beside = present.filter(((hero, room)) => room == visitor.room and hero != visitor.hero())

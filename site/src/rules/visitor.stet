@@ -41,8 +41,23 @@ pub fn Visitor.sightings(self, maze: Maze) -> List<Sighting> {
     .map(spot => Sighting { spot, look: maze.look(spot), is_inked: spot.borders(@room) })
 }
 
+// Whether each doubt that the visitor has gained since their mind was `earlier` is about a spot in
+// their sight, which really differs from what their own map or unfaded memory had there.
+pub spec fn doubts_are_fair(earlier: Mind, visitor: Visitor, maze: Maze, step: Int) -> Bool {
+  doubts = visitor.mind.doubts
+  doubts.size >= earlier.doubts.size and every i in earlier.doubts.size..doubts.size {
+    spot = doubts[i].spot
+    maze.shows(visitor.room, spot)
+      and earlier.notes.get(spot) is some(note)
+      and (note.is_inked or step <= note.step + earlier.span)
+      and note.look != maze.look(spot)
+  }
+}
+
 // Looks around the room that they've come to, and lives through whatever is there.
 pub fn Visitor.arrive(edit self, maze: Maze, take companions: List<Hero>, step: Int) {
+  claim doubts_are_fair(old @mind, self, maze, step)
+
   if @is_home { return }
   @mind.observe(@sightings(maze), step)
   played = @story.add(Scene { room: @room, encounter: maze.encounters.get(@room), companions })
