@@ -10,6 +10,14 @@ pub fn Direction.turned(self, quarters: Int) -> Direction {
 // Columns count from the west, and rows from the north.
 pub data Room { x: Int, y: Int }
 
+// Rooms are named as on a street map, from A1 in the northwest corner.
+pub fn Room.name(self) -> Text { "{Char(u8('A' + @x))}{@y + 1}" }
+
+pub fn Room.named(name: Str) -> Room? {
+  if name.size != 2 or name[0] is not 'A'..='Z' or name[1] is not '1'..='9' { return none }
+  Room { x: Int(name[0] - 'A'), y: Int(name[1] - '1') }
+}
+
 pub fn Room.next(self, direction: Direction) -> Room {
   match direction {
     :north => Room { x: @x, y: @y - 1 }

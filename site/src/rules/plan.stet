@@ -6,7 +6,8 @@
 //     | *     |
 //     +---+---+
 //
-// `>` is the entrance, `*` is the exit, and a capital is a landmark.
+// `>` is the entrance, `*` is the exit, and a capital is a landmark. A room with a `.` is on a map
+// from an earlier visit.
 import ./encounters { Encounter }
 import ./grid { Room }
 import ./maze { Maze }
@@ -46,4 +47,15 @@ fn read_room(edit maze: Maze, room: Room, line: Str, line_below: Str) {
   if landmark(line[middle]) is some(encounter) { maze.encounters[room] = encounter }
   if room.x + 1 < maze.width and line[middle + 2] == '|' { maze.walls.add(room.passage(:east)) }
   if room.y + 1 < maze.height and line_below[middle] == '-' { maze.walls.add(room.passage(:south)) }
+}
+
+pub fn dotted_rooms(drawing: Str) -> List<Room> {
+  var rooms = List<Room>()
+  for row, line in drawing.lines() {
+    for column, mark in line.bytes {
+      if mark == '.' { rooms.push(Room { x: column / 4, y: row / 2 }) }
+    }
+  }
+
+  rooms
 }

@@ -10,6 +10,7 @@ import ./wayfinding { Choice, choose_all }
 pub const labours_per_step = 2
 
 pub type Change = shift(Passage) | place(Encounter, Room) | send_off(Encounter)
+pub type Move = change(Change) | walk
 
 pub type Refusal =
   | visit_over
@@ -183,4 +184,21 @@ fn look_around(edit visitors: List<Visitor>, maze: Maze, step: Int) {
     beside = present.filter(((hero, room)) => room == visitor.room and hero != visitor.hero())
     visitor.arrive(maze, beside.map(it => it.0), step)
   }
+}
+
+pub fn Visit.play(edit self, move: Move) {
+  match move {
+    :change(change) => @change(change)
+    :walk => @walk()
+  }
+}
+
+// The visit after these moves. It leaves out any move that the rules refuse.
+pub fn Visit.after(take self, moves: [Move]) -> Visit {
+  var visit = self
+  for move in moves {
+    _ = visit.play(move) catch _ {}
+  }
+
+  visit
 }

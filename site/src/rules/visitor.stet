@@ -21,6 +21,12 @@ pub fn Visitor.new(hero: Hero, room: Room) -> Visitor {
   Visitor { story: Story(hero), mind: Mind(hero.memory), room }
 }
 
+// Gives the visitor a true map of these rooms, as if from an earlier visit.
+pub fn Visitor.bring_map(edit self, maze: Maze, rooms: [Room]) {
+  sides = maze.spots().filter(spot => rooms.any(room => spot.borders(room)))
+  @mind.observe(sides.map(spot => Sighting { spot, look: maze.look(spot), is_inked: true }), 0)
+}
+
 pub fn Visitor.hero(self) -> Hero { @story.hero }
 
 pub fn Visitor.sees(self, maze: Maze, spot: Spot) -> Bool {

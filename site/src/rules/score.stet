@@ -1,0 +1,55 @@
+// How well a visit went, and how well it could have gone.
+import ./notation
+import ./parties { Party }
+import ./visit { Move, Visit }
+
+pub table Laurel | title: Str {
+  told           | "Every story told"
+  unsuspected    | "Nobody suspected"
+  home           | "Home by lamplight"
+}
+
+// Doing nothing raises no suspicion either, so every laurel needs the stories to have been told.
+pub fn has_earned(visit: Visit, laurel: Laurel) -> Bool {
+  claim if result {
+    visit.is_over() and every it in visit.visitors { it.story.has_turned() }
+  }
+
+  if not visit.is_over() or not visit.visitors.all(it => it.story.has_turned()) { return false }
+  match laurel {
+    :told => true
+    :unsuspected => visit.visitors.all(it => it.mind.suspicion() == :at_ease)
+    :home => visit.is_everyone_home()
+  }
+}
+
+pub data Score { laurels: Int, labours: Int }
+
+pub fn Score.of(visit: Visit) -> Score {
+  Score {
+    laurels: Laurel.all.count(laurel => has_earned(visit, laurel)),
+    labours: visit.labours_spent(),
+  }
+}
+
+pub fn Score.beats(self, other: Score) -> Bool {
+  @laurels > other.laurels or (@laurels == other.laurels and @labours < other.labours)
+}
+
+// A way to earn all three laurels, with the fewest labours that a long random search could find.
+pub fn model_answer(party: Party) -> List<Move> {
+  notation.read(written_answer(party).replace(".", "walk"))
+}
+
+// The number of labours in the model answer.
+pub fn par(party: Party) -> Int { model_answer(party).count(move => move is :change(_)) }
+
+// Each dot is a step.
+table written_answer(party: Party) -> Str {
+  :coward   => ". bones@C3 . lion@B3 . poet@A4 . . . . ."
+  :champion => ". . C1-C2 . . . D1-E1 sphinx@E1 . . . . . . . . ."
+  :friends  => ". . supper@C1 . apple@F2 . . . . . E4-E5 . . . . . . . . ."
+  :miser    => ". . . . lamb@C4 . hoard@E3 . . E2-E3 . . . . . . . . . . . . . . ."
+  :mourners => ". C4-D4 . . shade@D2 E1-E2 . D4-E4 . . . . . . . . . . . . . . ."
+  :legend   => ". . . bones@D4 . host@E4 . lamb@F3 . sphinx@F1 . poet@F2 . . . . . . . . . . . . ."
+}
