@@ -1,0 +1,65 @@
+// What has happened in a visit, and what will happen if the host does nothing more.
+import ./grid { Room }
+import ./heroes { Beat, Hero }
+import ./mind { Doubt }
+import ./visit { Move, Visit }
+import ./visitor { Visitor }
+
+// How many steps ahead the host can foresee.
+pub const foresight = 8
+
+pub type Happening = doubted(Doubt) | played(Beat) | too_soon(Beat) | got_home
+pub data Event { step: Int, hero: Hero, room: Room, happening: Happening }
+
+// Everything of note so far, oldest first.
+pub fn events_of(visit: Visit) -> List<Event> {
+  visit.visitors.flat_map(events_for).sorted_by(event => event.step)
+}
+
+fn events_for(visitor: Visitor) -> List<Event> {
+  story = visitor.story
+  var events = List<Event>()
+  for step, scene in story.scenes {
+    var happenings =
+      visitor.mind.doubts.filter(it => it.step == step).map(it => Happening.doubted(it))
+    if story.beat_at(step) is some(beat) { happenings.push(:played(beat)) }
+    if story.spoiled_at(step) is some(beat) and is_arrival(visitor, step) {
+      happenings.push(:too_soon(beat))
+    }
+
+    if visitor.is_home and step == story.scenes.size - 1 { happenings.push(:got_home) }
+    for happening in happenings {
+      events.push(Event { step, hero: story.hero, room: scene.room, happening })
+    }
+  }
+
+  events
+}
+
+fn is_arrival(visitor: Visitor, step: Int) -> Bool {
+  step == 0 or visitor.story.scenes[step - 1].room != visitor.story.scenes[step].room
+}
+
+// The rooms that a hero passes through in turn, leaving out the steps when they stand still.
+pub data Trail { key hero: Hero, rooms: List<Room> }
+
+pub fn trail_of(visitor: Visitor, from_step: Int) -> Trail {
+  var rooms = List<Room>()
+  for step, scene in visitor.story.scenes {
+    if step >= from_step and rooms.last() != scene.room { rooms.push(scene.room) }
+  }
+
+  Trail { hero: visitor.hero(), rooms }
+}
+
+pub data Forecast { trails: List<Trail>, events: List<Event> }
+
+pub fn Forecast.of(visit: Visit) -> Forecast {
+  later = visit.after(List.filled(foresight, Move.walk))
+  Forecast {
+    trails: later.visitors
+      .map(it => trail_of(it, visit.step))
+      .filter(trail => trail.rooms.size > 1),
+    events: events_of(later).filter(event => event.step > visit.step),
+  }
+}
