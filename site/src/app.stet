@@ -1,11 +1,9 @@
-import ./art/emblems { EmblemIcon }
-import ./art/portraits { PortraitIcon }
-import ./rules/encounters { Encounter }
-import ./rules/heroes { Hero }
+import ./rules/events { Forecast }
+import ./rules/parties { Party }
+import ./views/board { Board }
 
 view Page() {
-  <main class="dark" style.--size="9rem">
-    for it in Encounter.all { <EmblemIcon encounter={it}/> }
-    for it in Hero.all { <PortraitIcon hero={it}/> }
-  </main>
+  live visit = Party.coward.arrive()
+
+  <main class="dark"><Board visit={@visit} forecast={Forecast.of(@visit)}/></main>
 }

@@ -1,7 +1,9 @@
 import test_tabs { css, open_tab }
 
-test "every encounter and every hero has a picture" with test_tabs {
+test "the board shows the first visitor, what he can see and where he's going" with test_tabs {
   tab = open_tab("/")
-  expect tab.count(css(".emblem-icon:has(path)")) == 15
-  expect tab.count(css(".portrait-icon:has(path)")) == 11
+  expect tab.attribute(css(".token"), "aria-label") == "Philon in A2"
+  expect (tab.count(css(".room")), tab.count(css(".room.in-sight"))) == (20, 4)
+  expect tab.attribute(css("[data-hero=philon]"), "points")
+    == "74,158 126,158 174,158 226,158 242,174 242,226 242,274 242,326"
 }

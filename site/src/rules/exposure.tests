@@ -1,0 +1,24 @@
+import ./grid { Room }
+import ./notation
+import ./parties { Party }
+
+const glimpsed = Spot.room(Room { x: 0, y: 0 })
+const walked = Spot.passage(Room { x: 0, y: 1 }.passage(:east))
+
+fn after(party: Party, moves: Str) -> Visit { party.arrive().after(notation.read(moves)) }
+
+test "a glimpsed room fades from memory, and a walked passage stays on the map" {
+  exposures = ["", "walk", "walk walk"].map(moves => exposure_of(after(:coward, moves), glimpsed))
+  expect exposures == [:in_sight(:philon), :remembered(:philon, 1), :unknown]
+  expect exposure_of(after(:coward, "walk walk walk"), walked) == :mapped(:philon)
+}
+
+test "the longest memory in the party is the one that counts" {
+  expect exposure_of(after(:friends, "walk walk"), glimpsed) == :remembered(:melitta, 3)
+}
+
+test "a change belies a memory only until it fades" {
+  expect not is_belied(after(:coward, "walk"), glimpsed)
+  expect is_belied(after(:coward, "walk lion@A1"), glimpsed)
+  expect not is_belied(after(:coward, "walk lion@A1 walk"), glimpsed)
+}

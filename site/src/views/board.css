@@ -1,0 +1,42 @@
+.board { display: block; width: 100%; height: 100%; user-select: none }
+
+/* In the dark, figures are clay on glaze. In the lamplight, they're glaze on clay. */
+.room { --clay: #171a24; --paint: #d9834a }
+.room.remembered { --clay: #4a2c1c; --paint: #f0a066 }
+.room.in-sight { --clay: #dd8743; --paint: #1c120d }
+.floor { fill: var(--clay); shape-rendering: crispEdges }
+.floor, .encounter :global(*) { transition: fill 350ms, stroke 350ms }
+.grout { fill: none; stroke: #fff; stroke-opacity: 0.045 }
+
+.encounter { scale: 0.88; animation: enter 300ms ease-out }
+.room:not(.in-sight) .landmark { --paint: #d8cdb6 }
+@keyframes enter { from { scale: 0.3; opacity: 0 } }
+
+.daylight { fill: var(--gold) }
+.in-sight .daylight { fill: #fff6d6 }
+.daylight text { fill: var(--glaze); font: 700 11px system-ui, sans-serif; text-anchor: middle }
+.countdown { fill: #f0a066; font: 600 14px system-ui, sans-serif; text-anchor: middle }
+
+.gate { --stone: #666b7c }
+.gate.in-sight { --stone: #fbeed0 }
+.gate.mapped { --stone: var(--ink) }
+.gate.remembered { --stone: #c98549 }
+.groove { stroke: var(--stone); stroke-width: 2; stroke-dasharray: 3 8.5; opacity: 0.75 }
+.unknown .groove { opacity: 0.4 }
+
+.slab {
+  fill: var(--stone);
+  stroke: var(--glaze);
+  stroke-width: 2;
+  scale: 0 1;
+  transform-origin: -44px 0;
+  transition: scale 300ms ease-in-out, fill 350ms;
+}
+
+.shut .slab { scale: 1 }
+.belied { fill: none; stroke: var(--alarm); stroke-width: 3; stroke-dasharray: 7 5 }
+
+.masonry { pointer-events: none }
+.outer { fill: none; stroke: #8a7458; stroke-width: 13 }
+.pillar { fill: #a38b69; stroke: var(--glaze); stroke-width: 2 }
+.masonry text { fill: var(--faded); font: 13px system-ui, sans-serif; text-anchor: middle }

@@ -1,0 +1,132 @@
+// The labyrinth from above, as the host sees it.
+import ../art/emblems { Emblem }
+import ../rules/events { Forecast }
+import ../rules/exposure { Exposure, exposure_of, is_belied }
+import ../rules/grid { Passage, Room, Spot }
+import ../rules/maze { Maze }
+import ../rules/visit { Visit }
+import ../words/spots { describe, label_of }
+import ./geometry { center, placement, room_size, view_box }
+import ./pieces { Lamps, Omens, Tokens, Trails }
+
+pub view Board(visit: Visit, forecast: Forecast) {
+  live spots = visit.maze.spots()
+
+  <svg class="board" viewBox={view_box(visit.maze, 30)} role="group" aria-label="The labyrinth">
+    <Defs/>
+    for spot in @spots key spot {
+      if spot is :room(room) { <Floor visit={visit} room={room}/> }
+    }
+    <Lamps visit={visit}/>
+    <Trails trails={forecast.trails}/>
+    for spot in @spots key spot {
+      if spot is :passage(passage) { <Gate visit={visit} passage={passage}/> }
+    }
+    <Masonry maze={visit.maze}/>
+    <Tokens visit={visit}/>
+    <Omens events={forecast.events}/>
+  </svg>
+}
+
+view Defs() {
+  <defs>
+    <pattern id="flagstones" width="50" height="50" patternUnits="userSpaceOnUse" x="25" y="25">
+      <path class="grout" d="M0 .5 H50 M0 25.5 H50 M12.5 0 V25 M37.5 25 V50"/>
+    </pattern>
+    <radialGradient id="lamplight">
+      <stop offset="0" stop-color="#ffe9a8" stop-opacity="0.5"/>
+      <stop offset="1" stop-color="#ffe9a8" stop-opacity="0"/>
+    </radialGradient>
+  </defs>
+}
+
+table class_of(exposure: Exposure) -> Literal {
+  :in_sight(_)      => "in-sight"
+  :mapped(_)        => "mapped"
+  :remembered(_, _) => "remembered"
+  :unknown          => "unknown"
+}
+
+view Floor(visit: Visit, room: Room) {
+  live spot = Spot.room(room)
+  live exposure = exposure_of(visit, @spot)
+
+  <g
+    class="room {class_of(@exposure)}"
+    transform={center(room).translation()}
+    role="img"
+    aria-label={label_of(visit.maze, @spot)}
+    aria-description={describe(@exposure)}
+  >
+    <rect class="floor" x="-50" y="-50" width="100" height="100"/>
+    <rect fill="url(#flagstones)" x="-50" y="-50" width="100" height="100"/>
+    if room == visit.maze.exit { <Daylight/> }
+    if visit.maze.encounters.get(room) is some(encounter) {
+      <g class="encounter" class.landmark={encounter.is_landmark} key={encounter}>
+        <Emblem encounter={encounter}/>
+      </g>
+    }
+    if @exposure is :remembered(_, steps) {
+      <text class="countdown" x="-33" y="-26">"{steps}"</text>
+    }
+    if is_belied(visit, @spot) {
+      <rect class="belied" x="-38" y="-38" width="76" height="76" rx="8"/>
+    }
+  </g>
+}
+
+view Daylight() {
+  <g class="daylight">
+    <circle r="17"/>
+    for ray in 0..12 {
+      <path d="M-3.5 -22 L0 -35 L3.5 -22z" transform="rotate({ray * 30})"/>
+    }
+    <text y="4">"EXIT"</text>
+  </g>
+}
+
+// A slab of wall, which sinks into its groove to leave a doorway.
+view Gate(visit: Visit, passage: Passage) {
+  live spot = Spot.passage(passage)
+  live exposure = exposure_of(visit, @spot)
+
+  <g
+    class="gate {class_of(@exposure)}"
+    class.shut={visit.maze.look(@spot) == :wall}
+    transform={placement(passage)}
+    role="img"
+    aria-label={label_of(visit.maze, @spot)}
+    aria-description={describe(@exposure)}
+  >
+    <path class="groove" d="M-36 0 H36"/>
+    <rect class="slab" x="-44" y="-6" width="88" height="12" rx="2"/>
+    if is_belied(visit, @spot) {
+      <rect class="belied" x="-41" y="-11" width="82" height="22" rx="6"/>
+    }
+  </g>
+}
+
+// The outer wall, the pillars and the names of the rows and columns, none of which ever change.
+view Masonry(maze: Maze) {
+  <g class="masonry" aria-hidden="true">
+    <rect class="outer" width={maze.width * room_size} height={maze.height * room_size} rx="2"/>
+    for x in 0..=maze.width {
+      for y in 0..=maze.height {
+        <rect
+          class="pillar"
+          x={x * room_size - 9}
+          y={y * room_size - 9}
+          width="18"
+          height="18"
+          rx="3"
+        />
+      }
+    }
+    for x in 0..maze.width {
+      <text x={center(Room { x, y: 0 }).x} y="-14">{Room { x, y: 0 }.name()[..1]}</text>
+    }
+    for y in 0..maze.height {
+      <text x="-19" y={center(Room { x: 0, y }).y + 5}>"{y + 1}"</text>
+    }
+  </g>
+}
