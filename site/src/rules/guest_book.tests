@@ -1,0 +1,33 @@
+import ./score { model_answer }
+
+fn GuestBook.play_all(edit self, moves: Str) {
+  for move in notation.read(moves) { @play(:coward, move) }
+}
+
+test "the best visit outlasts an undo, a fresh start and a worse visit" {
+  var book = GuestBook()
+  book.play_all("walk walk walk")
+  expect book.best(:coward) is none
+  book.play_all("walk")
+  expect book.best(:coward) == Score { laurels: 0, labours: 0 }
+
+  book.start_over(:coward)
+  for move in model_answer(:coward) { book.play(:coward, move) }
+  book.undo(:coward)
+  expect book.visit(:coward).step == 7
+  book.start_over(:coward)
+  book.play_all("walk walk walk walk")
+  expect book.best(:coward) == Score { laurels: 3, labours: 3 }
+  expect book.best(:champion) is none
+}
+
+test "a refused move isn't written down" {
+  var book = GuestBook()
+  expect book.play_all("C3-C4 A2-B2") fails :seen_by(:philon, _)
+  expect notation.write(book.moves(:coward)) == "C3-C4"
+}
+
+test "a forged save can't change what's in sight" {
+  book = json.decode<GuestBook>(`{"entries": {"coward": {"current": "A2-B2 lion@B2 Z9-Z8"}}}`)
+  expect book.visit(:coward).maze == Party.coward.arrive().maze
+}
