@@ -1,9 +1,13 @@
-import ./rules/events { Forecast }
+import router
+import widgets/tooltips
 import ./rules/parties { Party }
-import ./views/board { Board }
+import ./views/visit_screen { VisitScreen }
 
 view Page() {
-  live visit = Party.coward.arrive()
+  live party = Party.from_name(router.query("party") else "") else :coward
 
-  <main class="dark"><Board visit={@visit} forecast={Forecast.of(@visit)}/></main>
+  <div class="dark">
+    <VisitScreen party={@party} key={@party}/>
+    <tooltips.Tooltips delay={700ms}/>
+  </div>
 }

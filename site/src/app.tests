@@ -1,9 +1,81 @@
 import test_tabs { css, open_tab }
+import ./helpers { click_room, has_label, perform, text_of }
 
-test "the board shows the first visitor, what he can see and where he's going" with test_tabs {
-  tab = open_tab("/")
-  expect tab.attribute(css(".token"), "aria-label") == "Philon in A2"
+with test_tabs
+
+test "the board shows the visitor, what he can see and where he's going" {
+  tab = open_tab("/?party=coward")
+  expect has_label(tab, "Philon in A2")
   expect (tab.count(css(".room")), tab.count(css(".room.in-sight"))) == (20, 4)
   expect tab.attribute(css("[data-hero=philon]"), "points")
     == "74,158 126,158 174,158 226,158 242,174 242,226 242,274 242,326"
+}
+
+test "a wall shifts in the dark, but not in sight" {
+  tab = open_tab("/?party=coward")
+  expect text_of(tab, "#advice")
+    .starts_with("In 4 steps, Philon will reach the exit with no story.")
+  perform(tab, "C3-C4 C2-C3")
+  expect has_label(tab, "Wall between C3 and C4") and has_label(tab, "Doorway between C2 and C3")
+  expect text_of(tab, "#advice") == "Not while Philon can see that passage."
+}
+
+test "labours run out, and come back with a step or when a wall is put back" {
+  tab = open_tab("/?party=coward")
+  perform(tab, "C3-C4 D1-E1 E3-E4")
+  expect text_of(tab, "#labours") == "0 left" and has_label(tab, "Doorway between E3 and E4")
+  perform(tab, "D1-E1")
+  expect text_of(tab, "#labours") == "1 left"
+  perform(tab, "walk")
+  expect text_of(tab, "#labours, #oil") == "2 left | 15 steps"
+  expect has_label(tab, "Philon in B2")
+}
+
+test "a player is placed, picked up from the board, moved and sent off" {
+  tab = open_tab("/?party=coward")
+  perform(tab, "bones@C3")
+  expect has_label(tab, "Room C3, the old bones") and text_of(tab, ".omen[data-room=C3]") == "1"
+  click_room(tab, "C3")
+  click_room(tab, "E1")
+  expect has_label(tab, "Room C3") and has_label(tab, "Room E1, the old bones")
+  perform(tab, "bones@off")
+  expect has_label(tab, "Room E1") and text_of(tab, "#labours") == "2 left"
+}
+
+test "a player stays in hand after a refusal, and is put down by a step" {
+  tab = open_tab("/?party=coward")
+  perform(tab, "lion@B2")
+  expect text_of(tab, "#advice") == "Not while Philon can see into B2."
+  expect tab.attribute("Lion", "aria-pressed") == "true"
+  perform(tab, "walk")
+  click_room(tab, "C3")
+  expect has_label(tab, "Room C3") and text_of(tab, "#advice").starts_with("To fill a room")
+}
+
+test "a change to something remembered is outlined, and its doubt is foreseen" {
+  tab = open_tab("/?party=coward")
+  perform(tab, "walk")
+  expect text_of(tab, "[aria-label='Room A1'] .countdown") == "1"
+  perform(tab, "bones@C3 lion@B3 walk poet@A4 walk walk walk walk C2-C3")
+  expect tab.count(css(".belied")) == 1 and text_of(tab, ".omen[data-room=C4]") == "?"
+  expect text_of(tab, "#advice") == "Careful! In 2 steps, Philon will notice a change."
+}
+
+test "a visit outlasts a reload, shows in another tab, and can be undone to the start" {
+  tab = open_tab("/?party=coward")
+  other = open_tab("/?party=coward")
+  perform(tab, "C3-C4 walk")
+  tab.reload()
+  expect has_label(tab, "Philon in B2") and has_label(other, "Philon in B2")
+  tab.click("Undo")
+  expect has_label(tab, "Philon in A2") and has_label(tab, "Wall between C3 and C4")
+  other.click("Undo")
+  expect has_label(tab, "Doorway between C3 and C4") and tab.is_disabled("Undo")
+}
+
+test "the game goes on when nothing can be saved" {
+  tab = open_tab("/?party=coward")
+  tab.set_storage_full(true)
+  perform(tab, "walk walk")
+  expect has_label(tab, "Philon in C2")
 }

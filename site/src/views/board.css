@@ -40,3 +40,17 @@
 .outer { fill: none; stroke: #8a7458; stroke-width: 13 }
 .pillar { fill: #a38b69; stroke: var(--glaze); stroke-width: 2 }
 .masonry text { fill: var(--faded); font: 13px system-ui, sans-serif; text-anchor: middle }
+
+/* What can be clicked lights up under the pointer. */
+.target { fill: transparent; transition: fill 120ms }
+.room, .gate { outline: none }
+.gate, .room:has(.encounter:not(.landmark)), .placing .free { cursor: pointer }
+.gate.in-sight, .placing .room.in-sight { cursor: not-allowed }
+.placing .gate { pointer-events: none }
+.placing .free:not(.in-sight) .target { stroke: var(--gold); stroke-opacity: 0.3; stroke-dasharray: 4 6 }
+
+@media (hover: hover) {
+  .gate:not(.in-sight):hover { --stone: var(--gold) }
+  .gate:not(.in-sight):hover .groove { stroke-width: 8; opacity: 0.9 }
+  .placing .free:not(.in-sight):hover .target { fill: #f4c55c40 }
+}

@@ -9,18 +9,29 @@ import ../words/spots { describe, label_of }
 import ./geometry { center, placement, room_size, view_box }
 import ./pieces { Lamps, Omens, Tokens, Trails }
 
-pub view Board(visit: Visit, forecast: Forecast) {
+// While the host `is_placing` a player, only the rooms take clicks.
+pub view Board(visit: Visit, forecast: Forecast, is_placing: Bool, on.choose: Spot) {
   live spots = visit.maze.spots()
 
-  <svg class="board" viewBox={view_box(visit.maze, 30)} role="group" aria-label="The labyrinth">
+  <svg
+    class="board"
+    class.placing={is_placing}
+    viewBox={view_box(visit.maze, 30)}
+    role="group"
+    aria-label="The labyrinth"
+  >
     <Defs/>
     for spot in @spots key spot {
-      if spot is :room(room) { <Floor visit={visit} room={room}/> }
+      if spot is :room(room) {
+        <Floor visit={visit} room={room} on.choose={on.choose(spot)}/>
+      }
     }
     <Lamps visit={visit}/>
     <Trails trails={forecast.trails}/>
     for spot in @spots key spot {
-      if spot is :passage(passage) { <Gate visit={visit} passage={passage}/> }
+      if spot is :passage(passage) {
+        <Gate visit={visit} passage={passage} on.choose={on.choose(spot)}/>
+      }
     }
     <Masonry maze={visit.maze}/>
     <Tokens visit={visit}/>
@@ -47,19 +58,22 @@ table class_of(exposure: Exposure) -> Literal {
   :unknown          => "unknown"
 }
 
-view Floor(visit: Visit, room: Room) {
+view Floor(visit: Visit, room: Room, on.choose) {
   live spot = Spot.room(room)
   live exposure = exposure_of(visit, @spot)
 
   <g
     class="room {class_of(@exposure)}"
+    class.free={visit.maze.look(@spot) == :empty and room != visit.maze.exit}
     transform={center(room).translation()}
-    role="img"
+    role="button"
     aria-label={label_of(visit.maze, @spot)}
-    aria-description={describe(@exposure)}
+    data-tip={describe(@exposure)}
+    on.click={on.choose()}
   >
     <rect class="floor" x="-50" y="-50" width="100" height="100"/>
     <rect fill="url(#flagstones)" x="-50" y="-50" width="100" height="100"/>
+    <rect class="target" x="-40" y="-40" width="80" height="80" rx="8"/>
     if room == visit.maze.exit { <Daylight/> }
     if visit.maze.encounters.get(room) is some(encounter) {
       <g class="encounter" class.landmark={encounter.is_landmark} key={encounter}>
@@ -86,7 +100,7 @@ view Daylight() {
 }
 
 // A slab of wall, which sinks into its groove to leave a doorway.
-view Gate(visit: Visit, passage: Passage) {
+view Gate(visit: Visit, passage: Passage, on.choose) {
   live spot = Spot.passage(passage)
   live exposure = exposure_of(visit, @spot)
 
@@ -94,10 +108,12 @@ view Gate(visit: Visit, passage: Passage) {
     class="gate {class_of(@exposure)}"
     class.shut={visit.maze.look(@spot) == :wall}
     transform={placement(passage)}
-    role="img"
+    role="button"
     aria-label={label_of(visit.maze, @spot)}
-    aria-description={describe(@exposure)}
+    data-tip={describe(@exposure)}
+    on.click={on.choose()}
   >
+    <path class="target" d="M-44 0 L-24 -22 H24 L44 0 L24 22 H-24z"/>
     <path class="groove" d="M-36 0 H36"/>
     <rect class="slab" x="-44" y="-6" width="88" height="12" rx="2"/>
     if is_belied(visit, @spot) {

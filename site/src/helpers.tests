@@ -1,0 +1,33 @@
+import test_tabs { BrowserTab, css }
+import ./rules/encounters { Encounter }
+
+// Clicks a passage such as "C3-C4", whether it's a wall or a doorway.
+pub fn shift(tab: BrowserTab, passage: Str) {
+  tab.click(css("[aria-label$='between {passage.replace("-", " and ")}']"))
+}
+
+pub fn click_room(tab: BrowserTab, name: Str) { tab.click(css("[aria-label^='Room {name}']")) }
+
+// Makes moves by clicking. They're written as in notation.stet.
+pub fn perform(tab: BrowserTab, moves: Str) {
+  for word in moves.words() {
+    if word == "walk" {
+      tab.click("Let them walk")
+    } else if word.cut('@') is (name, some(room)) {
+      tab.click(
+        css(
+          ".player[aria-label='{(Encounter.from_name(name) else panic("no such player")).title}']"
+        )
+      )
+      if room == "off" { tab.click("Send off") } else { click_room(tab, room) }
+    } else {
+      shift(tab, word)
+    }
+  }
+}
+
+pub fn text_of(tab: BrowserTab, selector: Str) -> Text { tab.texts(css(selector)).join(" | ") }
+
+pub fn has_label(tab: BrowserTab, label: Str) -> Bool {
+  tab.count(css("[aria-label='{label}']")) == 1
+}

@@ -1,0 +1,53 @@
+.tray { display: flex; flex-wrap: wrap; align-items: center; gap: 0.4rem }
+
+.player {
+  --clay: var(--panel);
+  --size: 2.4rem;
+  flex-direction: column;
+  gap: 0;
+  height: auto;
+  min-width: 4.1rem;
+  padding: 0.3rem 0.35rem 0.15rem;
+  border: 1px solid var(--terracotta);
+  background: var(--clay);
+  color: var(--cream);
+  font-size: 0.8rem;
+}
+
+.player small { color: var(--faded) }
+.player.on-stage { --paint: #96674a; border-color: var(--edge) }
+.player[aria-pressed="true"] { --clay: var(--gold); --paint: var(--glaze); color: var(--glaze) }
+.player[aria-pressed="true"] small { color: inherit }
+
+.gauges { display: flex; gap: 1.1rem; margin: 0 }
+.gauges div { display: block }
+.gauges dt { color: var(--faded); font-size: 0.7rem; letter-spacing: 0.08em; text-transform: uppercase }
+.gauges dd { display: flex; align-items: center; gap: 0.25rem; margin: 0; white-space: nowrap }
+.gauges dd :global(svg) { color: var(--gold) }
+.low { color: var(--alarm) }
+.pip { width: 0.7rem; height: 0.7rem; border: 2px solid var(--gold); border-radius: 50%; background: var(--gold) }
+.pip.spent { border-color: #6b5535; background: none }
+
+.legend {
+  display: flex;
+  flex-wrap: wrap;
+  justify-content: center;
+  gap: 0 1.1rem;
+  margin: 0;
+  padding: 0;
+  color: var(--faded);
+  font-size: 0.8rem;
+  list-style: none;
+}
+
+.legend li { margin: 0 }
+
+.legend li::before {
+  content: "";
+  display: inline-block;
+  width: 1.1rem;
+  height: 0.4rem;
+  margin-right: 0.35rem;
+  background: var(--swatch);
+  vertical-align: middle;
+}

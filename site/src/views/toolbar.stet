@@ -1,0 +1,62 @@
+// The controls under the labyrinth.
+import icons { Icon }
+import ../art/emblems { EmblemIcon }
+import ../rules/encounters { Encounter }
+import ../rules/visit { Visit, labours_per_step }
+
+// The company of players, each of which can be picked up and put in a room.
+pub view Tray(visit: Visit, held: Encounter?, on.pick: Encounter, on.send_off: Encounter) {
+  <div class="tray" role="group" aria-label="Your company">
+    for player in visit.company {
+      room = visit.maze.room_of(player)
+      <button
+        class="player"
+        class.on-stage={room is not none}
+        aria-label={player.title}
+        aria-pressed={held == player}
+        disabled={visit.is_over()}
+        on.click={on.pick(player)}
+      >
+        <EmblemIcon encounter={player}/>
+        <span>
+          {player.title} if room is some(place) { <small>" {place.name()}"</small> }
+        </span>
+      </button>
+    }
+    if held is some(player) and visit.maze.room_of(player) is not none {
+      <button class="ghost small" on.click={on.send_off(player)}>
+        <Icon name={icons.log_out}/>"Send off"
+      </button>
+    }
+  </div>
+}
+
+pub view Gauges(visit: Visit) {
+  <dl class="gauges">
+    <div data-tip="You can move two things between steps. Putting one back is free.">
+      <dt>"Labours"</dt>
+      <dd id="labours">
+        for i in 0..labours_per_step {
+          <i class="pip" class.spent={i >= visit.labours_left()}></i>
+        }
+        "{visit.labours_left()} left"
+      </dd>
+    </div>
+    <div data-tip="The visit ends when the lamps run dry.">
+      <dt>"Lamp oil"</dt>
+      <dd id="oil" class.low={visit.oil - visit.step <= 4}>
+        <Icon name={icons.flame}/>
+        {(visit.oil - visit.step).with_noun("step", "steps")}
+      </dd>
+    </div>
+  </dl>
+}
+
+pub view Legend() {
+  <ul class="legend" aria-label="What the colors mean">
+    <li style.--swatch="#fbeed0">"In sight: can't change"</li>
+    <li style.--swatch="#7fb0ff">"On a map: for good"</li>
+    <li style.--swatch="#c98549">"Remembered: fades"</li>
+    <li style.--swatch="#666b7c">"Unknown: all yours"</li>
+  </ul>
+}

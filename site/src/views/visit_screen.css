@@ -1,0 +1,35 @@
+.visit {
+  display: grid;
+  grid-template-columns: minmax(0, 1fr) 22rem;
+  gap: 1.25rem;
+  height: 100dvh;
+  min-height: 36rem;
+  max-width: 96rem;
+  margin: 0 auto;
+  padding: 0.75rem 1.25rem;
+}
+
+.stage { display: grid; grid-template: auto minmax(0, 1fr) auto auto / minmax(0, 1fr); gap: 0.4rem; min-height: 0 }
+
+.host {
+  --size: 3.4rem;
+  display: flex;
+  align-items: center;
+  gap: 0.9rem;
+  min-height: 5.2rem;
+  padding: 0.3rem 1rem;
+  border: 1px solid var(--edge);
+  border-radius: var(--radius);
+  background: var(--panel);
+  line-height: 1.3;
+}
+
+.host p { margin: 0 }
+#advice { color: var(--gold); font-size: 0.92rem; font-style: italic }
+#advice.complaint { color: var(--alarm) }
+
+.controls { display: flex; flex-wrap: wrap; align-items: center; gap: 0.6rem 1.1rem }
+.controls > :global(:first-child) { flex: 1 1 auto }
+.buttons { display: flex; gap: 0.4rem }
+.buttons > * { min-height: 2.7rem }
+.buttons .icon { width: 2.7rem }

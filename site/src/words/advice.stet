@@ -1,0 +1,93 @@
+// What the minotaur mutters to himself about what to do next.
+import ../rules/encounters { Encounter }
+import ../rules/events { Event, Forecast }
+import ../rules/heroes { Beat, Cue, cue_for }
+import ../rules/visit { Refusal, Visit }
+import ../rules/visitor { Visitor }
+
+pub fn excuse(refusal: Refusal) -> Text {
+  match refusal {
+    :visit_over => "The visit is over. I could undo a step, or start again."
+    :out_of_bounds => "That's the outer wall, and it holds up the roof."
+    :seen_by(hero, :passage(_)) => "Not while {hero.title} can see that passage."
+    :seen_by(hero, :room(room)) => "Not while {hero.title} can see into {room.name()}."
+    :room_taken => "That room is spoken for."
+    :not_movable => "That's a landmark, and it stays put. I'll have to bring the guests to it."
+    :no_labour_left =>
+      "Two labours a step is my limit. I should let them walk, or put something back."
+  }
+}
+
+pub fn advice(visit: Visit, forecast: Forecast, held: Encounter?) -> Text {
+  if visit.is_everyone_home() { return "They've gone. The post should be here any day." }
+  if visit.is_over() {
+    return "The lamps have gone out. I had better fetch them myself."
+  }
+
+  if held is some(encounter) { return "Now to choose a dark room for {encounter.phrase}." }
+  if warning(visit, forecast) is some(text) { return text }
+  if visit.visitors.all(it => it.story.has_turned()) {
+    return "Every story is told. Now to see them out."
+  }
+
+  if visit.labours_left() == 0 {
+    return "That's all I can manage for now. Let them take a step."
+  }
+
+  visit.visitors.filter_map(it => next_job(visit, it, forecast)).first()
+    else "It's all going nicely. Let them take a step."
+}
+
+fn warning(visit: Visit, forecast: Forecast) -> Text? {
+  if visit.visitors.first_where(it => it.is_home and not it.story.has_turned()) is some(visitor) {
+    return "{visitor.hero().title} has gone home without a story. I could undo a few steps."
+  }
+
+  for event in forecast.events {
+    soon = (event.step - visit.step).with_noun("step", "steps")
+    if event.happening is :doubted(_) {
+      return "Careful! In {soon}, {event.hero.title} will notice a change."
+    }
+
+    if event.happening == :got_home
+        and not will_have_turned(visit, forecast, event)
+        and event.step - visit.step <= 4 {
+      return "In {soon}, {event.hero.title} will reach the exit with no story. "
+        + "A click on a dark doorway would wall it up."
+    }
+  }
+
+  none
+}
+
+fn will_have_turned(visit: Visit, forecast: Forecast, event: Event) -> Bool {
+  visit.visitors.any(it => it.hero() == event.hero and it.story.has_turned())
+    or forecast.events.any(it => it.hero == event.hero and it.happening == :played(:witness))
+}
+
+// What to arrange for the first of a visitor's beats that has neither played nor been foreseen.
+fn next_job(visit: Visit, visitor: Visitor, forecast: Forecast) -> Text? {
+  hero = visitor.hero()
+  beat = try Beat.all.first_where(beat => {
+    visitor.story.step_of(beat) is none
+      and not forecast.events.any(it => it.hero == hero and it.happening == :played(beat))
+  })
+
+  cue = cue_for(hero, beat)
+  if cue.encounter is some(player) and visit.maze.room_of(player) is none {
+    return "{hero.title} needs {player.phrase}. I can choose that below, and then a dark room on the way."
+  }
+
+  "{hero.title} has yet to meet {describe_cue(cue)}. A shifted wall or two might help."
+}
+
+// Such as "the lost lamb, without Chloe".
+pub fn describe_cue(cue: Cue) -> Text {
+  match (cue.encounter, cue.company) {
+    (some(encounter), :anyone) => encounter.phrase
+    (some(encounter), :beside(hero)) => "{encounter.phrase}, with {hero.title}"
+    (some(encounter), :away_from(hero)) => "{encounter.phrase}, without {hero.title}"
+    (none, :beside(hero)) => "{hero.title} again"
+    (none, _) => "anyone"
+  }
+}
