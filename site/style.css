@@ -26,7 +26,9 @@
   --clay: var(--panel);
 }
 
-body { background: var(--glaze); color: var(--cream) }
+body, .app { background: var(--glaze); color: var(--cream) }
+.app .primary:is(button, .button) { background: var(--terracotta); color: var(--glaze); font-weight: 700 }
+.app .primary:is(button, .button):hover:not(:disabled) { background: #f09a5c }
 
 /* The brushes that the drawings are made with. */
 .painted { fill: var(--paint); stroke-linecap: round; stroke-linejoin: round }

@@ -6,7 +6,7 @@ import ./views/visit_screen { VisitScreen }
 view Page() {
   live party = Party.from_name(router.query("party") else "") else :coward
 
-  <div class="dark">
+  <div class="app dark">
     <VisitScreen party={@party} key={@party}/>
     <tooltips.Tooltips delay={700ms}/>
   </div>

@@ -1,15 +1,16 @@
 .board { display: block; width: 100%; height: 100%; user-select: none }
 
 /* In the dark, figures are clay on glaze. In the lamplight, they're glaze on clay. */
-.room { --clay: #171a24; --paint: #d9834a }
-.room.remembered { --clay: #4a2c1c; --paint: #f0a066 }
-.room.in-sight { --clay: #dd8743; --paint: #1c120d }
+.room, .figure { --clay: #171a24; --paint: #d9834a }
+:is(.room, .figure).remembered { --clay: #4a2c1c; --paint: #f0a066 }
+:is(.room, .figure).in-sight { --clay: #dd8743; --paint: #1c120d }
 .floor { fill: var(--clay); shape-rendering: crispEdges }
-.floor, .encounter :global(*) { transition: fill 350ms, stroke 350ms }
+.floor, .figure :global(*) { transition: fill 350ms, stroke 350ms }
 .grout { fill: none; stroke: #fff; stroke-opacity: 0.045 }
 
-.encounter { scale: 0.88; animation: enter 300ms ease-out }
-.room:not(.in-sight) .landmark { --paint: #d8cdb6 }
+.figure { pointer-events: none }
+.entrance { scale: 0.88; animation: enter 300ms ease-out }
+.figure.landmark:not(.in-sight) { --paint: #d8cdb6 }
 @keyframes enter { from { scale: 0.3; opacity: 0 } }
 
 .daylight { fill: var(--gold) }
@@ -21,8 +22,8 @@
 .gate.in-sight { --stone: #fbeed0 }
 .gate.mapped { --stone: var(--ink) }
 .gate.remembered { --stone: #c98549 }
-.groove { stroke: var(--stone); stroke-width: 2; stroke-dasharray: 3 8.5; opacity: 0.75 }
-.unknown .groove { opacity: 0.4 }
+.groove { stroke: var(--stone); stroke-width: 3; stroke-dasharray: 4 7.3; opacity: 0.8 }
+.unknown .groove { opacity: 0.55 }
 
 .slab {
   fill: var(--stone);
@@ -44,10 +45,10 @@
 /* What can be clicked lights up under the pointer. */
 .target { fill: transparent; transition: fill 120ms }
 .room, .gate { outline: none }
-.gate, .room:has(.encounter:not(.landmark)), .placing .free { cursor: pointer }
+.gate, .has-player, .placing .free { cursor: pointer }
 .gate.in-sight, .placing .room.in-sight { cursor: not-allowed }
 .placing .gate { pointer-events: none }
-.placing .free:not(.in-sight) .target { stroke: var(--gold); stroke-opacity: 0.3; stroke-dasharray: 4 6 }
+.placing .free:not(.in-sight) .target { stroke: var(--gold); stroke-opacity: 0.3; stroke-width: 1.5 }
 
 @media (hover: hover) {
   .gate:not(.in-sight):hover { --stone: var(--gold) }

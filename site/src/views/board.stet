@@ -1,5 +1,6 @@
 // The labyrinth from above, as the host sees it.
 import ../art/emblems { Emblem }
+import ../rules/encounters { Encounter }
 import ../rules/events { Forecast }
 import ../rules/exposure { Exposure, exposure_of, is_belied }
 import ../rules/grid { Passage, Room, Spot }
@@ -33,6 +34,9 @@ pub view Board(visit: Visit, forecast: Forecast, is_placing: Bool, on.choose: Sp
         <Gate visit={visit} passage={passage} on.choose={on.choose(spot)}/>
       }
     }
+    for room, encounter in visit.maze.encounters key (room, encounter) {
+      <Figure encounter={encounter} room={room} exposure={exposure_of(visit, :room(room))}/>
+    }
     <Masonry maze={visit.maze}/>
     <Tokens visit={visit}/>
     <Omens events={forecast.events}/>
@@ -65,6 +69,7 @@ view Floor(visit: Visit, room: Room, on.choose) {
   <g
     class="room {class_of(@exposure)}"
     class.free={visit.maze.look(@spot) == :empty and room != visit.maze.exit}
+    class.has-player={visit.maze.look(@spot) is :holds(encounter) and not encounter.is_landmark}
     transform={center(room).translation()}
     role="button"
     aria-label={label_of(visit.maze, @spot)}
@@ -75,17 +80,22 @@ view Floor(visit: Visit, room: Room, on.choose) {
     <rect fill="url(#flagstones)" x="-50" y="-50" width="100" height="100"/>
     <rect class="target" x="-40" y="-40" width="80" height="80" rx="8"/>
     if room == visit.maze.exit { <Daylight/> }
-    if visit.maze.encounters.get(room) is some(encounter) {
-      <g class="encounter" class.landmark={encounter.is_landmark} key={encounter}>
-        <Emblem encounter={encounter}/>
-      </g>
-    }
     if @exposure is :remembered(_, steps) {
       <text class="countdown" x="-33" y="-26">"{steps}"</text>
     }
     if is_belied(visit, @spot) {
       <rect class="belied" x="-38" y="-38" width="76" height="76" rx="8"/>
     }
+  </g>
+}
+
+view Figure(encounter: Encounter, room: Room, exposure: Exposure) {
+  <g
+    class="figure {class_of(exposure)}"
+    class.landmark={encounter.is_landmark}
+    transform={center(room).translation()}
+  >
+    <g class="entrance"><Emblem encounter={encounter}/></g>
   </g>
 }
 

@@ -1,4 +1,5 @@
-.tray { display: flex; flex-wrap: wrap; align-items: center; gap: 0.4rem }
+.tray { display: flex; flex-direction: column; flex-wrap: wrap; gap: 0.4rem; width: 5.2rem; padding-top: 0.6rem }
+.tray h2 { margin: 0; color: var(--faded); font-size: 0.7rem; font-weight: 400; letter-spacing: 0.08em; text-align: center; text-transform: uppercase }
 
 .player {
   --clay: var(--panel);
@@ -14,7 +15,7 @@
   font-size: 0.8rem;
 }
 
-.player small { color: var(--faded) }
+.player small { color: var(--faded); font-size: inherit }
 .player.on-stage { --paint: #96674a; border-color: var(--edge) }
 .player[aria-pressed="true"] { --clay: var(--gold); --paint: var(--glaze); color: var(--glaze) }
 .player[aria-pressed="true"] small { color: inherit }
@@ -29,14 +30,13 @@
 .pip.spent { border-color: #6b5535; background: none }
 
 .legend {
-  display: flex;
-  flex-wrap: wrap;
-  justify-content: center;
-  gap: 0 1.1rem;
+  display: grid;
+  grid-template-columns: auto auto;
+  gap: 0 0.9rem;
   margin: 0;
   padding: 0;
   color: var(--faded);
-  font-size: 0.8rem;
+  font-size: 0.75rem;
   list-style: none;
 }
 

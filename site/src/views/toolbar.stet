@@ -1,4 +1,4 @@
-// The controls under the labyrinth.
+// The controls around the labyrinth.
 import icons { Icon }
 import ../art/emblems { EmblemIcon }
 import ../rules/encounters { Encounter }
@@ -7,6 +7,7 @@ import ../rules/visit { Visit, labours_per_step }
 // The company of players, each of which can be picked up and put in a room.
 pub view Tray(visit: Visit, held: Encounter?, on.pick: Encounter, on.send_off: Encounter) {
   <div class="tray" role="group" aria-label="Your company">
+    <h2>"Company"</h2>
     for player in visit.company {
       room = visit.maze.room_of(player)
       <button
@@ -24,9 +25,7 @@ pub view Tray(visit: Visit, held: Encounter?, on.pick: Encounter, on.send_off: E
       </button>
     }
     if held is some(player) and visit.maze.room_of(player) is not none {
-      <button class="ghost small" on.click={on.send_off(player)}>
-        <Icon name={icons.log_out}/>"Send off"
-      </button>
+      <button class="small" on.click={on.send_off(player)}>"Send off"</button>
     }
   </div>
 }

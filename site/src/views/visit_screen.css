@@ -9,7 +9,7 @@
   padding: 0.75rem 1.25rem;
 }
 
-.stage { display: grid; grid-template: auto minmax(0, 1fr) auto auto / minmax(0, 1fr); gap: 0.4rem; min-height: 0 }
+.stage { display: grid; grid-template: auto minmax(0, 1fr) auto / minmax(0, 1fr); gap: 0.4rem; min-height: 0 }
 
 .host {
   --size: 3.4rem;
@@ -28,8 +28,10 @@
 #advice { color: var(--gold); font-size: 0.92rem; font-style: italic }
 #advice.complaint { color: var(--alarm) }
 
-.controls { display: flex; flex-wrap: wrap; align-items: center; gap: 0.6rem 1.1rem }
-.controls > :global(:first-child) { flex: 1 1 auto }
+.labyrinth { display: grid; grid-template: minmax(0, 1fr) / auto minmax(0, 1fr); gap: 0.5rem }
+
+.controls { display: flex; align-items: center; gap: 0.6rem 1.1rem }
+.controls > :global(:first-child) { margin-right: auto }
 .buttons { display: flex; gap: 0.4rem }
 .buttons > * { min-height: 2.7rem }
 .buttons .icon { width: 2.7rem }

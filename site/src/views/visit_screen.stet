@@ -2,13 +2,15 @@
 import icons { Icon }
 import ../art/emblems { EmblemIcon }
 import ../rules/encounters { Encounter }
-import ../rules/events { Forecast }
+import ../rules/events { Forecast, events_of }
 import ../rules/grid { Room, Spot }
 import ../rules/parties { Party }
 import ../rules/visit { Move }
 import ../saved
 import ../words/advice { advice, excuse }
+import ../words/tales { news }
 import ./board { Board }
+import ./sidebar { Sidebar }
 import ./toolbar { Gauges, Legend, Tray }
 
 pub view VisitScreen(party: Party) {
@@ -19,6 +21,7 @@ pub view VisitScreen(party: Party) {
   live moves = saved.book.moves(party)
   live visit = party.arrive().after(@moves)
   live forecast = Forecast.of(@visit)
+  live events = events_of(@visit)
 
   fn empty_hands() {
     @held = none
@@ -54,7 +57,7 @@ pub view VisitScreen(party: Party) {
     } else if found is some(encounter) {
       if encounter.is_landmark { @complaint = excuse(:not_movable) } else { pick(encounter) }
     } else {
-      @complaint = "To fill a room, I should first choose one of the company below."
+      @complaint = "To fill a room, I should first pick one of my company."
     }
   }
 
@@ -68,12 +71,19 @@ pub view VisitScreen(party: Party) {
       <div class="host">
         <EmblemIcon encounter={:host}/>
         <div role="status">
+          <p id="news">{news(party, @events)}</p>
           <p id="advice" class.complaint={@complaint is not none}>
             {@complaint else advice(@visit, @forecast, @held)}
           </p>
         </div>
       </div>
       <div class="labyrinth">
+        <Tray
+          visit={@visit}
+          held={@held}
+          on.pick={pick(value)}
+          on.send_off={play(:change(:send_off(value)))}
+        />
         <Board
           visit={@visit}
           forecast={@forecast}
@@ -81,14 +91,8 @@ pub view VisitScreen(party: Party) {
           on.choose={choose(value)}
         />
       </div>
-      <Legend/>
       <div class="controls">
-        <Tray
-          visit={@visit}
-          held={@held}
-          on.pick={pick(value)}
-          on.send_off={play(:change(:send_off(value)))}
-        />
+        <Legend/>
         <Gauges visit={@visit}/>
         <div class="buttons">
           <button
@@ -106,5 +110,6 @@ pub view VisitScreen(party: Party) {
         </div>
       </div>
     </section>
+    <Sidebar visit={@visit} events={@events}/>
   </main>
 }

@@ -75,7 +75,7 @@ fn next_job(visit: Visit, visitor: Visitor, forecast: Forecast) -> Text? {
 
   cue = cue_for(hero, beat)
   if cue.encounter is some(player) and visit.maze.room_of(player) is none {
-    return "{hero.title} needs {player.phrase}. I can choose that below, and then a dark room on the way."
+    return "{hero.title} needs {player.phrase}. I can pick from my company, and then choose a dark room on the way."
   }
 
   "{hero.title} has yet to meet {describe_cue(cue)}. A shifted wall or two might help."

@@ -1,0 +1,48 @@
+import test_tabs { css, open_tab }
+import ../helpers { perform, text_of }
+
+with test_tabs
+
+test "a guest's card ticks off the beats in order, and the diary tells what happened" {
+  tab = open_tab("/?party=coward")
+  tab.click("Diary")
+  expect tab.is_visible("Nothing worth writing down has happened yet.")
+  perform(tab, "bones@C3 poet@B3 walk lion@A4 walk")
+  expect text_of(tab, ".traits b") == "Drawn to the old bones."
+  perform(tab, "walk walk walk walk")
+  expect text_of(tab, ".guest li b") == "✓ Setup | ✓ Test | 3 Witness"
+  expect tab.texts(css(".diary li")) == [
+    "Step 3. Philon counts the bones, and learns exactly what he's afraid of.",
+    "Step 4. Philon meets the poet too soon, and it means nothing yet.",
+    "Step 6. The lion roars on cue. Philon's knees knock, but his feet stay put.",
+  ]
+  expect text_of(tab, "#news").starts_with("The lion roars")
+}
+
+test "a map has ink for the rooms walked, and pencil for what's still remembered" {
+  tab = open_tab("/?party=coward")
+  expect (tab.count(css(".inked")), tab.count(css(".pencilled"))) == (1, 3)
+  perform(tab, "walk walk")
+  expect (tab.count(css(".inked")), tab.count(css(".pencilled"))) == (4, 2)
+}
+
+test "a map stays wrong until its owner sees better, and then they're uneasy" {
+  tab = open_tab("/?party=coward")
+  perform(tab, "bones@C3 lion@B3 walk poet@A4 walk walk walk walk walk C2-C3 walk")
+  new_wall = css(".inked[transform='translate(250 200)']")
+  expect tab.count(new_wall) == 0 and text_of(tab, ".suspicion") == "Suspects nothing"
+  perform(tab, "walk")
+  expect tab.count(new_wall) == 1 and tab.count(css(".query")) == 1
+  expect text_of(tab, ".suspicion") == "Uneasy"
+  expect text_of(tab, "#news")
+    .starts_with("Philon frowns. The map shows a doorway where there's now a wall.")
+}
+
+test "each guest has a map of their own" {
+  tab = open_tab("/?party=legend")
+  expect tab.count(css(".inked")) == 1
+  tab.click("Theseus's map")
+
+  // There is one wall at the entrance, one at B4, and two at each of the five rooms after that.
+  expect tab.count(css(".inked")) == 12
+}
