@@ -1,13 +1,19 @@
 import router
 import widgets/tooltips
 import ./rules/parties { Party }
+import ./saved
+import ./views/letters_screen { LettersScreen }
 import ./views/visit_screen { VisitScreen }
 
 view Page() {
   live party = Party.from_name(router.query("party") else "") else :coward
 
   <div class="app dark">
-    <VisitScreen party={@party} key={@party}/>
+    if router.query("letters") is not none and saved.book.visit(@party).is_over() {
+      <LettersScreen party={@party} visit={saved.book.visit(@party)}/>
+    } else {
+      <VisitScreen party={@party} key={@party}/>
+    }
     <tooltips.Tooltips delay={700ms}/>
   </div>
 }

@@ -10,6 +10,7 @@ import ../saved
 import ../words/advice { advice, excuse }
 import ../words/tales { news }
 import ./board { Board }
+import ./links { letters_link }
 import ./sidebar { Sidebar }
 import ./toolbar { Gauges, Legend, Tray }
 
@@ -104,9 +105,15 @@ pub view VisitScreen(party: Party) {
           >
             <Icon name={icons.undo_2}/>
           </button>
-          <button class="primary" disabled={@visit.is_over()} on.click={play(:walk)}>
-            <Icon name={icons.footprints}/>"Let them walk"
-          </button>
+          if @visit.is_over() {
+            <a class="button primary" href={letters_link(party)}>
+              <Icon name={icons.mail}/>"Read the letters"
+            </a>
+          } else {
+            <button class="primary" on.click={play(:walk)}>
+              <Icon name={icons.footprints}/>"Let them walk"
+            </button>
+          }
         </div>
       </div>
     </section>

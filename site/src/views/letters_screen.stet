@@ -1,0 +1,72 @@
+// The end of a visit: its laurels, and the letters that the guests send home.
+import router
+import ../art/laurel { Wreath }
+import ../art/portraits { PortraitIcon }
+import ../rules/parties { Party }
+import ../rules/score { Laurel, has_earned, par }
+import ../rules/visit { Visit }
+import ../rules/visitor { Visitor }
+import ../saved
+import ../words/letters { letter_from }
+import ../words/tales { billing_of }
+import ./links { visit_link }
+import ./sketch_map { SketchMap }
+
+pub view LettersScreen(party: Party, visit: Visit) {
+  fn try_again() {
+    router.push(visit_link(party))
+    saved.start_over(party)
+  }
+
+  <main class="post">
+    <title>"Letters home · The Minotaur Entertains"</title>
+    <header>
+      <p>"{billing_of(party).numeral}. {billing_of(party).title}"</p>
+      <h1>"Letters home"</h1>
+    </header>
+    <ul class="laurels">
+      for laurel in Laurel.all {
+        is_earned = has_earned(visit, laurel)
+        <li class.earned={is_earned}>
+          <Wreath is_earned={is_earned}/>
+          if not is_earned { <span class="sr-only">"Not earned: "</span> }
+          {laurel.title}
+        </li>
+      }
+    </ul>
+    <p id="effort">
+      "You used {visit.labours_spent().with_noun("labour", "labours")}. A perfect visit can be had with {par(party)}."
+    </p>
+    <div class="letters">
+      for visitor in visit.visitors key visitor.hero() {
+        <LetterSheet visitor={visitor} visit={visit}/>
+      }
+    </div>
+    <nav>
+      <a class="button" href={visit_link(party)}>"Back to the labyrinth"</a>
+      <button on.click={try_again()}>"Try again"</button>
+      if Party.all.get(Int(party) + 1) is some(next) {
+        <a class="button primary" href={visit_link(next)}>"Next: {billing_of(next).title}"</a>
+      }
+    </nav>
+  </main>
+}
+
+view LetterSheet(visitor: Visitor, visit: Visit) {
+  live letter = letter_from(visitor)
+
+  <article class="letter" aria-label="{visitor.hero().title}'s letter">
+    <div class="enclosure">
+      <SketchMap visitor={visitor} maze={visit.maze} step={visitor.story.scenes.size - 1}/>
+    </div>
+    <p>{@letter.greeting}</p>
+    for i, paragraph in @letter.paragraphs key i { <p>{paragraph}</p> }
+    <p class="signature">
+      <PortraitIcon hero={visitor.hero()}/>
+      <span><b>"{visitor.hero().title}, "</b>{@letter.epithet}</span>
+    </p>
+    <p class="postscript" class.suspicious={visitor.mind.suspicion() != :at_ease}>
+      "P.S. {@letter.postscript}"
+    </p>
+  </article>
+}

@@ -1,0 +1,42 @@
+import test_tabs { css, open_tab }
+import ../helpers { has_label, perform, text_of }
+import ../rules/notation
+import ../rules/score { model_answer }
+
+with test_tabs
+
+test "every party can be played by clicks to three laurels" {
+  party = each(Party.all)
+  tab = open_tab("/?party={party.name}")
+  perform(tab, notation.write(model_answer(party)))
+  tab.click("Read the letters")
+  expect text_of(tab, "li.earned") == "Every story told | Nobody suspected | Home by lamplight"
+  expect tab.count(css(".letter")) == [1, 1, 2, 2, 2, 3][Int(party)]
+  expect tab.count(css("nav .primary")) == if party == :legend { 0 } else { 1 }
+}
+
+test "a doubt costs a laurel, and shows in the letter" {
+  tab = open_tab("/?party=coward")
+  perform(tab, "bones@C3 lion@B3 walk poet@A4 walk walk walk walk walk C2-C3 walk walk")
+  tab.click("Read the letters")
+  expect text_of(tab, "li.earned") == "Every story told | Home by lamplight"
+  expect text_of(tab, "#effort") == "You used 4 labours. A perfect visit can be had with 3."
+  expect text_of(tab, ".signature") == "Philon, who stood his ground"
+  expect text_of(tab, ".suspicious").starts_with("P.S. One odd thing.")
+  tab.click("Next: The Undefeated")
+  expect has_label(tab, "Kallisto in A3")
+}
+
+test "there are no letters until a visit is over, nor after it's started again" {
+  tab = open_tab("/?party=coward&letters=open")
+  expect tab.count(css(".letter")) == 0
+  tab.visit("/?party=coward")
+  perform(tab, "walk walk walk walk")
+  tab.click("Read the letters")
+  expect text_of(tab, ".signature") == "Philon, who is still afraid"
+    and tab.count(css("li.earned")) == 0
+  tab.click("Try again")
+  expect has_label(tab, "Philon in A2")
+  tab.back()
+  expect tab.count(css(".letter")) == 0
+}

@@ -1,0 +1,64 @@
+// Puts together a visitor's letter home, from what really happened to them.
+import ../rules/heroes { Beat }
+import ../rules/mind { Doubt }
+import ../rules/story { Story }
+import ../rules/visitor { Visitor }
+import ./tales { noun, subject_of }
+import ./voices { Voice, recollection_of, voice_of }
+
+pub data Letter { greeting: Str, paragraphs: List<Text>, epithet: Str, postscript: Text }
+
+pub fn letter_from(visitor: Visitor) -> Letter {
+  voice = voice_of(visitor.hero())
+  has_turned = visitor.story.has_turned()
+  var paragraphs: List<Text> = [([Text(voice.opening)] + adventures(visitor.story)).join(" ")]
+  if not visitor.is_home {
+    paragraphs.push(
+      "In the end the lamp went out, and someone with a large, gentle hand led me to the door."
+    )
+  }
+
+  paragraphs.push(if has_turned { voice.changed } else { voice.unchanged })
+  Letter {
+    greeting: voice.greeting,
+    paragraphs,
+    epithet: if has_turned { voice.became } else { voice.remained },
+    postscript: postscript(visitor, voice),
+  }
+}
+
+// A sentence for each beat that played, and for one that only ever came too soon.
+fn adventures(story: Story) -> List<Text> {
+  var sentences = List<Text>()
+  for beat in Beat.all {
+    if story.step_of(beat) is not none {
+      sentences.push(recollection_of(story.hero, beat))
+    } else if any step in 0..story.scenes.size { story.spoiled_at(step) == beat } {
+      sentences.push(
+        "I did come across {subject_of(story.hero, beat)}, but at the time it meant nothing to me."
+      )
+    }
+  }
+
+  if story.next_beat() == :witness {
+    sentences.push("But there was nobody to know of it, and I've decided that it didn't happen.")
+  }
+
+  if sentences.is_empty() { sentences.push("It was mostly corridors.") }
+  sentences
+}
+
+fn postscript(visitor: Visitor, voice: Voice) -> Text {
+  oddities = visitor.mind.doubts[..min(2, visitor.mind.doubts.size)].map(oddity).join(" ")
+  match visitor.mind.suspicion() {
+    :at_ease if visitor.story.has_turned() => voice.innocent
+    :at_ease => "It's only a heap of old stones. I can't think why people talk about it."
+    :uneasy => "One odd thing. {oddities} It may have been the light."
+    :certain => "{oddities} {voice.accusing}"
+  }
+}
+
+fn oddity(doubt: Doubt) -> Text {
+  source = if doubt.was_inked { "My map showed" } else { "I clearly remembered" }
+  "{source} {noun(doubt.believed)} where I found {noun(doubt.found)}."
+}

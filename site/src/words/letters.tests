@@ -1,0 +1,53 @@
+import ../rules/notation
+import ../rules/parties { Party }
+import ../rules/score { model_answer }
+
+fn philons_letter(moves: Str) -> Letter {
+  letter_from(Party.coward.arrive().after(notation.read(moves + " walk".repeat(16))).visitors[0])
+}
+
+const whole_story = "bones@C3 lion@B3 walk poet@A4 walk walk walk walk walk "
+
+test "after a perfect visit, every letter tells the whole story and suspects nothing" {
+  party = each(Party.all)
+  for visitor in party.arrive().after(model_answer(party)).visitors {
+    (letter, voice) = (letter_from(visitor), voice_of(visitor.hero()))
+    expect Beat.all.all(
+      beat => letter.paragraphs[0].contains(recollection_of(visitor.hero(), beat))
+    )
+    expect letter.paragraphs[1..] == [voice.changed]
+    expect (letter.epithet, letter.postscript[..]) == (voice.became, voice.innocent)
+  }
+}
+
+test "a visit in which nothing happens changes nobody" {
+  letter = philons_letter("")
+  expect letter.paragraphs[0].ends_with("so fast. It was mostly corridors.")
+  expect letter.epithet == "who is still afraid"
+}
+
+test "encounters in the wrong order are mentioned, but change nobody" {
+  letter = philons_letter("lion@C3 bones@B3")
+  expect letter.paragraphs[0].ends_with(
+    "I did come across the lion, but at the time it meant nothing to me."
+  )
+  expect letter.epithet == "who is still afraid"
+}
+
+test "the postscript names what was noticed" {
+  expect philons_letter(whole_story + "C2-C3").postscript
+    == "One odd thing. My map showed a doorway where I found a wall. It may have been the light."
+  expect philons_letter(whole_story + "C2-D2 B2-C2").postscript
+    .ends_with("even the fright was laid on for me.")
+}
+
+test "a guest who is left in the dark says so" {
+  letter = philons_letter("C3-C4 B4-C4 walk C4-D4")
+  expect letter.paragraphs[1].starts_with("In the end the lamp went out")
+}
+
+test "a test with no witness changes nobody" {
+  letter = philons_letter("bones@C3 lion@B3")
+  expect letter.paragraphs[0].ends_with("I've decided that it didn't happen.")
+  expect letter.epithet == "who is still afraid"
+}
