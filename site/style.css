@@ -26,7 +26,8 @@
   --clay: var(--panel);
 }
 
-body, .app { background: var(--glaze); color: var(--cream) }
+html, body, .app { background: var(--glaze); color: var(--cream) }
+.app { min-height: 100dvh }
 .app .primary:is(button, .button) { background: var(--terracotta); color: var(--glaze); font-weight: 700 }
 .app .primary:is(button, .button):hover:not(:disabled) { background: #f09a5c }
 

@@ -1,18 +1,25 @@
+// Chooses the screen that the address asks for.
 import router
 import widgets/tooltips
 import ./rules/parties { Party }
 import ./saved
+import ./views/cover { Cover }
 import ./views/letters_screen { LettersScreen }
 import ./views/visit_screen { VisitScreen }
 
 view Page() {
-  live party = Party.from_name(router.query("party") else "") else :coward
+  live party = Party.from_name(router.query("party") else "")
 
   <div class="app dark">
-    if router.query("letters") is not none and saved.book.visit(@party).is_over() {
-      <LettersScreen party={@party} visit={saved.book.visit(@party)}/>
-    } else {
-      <VisitScreen party={@party} key={@party}/>
+    match @party {
+      none => <Cover/>
+      some(party)
+        if router.query("letters") is not none
+          and saved.book.visit(party).is_over() => <LettersScreen
+            party={party}
+            visit={saved.book.visit(party)}
+          />
+      some(party) => <VisitScreen party={party} key={party}/>
     }
     <tooltips.Tooltips delay={700ms}/>
   </div>

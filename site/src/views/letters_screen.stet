@@ -9,7 +9,7 @@ import ../rules/visitor { Visitor }
 import ../saved
 import ../words/letters { letter_from }
 import ../words/tales { billing_of }
-import ./links { visit_link }
+import ./links { cover_link, visit_link }
 import ./sketch_map { SketchMap }
 
 pub view LettersScreen(party: Party, visit: Visit) {
@@ -43,6 +43,7 @@ pub view LettersScreen(party: Party, visit: Visit) {
       }
     </div>
     <nav>
+      <a class="button" href={cover_link()}>"Guest book"</a>
       <a class="button" href={visit_link(party)}>"Back to the labyrinth"</a>
       <button on.click={try_again()}>"Try again"</button>
       if Party.all.get(Int(party) + 1) is some(next) {

@@ -1,7 +1,7 @@
 .visit {
   display: grid;
-  grid-template-columns: minmax(0, 1fr) 22rem;
-  gap: 1.25rem;
+  grid-template: "stage header" auto "stage side" minmax(0, 1fr) / minmax(0, 1fr) 22rem;
+  gap: 0.4rem 1.25rem;
   height: 100dvh;
   min-height: 36rem;
   max-width: 96rem;
@@ -9,7 +9,10 @@
   padding: 0.75rem 1.25rem;
 }
 
-.stage { display: grid; grid-template: auto minmax(0, 1fr) auto / minmax(0, 1fr); gap: 0.4rem; min-height: 0 }
+header { display: flex; grid-area: header; align-items: center; gap: 0.1rem }
+h1 { flex: 1; margin: 0; color: var(--terracotta); font-size: 1.05rem; line-height: 1.1 }
+
+.stage { display: grid; grid-area: stage; grid-template: auto minmax(0, 1fr) auto / minmax(0, 1fr); gap: 0.4rem; min-height: 0 }
 
 .host {
   --size: 3.4rem;

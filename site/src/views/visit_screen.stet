@@ -8,9 +8,9 @@ import ../rules/parties { Party }
 import ../rules/visit { Move }
 import ../saved
 import ../words/advice { advice, excuse }
-import ../words/tales { news }
+import ../words/tales { billing_of, news }
 import ./board { Board }
-import ./links { letters_link }
+import ./links { cover_link, letters_link }
 import ./sidebar { Sidebar }
 import ./toolbar { Gauges, Legend, Tray }
 
@@ -68,6 +68,18 @@ pub view VisitScreen(party: Party) {
   }
 
   <main class="visit">
+    <title>"{billing_of(party).title} · The Minotaur Entertains"</title>
+    <header>
+      <a
+        class="button ghost icon"
+        href={cover_link()}
+        aria-label="Guest book"
+        data-tip="Guest book"
+      >
+        <Icon name={icons.arrow_left}/>
+      </a>
+      <h1>"{billing_of(party).numeral}. {billing_of(party).title}"</h1>
+    </header>
     <section class="stage">
       <div class="host">
         <EmblemIcon encounter={:host}/>
