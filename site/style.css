@@ -5,6 +5,8 @@
 /* The page is a Greek pot: black glaze, orange clay, and a little added white. */
 :root {
   color-scheme: dark;
+  --background: var(--glaze);
+  --foreground: var(--cream);
   --font-sans: "Iowan Old Style", "Palatino Linotype", Palatino, "Book Antiqua", Georgia, "Liberation Serif", serif;
   --font-heading: var(--font-sans);
   --font-size: 17px;
@@ -26,10 +28,9 @@
   --clay: var(--panel);
 }
 
-html, body, .app { background: var(--glaze); color: var(--cream) }
-.app { min-height: 100dvh }
-.app .primary:is(button, .button) { background: var(--terracotta); color: var(--glaze); font-weight: 700 }
-.app .primary:is(button, .button):hover:not(:disabled) { background: #f09a5c }
+html, body { background: var(--glaze); color: var(--cream) }
+.primary:is(button, .button) { background: var(--terracotta); color: var(--glaze); font-weight: 700 }
+.primary:is(button, .button):hover:not(:disabled) { background: #f09a5c }
 
 /* The brushes that the drawings are made with. */
 .painted { fill: var(--paint); stroke-linecap: round; stroke-linejoin: round }

@@ -10,17 +10,14 @@ import ./views/visit_screen { VisitScreen }
 view Page() {
   live party = Party.from_name(router.query("party") else "")
 
-  <div class="app dark">
-    match @party {
-      none => <Cover/>
-      some(party)
-        if router.query("letters") is not none
-          and saved.book.visit(party).is_over() => <LettersScreen
-            party={party}
-            visit={saved.book.visit(party)}
-          />
-      some(party) => <VisitScreen party={party} key={party}/>
-    }
-    <tooltips.Tooltips delay={700ms}/>
-  </div>
+  match @party {
+    none => <Cover/>
+    some(party)
+      if router.query("letters") is not none and saved.book.visit(party).is_over() => <LettersScreen
+        party={party}
+        visit={saved.book.visit(party)}
+      />
+    some(party) => <VisitScreen party={party} key={party}/>
+  }
+  <tooltips.Tooltips delay={700ms}/>
 }

@@ -55,3 +55,5 @@
   .gate:not(.in-sight):hover .groove { stroke-width: 8; opacity: 0.9 }
   .placing .free:not(.in-sight):hover .target { fill: #f4c55c40 }
 }
+
+.board :is(.room, .gate)[role]:focus-visible .target { stroke: #fff; stroke-width: 3; stroke-opacity: 1 }

@@ -7,12 +7,32 @@ import ../rules/grid { Passage, Room, Spot }
 import ../rules/maze { Maze }
 import ../rules/visit { Visit }
 import ../words/spots { describe, label_of }
+import ./cursor { direction_of, id_of, next_spot }
 import ./geometry { center, placement, room_size, view_box }
 import ./pieces { Lamps, Omens, Tokens, Trails }
 
 // While the host `is_placing` a player, only the rooms take clicks.
 pub view Board(visit: Visit, forecast: Forecast, is_placing: Bool, on.choose: Spot) {
   live spots = visit.maze.spots()
+
+  // The one spot that the Tab key stops at.
+  var cursor = Spot.room(visit.maze.entrance)
+
+  fn choose(spot: Spot) {
+    @cursor = spot
+    on.choose(spot)
+  }
+
+  fn press(spot: Spot, event: KeyEvent) {
+    if event.key is "Enter" | " " {
+      choose(spot)
+    } else {
+      @cursor = next_spot(visit.maze, spot, direction_of(event.key) else return)
+      Window.focus(id_of(@cursor))
+    }
+
+    event.prevent_default()
+  }
 
   <svg
     class="board"
@@ -24,14 +44,26 @@ pub view Board(visit: Visit, forecast: Forecast, is_placing: Bool, on.choose: Sp
     <Defs/>
     for spot in @spots key spot {
       if spot is :room(room) {
-        <Floor visit={visit} room={room} on.choose={on.choose(spot)}/>
+        <Floor
+          visit={visit}
+          room={room}
+          tabindex={if spot == @cursor { 0 } else { -1 }}
+          on.click={choose(spot)}
+          on.keydown={press(spot, event)}
+        />
       }
     }
     <Lamps visit={visit}/>
     <Trails trails={forecast.trails}/>
     for spot in @spots key spot {
       if spot is :passage(passage) {
-        <Gate visit={visit} passage={passage} on.choose={on.choose(spot)}/>
+        <Gate
+          visit={visit}
+          passage={passage}
+          tabindex={if spot == @cursor { 0 } else { -1 }}
+          on.click={choose(spot)}
+          on.keydown={press(spot, event)}
+        />
       }
     }
     for room, encounter in visit.maze.encounters key (room, encounter) {
@@ -62,7 +94,7 @@ table class_of(exposure: Exposure) -> Literal {
   :unknown          => "unknown"
 }
 
-view Floor(visit: Visit, room: Room, on.choose) {
+view Floor(visit: Visit, room: Room, ...g) {
   live spot = Spot.room(room)
   live exposure = exposure_of(visit, @spot)
 
@@ -71,10 +103,11 @@ view Floor(visit: Visit, room: Room, on.choose) {
     class.free={visit.maze.look(@spot) == :empty and room != visit.maze.exit}
     class.has-player={visit.maze.look(@spot) is :holds(encounter) and not encounter.is_landmark}
     transform={center(room).translation()}
+    id={id_of(@spot)}
     role="button"
     aria-label={label_of(visit.maze, @spot)}
     data-tip={describe(@exposure)}
-    on.click={on.choose()}
+    ...
   >
     <rect class="floor" x="-50" y="-50" width="100" height="100"/>
     <rect fill="url(#flagstones)" x="-50" y="-50" width="100" height="100"/>
@@ -110,7 +143,7 @@ view Daylight() {
 }
 
 // A slab of wall, which sinks into its groove to leave a doorway.
-view Gate(visit: Visit, passage: Passage, on.choose) {
+view Gate(visit: Visit, passage: Passage, ...g) {
   live spot = Spot.passage(passage)
   live exposure = exposure_of(visit, @spot)
 
@@ -118,10 +151,11 @@ view Gate(visit: Visit, passage: Passage, on.choose) {
     class="gate {class_of(@exposure)}"
     class.shut={visit.maze.look(@spot) == :wall}
     transform={placement(passage)}
+    id={id_of(@spot)}
     role="button"
     aria-label={label_of(visit.maze, @spot)}
     data-tip={describe(@exposure)}
-    on.click={on.choose()}
+    ...
   >
     <path class="target" d="M-44 0 L-24 -22 H24 L44 0 L24 22 H-24z"/>
     <path class="groove" d="M-36 0 H36"/>

@@ -1,0 +1,21 @@
+// The keys that work during a visit.
+import widgets/shortcuts { Command }
+import ../rules/encounters { Encounter }
+import ../rules/visit { Visit }
+
+pub type Order = walk | undo | pick(Encounter) | put_down | help
+
+pub fn commands_for(visit: Visit) -> List<Command<Order>> {
+  var commands: List<Command<Order>> = [
+    Command { id: :walk, label: "Let them walk", keys: "w" },
+    Command { id: :undo, label: "Undo", keys: "z" },
+  ]
+
+  for i, player in visit.company {
+    commands.push(Command { id: :pick(player), label: "Pick up {player.phrase}", keys: "{i + 1}" })
+  }
+
+  commands.push(Command { id: :put_down, label: "Put down", keys: "escape" })
+  commands.push(Command { id: :help, label: "How to entertain", keys: "?" })
+  commands
+}

@@ -1,0 +1,59 @@
+// The rules of the house.
+import widgets/dialog
+import widgets/shortcuts { Command }
+import ../rules/events { foresight }
+import ../rules/visit { labours_per_step }
+import ../rules/visitor { steps_of_solitude }
+import ./commands { Order }
+
+pub view Help(commands: [Command<Order>], on.close) {
+  <dialog.Dialog class="help" aria-label="How to entertain" on.close={on.close()}>
+    <h2 tabindex="-1" autofocus>"How to entertain"</h2>
+    <div class="sections">
+      <section>
+        <h3>"Your part"</h3>
+        <p>
+          "Click a wall to open it, or a doorway to wall it up. Pick one of your company, and click a room "
+          "to put them there. You have {labours_per_step} labours for each step that your guests take."
+        </p>
+        <h3>"The rules of the house"</h3>
+        <ol>
+          <li>
+            <b>"Nothing changes in sight. "</b>
+            "A lamp shines down every straight corridor, and shows all four sides of each room there."
+          </li>
+          <li>
+            <b>"Only a contradiction is suspicious. "</b>
+            "Guests map the sides of each room they enter. Whatever else they see, they remember for a few steps. "
+            "Finding one thing changed makes them uneasy, and two make them certain."
+          </li>
+          <li>
+            <b>"Setup, test, witness. "</b>
+            "A turning point counts only in that order. What's met too soon has to be met again."
+          </li>
+        </ol>
+        <h3>"Reading the floor"</h3>
+        <p>
+          "The dots foretell the next {foresight} steps. Along them, 1, 2 and 3 are a story's beats, × is one that comes too soon, "
+          "and ? is a doubt. A number in a brown room counts down until it's forgotten. A red outline marks what no longer matches a map or a memory."
+        </p>
+      </section>
+      <section>
+        <h3>"Where guests go"</h3>
+        <ol>
+          <li>"To a lost friend, if they see one."</li>
+          <li>"To anything new that they see."</li>
+          <li>"To the exit, if they see it."</li>
+          <li>"To the nearest room they haven't walked, with habit to settle a fork."</li>
+        </ol>
+        <p>
+          "Friends follow the first of them on your list. One who goes off alone keeps away for {steps_of_solitude} steps."
+        </p>
+        <h3>"Keys"</h3>
+        <p>"In the labyrinth, move with the arrows and choose with Enter."</p>
+        <shortcuts.Sheet commands={commands}/>
+      </section>
+    </div>
+    <button class="primary" on.click={on.close()}>"Back to my guests"</button>
+  </dialog.Dialog>
+}
