@@ -1,42 +1,85 @@
 // The state of the visit that's on the screen, and what the host's clicks and keys do to it.
 import ./rules/encounters { Encounter }
-import ./rules/events { Forecast, events_of }
+import ./rules/events { Forecast, events_of, foresight }
 import ./rules/grid { Room, Spot }
 import ./rules/parties { Party }
+import ./rules/score { model_answer }
 import ./rules/visit { Move }
 import ./saved
-import ./words/advice { excuse }
+import ./words/advice { advice, excuse }
+
+const hurried_step = 400ms
+const rehearsed_move = 900ms
 
 pub helper hosting(party: Party) {
   // The player that the host has picked up, and why his last click did nothing.
   pub var held: Encounter? = none
   pub var complaint: Text? = none
 
-  pub live moves = saved.book.moves(party)
+  // A rehearsal shows this many moves of the model answer in place of the host's own, which it
+  // leaves as they were.
+  var rehearsed: Int? = none
+  pub live is_rehearsing = @rehearsed is not none
+
+  pub live moves: List<Move> = if @rehearsed is some(count) {
+    model_answer(party)[..count]
+  } else {
+    saved.book.moves(party)
+  }
+
   pub live visit = party.arrive().after(@moves)
   pub live forecast = Forecast.of(@visit)
   pub live events = events_of(@visit)
+  pub live is_hurrying = walk_until_news.running
 
-  pub fn empty_hands() {
-    @held = none
-    @complaint = none
+  pub live remark: Text = if @is_rehearsing {
+    "This is only a rehearsal. The real visit is just as I left it."
+  } else {
+    @complaint else advice(@visit, @forecast, @held)
   }
 
-  pub fn play(move: Move) {
-    if saved.play(party, move) is some(refusal) {
-      @complaint = excuse(refusal)
-    } else {
-      empty_hands()
+  task rehearse {
+    run while @is_rehearsing
+
+    for count in 1..=model_answer(party).size {
+      await sleep(rehearsed_move)
+      @rehearsed = count
     }
   }
 
-  pub fn pick(player: Encounter) {
-    if @visit.is_over() { return }
-    @held = if @held == player { none } else { player }
+  action walk_until_news() {
+    skip if running
+
+    known = @events.size
+    for _ in 0..foresight {
+      if saved.play(party, :walk) is not none or @events.size != known { return }
+      await sleep(hurried_step)
+    }
+  }
+
+  // Puts down what's in hand, and stops whatever is going on by itself.
+  pub fn settle() {
+    walk_until_news.stop()
+    @held = none
     @complaint = none
+    @rehearsed = none
+  }
+
+  pub fn play(move: Move) {
+    if @is_rehearsing { return }
+    walk_until_news.stop()
+    if saved.play(party, move) is some(refusal) { @complaint = excuse(refusal) } else { settle() }
+  }
+
+  pub fn pick(player: Encounter) {
+    if @is_rehearsing or @visit.is_over() { return }
+    was_held = @held == player
+    settle()
+    if not was_held { @held = player }
   }
 
   pub fn choose(spot: Spot) {
+    if @is_rehearsing { return }
     match spot {
       :passage(passage) => play(:change(:shift(passage)))
       :room(room) => choose_room(room)
@@ -56,8 +99,27 @@ pub helper hosting(party: Party) {
     }
   }
 
+  pub fn toggle_hurry() {
+    if @is_rehearsing { return }
+    was_hurrying = @is_hurrying
+    settle()
+    if not was_hurrying { walk_until_news() }
+  }
+
+  pub fn toggle_rehearsal() {
+    was_rehearsing = @is_rehearsing
+    settle()
+    if not was_rehearsing { @rehearsed = 0 }
+  }
+
   pub fn undo() {
-    empty_hands()
+    if @is_rehearsing { return }
+    settle()
     saved.undo(party)
+  }
+
+  pub fn start_over() {
+    settle()
+    saved.start_over(party)
   }
 }

@@ -3,11 +3,12 @@ import widgets/shortcuts { Command }
 import ../rules/encounters { Encounter }
 import ../rules/visit { Visit }
 
-pub type Order = walk | undo | pick(Encounter) | put_down | help
+pub type Order = walk | hurry | undo | pick(Encounter) | settle | help
 
 pub fn commands_for(visit: Visit) -> List<Command<Order>> {
   var commands: List<Command<Order>> = [
     Command { id: :walk, label: "Let them walk", keys: "w" },
+    Command { id: :hurry, label: "Walk on until something happens", keys: "f" },
     Command { id: :undo, label: "Undo", keys: "z" },
   ]
 
@@ -15,7 +16,7 @@ pub fn commands_for(visit: Visit) -> List<Command<Order>> {
     commands.push(Command { id: :pick(player), label: "Pick up {player.phrase}", keys: "{i + 1}" })
   }
 
-  commands.push(Command { id: :put_down, label: "Put down", keys: "escape" })
+  commands.push(Command { id: :settle, label: "Put down, or stop", keys: "escape" })
   commands.push(Command { id: :help, label: "How to entertain", keys: "?" })
   commands
 }

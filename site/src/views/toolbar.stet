@@ -5,7 +5,13 @@ import ../rules/encounters { Encounter }
 import ../rules/visit { Visit, labours_per_step }
 
 // The company of players, each of which can be picked up and put in a room.
-pub view Tray(visit: Visit, held: Encounter?, on.pick: Encounter, on.send_off: Encounter) {
+pub view Tray(
+  visit: Visit,
+  held: Encounter?,
+  is_locked: Bool,
+  on.pick: Encounter,
+  on.send_off: Encounter,
+) {
   <div class="tray" role="group" aria-label="Your company">
     <h2>"Company"</h2>
     for player in visit.company {
@@ -15,7 +21,7 @@ pub view Tray(visit: Visit, held: Encounter?, on.pick: Encounter, on.send_off: E
         class.on-stage={room is not none}
         aria-label={player.title}
         aria-pressed={held == player}
-        disabled={visit.is_over()}
+        disabled={is_locked}
         on.click={on.pick(player)}
       >
         <EmblemIcon encounter={player}/>

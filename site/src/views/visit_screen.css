@@ -37,4 +37,5 @@ h1 { flex: 1; margin: 0; color: var(--terracotta); font-size: 1.05rem; line-heig
 .controls > :global(:first-child) { margin-right: auto }
 .buttons { display: flex; gap: 0.4rem }
 .buttons > * { min-height: 2.7rem }
-.buttons .icon { width: 2.7rem }
+.buttons .icon { width: 2.7rem; border: 1px solid var(--edge) }
+.buttons .primary { min-width: 10.2rem }

@@ -1,10 +1,10 @@
 // The screen on which a party is entertained.
 import icons { Icon }
+import widgets/dialog
 import widgets/shortcuts
 import ../art/emblems { EmblemIcon }
 import ../hosting { hosting }
 import ../rules/parties { Party }
-import ../words/advice { advice }
 import ../words/tales { billing_of, news }
 import ./board { Board }
 import ./commands { Order, commands_for }
@@ -16,16 +16,32 @@ import ./toolbar { Gauges, Legend, Tray }
 pub view VisitScreen(party: Party) {
   live host = hosting(party)
   live commands = commands_for(@host.visit)
+  live billing = billing_of(party)
+  live can_undo = not @host.is_rehearsing and not @host.moves.is_empty()
   var listener = shortcuts.Listener()
   var is_reading_help = false
 
   fn obey(order: Order) {
     match order {
       :walk => @host.play(:walk)
+      :hurry => @host.toggle_hurry()
       :undo => @host.undo()
       :pick(player) => @host.pick(player)
-      :put_down => @host.empty_hands()
-      :help => @is_reading_help = true
+      :settle => @host.settle()
+      :help => {
+        @host.settle()
+        @is_reading_help = true
+      }
+    }
+  }
+
+  action ask_to_start_over() {
+    skip if running
+
+    @host.settle()
+    detail = "Your laurels stay in the guest book."
+    if await dialog.confirm("Start this visit again?", detail: detail, accept: "Start again") {
+      @host.start_over()
     }
   }
 
@@ -33,7 +49,7 @@ pub view VisitScreen(party: Party) {
     class="visit"
     on.keydown={if @listener.press(event, @commands) is some(order) { obey(order) }}
   >
-    <title>"{billing_of(party).title} · The Minotaur Entertains"</title>
+    <title>"{@billing.title} · The Minotaur Entertains"</title>
     <header>
       <a
         class="button ghost icon"
@@ -43,31 +59,32 @@ pub view VisitScreen(party: Party) {
       >
         <Icon name={icons.arrow_left}/>
       </a>
-      <h1>"{billing_of(party).numeral}. {billing_of(party).title}"</h1>
-      <button
-        class="ghost icon"
-        aria-label="How to entertain"
-        data-tip="How to entertain"
-        data-tip-keys="?"
-        on.click={obey(:help)}
-      >
-        <Icon name={icons.circle_question_mark}/>
-      </button>
+      <h1>"{@billing.numeral}. {@billing.title}"</h1>
+      <Tool
+        label="Start over"
+        icon={icons.rotate_ccw}
+        disabled={not @can_undo}
+        on.click={ask_to_start_over()}
+      />
+      <Tool
+        label="Watch a solution"
+        icon={icons.lightbulb}
+        aria-pressed={@host.is_rehearsing}
+        on.click={@host.toggle_rehearsal()}
+      />
+      <Tool label="How to entertain" icon={icons.circle_question_mark} on.click={obey(:help)}/>
     </header>
     <section class="stage">
-      <div class="host">
-        <EmblemIcon encounter={:host}/>
-        <div role="status">
-          <p id="news">{news(party, @host.events)}</p>
-          <p id="advice" class.complaint={@host.complaint is not none}>
-            {@host.complaint else advice(@host.visit, @host.forecast, @host.held)}
-          </p>
-        </div>
-      </div>
+      <Speech
+        news={news(party, @host.events)}
+        remark={@host.remark}
+        is_complaint={@host.complaint is not none}
+      />
       <div class="labyrinth">
         <Tray
           visit={@host.visit}
           held={@host.held}
+          is_locked={@host.is_rehearsing or @host.visit.is_over()}
           on.pick={@host.pick(value)}
           on.send_off={@host.play(:change(:send_off(value)))}
         />
@@ -82,27 +99,22 @@ pub view VisitScreen(party: Party) {
         <Legend/>
         <Gauges visit={@host.visit}/>
         <div class="buttons">
-          <button
-            class="icon"
-            aria-label="Undo"
-            data-tip="Undo"
-            data-tip-keys="Z"
-            disabled={@host.moves.is_empty()}
-            on.click={@host.undo()}
-          >
-            <Icon name={icons.undo_2}/>
-          </button>
-          if @host.visit.is_over() {
+          <Tool label="Undo" icon={icons.undo_2} disabled={not @can_undo} on.click={obey(:undo)}/>
+          <Tool
+            label="Walk on until something happens"
+            icon={if @host.is_hurrying { icons.pause } else { icons.fast_forward }}
+            aria-pressed={@host.is_hurrying}
+            disabled={@host.is_rehearsing or @host.visit.is_over()}
+            on.click={obey(:hurry)}
+          />
+          if @host.is_rehearsing {
+            <button class="primary" on.click={obey(:settle)}>"Stop watching"</button>
+          } else if @host.visit.is_over() {
             <a class="button primary" href={letters_link(party)}>
               <Icon name={icons.mail}/>"Read the letters"
             </a>
           } else {
-            <button
-              class="primary"
-              data-tip="One step"
-              data-tip-keys="W"
-              on.click={@host.play(:walk)}
-            >
+            <button class="primary" on.click={obey(:walk)}>
               <Icon name={icons.footprints}/>"Let them walk"
             </button>
           }
@@ -113,5 +125,20 @@ pub view VisitScreen(party: Party) {
     if @is_reading_help {
       <Help commands={@commands} on.close={@is_reading_help = false}/>
     }
+    <dialog.ConfirmDialog/>
   </main>
+}
+
+view Tool(label: Str, icon: icons.Drawing, ...button) {
+  <button class="ghost icon" aria-label={label} data-tip={label} ...><Icon name={icon}/></button>
+}
+
+view Speech(news: Str, remark: Str, is_complaint: Bool) {
+  <div class="host">
+    <EmblemIcon encounter={:host}/>
+    <div role="status">
+      <p id="news">{news}</p>
+      <p id="advice" class.complaint={is_complaint}>{remark}</p>
+    </div>
+  </div>
 }

@@ -1,5 +1,5 @@
-import test_tabs { BrowserTab, css, open_tab }
-import ../helpers { has_label, text_of }
+import test_tabs { BrowserTab, css, open_tab, wait }
+import ../helpers { has_label, perform, text_of }
 
 with test_tabs
 
@@ -37,4 +37,55 @@ test "the party stands still while the help is open" {
   tab.press("w")
   tab.click("Back to my guests")
   expect has_label(tab, "Philon in A2") and not tab.is_visible("The rules of the house")
+}
+
+test "walking on stops at the first thing that happens" {
+  tab = open_tab("/?party=coward")
+  perform(tab, "bones@C3 lion@B3")
+  tab.click("Walk on until something happens")
+  wait(10s)
+  expect has_label(tab, "Philon in C3") and text_of(tab, "#oil") == "13 steps"
+}
+
+test "walking on stops when the host does anything else" {
+  tab = open_tab("/?party=champion")
+  tab.press("f")
+  wait(500ms)
+  key = each("f", "escape", "1", "?", "z")
+  tab.press(key)
+  wait(10s)
+  expect text_of(tab, "#oil") == if key == "z" { "21 steps" } else { "20 steps" }
+}
+
+test "a rehearsal plays a solution, and neither touches the real visit nor earns laurels" {
+  tab = open_tab("/?party=coward")
+  perform(tab, "D1-E1 walk")
+  tab.click("Watch a solution")
+  expect has_label(tab, "Philon in A2")
+  press_all(tab, "w z z f 1")
+  perform(tab, "E3-E4")
+  wait(20s)
+  expect text_of(tab, ".guest li b") == "✓ Setup | ✓ Test | ✓ Witness"
+  tab.click("Stop watching")
+  expect has_label(tab, "Philon in B2") and has_label(tab, "Wall between D1 and E1")
+  expect has_label(tab, "Doorway between E3 and E4")
+  tab.click("Guest book")
+  expect tab.count(css(".wreath.earned")) == 0
+}
+
+test "starting over asks first" {
+  tab = open_tab("/?party=coward")
+  expect tab.is_disabled("Start over")
+  perform(tab, "walk")
+  tab.click("Start over")
+  tab.click("Cancel")
+  expect has_label(tab, "Philon in B2")
+  tab.click("Start over")
+  tab.click("Start again")
+  expect has_label(tab, "Philon in A2")
+}
+
+test "random clicks never break the page" {
+  tab = open_tab("/?party={each("coward", "friends", "legend")}")
+  tab.run_random_steps(60)
 }
