@@ -44,3 +44,7 @@ html, body { background: var(--glaze); color: var(--cream) }
 .painted .bare { fill: var(--clay) }
 .painted .edged { stroke: var(--clay); stroke-width: 1.7 }
 .emblem-icon { flex: none; width: var(--size, 2.5rem); height: var(--size, 2.5rem) }
+
+@media (prefers-reduced-motion: reduce) {
+  * { animation: none !important; transition: none !important }
+}

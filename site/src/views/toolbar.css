@@ -51,3 +51,11 @@
   background: var(--swatch);
   vertical-align: middle;
 }
+
+@media (max-width: 62rem) {
+  .tray { flex-direction: row; justify-content: center; align-items: center; gap: 0.3rem; width: auto; padding: 0 }
+  .tray h2 { display: none }
+  .player { --size: 2.1rem; min-width: 3.9rem; padding-inline: 0.15rem; font-size: 0.72rem }
+  .gauges { flex: 1 1 auto; justify-content: center }
+  .gauges div { display: flex; align-items: center; gap: 0.4rem }
+}

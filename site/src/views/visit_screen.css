@@ -39,3 +39,16 @@ h1 { flex: 1; margin: 0; color: var(--terracotta); font-size: 1.05rem; line-heig
 .buttons > * { min-height: 2.7rem }
 .buttons .icon { width: 2.7rem; border: 1px solid var(--edge) }
 .buttons .primary { min-width: 10.2rem }
+
+/* On a narrow screen the page scrolls, and the guests' cards go below the labyrinth. */
+@media (max-width: 62rem) {
+  .visit { grid-template: "header" "stage" "side" / minmax(0, 1fr); height: auto; max-width: 46rem; padding: 0.4rem 0.6rem 1.5rem }
+  .stage { grid-template-rows: none; margin-bottom: 0.5rem }
+  .host { --size: 2.5rem; gap: 0.6rem; min-height: 7.4rem; padding: 0.4rem 0.6rem; font-size: 0.88rem }
+  #advice { font-size: 0.85rem }
+  .labyrinth { display: flex; flex-direction: column-reverse; gap: 0 }
+  .controls { flex-wrap: wrap; justify-content: space-between; gap: 0.5rem }
+  .controls > :global(:first-child) { flex-basis: 100%; order: 1; justify-content: center }
+  .buttons { flex: 1 1 16rem }
+  .buttons .primary { flex: 1 }
+}

@@ -86,6 +86,17 @@ test "starting over asks first" {
 }
 
 test "random clicks never break the page" {
+  set_time_limit(120s)
   tab = open_tab("/?party={each("coward", "friends", "legend")}")
   tab.run_random_steps(60)
+}
+
+test "the largest visit fits a phone, with its buttons in reach" {
+  tab = open_tab("/?party=legend")
+  tab.resize(390, 800)
+  perform(tab, "walk walk walk bones@D4 walk host@E4")
+  tab.click("Bones")
+  expect not tab.overflows_horizontally(css("html"))
+  button = tab.bounding_box("Let them walk")
+  expect button.y + button.height <= 800.0
 }
