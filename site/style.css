@@ -32,6 +32,9 @@ html, body { background: var(--glaze); color: var(--cream) }
 .primary:is(button, .button) { background: var(--terracotta); color: var(--glaze); font-weight: 700 }
 .primary:is(button, .button):hover:not(:disabled) { background: #f09a5c }
 
+/* A tip lies over the labyrinth, so clicks have to go through it. */
+.tip { font-size: 0.85rem; pointer-events: none }
+
 /* The brushes that the drawings are made with. */
 .painted { fill: var(--paint); stroke-linecap: round; stroke-linejoin: round }
 .painted :is(.hair, .brush, .limb, .blob, .beads) { fill: none; stroke: var(--paint) }

@@ -19,5 +19,5 @@ view Page() {
       />
     some(party) => <VisitScreen party={party} key={party}/>
   }
-  <tooltips.Tooltips delay={700ms}/>
+  <tooltips.Tooltips delay={700ms} popup_class="tip"/>
 }

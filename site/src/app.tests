@@ -79,3 +79,34 @@ test "the game goes on when nothing can be saved" {
   perform(tab, "walk walk")
   expect has_label(tab, "Philon in C2")
 }
+
+test "a beginner is shown the doorway to wall up, and then what to place" {
+  tab = open_tab("/?party=coward")
+  expect tab.attribute(css(".nudge"), "transform") == "translate(250 300)"
+  perform(tab, "C3-C4")
+  expect tab.count(css(".nudge")) == 0
+  expect text_of(tab, "#advice").starts_with("Philon needs the old bones.")
+  perform(tab, "bones@C3")
+  expect text_of(tab, "#advice") == "That's all I can manage for now. Let them take a step."
+  perform(tab, "walk")
+  expect text_of(tab, "#advice").starts_with("Philon needs the lion.")
+  perform(tab, "lion@A3 poet@A4 walk walk")
+  expect text_of(tab, "#advice") == "It's all going nicely. Let them take a step."
+  expect tab.count(css(".flourish")) == 1
+  expect text_of(tab, ".omen[data-room=A3]") == "2" and text_of(tab, ".omen[data-room=A4]") == "3"
+}
+
+test "each spot is colored and described by what the guests know of it" {
+  tab = open_tab("/?party=friends")
+  perform(tab, "walk walk")
+  expect tab.attribute(css("#room-0-1.in-sight"), "data-tip") == "Room A2. Ianthe can see it."
+  expect tab.attribute(css("#room-0-0.remembered"), "data-tip")
+    == "Room A1. Melitta will remember it for 3 more steps."
+  expect tab.attribute(css("#passage-0-0-south.in-sight"), "data-tip")
+    == "Wall between A1 and A2. Ianthe can see it."
+  expect tab.attribute(css("#room-4-2.unknown"), "data-tip")
+    == "Room E3, the hearth. Nobody has it in mind."
+  perform(tab, "walk walk")
+  expect tab.attribute(css("#passage-0-0-east.mapped"), "data-tip")
+    == "Doorway between A1 and B1. It's on Ianthe's map for good."
+}

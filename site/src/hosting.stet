@@ -1,12 +1,15 @@
 // The state of the visit that's on the screen, and what the host's clicks and keys do to it.
 import ./rules/encounters { Encounter }
 import ./rules/events { Forecast, events_of, foresight }
-import ./rules/grid { Room, Spot }
+import ./rules/grid { Passage, Room, Spot }
 import ./rules/parties { Party }
 import ./rules/score { model_answer }
 import ./rules/visit { Move }
 import ./saved
 import ./words/advice { advice, excuse }
+
+// The doorway that would let the first guest out too soon.
+const first_doorway = Room { x: 2, y: 2 }.passage(:south)
 
 const hurried_step = 400ms
 const rehearsed_move = 900ms
@@ -31,6 +34,15 @@ pub helper hosting(party: Party) {
   pub live forecast = Forecast.of(@visit)
   pub live events = events_of(@visit)
   pub live is_hurrying = walk_until_news.running
+
+  pub live nudge: Passage? = if party == :coward
+      and @moves.is_empty()
+      and @held is none
+      and not @is_rehearsing {
+    first_doorway
+  } else {
+    none
+  }
 
   pub live remark: Text = if @is_rehearsing {
     "This is only a rehearsal. The real visit is just as I left it."

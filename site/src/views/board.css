@@ -37,6 +37,9 @@
 .shut .slab { scale: 1 }
 .belied { fill: none; stroke: var(--alarm); stroke-width: 3; stroke-dasharray: 7 5 }
 
+.nudge { fill: #f4c55c33; stroke: var(--gold); stroke-width: 3; pointer-events: none; animation: beckon 900ms infinite alternate }
+@keyframes beckon { to { opacity: 0.25 } }
+
 .masonry { pointer-events: none }
 .outer { fill: none; stroke: #8a7458; stroke-width: 13 }
 .pillar { fill: #a38b69; stroke: var(--glaze); stroke-width: 2 }

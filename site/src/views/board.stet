@@ -11,8 +11,15 @@ import ./cursor { direction_of, id_of, next_spot }
 import ./geometry { center, placement, room_size, view_box }
 import ./pieces { Lamps, Omens, Tokens, Trails }
 
-// While the host `is_placing` a player, only the rooms take clicks.
-pub view Board(visit: Visit, forecast: Forecast, is_placing: Bool, on.choose: Spot) {
+// While the host `is_placing` a player, only the rooms take clicks. A `nudge` is a passage to
+// draw a beginner's eye to.
+pub view Board(
+  visit: Visit,
+  forecast: Forecast,
+  is_placing: Bool,
+  nudge: Passage?,
+  on.choose: Spot,
+) {
   live spots = visit.maze.spots()
 
   // The one spot that the Tab key stops at.
@@ -69,6 +76,17 @@ pub view Board(visit: Visit, forecast: Forecast, is_placing: Bool, on.choose: Sp
     for room, encounter in visit.maze.encounters key (room, encounter) {
       <Figure encounter={encounter} room={room} exposure={exposure_of(visit, :room(room))}/>
     }
+    if nudge is some(passage) {
+      <rect
+        class="nudge"
+        x="-42"
+        y="-13"
+        width="84"
+        height="26"
+        rx="13"
+        transform={placement(passage)}
+      />
+    }
     <Masonry maze={visit.maze}/>
     <Tokens visit={visit}/>
     <Omens events={forecast.events}/>
@@ -106,7 +124,7 @@ view Floor(visit: Visit, room: Room, ...g) {
     id={id_of(@spot)}
     role="button"
     aria-label={label_of(visit.maze, @spot)}
-    data-tip={describe(@exposure)}
+    data-tip="{label_of(visit.maze, @spot)}. {describe(@exposure)}"
     ...
   >
     <rect class="floor" x="-50" y="-50" width="100" height="100"/>
@@ -154,7 +172,7 @@ view Gate(visit: Visit, passage: Passage, ...g) {
     id={id_of(@spot)}
     role="button"
     aria-label={label_of(visit.maze, @spot)}
-    data-tip={describe(@exposure)}
+    data-tip="{label_of(visit.maze, @spot)}. {describe(@exposure)}"
     ...
   >
     <path class="target" d="M-44 0 L-24 -22 H24 L44 0 L24 22 H-24z"/>

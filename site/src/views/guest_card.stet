@@ -38,6 +38,7 @@ pub view GuestCard(visitor: Visitor, reason: Reason?) {
         </b>
       }
       "At a fork, {@hero.habit.label}. Remembers {@hero.memory} steps."
+      if @hero.leaves_after is some(beat) { " Goes off alone after the {beat.name}." }
     </p>
   </article>
 }

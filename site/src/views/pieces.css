@@ -17,3 +17,8 @@ polyline {
 
 .omen circle { stroke: var(--glaze); stroke-width: 2.5 }
 .omen text { fill: var(--glaze); font: 700 16px system-ui, sans-serif; text-anchor: middle }
+
+.flourish { fill: none; stroke-width: 5; animation: spread 900ms 300ms ease-out 2 }
+@keyframes spread { to { scale: 3; opacity: 0 } }
+
+.puzzled { fill: var(--alarm); stroke: var(--glaze); stroke-width: 5; paint-order: stroke; font: 800 34px system-ui, sans-serif; text-anchor: middle }

@@ -42,9 +42,13 @@ pub view Tokens(visit: Visit) {
       role="img"
       aria-label="{visitor.hero().title} in {visitor.room.name()}"
     >
+      if visitor.story.beat_at(visit.step) is some(beat) {
+        <circle class="flourish" r="24" stroke={color_of(visitor.hero())} key={beat}/>
+      }
       <g class="head" class.facing-west={visitor.facing == :west}>
         <Portrait hero={visitor.hero()}/>
       </g>
+      if visitor.mind.doubts.last()?.step == visit.step { <text class="puzzled" y="-24">"?"</text> }
     </g>
   }
 }

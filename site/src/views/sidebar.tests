@@ -33,7 +33,7 @@ test "a map stays wrong until its owner sees better, and then they're uneasy" {
   expect tab.count(new_wall) == 0 and text_of(tab, ".suspicion") == "Suspects nothing"
   perform(tab, "walk")
   expect tab.count(new_wall) == 1 and tab.count(css(".query")) == 1
-  expect text_of(tab, ".suspicion") == "Uneasy"
+  expect text_of(tab, ".suspicion") == "Uneasy" and tab.count(css(".puzzled")) == 1
   expect text_of(tab, "#news")
     .starts_with("Philon frowns. The map shows a doorway where there's now a wall.")
 }

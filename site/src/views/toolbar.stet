@@ -60,8 +60,8 @@ pub view Gauges(visit: Visit) {
 pub view Legend() {
   <ul class="legend" aria-label="What the colors mean">
     <li style.--swatch="#fbeed0">"In sight: can't change"</li>
-    <li style.--swatch="#7fb0ff">"On a map: for good"</li>
-    <li style.--swatch="#c98549">"Remembered: fades"</li>
-    <li style.--swatch="#666b7c">"Unknown: all yours"</li>
+    <li style.--swatch="#7fb0ff">"On a map: never forgotten"</li>
+    <li style.--swatch="#c98549">"Glimpsed: soon forgotten"</li>
+    <li style.--swatch="#666b7c">"Unknown: safe to change"</li>
   </ul>
 }

@@ -91,6 +91,7 @@ pub view VisitScreen(party: Party) {
         <Board
           visit={@host.visit}
           forecast={@host.forecast}
+          nudge={@host.nudge}
           is_placing={@host.held is not none}
           on.choose={@host.choose(value)}
         />
