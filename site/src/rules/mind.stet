@@ -52,6 +52,9 @@ pub fn Mind.doubt_of(self, sighting: Sighting, step: Int) -> Doubt? {
 pub fn Mind.observe(edit self, sightings: [Sighting], step: Int) {
   claim @doubts == old @doubts + sightings.filter_map(it => (old self).doubt_of(it, step))
 
+  // Every note is either as it was, or is of something just seen.
+  claim every spot, note in @notes { is_old_or_seen(old @notes, sightings, step, spot, note) }
+
   // The map is corrected, but nothing is ever rubbed off it.
   claim every spot, note in old @notes {
     if note.is_inked { @has_inked(spot) }
@@ -60,9 +63,22 @@ pub fn Mind.observe(edit self, sightings: [Sighting], step: Int) {
   raised = sightings.filter_map(it => @doubt_of(it, step))
   @doubts.append(raised)
   for sighting in sightings {
+    invariant every spot, note in @notes { is_old_or_seen(old @notes, sightings, step, spot, note) }
+
     is_inked = sighting.is_inked or @has_inked(sighting.spot)
     @notes[sighting.spot] = Note { look: sighting.look, step, is_inked }
   }
+}
+
+spec fn is_old_or_seen(
+  earlier: Map<Spot, Note>,
+  sightings: [Sighting],
+  step: Int,
+  spot: Spot,
+  note: Note,
+) -> Bool {
+  earlier.get(spot) == note
+    or (note.step == step and any it in sightings { it.spot == spot and it.look == note.look })
 }
 
 pub table Suspicion | label: Str {

@@ -64,6 +64,18 @@ pub spec fn doubts_are_fair(earlier: Mind, visitor: Visitor, maze: Maze, step: I
 pub fn Visitor.arrive(edit self, maze: Maze, take companions: List<Hero>, step: Int) {
   claim doubts_are_fair(old @mind, self, maze, step)
 
+  // A map or a memory only ever takes in what its owner can really see.
+  claim every spot, note in @mind.notes {
+    (old @mind).notes.get(spot) == note
+      or (maze.shows(@room, spot) and note.look == maze.look(spot) and note.step == step)
+  }
+
+  // The story gets the room that they're really in, and what's really there.
+  claim old @is_home
+    or @story.scenes
+      == old @story.scenes
+        + [Scene { room: @room, encounter: maze.encounters.get(@room), companions: old companions }]
+
   if @is_home { return }
   @mind.observe(@sightings(maze), step)
   played = @story.add(Scene { room: @room, encounter: maze.encounters.get(@room), companions })
