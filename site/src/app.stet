@@ -1,11 +1,14 @@
 // Chooses the screen that the address asks for.
 import router
+import site
 import widgets/tooltips
 import ./rules/parties { Party }
 import ./saved
 import ./views/cover { Cover }
 import ./views/letters_screen { LettersScreen }
 import ./views/visit_screen { VisitScreen }
+
+const config = site.Config { base: "./" }
 
 view Page() {
   live party = Party.from_name(router.query("party") else "")

@@ -58,7 +58,12 @@ view LetterSheet(visitor: Visitor, visit: Visit) {
 
   <article class="letter" aria-label="{visitor.hero().title}'s letter">
     <div class="enclosure">
-      <SketchMap visitor={visitor} maze={visit.maze} step={visitor.story.scenes.size - 1}/>
+      <SketchMap
+        visitor={visitor}
+        maze={visit.maze}
+        step={visitor.story.scenes.size - 1}
+        is_keepsake={true}
+      />
     </div>
     <p>{@letter.greeting}</p>
     for i, paragraph in @letter.paragraphs key i { <p>{paragraph}</p> }

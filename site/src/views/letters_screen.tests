@@ -23,6 +23,7 @@ test "a doubt costs a laurel, and shows in the letter" {
   expect text_of(tab, "#effort") == "You used 4 labours. A perfect visit can be had with 3."
   expect text_of(tab, ".signature") == "Philon, who stood his ground"
   expect text_of(tab, ".suspicious").starts_with("P.S. One odd thing.")
+  expect tab.count(css(".doodle[transform^='translate(150 250)'] [data-emblem=lion]")) == 1
   tab.click("Next: The Undefeated")
   expect has_label(tab, "Kallisto in A3")
 }

@@ -58,7 +58,7 @@ pub view Gauges(visit: Visit) {
 }
 
 pub view Legend() {
-  <ul class="legend" aria-label="What the colors mean">
+  <ul class="legend" aria-label="What the colours mean">
     <li style.--swatch="#fbeed0">"In sight: can't change"</li>
     <li style.--swatch="#7fb0ff">"On a map: never forgotten"</li>
     <li style.--swatch="#c98549">"Glimpsed: soon forgotten"</li>

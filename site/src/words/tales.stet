@@ -6,6 +6,9 @@ import ../rules/mind { Doubt }
 import ../rules/parties { Party }
 import ../rules/wayfinding { Reason }
 
+// More events than this in one step wouldn't fit above the labyrinth.
+const most_news = 3
+
 pub data Billing { numeral: Str, title: Str, blurb: Str, welcome: Str }
 
 pub fn billing_of(party: Party) -> Billing {
@@ -113,7 +116,9 @@ pub fn narrate(event: Event) -> Text {
 // The latest that has happened, which at first is the party's arrival.
 pub fn news(party: Party, events: [Event]) -> Text {
   latest = events.last() else return billing_of(party).welcome
-  events.filter(event => event.step == latest.step).map(narrate).join(" ")
+  sentences = events.filter(event => event.step == latest.step).map(narrate)
+  if sentences.size <= most_news { return sentences.join(" ") }
+  sentences[..most_news].join(" ") + " The diary has the rest."
 }
 
 pub fn subject_of(hero: Hero, beat: Beat) -> Text {
