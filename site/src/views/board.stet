@@ -6,7 +6,7 @@ import ../rules/exposure { Exposure, exposure_of, is_belied }
 import ../rules/grid { Passage, Room, Spot }
 import ../rules/maze { Maze }
 import ../rules/visit { Visit }
-import ../words/spots { describe, label_of }
+import ../words/spots { label_of, tip_for }
 import ./cursor { direction_of, id_of, next_spot }
 import ./geometry { center, placement, room_size, view_box }
 import ./pieces { Lamps, Omens, Tokens, Trails }
@@ -124,7 +124,7 @@ view Floor(visit: Visit, room: Room, ...g) {
     id={id_of(@spot)}
     role="button"
     aria-label={label_of(visit.maze, @spot)}
-    data-tip="{label_of(visit.maze, @spot)}. {describe(@exposure)}"
+    data-tip={tip_for(visit.maze, @spot, @exposure)}
     ...
   >
     <rect class="floor" x="-50" y="-50" width="100" height="100"/>
@@ -172,7 +172,7 @@ view Gate(visit: Visit, passage: Passage, ...g) {
     id={id_of(@spot)}
     role="button"
     aria-label={label_of(visit.maze, @spot)}
-    data-tip="{label_of(visit.maze, @spot)}. {describe(@exposure)}"
+    data-tip={tip_for(visit.maze, @spot, @exposure)}
     ...
   >
     <path class="target" d="M-44 0 L-24 -22 H24 L44 0 L24 22 H-24z"/>

@@ -26,3 +26,11 @@ test "an unknown party or a damaged save leads to an empty guest book" {
   perform(tab, "walk")
   expect has_label(tab, "Philon in B2")
 }
+
+test "on a phone, a visit chosen from the bottom of the guest book opens at its top" {
+  tab = open_tab("/")
+  tab.resize(390, 700)
+  expect not tab.overflows_horizontally(css("html"))
+  tab.click(css("[data-party=legend]"))
+  expect tab.bounding_box(css("h1")).y >= 0.0
+}

@@ -35,3 +35,8 @@ header p { color: var(--terracotta); font-size: 0.85rem; letter-spacing: 0.14em;
 .suspicious { color: #9c1f12 }
 
 nav { display: flex; flex-wrap: wrap; justify-content: center; gap: 0.6rem }
+
+@media (max-width: 46rem) {
+  .laurels { flex-wrap: nowrap; gap: 0.5rem; font-size: 0.85rem }
+  .laurels li { flex: 1; flex-direction: column; gap: 0 }
+}

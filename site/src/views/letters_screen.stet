@@ -13,6 +13,8 @@ import ./links { cover_link, visit_link }
 import ./sketch_map { SketchMap }
 
 pub view LettersScreen(party: Party, visit: Visit) {
+  live is_told = has_earned(visit, :told)
+
   fn try_again() {
     router.push(visit_link(party))
     saved.start_over(party)
@@ -35,7 +37,11 @@ pub view LettersScreen(party: Party, visit: Visit) {
       }
     </ul>
     <p id="effort">
-      "You used {visit.labours_spent().with_noun("labour", "labours")}. A perfect visit can be had with {par(party)}."
+      if @is_told {
+        "You used {visit.labours_spent().with_noun("labour", "labours")}. A perfect visit can be had with {par(party)}."
+      } else {
+        "There are no laurels until every guest has had their turning point."
+      }
     </p>
     <div class="letters">
       for visitor in visit.visitors key visitor.hero() {
@@ -45,9 +51,11 @@ pub view LettersScreen(party: Party, visit: Visit) {
     <nav>
       <a class="button" href={cover_link()}>"Guest book"</a>
       <a class="button" href={visit_link(party)}>"Back to the labyrinth"</a>
-      <button on.click={try_again()}>"Try again"</button>
+      <button class.primary={not @is_told} on.click={try_again()}>"Try again"</button>
       if Party.all.get(Int(party) + 1) is some(next) {
-        <a class="button primary" href={visit_link(next)}>"Next: {billing_of(next).title}"</a>
+        <a class="button" class.primary={@is_told} href={visit_link(next)}>
+          "Next: {billing_of(next).title}"
+        </a>
       }
     </nav>
   </main>

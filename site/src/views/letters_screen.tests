@@ -36,6 +36,8 @@ test "there are no letters until a visit is over, nor after it's started again" 
   tab.click("Read the letters")
   expect text_of(tab, ".signature") == "Philon, who is still afraid"
     and tab.count(css("li.earned")) == 0
+  expect text_of(tab, "#effort").starts_with("There are no laurels until")
+    and text_of(tab, ".primary") == "Try again"
   tab.click("Try again")
   expect has_label(tab, "Philon in A2")
   tab.back()

@@ -3,8 +3,6 @@ import ../rules/exposure { Exposure }
 import ../rules/grid { Spot }
 import ../rules/maze { Maze }
 
-pub fn capitalized(text: Str) -> Text { text[..1].upper_ascii() + text[1..] }
-
 // Such as "Wall between A1 and B1", or "Room C3, the lion".
 pub fn label_of(maze: Maze, spot: Spot) -> Text {
   match spot {
@@ -18,7 +16,13 @@ pub fn label_of(maze: Maze, spot: Spot) -> Text {
   }
 }
 
-pub fn describe(exposure: Exposure) -> Text {
+// There's no tip where there's nothing to tell, so that tips don't keep covering the labyrinth.
+pub fn tip_for(maze: Maze, spot: Spot, exposure: Exposure) -> Text? {
+  if exposure == :unknown and maze.look(spot) is not :holds(_) { return none }
+  "{label_of(maze, spot)}. {describe(exposure)}"
+}
+
+fn describe(exposure: Exposure) -> Text {
   match exposure {
     :in_sight(hero) => "{hero.title} can see it."
     :mapped(hero) => "It's on {hero.title}'s map for good."

@@ -161,6 +161,6 @@ pub table recollection_of(hero: Hero, beat: Beat) -> Str {
   :phoebe   | :test    => "Then, with no hero in reach, I met a sphinx. I got hers, and she couldn't get mine."
   :phoebe   | :witness => "When Grandfather caught up he let me tell it right through, and then asked to hear it again."
   :theseus  | :setup   => "They still show the bones. They are a cow's. I bought them myself."
-  :theseus  | :test    => "I found him round a corner, in spectacles. I said what I should have said then, and he made tea."
+  :theseus  | :test    => "I found the minotaur round a corner, in spectacles. I said what I should have said then, and he made tea."
   :theseus  | :witness => "Ariadne does the weaving there now. She heard me out, and I gave her back her thread."
 }
