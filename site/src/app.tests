@@ -1,4 +1,4 @@
-import test_tabs { css, open_tab }
+import test_tabs { css, open_tab, role }
 import ./helpers { click_room, has_label, perform, text_of }
 
 with test_tabs
@@ -109,4 +109,32 @@ test "each spot is colored and described by what the guests know of it" {
   perform(tab, "walk walk")
   expect tab.attribute(css("#passage-0-0-east.mapped"), "data-tip")
     == "Doorway between A1 and B1. It's on Ianthe's map for good."
+}
+
+test "friends who have parted are each drawn in their own room, with their own trail" {
+  tab = open_tab("/?party=friends")
+  perform(tab, "supper@C1 apple@F2" + " walk".repeat(7))
+  expect text_of(tab, ".traits b") == "Drawn to the golden apple. | Following Ianthe."
+  perform(tab, "walk walk")
+  expect text_of(tab, ".traits b") == "Exploring. | Exploring, alone."
+  expect (tab.attribute(role(:img, "Ianthe in F1"), "style") else "").contains("550px 50px")
+  expect (tab.attribute(role(:img, "Melitta in F3"), "style") else "").contains("550px 250px")
+  expect (tab.attribute(css("[data-hero=ianthe]"), "points") else "").starts_with("542,74 542,126")
+  expect (tab.attribute(css("[data-hero=melitta]"), "points") else "").starts_with(
+    "534,274 534,326"
+  )
+}
+
+test "an encounter that would come too soon is crossed out, and uses a labour all the same" {
+  tab = open_tab("/?party=coward")
+  perform(tab, "lion@C3")
+  expect text_of(tab, ".omen[data-room=C3]") == "×" and tab.count(css(".pip.spent")) == 1
+}
+
+test "the visit ends when the lamps run dry" {
+  tab = open_tab("/?party=coward")
+  perform(tab, "C3-C4 B4-C4 walk C4-D4" + " walk".repeat(15))
+  expect text_of(tab, "#oil") == "0 steps"
+    and text_of(tab, "#advice").starts_with("The lamps have gone out.")
+  expect tab.is_visible("Read the letters") and tab.is_disabled("Lion")
 }

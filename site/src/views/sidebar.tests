@@ -46,3 +46,17 @@ test "each guest has a map of their own" {
   // There is one wall at the entrance, one at B4, and two at each of the five rooms after that.
   expect tab.count(css(".inked")) == 12
 }
+
+test "a card says what each beat calls for" {
+  tab = open_tab("/?party=miser")
+  expect text_of(tab, "[data-guest=kreon] li span")
+    == "the hoard | the lost lamb, without Chloe | Chloe again"
+  expect text_of(tab, "[data-guest=kreon] .traits")
+    .ends_with("Remembers 3 steps. Goes off alone after the setup.")
+}
+
+test "a map traces the way from the entrance" {
+  tab = open_tab("/?party=coward")
+  perform(tab, "walk walk")
+  expect tab.attribute(css(".walked"), "points") == "74,157 126,157 174,157 226,157"
+}
