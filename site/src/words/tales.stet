@@ -41,7 +41,7 @@ pub fn billing_of(party: Party) -> Billing {
       numeral: "V",
       title: "Crossed Purposes",
       blurb: "A widow who can't let go, and a suitor who can't take hold.",
-      welcome: "Her story ends where his begins, and his ends where hers began. They'll have to pass some place twice, and he forgets nothing.",
+      welcome: "Her story ends where his begins, and his ends where hers began. They'll have to pass some place twice, and he is slow to forget.",
     }
     :legend => Billing {
       numeral: "VI",
