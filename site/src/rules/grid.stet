@@ -18,7 +18,24 @@ pub fn Room.named(name: Str) -> Room? {
   Room { x: Int(name[0] - 'A'), y: Int(name[1] - '1') }
 }
 
+// Whether the other room lies straight ahead in this direction, at any distance.
+pub spec fn Room.faces(self, direction: Direction, other: Room) -> Bool {
+  match direction {
+    :north => other.x == @x and other.y < @y
+    :east => other.y == @y and other.x > @x
+    :south => other.x == @x and other.y > @y
+    :west => other.y == @y and other.x < @x
+  }
+}
+
+// Whether the other room is the very next one in this direction.
+pub spec fn Room.adjoins(self, direction: Direction, other: Room) -> Bool {
+  @faces(direction, other) and (other.x - @x).abs() + (other.y - @y).abs() == 1
+}
+
 pub fn Room.next(self, direction: Direction) -> Room {
+  claim @adjoins(direction, result)
+
   match direction {
     :north => Room { x: @x, y: @y - 1 }
     :east => Room { x: @x + 1, y: @y }
@@ -42,7 +59,16 @@ pub fn Room.distance(self, other: Room) -> Int { (@x - other.x).abs() + (@y - ot
 pub type Side = east | south
 pub data Passage { room: Room, side: Side }
 
+// Whether the room is one of the two that the passage joins.
+pub spec fn Passage.touches(self, room: Room) -> Bool {
+  room == @room or @room.adjoins(if @side == :east { :east } else { :south }, room)
+}
+
 pub fn Room.passage(self, direction: Direction) -> Passage {
+  claim every room: Room {
+    result.touches(room) == (room == self or @adjoins(direction, room))
+  }
+
   match direction {
     :north => Passage { room: @next(:north), side: :south }
     :east => Passage { room: self, side: :east }
@@ -61,5 +87,7 @@ pub type Spot = room(Room) | passage(Passage)
 
 // Whether this is one of the room's four passages.
 pub fn Spot.borders(self, room: Room) -> Bool {
+  claim result == (self is :passage(passage) and passage.touches(room))
+
   self is :passage(passage) and (passage.room == room or passage.beyond() == room)
 }

@@ -22,6 +22,11 @@ pub fn Maze.has_passage(self, passage: Passage) -> Bool {
 }
 
 pub fn Maze.is_open(self, room: Room, direction: Direction) -> Bool {
+  claim result
+    == (@has_room(room)
+      and @has_room(room.next(direction))
+      and not @walls.has(room.passage(direction)))
+
   passage = room.passage(direction)
   @has_passage(passage) and not @walls.has(passage)
 }
@@ -58,10 +63,49 @@ pub fn Maze.spots(self) -> List<Spot> {
   spots
 }
 
+// Whether one could walk from one room to the other without turning or meeting a wall. The claims
+// about sight rest on this and on `is_lit`, so keep both apart from the code that they judge.
+pub spec fn Maze.is_down_corridor(self, from: Room, to: Room) -> Bool {
+  from == to
+    or @is_clear(from, :north, to)
+    or @is_clear(from, :east, to)
+    or @is_clear(from, :south, to)
+    or @is_clear(from, :west, to)
+}
+
+spec fn Maze.is_clear(self, from: Room, way: Direction, to: Room) -> Bool {
+  from.faces(way, to) and every room: Room {
+    if (room == from or from.faces(way, room)) and room.faces(way, to) {
+      not @walls.has(room.passage(way))
+    }
+  }
+}
+
+// A room is lit from anywhere down a corridor, and a passage is lit if a room beside it is.
+pub spec fn Maze.is_lit(self, from: Room, spot: Spot) -> Bool {
+  match spot {
+    :room(room) => @is_down_corridor(from, room)
+    :passage(passage) => @has_passage(passage)
+      and (@is_down_corridor(from, passage.room) or @is_down_corridor(from, passage.beyond()))
+  }
+}
+
 // Whether the rooms share a row or a column, with no wall between them.
 pub fn Maze.is_in_line(self, from: Room, to: Room) -> Bool {
+  claim result == @is_down_corridor(from, to)
+
   if from.y == to.y {
     for x in min(from.x, to.x)..max(from.x, to.x) {
+      invariant every room: Room {
+        if room.y == from.y and min(from.x, to.x) <= room.x < x {
+          not @walls.has(Passage { room, side: :east })
+        }
+      }
+
+      prove Room { x, y: from.y }.passage(:east)
+        == Passage { room: Room { x, y: from.y }, side: :east }
+      prove Room { x: x + 1, y: from.y }.passage(:west)
+        == Passage { room: Room { x, y: from.y }, side: :east }
       if @walls.has(Passage { room: Room { x, y: from.y }, side: :east }) { return false }
     }
 
@@ -70,6 +114,16 @@ pub fn Maze.is_in_line(self, from: Room, to: Room) -> Bool {
 
   if from.x != to.x { return false }
   for y in min(from.y, to.y)..max(from.y, to.y) {
+    invariant every room: Room {
+      if room.x == from.x and min(from.y, to.y) <= room.y < y {
+        not @walls.has(Passage { room, side: :south })
+      }
+    }
+
+    prove Room { x: from.x, y }.passage(:south)
+      == Passage { room: Room { x: from.x, y }, side: :south }
+    prove Room { x: from.x, y: y + 1 }.passage(:north)
+      == Passage { room: Room { x: from.x, y }, side: :south }
     if @walls.has(Passage { room: Room { x: from.x, y }, side: :south }) { return false }
   }
 
@@ -79,6 +133,8 @@ pub fn Maze.is_in_line(self, from: Room, to: Room) -> Bool {
 // A lamp shines down every straight corridor, and shows all four sides of each room that it
 // reaches.
 pub fn Maze.shows(self, from: Room, spot: Spot) -> Bool {
+  claim result == @is_lit(from, spot)
+
   match spot {
     :room(room) => @is_in_line(from, room)
     :passage(passage) => @has_passage(passage)

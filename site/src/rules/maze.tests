@@ -27,7 +27,8 @@ test "a lamp shows the sides of the rooms in line with it, and nothing round a c
   expect not maze.shows(maze.entrance, :room(Room { x: 2, y: 0 }))
 }
 
-type Small = Int where 0 <= it < 4
+// The largest real labyrinth is 7 by 5.
+type Small = Int where 0 <= it < 8
 
 // The plain way to find what's lit is to walk down each corridor until a wall stops you.
 fn lit_by_walking(maze: Maze, from: Room) -> Set<Spot> {
@@ -51,8 +52,19 @@ test "sight matches a walk down each corridor" (
   y: Small,
 ) {
   from = Room { x, y }
-  var maze = Maze { width: 4, height: 4, entrance: from, exit: from }
+  var maze = Maze { width: 8, height: 8, entrance: from, exit: from }
   for (column, row, side) in walls { maze.walls.add(Room { x: column, y: row }.passage(side)) }
   lit = lit_by_walking(maze, from)
   for spot in maze.spots() { expect maze.shows(from, spot) == lit.has(spot) }
+}
+
+test "a lamp reaches the far end of a long corridor, whichever way it runs" {
+  (way, length) = (each(Direction.all), each(1, 4, 6, 40))
+  middle = Room { x: 50, y: 50 }
+  var maze = Maze { width: 100, height: 100, entrance: middle, exit: middle }, end = middle
+  for _ in 0..length { end = end.next(way) }
+  maze.walls.add(end.passage(way))
+  expect maze.shows(middle, :room(end)) and not maze.shows(middle, :room(end.next(way)))
+  for side in Direction.all { expect maze.shows(middle, :passage(end.passage(side))) }
+  expect not maze.shows(middle, :passage(end.next(way).passage(way)))
 }

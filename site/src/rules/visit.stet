@@ -1,6 +1,6 @@
 // One party's visit: what the host may change, and what happens when the party takes a step.
 import ./encounters { Encounter }
-import ./grid { Passage, Room, Spot }
+import ./grid { Direction, Passage, Room, Spot }
 import ./heroes { Hero }
 import ./maze { Maze }
 import ./visitor { Visitor, doubts_are_fair }
@@ -79,6 +79,17 @@ pub fn Visit.change(edit self, change: Change) {
     }
   }
 
+  // The same from a guest's side, without `sees` or `look`: however far down a corridor a room is,
+  // nothing comes or goes there, and none of its four sides opens or shuts.
+  claim every visitor in @visitors {
+    every room: Room {
+      if not visitor.is_home and (old @maze).is_down_corridor(visitor.room, room) {
+        @maze.encounters.get(room) == (old @maze).encounters.get(room)
+          and every way: Direction { @maze.is_open(room, way) == (old @maze).is_open(room, way) }
+      }
+    }
+  }
+
   // Nor does a change show anyone something new, or hide something from them.
   claim every visitor in @visitors {
     every spot: Spot { visitor.sees(@maze, spot) == visitor.sees(old @maze, spot) }
@@ -87,6 +98,14 @@ pub fn Visit.change(edit self, change: Change) {
   // No visitor is moved, told anything or made suspicious by the change itself.
   claim identical(@visitors, old @visitors)
   claim if fails { identical(self, old self) }
+
+  // No wall shifts but the one that was asked for, and the exit and the clock are left alone.
+  claim every passage: Passage {
+    change == :shift(passage) or @maze.walls.has(passage) == (old @maze).walls.has(passage)
+  }
+
+  claim identical(@maze, Maze { ..old @maze, walls: @maze.walls, encounters: @maze.encounters })
+  claim @step == old @step and @oil == old @oil
 
   // A passage that nobody can see does shift, if there's time and labour left.
   claim if change is :shift(passage)

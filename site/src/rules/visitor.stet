@@ -30,6 +30,8 @@ pub fn Visitor.bring_map(edit self, maze: Maze, rooms: [Room]) {
 pub fn Visitor.hero(self) -> Hero { @story.hero }
 
 pub fn Visitor.sees(self, maze: Maze, spot: Spot) -> Bool {
+  claim result == (not @is_home and maze.is_lit(@room, spot))
+
   not @is_home and maze.shows(@room, spot)
 }
 
