@@ -15,6 +15,24 @@ pub fn has_earned(visit: Visit, laurel: Laurel) -> Bool {
     visit.is_over() and every it in visit.visitors { it.story.has_turned() }
   }
 
+  // A laurel is never given on one guest's account when another's says otherwise.
+  claim every it in visit.visitors {
+    if result and laurel == :unsuspected { it.mind.doubts.is_empty() }
+  }
+
+  claim every it in visit.visitors {
+    if result and laurel == :home { it.is_home }
+  }
+
+  // Nor is one held back that was deserved.
+  claim if visit.is_over() and every it in visit.visitors { it.story.has_turned() } {
+    result == match laurel {
+      :told => true
+      :unsuspected => every it in visit.visitors { it.mind.doubts.is_empty() }
+      :home => every it in visit.visitors { it.is_home }
+    }
+  }
+
   if not visit.is_over() or not visit.visitors.all(it => it.story.has_turned()) { return false }
   match laurel {
     :told => true
@@ -26,6 +44,8 @@ pub fn has_earned(visit: Visit, laurel: Laurel) -> Bool {
 pub data Score { laurels: Int, labours: Int }
 
 pub fn Score.of(visit: Visit) -> Score {
+  claim result.laurels == [Laurel.told, :unsuspected, :home].count(it => has_earned(visit, it))
+
   Score {
     laurels: Laurel.all.count(laurel => has_earned(visit, laurel)),
     labours: visit.labours_spent(),

@@ -58,7 +58,11 @@ pub fn Visit.new(
 
 pub fn Visit.is_everyone_home(self) -> Bool { @visitors.all(visitor => visitor.is_home) }
 
-pub fn Visit.is_over(self) -> Bool { @step >= @oil or @is_everyone_home() }
+pub fn Visit.is_over(self) -> Bool {
+  claim result == (@step >= @oil or every visitor in @visitors { visitor.is_home })
+
+  @step >= @oil or @is_everyone_home()
+}
 
 pub fn Visit.labours_left(self) -> Int { labours_per_step - @moved.size }
 

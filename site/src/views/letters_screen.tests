@@ -28,6 +28,17 @@ test "a doubt costs a laurel, and shows in the letter" {
   expect has_label(tab, "Kallisto in A3")
 }
 
+test "when one of two guests has a doubt, it costs the laurel and shows in that letter alone" {
+  tab = open_tab("/?party=mourners")
+  perform(tab, "E2-E3 walk C4-D4 walk walk shade@D2 E1-E2 walk D4-E4" + " walk".repeat(13))
+  expect text_of(tab, ".suspicion") == "Suspects nothing | Uneasy"
+  tab.click("Read the letters")
+  expect text_of(tab, "li.earned") == "Every story told | Home by lamplight"
+  expect tab.count(css(".suspicious")) == 1
+  expect text_of(tab, "[aria-label^=Nikias] .suspicious")
+    == "P.S. One odd thing. I clearly remembered a doorway where I found a wall. It may have been the light."
+}
+
 test "there are no letters until a visit is over, nor after it's started again" {
   tab = open_tab("/?party=coward&letters=open")
   expect tab.count(css(".letter")) == 0
