@@ -48,11 +48,45 @@ pub fn Maze.room_of(self, encounter: Encounter) -> Room? {
   none
 }
 
-// Every room and passage, in reading order.
+// Whether the spot is a room or a passage inside the outer wall.
+pub spec fn Maze.has_spot(self, spot: Spot) -> Bool {
+  match spot {
+    :room(room) => 0 <= room.x < @width and 0 <= room.y < @height
+    :passage(Passage { room, side: :east }) => 0 <= room.x < @width - 1 and 0 <= room.y < @height
+    :passage(Passage { room, side: :south }) => 0 <= room.x < @width and 0 <= room.y < @height - 1
+  }
+}
+
+// Whether a spot is read before those of the room at x and y.
+spec fn comes_before(spot: Spot, x: Int, y: Int) -> Bool {
+  room = match spot {
+    :room(room) => room
+    :passage(passage) => passage.room
+  }
+
+  room.y < y or (room.y == y and room.x < x)
+}
+
+// Every room and passage once, in reading order.
 pub fn Maze.spots(self) -> List<Spot> {
+  claim every spot: Spot { result.has(spot) == @has_spot(spot) }
+  claim result.all_distinct(it => it)
+
   var spots = List<Spot>()
   for y in 0..@height {
+    invariant every spot: Spot {
+      spots.has(spot) == (@has_spot(spot) and comes_before(spot, 0, y))
+    }
+
+    invariant spots.all_distinct(it => it)
+
     for x in 0..@width {
+      invariant every spot: Spot {
+        spots.has(spot) == (@has_spot(spot) and comes_before(spot, x, y))
+      }
+
+      invariant spots.all_distinct(it => it)
+
       room = Room { x, y }
       spots.push(:room(room))
       if x + 1 < @width { spots.push(:passage(room.passage(:east))) }

@@ -29,12 +29,18 @@ pub fn Mind.recall(self, spot: Spot, step: Int) -> Note? {
 
 pub fn Mind.has_inked(self, spot: Spot) -> Bool { @notes.get(spot) is some(note) and note.is_inked }
 
+// The doubt that's due if a spot is `found` to differ from what the map or an unfaded memory has
+// there. The claims about doubts rest on this, so keep it apart from the code that it judges.
+pub spec fn Mind.contradiction(self, spot: Spot, found: Look, step: Int) -> Doubt? {
+  note = @notes.get(spot) else return none
+  is_known = note.is_inked or step <= note.step + @span
+  if not is_known or note.look == found { return none }
+  Doubt { spot, believed: note.look, found, step, was_inked: note.is_inked }
+}
+
 // The doubt that a sighting would raise, if any.
 pub fn Mind.doubt_of(self, sighting: Sighting, step: Int) -> Doubt? {
-  claim (result is not none)
-    == (@notes.get(sighting.spot) is some(note)
-      and (note.is_inked or step <= note.step + @span)
-      and note.look != sighting.look)
+  claim result == @contradiction(sighting.spot, sighting.look, step)
 
   note = try @recall(sighting.spot, step)
   if note.look == sighting.look { return none }
@@ -50,7 +56,17 @@ pub fn Mind.doubt_of(self, sighting: Sighting, step: Int) -> Doubt? {
 // Compares what's in sight with what was believed, and then believes what's in sight. This is the
 // only function that can add a doubt.
 pub fn Mind.observe(edit self, sightings: [Sighting], step: Int) {
-  claim @doubts == old @doubts + sightings.filter_map(it => (old self).doubt_of(it, step))
+  claim @doubts
+    == old @doubts + sightings.filter_map(it => (old self).contradiction(it.spot, it.look, step))
+  claim if sightings.all_distinct(it => it.spot) {
+    @doubts[old @doubts.size..].all_distinct(it => it.spot)
+  }
+
+  claim every it in sightings {
+    if (old self).contradiction(it.spot, it.look, step) is some(doubt) {
+      @doubts[old @doubts.size..].has(doubt)
+    }
+  }
 
   // Every note is either as it was, or is of something just seen.
   claim every spot, note in @notes { is_old_or_seen(old @notes, sightings, step, spot, note) }
@@ -60,14 +76,51 @@ pub fn Mind.observe(edit self, sightings: [Sighting], step: Int) {
     if note.is_inked { @has_inked(spot) }
   }
 
+  // All that's seen is noted, and nothing else is touched.
+  claim if sightings.all_distinct(it => it.spot) {
+    every it in sightings { @notes.get(it.spot) == note_of(old @notes, it, step) }
+  }
+
+  claim every spot: Spot {
+    sightings.any(it => it.spot == spot) or @notes.get(spot) == (old @notes).get(spot)
+  }
+
+  claim @span == old @span
+
+  proof one_doubt_to_a_spot(self, sightings, step)
   raised = sightings.filter_map(it => @doubt_of(it, step))
   @doubts.append(raised)
-  for sighting in sightings {
+  for at, sighting in sightings {
+    invariant if sightings.all_distinct(it => it.spot) {
+      every it in sightings[..at] { @notes.get(it.spot) == note_of(old @notes, it, step) }
+    }
+
+    invariant every spot: Spot {
+      sightings[..at].any(it => it.spot == spot) or @notes.get(spot) == (old @notes).get(spot)
+    }
+
     invariant every spot, note in @notes { is_old_or_seen(old @notes, sightings, step, spot, note) }
 
     is_inked = sighting.is_inked or @has_inked(sighting.spot)
     @notes[sighting.spot] = Note { look: sighting.look, step, is_inked }
   }
+}
+
+proof fn one_doubt_to_a_spot(mind: Mind, sightings: [Sighting], step: Int) {
+  claim if sightings.all_distinct(it => it.spot) {
+    sightings
+      .filter_map(it => mind.contradiction(it.spot, it.look, step))
+      .all_distinct(it => it.spot)
+  }
+
+  if sightings.size > 0 {
+    one_doubt_to_a_spot(mind, sightings[..sightings.size - 1], step)
+  }
+}
+
+spec fn note_of(earlier: Map<Spot, Note>, sighting: Sighting, step: Int) -> Note {
+  was_inked = earlier.get(sighting.spot) is some(note) and note.is_inked
+  Note { look: sighting.look, step, is_inked: sighting.is_inked or was_inked }
 }
 
 spec fn is_old_or_seen(
@@ -90,6 +143,7 @@ pub table Suspicion | label: Str {
 // One oddity can be blamed on bad light, but two can't.
 pub fn Mind.suspicion(self) -> Suspicion {
   claim (result == :at_ease) == @doubts.is_empty()
+  claim (result == :certain) == (@doubts.size >= 2)
 
   match @doubts.size {
     0 => :at_ease

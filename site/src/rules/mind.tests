@@ -37,3 +37,22 @@ test "a contradiction is counted once, and a second one settles the matter" {
   mind.observe([Sighting { spot: :room(corner), look: :empty }], 3)
   expect mind.suspicion() == :certain
 }
+
+test "two contradictions in one look are two doubts, and an earlier doubt stays as it was" {
+  var mind = Mind(3)
+  room = Spot.room(corner)
+  mind.observe(
+    [Sighting { spot: gap, look: :wall, is_inked: true }, Sighting { spot: room, look: :empty }],
+    0,
+  )
+  mind.observe([Sighting { spot: gap, look: :doorway }], 1)
+  mind.observe(
+    [Sighting { spot: room, look: :holds(:lion) }, Sighting { spot: gap, look: :wall }],
+    2,
+  )
+  expect mind.doubts == [
+    Doubt { spot: gap, believed: :wall, found: :doorway, step: 1, was_inked: true },
+    Doubt { spot: room, believed: :empty, found: :holds(:lion), step: 2, was_inked: false },
+    Doubt { spot: gap, believed: :doorway, found: :wall, step: 2, was_inked: true },
+  ]
+}

@@ -3,7 +3,7 @@ import ./encounters { Encounter }
 import ./grid { Direction, Passage, Room, Spot }
 import ./heroes { Hero }
 import ./maze { Maze }
-import ./visitor { Visitor, doubts_are_fair }
+import ./visitor { Visitor, doubts_are_fair, is_right, notes_are_true }
 import ./wayfinding { Choice, choose_all }
 
 // How many things the host can move between one step and the next.
@@ -177,8 +177,24 @@ pub fn Visit.walk(edit self) {
   claim identical(@maze, old @maze)
   claim fails == old @is_over()
   claim @visitors.size == old @visitors.size
-  claim every i, visitor in @visitors {
-    doubts_are_fair((old @visitors)[i].mind, visitor, @maze, @step)
+  claim if fails { identical(self, old self) }
+  claim if succeeds {
+    every i, visitor in @visitors {
+      earlier = (old @visitors)[i]
+      if earlier.is_home {
+        identical(visitor.mind, earlier.mind)
+      } else {
+        doubts_are_fair(earlier.mind, visitor, @maze, @step)
+          and notes_are_true(earlier.mind, visitor, @maze, @step)
+      }
+    }
+  }
+
+  // Walking alone can't make a guest suspicious, or wrong. That takes a change by the host.
+  claim every i, earlier in old @visitors {
+    if is_right(earlier.mind, @maze) {
+      @visitors[i].mind.doubts == earlier.mind.doubts and is_right(@visitors[i].mind, @maze)
+    }
   }
 
   if @is_over() { fail Refusal.visit_over }
@@ -199,7 +215,13 @@ pub fn Visit.walk(edit self) {
 fn look_around(edit visitors: List<Visitor>, maze: Maze, step: Int) {
   claim visitors.size == old visitors.size
   claim every i, visitor in visitors {
-    doubts_are_fair((old visitors)[i].mind, visitor, maze, step)
+    earlier = (old visitors)[i]
+    if earlier.is_home {
+      identical(visitor, earlier)
+    } else {
+      doubts_are_fair(earlier.mind, visitor, maze, step)
+        and notes_are_true(earlier.mind, visitor, maze, step)
+    }
   }
 
   present = visitors.filter(it => not it.is_home).map(it => (it.hero(), it.room))
