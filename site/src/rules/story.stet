@@ -7,6 +7,11 @@ import ./heroes { Beat, Cue, Hero, cue_for }
 pub data Scene { room: Room, encounter: Encounter? = none, companions: List<Hero> = [] }
 
 pub fn Scene.fits(self, cue: Cue) -> Bool {
+  claim result
+    == ((if cue.encounter is some(wanted) { @encounter == wanted })
+      and (if cue.company is :beside(friend) { @companions.has(friend) })
+      and (if cue.company is :away_from(friend) { not @companions.has(friend) }))
+
   is_in_company = match cue.company {
     :anyone => true
     :beside(hero) => @companions.has(hero)

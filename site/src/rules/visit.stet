@@ -3,7 +3,7 @@ import ./encounters { Encounter }
 import ./grid { Direction, Passage, Room, Spot }
 import ./heroes { Hero }
 import ./maze { Maze }
-import ./visitor { Visitor, doubts_are_fair, is_right, notes_are_true }
+import ./visitor { Visitor, doubts_are_fair, is_right, notes_are_true, stays_right }
 import ./wayfinding { Choice, choose_all }
 
 // How many things the host can move between one step and the next.
@@ -52,6 +52,9 @@ pub fn Visit.new(
   take company: List<Encounter>,
   oil: Int,
 ) -> Visit {
+  claim identical(result.maze, old maze) and result.step == 0 and result.oil == oil
+  claim has_taken_in(old visitors, result.visitors, result.maze, 0)
+
   look_around(edit visitors, maze, 0)
   Visit { maze, visitors, company, oil, last_seen: maze }
 }
@@ -178,17 +181,8 @@ pub fn Visit.walk(edit self) {
   claim fails == old @is_over()
   claim @visitors.size == old @visitors.size
   claim if fails { identical(self, old self) }
-  claim if succeeds {
-    every i, visitor in @visitors {
-      earlier = (old @visitors)[i]
-      if earlier.is_home {
-        identical(visitor.mind, earlier.mind)
-      } else {
-        doubts_are_fair(earlier.mind, visitor, @maze, @step)
-          and notes_are_true(earlier.mind, visitor, @maze, @step)
-      }
-    }
-  }
+  claim if succeeds { @step == old @step + 1 and @oil == old @oil }
+  claim if succeeds { has_taken_in(old @visitors, @visitors, @maze, @step) }
 
   // Walking alone can't make a guest suspicious, or wrong. That takes a change by the host.
   claim every i, earlier in old @visitors {
@@ -207,28 +201,77 @@ pub fn Visit.walk(edit self) {
 
   @step += 1
   look_around(edit @visitors, @maze, @step)
+  prove every i, earlier in old @visitors {
+    if is_right(earlier.mind, @maze) {
+      @visitors[i].mind.doubts == earlier.mind.doubts and is_right(@visitors[i].mind, @maze)
+    }
+  } by {
+    if not earlier.is_home { stays_right(earlier.mind, @visitors[i], @maze, @step) }
+  }
+
   @last_seen = @maze
   @earlier_labours += @moved.size
   @moved = Set()
 }
 
-fn look_around(edit visitors: List<Visitor>, maze: Maze, step: Int) {
-  claim visitors.size == old visitors.size
-  claim every i, visitor in visitors {
-    earlier = (old visitors)[i]
+// Whether everyone who was in the labyrinth `before` has taken in the room where they are `after`.
+// Nothing more happens to those who had gone home.
+spec fn has_taken_in(before: [Visitor], after: [Visitor], maze: Maze, step: Int) -> Bool {
+  after.size == before.size and every i, visitor in after {
+    earlier = before[i]
     if earlier.is_home {
       identical(visitor, earlier)
     } else {
       doubts_are_fair(earlier.mind, visitor, maze, step)
         and notes_are_true(earlier.mind, visitor, maze, step)
+        and has_new_scene(before, after, i, maze)
+        and visitor.is_home == (visitor.room == maze.exit)
+    }
+  }
+}
+
+// Whether visitor i's story has gained just one scene, of their room and what's really in it. Their
+// companions are the others in that room, apart from any who had already gone home.
+spec fn has_new_scene(before: [Visitor], after: [Visitor], i: Int, maze: Maze) -> Bool {
+  if not (0 <= i < after.size == before.size) { return false }
+  (story, room) = (after[i].story, after[i].room)
+  scene = story.scenes.last() else return false
+  story.hero == before[i].story.hero
+    and story.scenes == before[i].story.scenes + [scene]
+    and scene.room == room
+    and scene.encounter == maze.encounters.get(room)
+    and every hero: Hero {
+      scene.companions.has(hero)
+        == (hero != story.hero and any j, other in after {
+          other.story.hero == hero and other.room == room and not before[j].is_home
+        })
+    }
+}
+
+fn look_around(edit visitors: List<Visitor>, maze: Maze, step: Int) {
+  claim has_taken_in(old visitors, visitors, maze, step)
+  claim every i, visitor in visitors { visitor.room == (old visitors)[i].room }
+
+  companions = visitors.map(it => companions_of(it, visitors))
+  for i, edit visitor in visitors { visitor.arrive(maze, companions[i], step) }
+}
+
+fn companions_of(visitor: Visitor, party: [Visitor]) -> List<Hero> {
+  claim every hero: Hero {
+    result.has(hero)
+      == (hero != visitor.story.hero and any other in party {
+        other.story.hero == hero and other.room == visitor.room and not other.is_home
+      })
+  }
+
+  var companions = List<Hero>()
+  for other in party {
+    if not other.is_home and other.room == visitor.room and other.hero() != visitor.hero() {
+      companions.push(other.hero())
     }
   }
 
-  present = visitors.filter(it => not it.is_home).map(it => (it.hero(), it.room))
-  for edit visitor in visitors {
-    beside = present.filter(((hero, room)) => room == visitor.room and hero != visitor.hero())
-    visitor.arrive(maze, beside.map(it => it.0), step)
-  }
+  companions
 }
 
 pub fn Visit.play(edit self, move: Move) {

@@ -1,5 +1,5 @@
-import ./grid { Direction }
 import ./plan
+import ./story { Scene }
 
 // Left to himself, Philon walks east along the top, and then back west along the bottom.
 const hairpin = """
@@ -124,4 +124,23 @@ test "visitors use open doorways, and unseen changes don't sway them" (moves: Li
       if choice.direction is some(way) { expect visit.maze.is_open(visit.visitors[i].room, way) }
     }
   }
+}
+
+test "a guest who has gone home is no witness, but one who leaves at the same step is" {
+  var maze = plan.read(hairpin)
+  maze.encounters.clear()
+  maze.walls.swap_remove(maze.exit.passage(:north))
+  is_ahead = each(true, false)
+
+  // Kreon has had his setup and his test, and only needs Chloe to find him.
+  var kreon = Visitor(:kreon, at(2, 2))
+  for encounter in [Encounter.hoard, :lamb] {
+    _ = kreon.story.add(Scene { room: at(0, 0), encounter })
+  }
+
+  chloe = Visitor(:chloe, if is_ahead { maze.exit } else { at(3, 1) })
+  var visit = Visit(maze, [chloe, kreon], [], 14)
+  visit.walk()
+  expect visit.is_everyone_home()
+  expect visit.visitors[1].story.has_turned() == not is_ahead
 }

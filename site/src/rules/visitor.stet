@@ -107,6 +107,14 @@ pub spec fn notes_are_true(earlier: Mind, visitor: Visitor, maze: Maze, step: In
   }
 }
 
+// Someone who is right about everything gains no doubt by looking around, and is still right.
+pub proof fn stays_right(earlier: Mind, visitor: Visitor, maze: Maze, step: Int) {
+  require doubts_are_fair(earlier, visitor, maze, step),
+    notes_are_true(earlier, visitor, maze, step)
+  require is_right(earlier, maze)
+  claim visitor.mind.doubts == earlier.doubts and is_right(visitor.mind, maze)
+}
+
 // Looks around the room that they've come to, and lives through whatever is there.
 pub fn Visitor.arrive(edit self, maze: Maze, take companions: List<Hero>, step: Int) {
   claim if old @is_home { identical(self, old self) }
@@ -124,6 +132,8 @@ pub fn Visitor.arrive(edit self, maze: Maze, take companions: List<Hero>, step: 
     or @story.scenes
       == old @story.scenes
         + [Scene { room: @room, encounter: maze.encounters.get(@room), companions: old companions }]
+  claim @room == old @room and @story.hero == old @story.hero
+  claim @is_home == (old @is_home or @room == maze.exit)
 
   if @is_home { return }
   @mind.observe(@sightings(maze), step)

@@ -22,6 +22,9 @@ pub data Choice { direction: Direction?, reason: Reason }
 // Everyone's next step, in the party's order. Whoever is first in a room leads the others there.
 pub fn choose_all(maze: Maze, party: [Visitor]) -> List<Choice> {
   claim result.size == party.size
+  claim every i, visitor in party {
+    if visitor.is_home { result[i].direction is none }
+  }
 
   var choices = List<Choice>()
   for visitor in party { choices.push(choose(maze, visitor, party, choices)) }
