@@ -4,7 +4,7 @@ import ./grid { Direction, Passage, Room, Spot }
 import ./heroes { Hero }
 import ./maze { Maze }
 import ./visitor { Visitor, doubts_are_fair, is_right, notes_are_true, stays_right }
-import ./wayfinding { Choice, choose_all }
+import ./wayfinding { Choice, are_inside, choose_all }
 
 // How many things the host can move between one step and the next.
 pub const labours_per_step = 2
@@ -45,6 +45,7 @@ pub type Visit {
     every spot: Spot { visitor.sees(@maze, spot) == visitor.sees(@last_seen, spot) }
   }
   claim @moved.size <= labours_per_step
+  claim are_inside(@maze, @visitors)
 
 pub fn Visit.new(
   take maze: Maze,
@@ -52,6 +53,7 @@ pub fn Visit.new(
   take company: List<Encounter>,
   oil: Int,
 ) -> Visit {
+  require visitors.all(it => maze.has_room(it.room))
   claim identical(result.maze, old maze) and result.step == 0 and result.oil == oil
   claim has_taken_in(old visitors, result.visitors, result.maze, 0)
 
@@ -184,6 +186,22 @@ pub fn Visit.walk(edit self) {
   claim if succeeds { @step == old @step + 1 and @oil == old @oil }
   claim if succeeds { has_taken_in(old @visitors, @visitors, @maze, @step) }
 
+  // Nobody goes more than one room, or through a wall.
+  claim every i, visitor in @visitors {
+    from = (old @visitors)[i].room
+    visitor.room == from
+      or (from.adjoins(visitor.facing, visitor.room)
+        and not @maze.walls.has(from.passage(visitor.facing)))
+  }
+
+  // Each goes the way that the page says they mean to.
+  claim if succeeds {
+    every i, choice in old @choices() {
+      (from, to) = ((old @visitors)[i].room, @visitors[i].room)
+      if choice.direction is some(way) { from.adjoins(way, to) } else { to == from }
+    }
+  }
+
   // Walking alone can't make a guest suspicious, or wrong. That takes a change by the host.
   claim every i, earlier in old @visitors {
     if is_right(earlier.mind, @maze) {
@@ -250,7 +268,9 @@ spec fn has_new_scene(before: [Visitor], after: [Visitor], i: Int, maze: Maze) -
 
 fn look_around(edit visitors: List<Visitor>, maze: Maze, step: Int) {
   claim has_taken_in(old visitors, visitors, maze, step)
-  claim every i, visitor in visitors { visitor.room == (old visitors)[i].room }
+  claim every i, visitor in visitors {
+    (visitor.room, visitor.facing) == ((old visitors)[i].room, (old visitors)[i].facing)
+  }
 
   companions = visitors.map(it => companions_of(it, visitors))
   for i, edit visitor in visitors { visitor.arrive(maze, companions[i], step) }
@@ -275,6 +295,16 @@ fn companions_of(visitor: Visitor, party: [Visitor]) -> List<Hero> {
 }
 
 pub fn Visit.play(edit self, move: Move) {
+  // The page makes every move through here, so these cover any kind of move that's added later.
+  claim every visitor in old @visitors {
+    every spot: Spot {
+      if visitor.sees(old @maze, spot) { @maze.look(spot) == (old @maze).look(spot) }
+    }
+  }
+
+  claim identical(@visitors, old @visitors) or has_taken_in(old @visitors, @visitors, @maze, @step)
+  claim if fails { identical(self, old self) }
+
   match move {
     :change(change) => @change(change)
     :walk => @walk()

@@ -132,7 +132,7 @@ pub fn Visitor.arrive(edit self, maze: Maze, take companions: List<Hero>, step: 
     or @story.scenes
       == old @story.scenes
         + [Scene { room: @room, encounter: maze.encounters.get(@room), companions: old companions }]
-  claim @room == old @room and @story.hero == old @story.hero
+  claim @room == old @room and @facing == old @facing and @story.hero == old @story.hero
   claim @is_home == (old @is_home or @room == maze.exit)
 
   if @is_home { return }

@@ -19,12 +19,25 @@ pub type Reason =
 // A visitor with no direction stays where they are.
 pub data Choice { direction: Direction?, reason: Reason }
 
+pub spec fn are_inside(maze: Maze, party: [Visitor]) -> Bool {
+  every visitor in party { maze.has_room(visitor.room) }
+}
+
+// Whether each choice so far is to stay put, or to take an open doorway.
+spec fn are_possible(maze: Maze, party: [Visitor], choices: [Choice]) -> Bool {
+  choices.size <= party.size and every i, choice in choices {
+    if choice.direction is some(way) { maze.is_open(party[i].room, way) }
+  }
+}
+
 // Everyone's next step, in the party's order. Whoever is first in a room leads the others there.
 pub fn choose_all(maze: Maze, party: [Visitor]) -> List<Choice> {
   claim result.size == party.size
   claim every i, visitor in party {
     if visitor.is_home { result[i].direction is none }
   }
+
+  claim if are_inside(maze, party) { are_possible(maze, party, result) }
 
   var choices = List<Choice>()
   for visitor in party { choices.push(choose(maze, visitor, party, choices)) }
@@ -34,6 +47,13 @@ pub fn choose_all(maze: Maze, party: [Visitor]) -> List<Choice> {
 
 // `earlier` has the choices of those ahead of this visitor in the party.
 fn choose(maze: Maze, visitor: Visitor, party: [Visitor], earlier: [Choice]) -> Choice {
+  claim if visitor.is_home { result.direction is none }
+  claim if maze.has_room(visitor.room)
+      and are_inside(maze, party)
+      and are_possible(maze, party, earlier) {
+    if result.direction is some(way) { maze.is_open(visitor.room, way) }
+  }
+
   if visitor.is_home { return Choice { direction: none, reason: :at_home } }
   if visitor.is_sociable() {
     if keep_together(maze, visitor, party, earlier) is some(choice) { return choice }
@@ -54,6 +74,12 @@ fn choose(maze: Maze, visitor: Visitor, party: [Visitor], earlier: [Choice]) -> 
 
 // When two who are apart catch sight of each other, the one who leads waits and the other comes.
 fn keep_together(maze: Maze, visitor: Visitor, party: [Visitor], earlier: [Choice]) -> Choice? {
+  claim if maze.has_room(visitor.room)
+      and are_inside(maze, party)
+      and are_possible(maze, party, earlier) {
+    if result?.direction is some(way) { maze.is_open(visitor.room, way) }
+  }
+
   for i, choice in earlier {
     leader = party[i]
     if leader.is_sociable() and leader.room == visitor.room {
@@ -87,6 +113,8 @@ fn is_taken(room: Room, party: [Visitor], earlier: [Choice]) -> Bool {
 
 // The nearest encounter in a room that they haven't been to draws them, and failing that, daylight.
 fn go_by_sight(maze: Maze, visitor: Visitor, ways: [Direction]) -> Choice? {
+  claim if result?.direction is some(way) { ways.has(way) }
+
   in_sight = ways.flat_map(way => corridor(maze, visitor.room, way))
   curiosities = in_sight.filter(room => maze.encounters.has(room) and not visitor.has_walked(room))
   if curiosities.min_by(room => room.distance(visitor.room)) is some(room) {
@@ -100,8 +128,13 @@ fn go_by_sight(maze: Maze, visitor: Visitor, ways: [Direction]) -> Choice? {
 
 // The rooms straight ahead, up to the first wall.
 fn corridor(maze: Maze, from: Room, direction: Direction) -> List<Room> {
+  claim every room in result { from.faces(direction, room) }
+
   var rooms = List<Room>(), room = from
   while maze.is_open(room, direction) {
+    invariant room == from or from.faces(direction, room)
+    invariant every it in rooms { from.faces(direction, it) }
+
     room = room.next(direction)
     rooms.push(room)
   }
@@ -112,13 +145,24 @@ fn corridor(maze: Maze, from: Room, direction: Direction) -> List<Room> {
 // Heads for the nearest room that they haven't walked, by the doorways on their map. The search
 // tries `ways` in order, so habit settles a tie.
 fn go_by_map(visitor: Visitor, ways: [Direction]) -> Choice? {
+  claim if result?.direction is some(way) { ways.has(way) }
+
   var reached = Set.of([visitor.room]), frontier = Deque<(Room, Direction)>()
-  for way in ways { frontier.push_back((visitor.room.next(way), way)) }
+  for way in ways {
+    invariant every it in frontier { ways.has(it.1) }
+
+    frontier.push_back((visitor.room.next(way), way))
+  }
+
   while frontier.pop_front() is some((room, first_way)) {
+    invariant every it in frontier { ways.has(it.1) }
+
     if reached.has(room) { continue }
     if not visitor.has_walked(room) { return Choice { direction: first_way, reason: :exploring } }
     reached.add(room)
     for way in Direction.all {
+      invariant every it in frontier { ways.has(it.1) }
+
       if visitor.mind.notes.get(:passage(room.passage(way)))?.look == :doorway {
         frontier.push_back((room.next(way), first_way))
       }
