@@ -1,4 +1,5 @@
 import ./plan
+import ./referee { lit_by_walking }
 
 const drawing = """
   +---+---+---+
@@ -29,22 +30,6 @@ test "a lamp shows the sides of the rooms in line with it, and nothing round a c
 
 // The largest real labyrinth is 7 by 5.
 type Small = Int where 0 <= it < 8
-
-// The plain way to find what's lit is to walk down each corridor until a wall stops you.
-fn lit_by_walking(maze: Maze, from: Room) -> Set<Spot> {
-  var lit = Set<Spot>()
-  for direction in Direction.all {
-    var room = from
-    loop {
-      lit.add(:room(room))
-      for side in Direction.all { lit.add(:passage(room.passage(side))) }
-      if not maze.is_open(room, direction) { break }
-      room = room.next(direction)
-    }
-  }
-
-  lit
-}
 
 test "sight matches a walk down each corridor" (
   walls: List<(Small, Small, Direction)>,

@@ -1,0 +1,151 @@
+// Plays the six real parties beside the referee, with a host who meddles at random.
+import random { Rng }
+import ./grid { Direction, Room, Spot }
+import ./maze { Maze }
+import ./mind { Doubt }
+import ./notation
+import ./referee { Guest, Referee }
+import ./score { Laurel, Score, has_earned, model_answer }
+import ./visit { Change, Move }
+
+const theseus_old_route = "B5 B4 B3 C3 D3 D2 E2"
+
+fn referee_for(party: Party) -> Referee {
+  maze = plan.read(drawing_for(party))
+  var guests = heroes_of(party).map(hero => Guest { hero, room: maze.entrance })
+  for edit guest in guests {
+    if guest.hero != :theseus { continue }
+    for name in theseus_old_route.words() {
+      guest.map_room(maze, Room.named(name) else panic("no such room"))
+    }
+  }
+
+  var referee = Referee {
+    maze,
+    guests,
+    company: party.company(),
+    oil: party.oil,
+    at_last_step: maze,
+  }
+
+  referee.look_around()
+  referee
+}
+
+// Any change at all, including those outside the walls and those that move a landmark.
+fn drawn_change(edit rng: Rng, party: Party, maze: Maze) -> Change {
+  room = Room { x: rng.below(maze.width + 1), y: rng.below(maze.height + 1) }
+  cast = if rng.chance(0.9) { party.company() } else { Encounter.all.map(it => it) }
+  player = cast[rng.below(cast.size)]
+  match rng.below(10) {
+    0 => :send_off(player)
+    1..=3 => :place(player, room)
+    else => :shift(room.passage(Direction.all[rng.below(4)]))
+  }
+}
+
+// The model answer, so that stories get told and friends part, with a little meddling or a lot.
+// It runs on past the end of the oil.
+fn drawn_moves(party: Party, seed: u32) -> List<Move> {
+  maze = party.arrive().maze
+  var rng = random.new(seed), moves = List<Move>()
+  rate = [0.05, 0.2, 0.7][rng.below(3)]
+  for move in model_answer(party) + List.filled(party.oil, Move.walk) {
+    while rng.chance(rate) {
+      change = drawn_change(edit rng, party, maze)
+      moves.push(:change(change))
+      if rng.chance(0.2) { moves.push(:change(change)) }
+    }
+
+    moves.push(move)
+  }
+
+  moves
+}
+
+fn expect_same(visit: Visit, referee: Referee) {
+  expect (visit.maze, visit.step, visit.is_over())
+    == (referee.maze, referee.step, referee.is_over())
+  labours = referee.labours_for(referee.maze)
+  expect (visit.labours_left(), Score.of(visit).labours)
+    == (2 - labours, referee.earlier_labours + labours)
+  expect Laurel.all.filter(it => has_earned(visit, it)) == referee.laurels()
+  for i, guest in referee.guests {
+    visitor = visit.visitors[i]
+    expect (visitor.hero(), visitor.room, visitor.is_home)
+      == (guest.hero, guest.room, guest.is_home)
+    expect visitor.mind.doubts == guest.doubts
+    expect Beat.all.filter_map(it => visitor.story.step_of(it)) == guest.beats
+    if guest.is_home { continue }
+    for spot in referee.maze.spots() {
+      expect visitor.mind.recall(spot, visit.step + 1)?.look == guest.belief(spot)
+      expect visitor.mind.has_inked(spot) == guest.map.has(spot)
+    }
+  }
+}
+
+fn accepts(edit visit: Visit, move: Move) -> Bool {
+  visit.play(move) catch _ { return false }
+  true
+}
+
+test "every party's visit goes as the referee says" (seed: u32) {
+  party = each(Party.all)
+  moves = drawn_moves(party, seed)
+  var visit = party.arrive(), referee = referee_for(party)
+  expect_same(visit, referee)
+  for move in moves {
+    intended = visit.choices()
+    was_over = referee.is_over()
+    is_accepted = accepts(edit visit, move)
+    if move is :change(change) {
+      expect is_accepted == referee.change(change)
+
+      // A change that nobody can see sways nobody.
+      expect visit.choices() == intended
+    } else {
+      expect is_accepted == not was_over
+      if is_accepted { referee.walk(intended.map(it => it.direction)) }
+    }
+
+    if is_accepted { expect_same(visit, referee) }
+  }
+
+  // A saved visit is replayed from its moves.
+  expect_same(party.arrive().after(notation.read(notation.write(moves))), referee)
+}
+
+test "in every party, guests only doubt what the host has changed" (seed: u32) {
+  party = each(Party.all)
+  var visit = party.arrive(), changed = Set<Spot>()
+  for move in drawn_moves(party, seed) {
+    earlier = visit.maze
+    if not accepts(edit visit, move) { continue }
+    for spot in earlier.spots() {
+      if earlier.look(spot) != visit.maze.look(spot) { changed.add(spot) }
+    }
+
+    expect visit.visitors.all(it => it.mind.doubts.all(doubt => changed.has(doubt.spot)))
+  }
+}
+
+test "the drawn visits reach the endings that the rules have to get right" {
+  party = each(Party.friends, :miser, :legend)
+  endings = List.filled_by(150, seed => party.arrive().after(drawn_moves(party, u32(seed))))
+  for laurels in 0..=3 { expect endings.any(it => Score.of(it).laurels == laurels) }
+  for i in 0..heroes_of(party).size {
+    expect endings.any(it => it.visitors[i].mind.suspicion() == :certain)
+  }
+
+  expect endings.any(
+    it => it.visitors.any(visitor => visitor.is_home) and not it.is_everyone_home()
+  )
+}
+
+test "Theseus doubts a wall on his old map the first time he sees it, and the others don't" {
+  visit = Party.legend.arrive().after(notation.read("B3-C3" + " walk".repeat(3)))
+  wall = Spot.passage(Room { x: 1, y: 2 }.passage(:east))
+  expect visit.visitors.map(it => it.mind.doubts.size) == [0, 0, 1]
+  expect visit.visitors[2].mind.doubts
+    == [Doubt { spot: wall, believed: :doorway, found: :wall, step: 1, was_inked: true }]
+}

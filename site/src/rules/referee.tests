@@ -1,0 +1,159 @@
+// A slow, plain version of the rules, written from README.md for tests to compare with the real
+// ones. It's told which way each guest goes, and works out all the rest for itself.
+import ./encounters { Encounter }
+import ./grid { Direction, Room, Spot }
+import ./heroes { Beat, Hero, cue_for }
+import ./maze { Look, Maze }
+import ./mind { Doubt }
+import ./score { Laurel }
+import ./visit { Change }
+
+// The plain way to find what's lit is to walk down each corridor until a wall stops you.
+pub fn lit_by_walking(maze: Maze, from: Room) -> Set<Spot> {
+  var lit = Set<Spot>()
+  for direction in Direction.all {
+    var room = from
+    loop {
+      lit.add(:room(room))
+      for side in sides_of(maze, room) { lit.add(side) }
+      if not maze.is_open(room, direction) { break }
+      room = room.next(direction)
+    }
+  }
+
+  lit
+}
+
+fn sides_of(maze: Maze, room: Room) -> List<Spot> {
+  Direction.all
+    .filter(way => maze.has_room(room.next(way)))
+    .map(way => Spot.passage(room.passage(way)))
+}
+
+pub data Guest {
+  hero: Hero,
+  room: Room,
+  map: Map<Spot, Look> = Map(),
+  // What else they've seen, and for how many more steps they'll remember it.
+  memory: Map<Spot, (Look, Int)> = Map(),
+  doubts: List<Doubt> = [],
+  // The step at which each beat has played so far.
+  beats: List<Int> = [],
+  is_home: Bool = false,
+}
+
+pub fn Guest.map_room(edit self, maze: Maze, room: Room) {
+  for side in sides_of(maze, room) { @map[side] = maze.look(side) }
+}
+
+// What they expect to find there at the next step.
+pub fn Guest.belief(self, spot: Spot) -> Look? {
+  if @map.get(spot) is some(look) { return look }
+  @memory.get(spot).map(it => it.0)
+}
+
+fn Guest.look_around(edit self, maze: Maze, step: Int) {
+  lit = lit_by_walking(maze, @room)
+  for spot in maze.spots().filter(it => lit.has(it)) {
+    found = maze.look(spot)
+    if @belief(spot) is some(believed) and believed != found {
+      @doubts.push(Doubt { spot, believed, found, step, was_inked: @map.has(spot) })
+    }
+
+    if @map.has(spot) { @map[spot] = found }
+  }
+
+  for _, edit glimpse in @memory { glimpse.1 -= 1 }
+  @memory.retain((_, glimpse) => glimpse.1 > 0)
+  for spot in lit { @memory[spot] = (maze.look(spot), @hero.memory) }
+  @map_room(maze, @room)
+}
+
+fn Guest.meet(edit self, encounter: Encounter?, present: [Hero], step: Int) {
+  cue = cue_for(@hero, Beat.all.get(@beats.size) else return)
+  if cue.encounter is not none and cue.encounter != encounter { return }
+  if cue.company is :beside(friend) and not present.has(friend) { return }
+  if cue.company is :away_from(friend) and present.has(friend) { return }
+  @beats.push(step)
+}
+
+pub data Referee {
+  maze: Maze,
+  guests: List<Guest>,
+  company: List<Encounter>,
+  oil: Int,
+  at_last_step: Maze,
+  step: Int = 0,
+  earlier_labours: Int = 0,
+}
+
+pub fn Referee.is_over(self) -> Bool { @step == @oil or @guests.all(it => it.is_home) }
+
+pub fn Referee.is_watched(self, spot: Spot) -> Bool {
+  @guests.any(it => not it.is_home and lit_by_walking(@maze, it.room).has(spot))
+}
+
+// The walls and players that would be out of place in this maze, compared with the last step.
+pub fn Referee.labours_for(self, maze: Maze) -> Int {
+  maze.spots().count(it => it is :passage(_) and maze.look(it) != @at_last_step.look(it))
+    + @company.count(it => maze.room_of(it) != @at_last_step.room_of(it))
+}
+
+// Returns false if the change isn't allowed.
+pub fn Referee.change(edit self, change: Change) -> Bool {
+  var maze = @maze
+  match change {
+    :shift(passage) => {
+      if not maze.spots().has(:passage(passage)) { return false }
+      if maze.walls.has(passage) {
+        maze.walls.swap_remove(passage)
+      } else {
+        maze.walls.add(passage)
+      }
+    }
+    :place(player, _) | :send_off(player) => {
+      if not @company.has(player) { return false }
+      maze.encounters.retain((_, it) => it != player)
+    }
+  }
+
+  if change is :place(player, room) {
+    if not maze.has_room(room) or room == maze.exit or maze.encounters.has(room) { return false }
+    maze.encounters[room] = player
+  }
+
+  altered = maze.spots().filter(it => maze.look(it) != @maze.look(it))
+  if @is_over() or altered.any(it => @is_watched(it)) or @labours_for(maze) > 2 { return false }
+  @maze = maze
+  true
+}
+
+pub fn Referee.walk(edit self, ways: [Direction?]) {
+  for i, edit guest in @guests {
+    if ways[i] is some(way) { guest.room = guest.room.next(way) }
+  }
+
+  @step += 1
+  @earlier_labours += @labours_for(@maze)
+  @at_last_step = @maze
+  @look_around()
+}
+
+pub fn Referee.look_around(edit self) {
+  inside = @guests.filter(it => not it.is_home)
+  for edit guest in @guests {
+    if guest.is_home { continue }
+    present = inside.filter(it => it.room == guest.room).map(it => it.hero)
+    guest.look_around(@maze, @step)
+    guest.meet(@maze.encounters.get(guest.room), present, @step)
+    guest.is_home = guest.room == @maze.exit
+  }
+}
+
+pub fn Referee.laurels(self) -> List<Laurel> {
+  if not @is_over() or @guests.any(it => it.beats.size < 3) { return [] }
+  var laurels: List<Laurel> = [:told]
+  if @guests.sum(it => it.doubts.size) == 0 { laurels.push(:unsuspected) }
+  if @guests.count(it => it.is_home) == @guests.size { laurels.push(:home) }
+  laurels
+}
