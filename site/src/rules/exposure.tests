@@ -22,3 +22,16 @@ test "a change belies a memory only until it fades" {
   expect is_belied(after(:coward, "walk lion@A1"), glimpsed)
   expect not is_belied(after(:coward, "walk lion@A1 walk"), glimpsed)
 }
+
+test "a change belies the memory of any guest, and not just the first" {
+  // Ianthe has forgotten the entrance by now, but Melitta hasn't.
+  visit = after(:friends, "walk walk walk walk apple@A1")
+  expect exposure_of(visit, glimpsed) == :remembered(:melitta, 1) and is_belied(visit, glimpsed)
+}
+
+test "what a guest knew no longer matters once they've gone home" {
+  visit = after(:coward, "walk walk walk A2-B2")
+  expect exposure_of(visit, walked) == :mapped(:philon) and is_belied(visit, walked)
+  later = visit.after([:walk])
+  expect exposure_of(later, walked) == :unknown and not is_belied(later, walked)
+}

@@ -21,6 +21,17 @@ test "the best visit outlasts an undo, a fresh start and a worse visit" {
   expect book.best(:champion) is none
 }
 
+test "between visits with as many laurels, the one with fewer labours is kept" {
+  var book = GuestBook()
+  thrifty = notation.write(model_answer(:coward))
+  wasteful = "D1-E1 {thrifty}"
+  for (moves, fewest) in [(wasteful, 4), (thrifty, 3), (wasteful, 3)] {
+    book.start_over(:coward)
+    book.play_all(moves)
+    expect book.best(:coward) == Score { laurels: 3, labours: fewest }
+  }
+}
+
 test "a refused move isn't written down" {
   var book = GuestBook()
   expect book.play_all("C3-C4 A2-B2") fails :seen_by(:philon, _)

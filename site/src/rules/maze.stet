@@ -32,6 +32,13 @@ pub fn Maze.is_open(self, room: Room, direction: Direction) -> Bool {
 }
 
 pub fn Maze.look(self, spot: Spot) -> Look {
+  // Most claims say what's really there by calling this, so any two states have to look different.
+  claim (result == :wall) == (spot is :passage(passage) and @walls.has(passage))
+  claim (result is :wall | :doorway) == (spot is :passage(_))
+  claim every encounter: Encounter {
+    (result == :holds(encounter)) == (spot is :room(room) and @encounters.get(room) == encounter)
+  }
+
   match spot {
     :passage(passage) => if @walls.has(passage) { :wall } else { :doorway }
     :room(room) => if @encounters.get(room) is some(encounter) { :holds(encounter) } else { :empty }

@@ -53,6 +53,9 @@ pub fn Score.of(visit: Visit) -> Score {
 }
 
 pub fn Score.beats(self, other: Score) -> Bool {
+  // No saving in labours makes up for a laurel.
+  claim if @laurels != other.laurels { result == (@laurels > other.laurels) }
+
   @laurels > other.laurels or (@laurels == other.laurels and @labours < other.labours)
 }
 

@@ -76,6 +76,9 @@ pub fn Visit.labours_spent(self) -> Int { @earlier_labours + @moved.size }
 // The first visitor who can see this spot, if anyone can.
 pub fn Visit.watcher(self, spot: Spot) -> Hero? {
   claim (result is none) == @visitors.all(visitor => not visitor.sees(@maze, spot))
+  claim if result is some(hero) {
+    any visitor in @visitors { visitor.story.hero == hero and visitor.sees(@maze, spot) }
+  }
 
   @visitors.first_where(visitor => visitor.sees(@maze, spot))?.story.hero
 }
