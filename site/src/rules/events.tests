@@ -1,3 +1,5 @@
+import ./grid { Direction }
+import ./meddling { drawn_ending }
 import ./notation
 import ./parties { Party }
 
@@ -32,4 +34,26 @@ test "a doubt is foreseen before it's raised" {
   visit = coward_after("bones@C3 lion@B3 walk poet@A4 walk walk walk walk walk C2-C3")
   expect not events_of(visit).any(event => event.happening is :doubted(_))
   expect Forecast.of(visit).events.any(event => event.step == 8 and event.happening is :doubted(_))
+}
+
+test "the events are in order, and have every doubt, beat and homecoming once" (seed: u32) {
+  visit = drawn_ending(each(Party.all), seed)
+  events = events_of(visit)
+  expect every i in 1..events.size { events[i - 1].step <= events[i].step }
+  for visitor in visit.visitors {
+    own = events.filter(it => it.hero == visitor.hero())
+    expect own.filter(it => it.happening is :doubted(_)).map(it => (it.step, it.happening))
+      == visitor.mind.doubts.map(it => (it.step, Happening.doubted(it)))
+    expect own.filter(it => it.happening is :played(_)).map(it => it.step)
+      == Beat.all.filter_map(it => visitor.story.step_of(it))
+    expect own.count(it => it.happening == :got_home) == if visitor.is_home { 1 } else { 0 }
+  }
+}
+
+test "an encounter that comes too soon is told of once, however long they stand there" {
+  var maze = Party.coward.arrive().maze
+  for way in Direction.all { maze.walls.add(maze.entrance.passage(way)) }
+  maze.encounters[maze.entrance] = :lion
+  visit = Visit(maze, [Visitor(:philon, maze.entrance)], [], 3).after([:walk, :walk, :walk])
+  expect outline(events_of(visit)) == [(0, "A2", :too_soon(:test))]
 }

@@ -1,12 +1,11 @@
 // Plays the six real parties beside the referee, with a host who meddles at random.
-import random { Rng }
-import ./grid { Direction, Room, Spot }
-import ./maze { Maze }
+import ./grid { Room, Spot }
+import ./meddling { drawn_ending, drawn_moves }
 import ./mind { Doubt }
 import ./notation
 import ./referee { Guest, Referee }
-import ./score { Laurel, Score, has_earned, model_answer }
-import ./visit { Change, Move }
+import ./score { Laurel, Score, has_earned }
+import ./visit { Move }
 
 const theseus_old_route = "B5 B4 B3 C3 D3 D2 E2"
 
@@ -30,37 +29,6 @@ fn referee_for(party: Party) -> Referee {
 
   referee.look_around()
   referee
-}
-
-// Any change at all, including those outside the walls and those that move a landmark.
-fn drawn_change(edit rng: Rng, party: Party, maze: Maze) -> Change {
-  room = Room { x: rng.below(maze.width + 1), y: rng.below(maze.height + 1) }
-  cast = if rng.chance(0.9) { party.company() } else { Encounter.all.map(it => it) }
-  player = cast[rng.below(cast.size)]
-  match rng.below(10) {
-    0 => :send_off(player)
-    1..=3 => :place(player, room)
-    else => :shift(room.passage(Direction.all[rng.below(4)]))
-  }
-}
-
-// The model answer, so that stories get told and friends part, with a little meddling or a lot.
-// It runs on past the end of the oil.
-fn drawn_moves(party: Party, seed: u32) -> List<Move> {
-  maze = party.arrive().maze
-  var rng = random.new(seed), moves = List<Move>()
-  rate = [0.05, 0.2, 0.7][rng.below(3)]
-  for move in model_answer(party) + List.filled(party.oil, Move.walk) {
-    while rng.chance(rate) {
-      change = drawn_change(edit rng, party, maze)
-      moves.push(:change(change))
-      if rng.chance(0.2) { moves.push(:change(change)) }
-    }
-
-    moves.push(move)
-  }
-
-  moves
 }
 
 fn expect_same(visit: Visit, referee: Referee) {
@@ -131,7 +99,7 @@ test "in every party, guests only doubt what the host has changed" (seed: u32) {
 
 test "the drawn visits reach the endings that the rules have to get right" {
   party = each(Party.friends, :miser, :legend)
-  endings = List.filled_by(150, seed => party.arrive().after(drawn_moves(party, u32(seed))))
+  endings = List.filled_by(150, seed => drawn_ending(party, u32(seed)))
   for laurels in 0..=3 { expect endings.any(it => Score.of(it).laurels == laurels) }
   for i in 0..heroes_of(party).size {
     expect endings.any(it => it.visitors[i].mind.suspicion() == :certain)

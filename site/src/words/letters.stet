@@ -9,6 +9,14 @@ import ./voices { Voice, recollection_of, voice_of }
 pub data Letter { greeting: Str, paragraphs: List<Text>, epithet: Str, postscript: Text }
 
 pub fn letter_from(visitor: Visitor) -> Letter {
+  // They sum up and sign as someone changed exactly when their turning point has counted.
+  spec lines = voice_of(visitor.story.hero)
+  claim if visitor.story.has_turned() {
+    result.epithet == lines.became and result.paragraphs.last() == lines.changed
+  } else {
+    result.epithet == lines.remained and result.paragraphs.last() == lines.unchanged
+  }
+
   voice = voice_of(visitor.hero())
   has_turned = visitor.story.has_turned()
   var paragraphs: List<Text> = [([Text(voice.opening)] + adventures(visitor.story)).join(" ")]

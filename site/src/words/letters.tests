@@ -1,3 +1,4 @@
+import ../rules/meddling { drawn_ending }
 import ../rules/notation
 import ../rules/parties { Party }
 import ../rules/score { model_answer }
@@ -38,7 +39,8 @@ test "the postscript names what was noticed" {
   expect philons_letter(whole_story + "C2-C3").postscript
     == "One odd thing. My map showed a doorway where I found a wall. It may have been the light."
   expect philons_letter(whole_story + "C2-D2 B2-C2").postscript
-    .ends_with("even the fright was laid on for me.")
+    == "My map showed a doorway where I found a wall. My map showed a wall where I found a doorway. "
+      + "Somebody was moving things about. I suppose even the fright was laid on for me."
 }
 
 test "a guest who is left in the dark says so" {
@@ -50,4 +52,28 @@ test "a test with no witness changes nobody" {
   letter = philons_letter("bones@C3 lion@B3")
   expect letter.paragraphs[0].ends_with("I've decided that it didn't happen.")
   expect letter.epithet == "who is still afraid"
+}
+
+test "every letter owns to its writer's suspicions, and to nobody else's" (seed: u32) {
+  for visitor in drawn_ending(each(Party.all), seed).visitors {
+    (letter, voice) = (letter_from(visitor), voice_of(visitor.hero()))
+    doubts = visitor.mind.doubts
+    expect (letter.postscript == voice.innocent)
+      == (doubts.is_empty() and visitor.story.has_turned())
+    expect letter.postscript.starts_with("One odd thing.") == (doubts.size == 1)
+    expect letter.postscript.ends_with(voice.accusing) == (doubts.size >= 2)
+    for doubt in doubts[..min(2, doubts.size)] {
+      source = if doubt.was_inked { "showed" } else { "remembered" }
+      expect letter.postscript.contains(
+        "{source} {noun(doubt.believed)} where I found {noun(doubt.found)}."
+      )
+    }
+
+    for beat in Beat.all {
+      expect letter.paragraphs[0].contains(recollection_of(visitor.hero(), beat))
+        == (visitor.story.step_of(beat) is not none)
+    }
+
+    expect letter.paragraphs.any(it => it.contains("the lamp went out")) == not visitor.is_home
+  }
 }

@@ -1,0 +1,42 @@
+// A host who meddles at random with one of the six real parties.
+import random { Rng }
+import ./encounters { Encounter }
+import ./grid { Direction, Room }
+import ./parties { Party }
+import ./score { model_answer }
+import ./visit { Change, Move, Visit }
+
+// Any change at all, including those outside the walls and those that move a landmark.
+fn drawn_change(edit rng: Rng, visit: Visit) -> Change {
+  room = Room { x: rng.below(visit.maze.width + 1), y: rng.below(visit.maze.height + 1) }
+  cast = if rng.chance(0.9) { visit.company } else { Encounter.all.map(it => it) }
+  player = cast[rng.below(cast.size)]
+  match rng.below(10) {
+    0 => :send_off(player)
+    1..=3 => :place(player, room)
+    else => :shift(room.passage(Direction.all[rng.below(4)]))
+  }
+}
+
+// The model answer, so that stories get told and friends part, with a little meddling or a lot.
+// It runs on past the end of the oil.
+pub fn drawn_moves(party: Party, seed: u32) -> List<Move> {
+  visit = party.arrive()
+  var rng = random.new(seed), moves = List<Move>()
+  rate = [0.05, 0.2, 0.7][rng.below(3)]
+  for move in model_answer(party) + List.filled(party.oil, Move.walk) {
+    while rng.chance(rate) {
+      change = drawn_change(edit rng, visit)
+      moves.push(:change(change))
+      if rng.chance(0.2) { moves.push(:change(change)) }
+    }
+
+    moves.push(move)
+  }
+
+  moves
+}
+
+pub fn drawn_ending(party: Party, seed: u32) -> Visit {
+  party.arrive().after(drawn_moves(party, seed))
+}
