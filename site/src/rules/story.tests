@@ -36,3 +36,22 @@ test "the miser is only tested while his niece is away" {
   expect story.add(Scene { room: somewhere }) is none
   expect story.add(Scene { room: somewhere, companions: [:chloe] }) == :witness
 }
+
+// Whether the beat plays with the friend there, and whether it plays without them.
+fn plays_with_and_without(hero: Hero, beat: Beat, friend: Hero) -> (Bool, Bool) {
+  cue = cue_for(hero, beat)
+  alone = Scene { room: somewhere, encounter: cue.encounter }
+  (Scene { ..alone, companions: [friend] }.fits(cue), alone.fits(cue))
+}
+
+test plays_with_and_without {
+  :melitta, :test, :ianthe    => (true, false)
+  :chloe, :setup, :kreon      => (true, false)
+  :chloe, :test, :kreon       => (false, true)
+  :nikias, :witness, :myrrine => (true, false)
+  :phoebe, :test, :theseus    => (false, true)
+  :phoebe, :witness, :theseus => (true, false)
+  :phoebe, :witness, :drakon  => (false, false)
+  :theseus, :test, :phoebe    => (false, true)
+  :theseus, :test, :drakon    => (true, true)
+}

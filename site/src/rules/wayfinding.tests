@@ -69,3 +69,35 @@ test "someone who is walled in stays put" {
   expect choose_all(maze, [standing(:philon, maze, 1, 1)])
     == [Choice { direction: none, reason: :pacing }]
 }
+
+// As long as the longest row of a real labyrinth, with a side room that habit would turn into.
+const gallery = """
+  +---+---+---+---+---+---+---+
+  | >                         |
+  +   +---+---+---+---+---+---+
+  |                         * |
+  +---+---+---+---+---+---+---+
+  """
+
+test "a friend, an encounter and daylight each draw a guest from the far end of a corridor" {
+  var maze = plan.read(gallery)
+  far_end = Room { x: 6, y: 0 }
+  kreon = standing(:kreon, maze, 0, 0)
+  expect ways_of(maze, [kreon]) == [some(:south)]
+  expect choose_all(maze, [standing(:chloe, maze, 6, 0), kreon])[1]
+    == Choice { direction: :east, reason: :rejoining(:chloe) }
+  maze.exit = far_end
+  expect choose_all(maze, [kreon]) == [Choice { direction: :east, reason: :daylight }]
+  maze.encounters[Room { x: 5, y: 0 }] = :lamb
+  expect choose_all(maze, [kreon]) == [Choice { direction: :east, reason: :curious(:lamb) }]
+}
+
+test "a friend who has gone home is neither sought nor avoided" {
+  maze = plan.read(gallery)
+  var party = [standing(:chloe, maze, 6, 1), standing(:kreon, maze, 3, 1)]
+  party[1].solitude = each(0, 2)
+  expect choose_all(maze, party) == [
+    Choice { direction: none, reason: :at_home },
+    Choice { direction: :east, reason: :daylight },
+  ]
+}
