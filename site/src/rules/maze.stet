@@ -81,12 +81,6 @@ pub fn Maze.spots(self) -> List<Spot> {
 
   var spots = List<Spot>()
   for y in 0..@height {
-    invariant every spot: Spot {
-      spots.has(spot) == (@has_spot(spot) and comes_before(spot, 0, y))
-    }
-
-    invariant spots.all_distinct(it => it)
-
     for x in 0..@width {
       invariant every spot: Spot {
         spots.has(spot) == (@has_spot(spot) and comes_before(spot, x, y))
@@ -143,8 +137,6 @@ pub fn Maze.is_in_line(self, from: Room, to: Room) -> Bool {
         }
       }
 
-      prove Room { x, y: from.y }.passage(:east)
-        == Passage { room: Room { x, y: from.y }, side: :east }
       prove Room { x: x + 1, y: from.y }.passage(:west)
         == Passage { room: Room { x, y: from.y }, side: :east }
       if @walls.has(Passage { room: Room { x, y: from.y }, side: :east }) { return false }
@@ -161,8 +153,6 @@ pub fn Maze.is_in_line(self, from: Room, to: Room) -> Bool {
       }
     }
 
-    prove Room { x: from.x, y }.passage(:south)
-      == Passage { room: Room { x: from.x, y }, side: :south }
     prove Room { x: from.x, y: y + 1 }.passage(:north)
       == Passage { room: Room { x: from.x, y }, side: :south }
     if @walls.has(Passage { room: Room { x: from.x, y }, side: :south }) { return false }

@@ -133,7 +133,6 @@ fn corridor(maze: Maze, from: Room, direction: Direction) -> List<Room> {
   var rooms = List<Room>(), room = from
   while maze.is_open(room, direction) {
     invariant room == from or from.faces(direction, room)
-    invariant every it in rooms { from.faces(direction, it) }
 
     room = room.next(direction)
     rooms.push(room)
@@ -148,11 +147,7 @@ fn go_by_map(visitor: Visitor, ways: [Direction]) -> Choice? {
   claim if result?.direction is some(way) { ways.has(way) }
 
   var reached = Set.of([visitor.room]), frontier = Deque<(Room, Direction)>()
-  for way in ways {
-    invariant every it in frontier { ways.has(it.1) }
-
-    frontier.push_back((visitor.room.next(way), way))
-  }
+  for way in ways { frontier.push_back((visitor.room.next(way), way)) }
 
   while frontier.pop_front() is some((room, first_way)) {
     invariant every it in frontier { ways.has(it.1) }
@@ -161,8 +156,6 @@ fn go_by_map(visitor: Visitor, ways: [Direction]) -> Choice? {
     if not visitor.has_walked(room) { return Choice { direction: first_way, reason: :exploring } }
     reached.add(room)
     for way in Direction.all {
-      invariant every it in frontier { ways.has(it.1) }
-
       if visitor.mind.notes.get(:passage(room.passage(way)))?.look == :doorway {
         frontier.push_back((room.next(way), first_way))
       }
