@@ -120,7 +120,7 @@ spec fn Maze.is_clear(self, from: Room, way: Direction, to: Room) -> Bool {
 pub spec fn Maze.is_lit(self, from: Room, spot: Spot) -> Bool {
   match spot {
     :room(room) => @is_down_corridor(from, room)
-    :passage(passage) => @has_passage(passage)
+    :passage(passage) => @has_spot(spot)
       and (@is_down_corridor(from, passage.room) or @is_down_corridor(from, passage.beyond()))
   }
 }
@@ -137,6 +137,7 @@ pub fn Maze.is_in_line(self, from: Room, to: Room) -> Bool {
         }
       }
 
+      // Looking the other way, it's the same passage.
       prove Room { x: x + 1, y: from.y }.passage(:west)
         == Passage { room: Room { x, y: from.y }, side: :east }
       if @walls.has(Passage { room: Room { x, y: from.y }, side: :east }) { return false }
