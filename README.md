@@ -18,20 +18,33 @@ It's written in Stet, whose pages are experimental, and has been tried only in C
 
 **You can never change a passage while someone can see it.** A guest sees down every straight corridor, and sees all four sides of each room there.
 
-- Proved: no change alters a passage or a room that a guest can see, or changes which ones they can see. The guests' steps never alter the labyrinth. An unseen passage does shift, if there's time and labour left.
-- Only tested: that the lines of sight are the right ones. They're compared with a plain walk down each corridor.
+- Proved: in a labyrinth of any size, a guest sees exactly that, until they've gone home. No move alters a passage or a room that a guest can see, and no change alters which ones they can see. The guests' steps never alter the labyrinth. An unseen passage does shift, if there's time and labour left, and no other passage shifts with it.
+- Only tested: that a player can be put in any free room out of sight, and ends up there.
 
 **Visitors grow suspicious only when the maze contradicts their own map or memory.** Each guest maps the sides of the rooms that they enter, for good, and remembers whatever else they see for a few steps. One doubt makes them uneasy, and two make them certain.
 
-- Proved: making a change raises no doubt by itself. Each doubt that a step raises is about something in that guest's sight, which differs from their own map or unfaded memory. Looking around records only what they really see. A guest suspects nothing exactly when they have no doubts.
-- Only tested: what goes on the map and what's only remembered, Theseus's old map, that contradictions in sight do get noticed, and that guests doubt nothing which you haven't changed.
+- Proved: making a change raises no doubt by itself. On arriving and at each step, a guest gains one doubt for each thing in sight that differs from their own map or unfaded memory, and no others. It records what they believed and what they found, and earlier doubts stay as they were. They note all that they see as it really is, and nothing else, and only the sides of their own room are added to their map. A guest who is right about everything stays so through a step, and gains no doubt. The number of doubts sets their mood as above.
+- Only tested: what each guest starts with, which is the length of their memory and, for Theseus, the rooms on his old map. That over a whole visit, guests doubt nothing which you haven't changed.
 
 **A turning point counts only if its setup, test and witness occur in that order.** What's met too soon does nothing, and can be met again.
 
-- Proved: a turning point counts exactly when the guest's story has a scene that fits the setup, a later one that fits the test, and a later one that fits the witness. Each scene records the room that they're really in, and the encounter that's there. A witness is always another person. No laurel is given until the visit is over and every turning point has counted.
-- Only tested: who counts as being with a guest, and whether a scene fits a beat.
+- Proved: a turning point counts exactly when the guest's story has a scene that fits the setup, a later one that fits the test, and a later one that fits the witness. A scene fits when it has the encounter that the beat calls for, and any friend that it names is there, or away, as it asks. Each step adds one scene for each guest who is still inside, with the room that they're really in, the encounter that's there, and just the others who are there too. Someone who went home at an earlier step isn't company. A witness is always the poet, the weaver or another guest.
+- Only tested: what each hero's beats call for, and which of them are shown as done, or as having come too soon.
 
-Everything else is only tested. That includes how guests choose their turns and that unseen changes don't sway them, the cost in labours, the forecast, the letters, saving, and all that's drawn. Each party is played to three laurels by clicks. Par is the fewest labours that a random search found, and may be beatable.
+**Guests walk by the doorways.**
+
+- Proved: at each step a guest stays put or goes one room, through an open doorway and inside the outer wall. They're home exactly when they've reached the exit, and nothing happens to them after that.
+- Checked as each visit begins: that everyone starts inside the labyrinth.
+- Only tested: how they choose their turns, when they go off alone, and that unseen changes don't sway them.
+
+**Laurels and letters tell the truth.**
+
+- Proved: no laurel is given until the visit is over and every turning point has counted. Then the first is always given, the second exactly when no guest has a doubt, and the third exactly when every guest is home. A score with more laurels beats one with fewer, whatever the labours. A letter sums up and is signed as by someone changed exactly when its writer's turning point has counted.
+- Only tested: the rest of each letter, including the postscript that tells what they suspected, and that the guest book keeps the best visit.
+
+The proofs are about the rules' functions, and say nothing of a call that panics, as on a number that overflows. What feeds them and shows their answers is only tested: reading the labyrinths' drawings, saving and replaying moves, the cost in labours, the forecast, the diary, and all that's drawn.
+
+For those tests, a host meddles at random with all six parties (rules/meddling.tests), and each move is compared with a plain second version of the rules (rules/referee.tests). The referee takes the labyrinths, the heroes and their choice of turns from the real code. Each party is also played to three laurels by clicks. Par is the fewest labours that a random search found, and may be beatable.
 
 ## The code
 
