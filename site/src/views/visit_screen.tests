@@ -57,6 +57,15 @@ test "walking on stops when the host does anything else" {
   expect text_of(tab, "#oil") == if key == "z" { "21 steps" } else { "20 steps" }
 }
 
+test "walking on stops when the host goes to the guest book" {
+  tab = open_tab("/?party=champion")
+  tab.press("f")
+  tab.click("Guest book")
+  wait(10s)
+  tab.back()
+  expect text_of(tab, "#oil") == "21 steps"
+}
+
 test "a rehearsal plays a solution, and neither touches the real visit nor earns laurels" {
   tab = open_tab("/?party=coward")
   perform(tab, "D1-E1 walk")
