@@ -66,6 +66,26 @@ test "walking on stops when the host goes to the guest book" {
   expect text_of(tab, "#oil") == "21 steps"
 }
 
+// Every shortcut, and the buttons that have none.
+fn orders() -> List<Text> {
+  commands_for(Party.champion.arrive()).map(it => Text(it.keys))
+    + ["Start over", "Watch a solution"]
+}
+
+test "whatever the host did last, a visit stays as he left it" {
+  order = each(orders())
+  tab = open_tab("/")
+  tab.click(css("[data-party=champion]"))
+  tab.press("w")
+  if order.has(' ') { tab.click(order) } else { tab.press(order) }
+  as_left = tab.stored(:local, "guest-book")
+  tab.back()
+  is_returning = each(true, false)
+  if is_returning { tab.forward() }
+  wait(1m)
+  expect as_left is not none and tab.stored(:local, "guest-book") == as_left
+}
+
 test "a rehearsal plays a solution, and neither touches the real visit nor earns laurels" {
   tab = open_tab("/?party=coward")
   perform(tab, "D1-E1 walk")
