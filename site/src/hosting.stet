@@ -19,6 +19,8 @@ pub helper hosting(party: Party) {
   pub var held: Encounter? = none
   pub var complaint: Text? = none
 
+  pub var is_hurrying = false
+
   // A rehearsal shows this many moves of the model answer in place of the host's own, which it
   // leaves as they were.
   var rehearsed: Int? = none
@@ -33,7 +35,6 @@ pub helper hosting(party: Party) {
   pub live visit = party.arrive().after(@moves)
   pub live forecast = Forecast.of(@visit)
   pub live events = events_of(@visit)
-  pub live is_hurrying = walk_until_news.running
 
   pub live nudge: Passage? = if party == :coward
       and @moves.is_empty()
@@ -59,19 +60,22 @@ pub helper hosting(party: Party) {
     }
   }
 
-  action walk_until_news() {
-    skip if running
+  // A task stops when the screen is left, where an action would walk on unseen.
+  task walk_until_news {
+    run while @is_hurrying
 
     known = @events.size
     for _ in 0..foresight {
-      if saved.play(party, :walk) is not none or @events.size != known { return }
+      if saved.play(party, :walk) is not none or @events.size != known { break }
       await sleep(hurried_step)
     }
+
+    @is_hurrying = false
   }
 
   // Puts down what's in hand, and stops whatever is going on by itself.
   pub fn settle() {
-    walk_until_news.stop()
+    @is_hurrying = false
     @held = none
     @complaint = none
     @rehearsed = none
@@ -79,7 +83,7 @@ pub helper hosting(party: Party) {
 
   pub fn play(move: Move) {
     if @is_rehearsing { return }
-    walk_until_news.stop()
+    @is_hurrying = false
     if saved.play(party, move) is some(refusal) { @complaint = excuse(refusal) } else { settle() }
   }
 
@@ -115,7 +119,7 @@ pub helper hosting(party: Party) {
     if @is_rehearsing { return }
     was_hurrying = @is_hurrying
     settle()
-    if not was_hurrying { walk_until_news() }
+    @is_hurrying = not was_hurrying
   }
 
   pub fn toggle_rehearsal() {

@@ -45,6 +45,13 @@ test "walking on stops at the first thing that happens" {
   tab.click("Walk on until something happens")
   wait(10s)
   expect has_label(tab, "Philon in C3") and text_of(tab, "#oil") == "13 steps"
+
+  // It can be started again, and here the very next step has news.
+  for oil in ["12 steps", "8 steps"] {
+    tab.click("Walk on until something happens")
+    wait(10s)
+    expect text_of(tab, "#oil") == oil
+  }
 }
 
 test "walking on stops when the host does anything else" {
