@@ -1,5 +1,5 @@
 import test_tabs { BrowserTab, css, open_tab, wait }
-import ../helpers { has_label, perform, text_of }
+import ../helpers { click_room, has_label, perform, text_of }
 
 with test_tabs
 
@@ -62,6 +62,22 @@ test "walking on stops when the host does anything else" {
   tab.press(key)
   wait(10s)
   expect text_of(tab, "#oil") == if key == "z" { "21 steps" } else { "20 steps" }
+}
+
+test "walking on stops at a click on a room, even one that does nothing" {
+  tab = open_tab("/?party=coward")
+  tab.press("f")
+  click_room(tab, "E1")
+  wait(10s)
+  expect text_of(tab, "#advice").starts_with("To fill a room")
+  expect text_of(tab, "#oil") == "15 steps"
+}
+
+test "a refusal isn't repeated once another tab has seen the guest out" {
+  tab = open_tab("/?party=coward")
+  perform(tab, "lion@B2")
+  perform(open_tab("/?party=coward"), "walk walk walk walk")
+  expect text_of(tab, "#advice") == "They've gone. The post should be here any day."
 }
 
 test "walking on stops when the host goes to the guest book" {
