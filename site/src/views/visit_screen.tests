@@ -80,6 +80,32 @@ test "a refusal isn't repeated once another tab has seen the guest out" {
   expect text_of(tab, "#advice") == "They've gone. The post should be here any day."
 }
 
+// What the minotaur says, and whether he has a player in hand.
+fn mood_of(tab: BrowserTab) -> (Text, Int) { (text_of(tab, "#advice"), tab.count(css(".placing"))) }
+
+test "however the visit moves on, the minotaur speaks of it as it now is" {
+  tab = open_tab("/?party=champion")
+  other = open_tab("/?party=champion")
+  mover = each("hurry", "w", "z")
+  tab.press(if mover == "hurry" { "f" } else { "w" })
+
+  // An empty room, a landmark, a passage in sight and a player to pick up.
+  tab.click(css(each("#room-5-2", "#room-2-0", "#passage-0-2-east", ".player")))
+  (mood, as_clicked) = (mood_of(tab), tab.stored(:local, "guest-book"))
+  expect mood != mood_of(other)
+  if mover != "hurry" { other.press(mover) }
+  wait(10s)
+  has_moved_on = tab.stored(:local, "guest-book") != as_clicked
+  expect mood_of(tab) == if has_moved_on { mood_of(other) } else { mood }
+}
+
+test "playing another party in another tab leaves a player in hand" {
+  tab = open_tab("/?party=coward")
+  tab.click("Lion")
+  perform(open_tab("/?party=champion"), "walk")
+  expect mood_of(tab) == ("Now to choose a dark room for the lion.", 1)
+}
+
 test "walking on stops when the host goes to the guest book" {
   tab = open_tab("/?party=champion")
   tab.press("f")
