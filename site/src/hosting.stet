@@ -51,6 +51,14 @@ pub helper hosting(party: Party) {
     @complaint else advice(@visit, @forecast, @held)
   }
 
+  // Another tab can move the visit on too.
+  task forget_last_click {
+    restart on @moves
+
+    @held = none
+    @complaint = none
+  }
+
   task rehearse {
     run while @is_rehearsing
 
@@ -96,6 +104,7 @@ pub helper hosting(party: Party) {
 
   pub fn choose(spot: Spot) {
     if @is_rehearsing { return }
+    @is_hurrying = false
     match spot {
       :passage(passage) => play(:change(:shift(passage)))
       :room(room) => choose_room(room)
