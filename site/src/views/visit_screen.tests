@@ -178,3 +178,9 @@ test "the largest visit fits a phone, with its buttons in reach" {
   button = tab.bounding_box("Let them walk")
   expect button.y + button.height <= 800.0
 }
+
+test "in a small window, the last of the company isn't under the labyrinth" {
+  tab = open_tab("/?party=legend")
+  tab.resize(1024, 600)
+  expect not tab.bounding_box("You").overlaps(tab.bounding_box(css(".board")))
+}
