@@ -184,3 +184,22 @@ test "in a small window, the last of the company isn't under the labyrinth" {
   tab.resize(1024, 600)
   expect not tab.bounding_box("You").overlaps(tab.bounding_box(css(".board")))
 }
+
+test "at any size, no button lies over another or over the labyrinth" {
+  set_time_limit(120s)
+  tab = open_tab("/?party=legend")
+
+  // The most there is to fit: five players, Send off, and news of several guests.
+  perform(tab, "walk walk walk bones@D4 walk host@E4 poet@G1 walk walk")
+  tab.click("Poet")
+  for width in [320, 768, 1000, 1100, 1366, 1920] {
+    for height in [480, 650, 1080] {
+      tab.resize(width, height)
+      boxes = tab.bounding_boxes(css(".stage button, header button, .board"))
+      clashes = boxes.count(box => boxes.count(other => other.overlaps(box)) > 1)
+      expect (width, height, boxes.size, clashes) == (width, height, 13, 0)
+      expect boxes.all(box => box.width >= 24.0 and box.height >= 24.0)
+      expect not tab.overflows_horizontally(css("html"))
+    }
+  }
+}
