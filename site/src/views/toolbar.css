@@ -1,12 +1,15 @@
-.tray { display: flex; flex-direction: column; flex-wrap: wrap; gap: 0.4rem; width: 5.2rem; padding-top: 0.6rem }
+/* In a short window the players' pictures shrink, since there's no room for a second column. */
+.tray { display: flex; flex-direction: column; gap: 0.4rem; width: 5.2rem; padding-top: 0.6rem }
 .tray h2 { margin: 0; color: var(--faded); font-size: 0.7rem; font-weight: 400; letter-spacing: 0.08em; text-align: center; text-transform: uppercase }
 
 .player {
   --clay: var(--panel);
   --size: 2.4rem;
+  flex: 0 1 auto;
   flex-direction: column;
   gap: 0;
   height: auto;
+  min-height: 0;
   min-width: 4.1rem;
   padding: 0.3rem 0.35rem 0.15rem;
   border: 1px solid var(--terracotta);
@@ -15,6 +18,7 @@
   font-size: 0.8rem;
 }
 
+.player :global(.emblem-icon) { flex-shrink: 1; min-height: 0 }
 .player small { color: var(--faded); font-size: inherit }
 .player.on-stage { --paint: #96674a; border-color: var(--edge) }
 .player[aria-pressed="true"] { --clay: var(--gold); --paint: var(--glaze); color: var(--glaze) }
@@ -53,7 +57,7 @@
 }
 
 @media (max-width: 62rem) {
-  .tray { flex-direction: row; justify-content: center; align-items: center; gap: 0.3rem; width: auto; padding: 0 }
+  .tray { flex-flow: row wrap; justify-content: center; align-items: center; gap: 0.3rem; width: auto; padding: 0 }
   .tray h2 { display: none }
   .player { --size: 2.1rem; min-width: 3.9rem; padding-inline: 0.15rem; font-size: 0.72rem }
   .gauges { flex: 1 1 auto; justify-content: center }
