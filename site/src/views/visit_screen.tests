@@ -20,6 +20,14 @@ test "a visit can be played with the keyboard alone" {
   expect tab.count(css(".board [tabindex='0']")) == 1
 }
 
+test "the keyboard can find out that putting something back is free" {
+  tab = open_tab("/?party=coward")
+  tab.focus("Room A2")
+  tab.press("tab")
+  wait(1s)
+  expect text_of(tab, ".tip") == "You can move two things between steps. Putting one back is free."
+}
+
 test "Escape puts a player down, and nothing is picked up once the visit is over" {
   tab = open_tab("/?party=coward")
   tab.press("2")
