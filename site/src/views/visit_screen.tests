@@ -28,6 +28,13 @@ test "the keyboard can find out that putting something back is free" {
   expect text_of(tab, ".tip") == "You can move two things between steps. Putting one back is free."
 }
 
+test "every tip is on something that takes the focus" {
+  tab = open_tab("/?party={each(Party.all).name}")
+  expect tab.count(css("[data-tip]")) > 0
+  expect tab.texts(css("[data-tip]:not(button, a[href], [tabindex=\"0\"], .board [tabindex])"))
+    == []
+}
+
 test "Escape puts a player down, and nothing is picked up once the visit is over" {
   tab = open_tab("/?party=coward")
   tab.press("2")
