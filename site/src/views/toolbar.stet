@@ -38,7 +38,7 @@ pub view Tray(
 
 pub view Gauges(visit: Visit) {
   <dl class="gauges">
-    <div data-tip="You can move two things between steps. Putting one back is free.">
+    <div tabindex="0" data-tip="You can move two things between steps. Putting one back is free.">
       <dt>"Labours"</dt>
       <dd id="labours">
         for i in 0..labours_per_step {
@@ -47,7 +47,7 @@ pub view Gauges(visit: Visit) {
         "{visit.labours_left()} left"
       </dd>
     </div>
-    <div data-tip="The visit ends when the lamps run dry.">
+    <div tabindex="0" data-tip="The visit ends when the lamps run dry.">
       <dt>"Lamp oil"</dt>
       <dd id="oil" class.low={visit.oil - visit.step <= 4}>
         <Icon name={icons.flame}/>
