@@ -20,6 +20,22 @@ test "a visit can be played with the keyboard alone" {
   expect tab.count(css(".board [tabindex='0']")) == 1
 }
 
+test "holding Enter on a doorway walls it up once" {
+  tab = open_tab("/?party=coward")
+  tab.focus("Doorway between C3 and C4")
+  tab.key_down("enter")
+  tab.key_repeat("enter")
+  tab.key_up("enter")
+  expect has_label(tab, "Wall between C3 and C4")
+}
+
+test "Alt with the left arrow is the browser's Back, and doesn't move the cursor" {
+  tab = open_tab("/?party=coward")
+  tab.focus("Room C3")
+  tab.press("alt+left")
+  expect tab.is_focused("Room C3")
+}
+
 test "the keyboard can find out that putting something back is free" {
   tab = open_tab("/?party=coward")
   tab.focus("Room A2")
