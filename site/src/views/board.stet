@@ -31,8 +31,10 @@ pub view Board(
   }
 
   fn press(spot: Spot, event: KeyEvent) {
+    // These are the browser's, as Alt+Left is.
+    if event.alt or event.ctrl or event.meta { return }
     if event.key is "Enter" | " " {
-      choose(spot)
+      if not event.repeat { choose(spot) }
     } else {
       @cursor = next_spot(visit.maze, spot, direction_of(event.key) else return)
       Window.focus(id_of(@cursor))
