@@ -52,7 +52,8 @@ pub fn trail_of(visitor: Visitor, from_step: Int) -> Trail {
   Trail { hero: visitor.hero(), rooms }
 }
 
-pub data Forecast { trails: List<Trail>, events: List<Event> }
+// The oil `runs_dry` if it gives out while someone is still inside.
+pub data Forecast { trails: List<Trail>, events: List<Event>, runs_dry: Bool }
 
 pub fn Forecast.of(visit: Visit) -> Forecast {
   later = visit.after(List.filled(foresight, Move.walk))
@@ -61,5 +62,6 @@ pub fn Forecast.of(visit: Visit) -> Forecast {
       .map(it => trail_of(it, visit.step))
       .filter(trail => trail.rooms.size > 1),
     events: events_of(later).filter(event => event.step > visit.step),
+    runs_dry: later.is_over() and not later.is_everyone_home(),
   }
 }

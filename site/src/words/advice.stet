@@ -27,7 +27,7 @@ pub fn advice(visit: Visit, forecast: Forecast, held: Encounter?) -> Text {
   if held is some(encounter) { return "Now to choose a dark room for {encounter.phrase}." }
   if warning(visit, forecast) is some(text) { return text }
   if visit.visitors.all(it => it.story.has_turned()) {
-    return "Every story is told. Now to see them out."
+    return lamp_warning(visit, forecast) else "Every story is told. Now to see them out."
   }
 
   if visit.labours_left() == 0 {
@@ -35,7 +35,20 @@ pub fn advice(visit: Visit, forecast: Forecast, held: Encounter?) -> Text {
   }
 
   visit.visitors.filter_map(it => next_job(visit, it, forecast)).first()
+    else lamp_warning(visit, forecast)
+    else regret(visit)
     else "It's all going nicely. Let them take a step."
+}
+
+fn lamp_warning(visit: Visit, forecast: Forecast) -> Text? {
+  if not forecast.runs_dry { return none }
+  soon = (visit.oil - visit.step).with_noun("step", "steps")
+  "In {soon}, the lamps will run dry with someone still inside."
+}
+
+fn regret(visit: Visit) -> Text? {
+  doubter = try visit.visitors.first_where(it => it.mind.suspicion() != :at_ease)
+  "The stories are in hand, but {doubter.hero().title} has noticed a change. I could undo a few steps."
 }
 
 fn warning(visit: Visit, forecast: Forecast) -> Text? {
