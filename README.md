@@ -44,7 +44,7 @@ It's written in Stet, whose pages are experimental, and has been tried only in C
 
 The proofs are about the rules' functions, and say nothing of a call that panics, as on a number that overflows. What feeds them and shows their answers is only tested: reading the labyrinths' drawings, saving and replaying moves, the cost in labours, the forecast, the diary, and all that's drawn.
 
-For those tests, a host meddles at random with all six parties (rules/meddling.tests), and each move is compared with a plain second version of the rules (rules/referee.tests). The referee takes the labyrinths, the heroes and their choice of turns from the real code. Each party is also played to three laurels by clicks. Par is the fewest labours that a random search found, and may be beatable.
+For those tests, a host meddles at random with all six parties (rules/meddling.tests), and each move is compared with a plain second version of the rules (rules/referee.tests). The referee chooses each guest's turns too, and takes the labyrinths and the heroes' traits and needs from the real code. Each party is also played to three laurels by clicks. Par is the fewest labours that a random search found, and may be beatable.
 
 ## The code
 

@@ -38,6 +38,7 @@ fn expect_same(visit: Visit, referee: Referee) {
   expect (visit.labours_left(), Score.of(visit).labours)
     == (2 - labours, referee.earlier_labours + labours)
   expect Laurel.all.filter(it => has_earned(visit, it)) == referee.laurels()
+  expect visit.choices().map(it => it.direction) == referee.ways()
   for i, guest in referee.guests {
     visitor = visit.visitors[i]
     expect (visitor.hero(), visitor.room, visitor.is_home)
@@ -73,7 +74,7 @@ test "every party's visit goes as the referee says" (seed: u32) {
       expect visit.choices() == intended
     } else {
       expect is_accepted == not was_over
-      if is_accepted { referee.walk(intended.map(it => it.direction)) }
+      if is_accepted { referee.walk() }
     }
 
     if is_accepted { expect_same(visit, referee) }

@@ -1,5 +1,5 @@
 // A slow, plain version of the rules, written from README.md for tests to compare with the real
-// ones. It's told which way each guest goes, and works out all the rest for itself.
+// ones. It's told where the labyrinth starts and who is in it, and works out the rest for itself.
 import ./encounters { Encounter }
 import ./grid { Direction, Room, Spot }
 import ./heroes { Beat, Hero, cue_for }
@@ -40,6 +40,8 @@ pub data Guest {
   // The step at which each beat has played so far.
   beats: List<Int> = [],
   is_home: Bool = false,
+  facing: Direction = :east,
+  walked: Set<Room> = Set(),
 }
 
 pub fn Guest.map_room(edit self, maze: Maze, room: Room) {
@@ -67,6 +69,7 @@ fn Guest.look_around(edit self, maze: Maze, step: Int) {
   @memory.retain((_, glimpse) => glimpse.1 > 0)
   for spot in lit { @memory[spot] = (maze.look(spot), @hero.memory) }
   @map_room(maze, @room)
+  @walked.add(@room)
 }
 
 fn Guest.meet(edit self, encounter: Encounter?, present: [Hero], step: Int) {
@@ -75,6 +78,61 @@ fn Guest.meet(edit self, encounter: Encounter?, present: [Hero], step: Int) {
   if cue.company is :beside(friend) and not present.has(friend) { return }
   if cue.company is :away_from(friend) and present.has(friend) { return }
   @beats.push(step)
+}
+
+// Whether they'll take the step after this one by themselves.
+fn Guest.is_alone(self, step: Int) -> Bool {
+  beat = @hero.leaves_after else return false
+  @beats.get(Int(beat)) is some(left_at) and step < left_at + 3
+}
+
+fn Guest.ways_by_habit(self) -> [Direction; 4] {
+  (ahead, right, back, left) = match @facing {
+    :north => (Direction.north, Direction.east, Direction.south, Direction.west)
+    :east => (:east, :south, :west, :north)
+    :south => (:south, :west, :north, :east)
+    :west => (:west, :north, :east, :south)
+  }
+
+  match @hero.habit {
+    :left_hand => [left, ahead, right, back]
+    :straight_on => [ahead, left, right, back]
+    :right_hand => [right, ahead, left, back]
+  }
+}
+
+// How many steps their map says it is to a room that they haven't walked, if they set out this way.
+fn Guest.steps_to_new_room(self, first: Direction) -> Int? {
+  var reached = Set.of([@room.next(first)])
+  for steps in 1..=@walked.size {
+    if reached.any(it => not @walked.has(it)) { return steps }
+    for room in copy reached {
+      for way in Direction.all {
+        if @map.get(:passage(room.passage(way))) == :doorway and room.next(way) != @room {
+          reached.add(room.next(way))
+        }
+      }
+    }
+  }
+
+  none
+}
+
+// How many steps it is straight ahead to the first of these rooms, unless a wall comes first.
+fn steps_ahead(maze: Maze, from: Room, way: Direction, rooms: [Room]) -> Int? {
+  var room = from, steps = 0
+  while maze.is_open(room, way) {
+    room = room.next(way)
+    steps += 1
+    if rooms.has(room) { return steps }
+  }
+
+  none
+}
+
+// The way with the fewest steps, and the first of them in a tie.
+fn shortest(ways: [Direction], steps: fn(Direction) -> Int?) -> Direction? {
+  ways.filter_map(way => steps(way).map(count => (way, count))).min_by(it => it.1).map(it => it.0)
 }
 
 pub data Referee {
@@ -128,9 +186,48 @@ pub fn Referee.change(edit self, change: Change) -> Bool {
   true
 }
 
-pub fn Referee.walk(edit self, ways: [Direction?]) {
+// Which way each guest will go next, as the page's help tells it.
+pub fn Referee.ways(self) -> List<Direction?> {
+  var ways = List<Direction?>(), bound_for = List<Room>()
+  for guest in @guests {
+    way = if guest.is_home { none } else { @way_for(guest, ways, bound_for) }
+    ways.push(way)
+    if not guest.is_home {
+      bound_for.push(way.map(it => guest.room.next(it)) else guest.room)
+    }
+  }
+
+  ways
+}
+
+// Those ahead of this guest on the list have `chosen` their ways, and are `bound_for` these rooms.
+fn Referee.way_for(self, guest: Guest, chosen: [Direction?], bound_for: [Room]) -> Direction? {
+  var ways = guest.ways_by_habit().filter(it => @maze.is_open(guest.room, it))
+  if guest.is_alone(@step) {
+    ways.retain(it => steps_ahead(@maze, guest.room, it, bound_for) is none)
+  } else {
+    for i, friend in @guests {
+      if friend.is_home or friend.is_alone(@step) { continue }
+      is_leader = i < chosen.size
+      if is_leader and friend.room == guest.room { return chosen[i] }
+      way = shortest(ways, it => steps_ahead(@maze, guest.room, it, [friend.room])) else continue
+      return if is_leader { way } else { none }
+    }
+  }
+
+  novelties = @maze.encounters.keys().filter(it => not guest.walked.has(it))
+  shortest(ways, it => steps_ahead(@maze, guest.room, it, novelties))
+    else shortest(ways, it => steps_ahead(@maze, guest.room, it, [@maze.exit]))
+    else shortest(ways, it => guest.steps_to_new_room(it))
+    else ways.first()
+}
+
+pub fn Referee.walk(edit self) {
+  ways = @ways()
   for i, edit guest in @guests {
-    if ways[i] is some(way) { guest.room = guest.room.next(way) }
+    way = ways[i] else continue
+    guest.room = guest.room.next(way)
+    guest.facing = way
   }
 
   @step += 1
