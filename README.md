@@ -3,7 +3,7 @@
 A puzzle game in a web page. You're a retired minotaur, and six parties are coming to see your labyrinth. Each guest needs a turning point, and you arrange it one corner ahead of them. Their letters home say what they became, and whether they suspected you.
 
 - Click a wall to open it, or a doorway to wall it up. Pick one of your company, and click a room to put them there. You have two labours for each step that the guests take.
-- The dots foretell their next eight steps. They choose their own turns: toward a lost friend, then anything new, then the exit, and otherwise the nearest room they haven't walked.
+- The dots foretell their next eight steps. They choose their own turns: toward a lost friend, then anything that they see in a room they haven't walked, then the exit, and otherwise the nearest room they haven't walked. Whoever steps into the exit goes home.
 - A visit earns a laurel if every story is told, and then one if nobody suspected, and one if everyone left before the lamps ran dry.
 - Undo is free, the light bulb plays a solution, and `?` shows the rules and the keys. Progress is kept in your browser.
 

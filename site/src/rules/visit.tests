@@ -89,6 +89,16 @@ test "after the quarrel one friend storms off, and what either of them sees is f
   expect visit.change(:shift(at(0, 2).passage(:east))) fails :seen_by(:ianthe, _)
 }
 
+test "a guest who is drawn to something beyond the exit goes home on the way" {
+  var maze = plan.read(hairpin)
+  maze.exit = at(1, 0)
+  maze.encounters[at(3, 0)] = :bones
+  var visit = Visit(maze, [Visitor(:philon, maze.entrance)], [], 14)
+  expect visit.choices()[0].reason == :curious(:bones)
+  visit.walk()
+  expect visit.is_everyone_home()
+}
+
 type Column = Int where 0 <= it < 4
 type Row = Int where 0 <= it < 3
 type Meddling = wall(Column, Row, Direction) | put(Encounter, Column, Row) | steps(Column)

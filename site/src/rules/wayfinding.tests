@@ -49,6 +49,15 @@ test "from a dead end, the map leads back to the nearest room that hasn't been w
   expect choose_all(maze, [philon]) == [Choice { direction: :west, reason: :exploring }]
 }
 
+test "a player in a room that they've walked doesn't draw them back" {
+  var maze = plan.read(crossroads)
+  var philon = standing(:philon, maze, 1, 1)
+  philon.room = Room { x: 2, y: 1 }
+  philon.arrive(maze, [], 1)
+  maze.encounters[maze.entrance] = :bones
+  expect choose_all(maze, [philon]) == [Choice { direction: :east, reason: :exploring }]
+}
+
 test "friends follow the first of them, unless they want to be alone" {
   maze = plan.read(crossroads)
   var party = [standing(:ianthe, maze, 1, 1), standing(:chloe, maze, 1, 1)]

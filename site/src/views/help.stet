@@ -42,12 +42,13 @@ pub view Help(commands: [Command<Order>], on.close) {
         <h3>"Where guests go"</h3>
         <ol>
           <li>"To a lost friend, if they see one."</li>
-          <li>"To anything new that they see."</li>
+          <li>"To anything that they see in a room they haven't walked."</li>
           <li>"To the exit, if they see it."</li>
           <li>"To the nearest room they haven't walked, with habit to settle a fork."</li>
         </ol>
         <p>
-          "Friends follow the first of them on your list. One who goes off alone keeps away for {steps_of_solitude} steps."
+          "Friends follow the first of them on your list. One who goes off alone keeps away for {steps_of_solitude} steps. "
+          "Whoever steps into the exit goes home, even on the way to something else."
         </p>
         <h3>"Keys"</h3>
         <p>"In the labyrinth, move with the arrows and choose with Enter."</p>
