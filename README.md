@@ -18,12 +18,12 @@ It's written in Stet, whose pages are experimental, and has been tried only in C
 
 **You can never change a passage while someone can see it.** A guest sees down every straight corridor, and sees all four sides of each room there.
 
-- Proved: in a labyrinth of any size, a guest sees exactly that, until they've gone home. No move alters a passage or a room that a guest can see, and no change alters which ones they can see. The guests' steps never alter the labyrinth. An unseen passage does shift, if there's time and labour left, and no other passage shifts with it.
-- Only tested: that a player can be put in any free room out of sight, and ends up there.
+- Proved: in a labyrinth of any size, a guest sees exactly that, until they've gone home. No move alters a passage or a room that a guest can see, and no change alters which ones they can see. The guests' steps never alter the labyrinth. An unseen passage does shift, if there's time and labour left, and no other passage shifts with it. Both labours are there at the start and after each step. A change that puts a player in a room leaves them there, and no change moves or replaces anyone else.
+- Only tested: that a player can be put in any free room out of sight, that they leave their old room, and that landmarks can't be moved.
 
 **Visitors grow suspicious only when the maze contradicts their own map or memory.** Each guest maps the sides of the rooms that they enter, for good, and remembers whatever else they see for a few steps. One doubt makes them uneasy, and two make them certain.
 
-- Proved: making a change raises no doubt by itself. On arriving and at each step, a guest gains one doubt for each thing in sight that differs from their own map or unfaded memory, and no others. It records what they believed and what they found, and earlier doubts stay as they were. They note all that they see as it really is, and nothing else, and only the sides of their own room are added to their map. A guest who is right about everything stays so through a step, and gains no doubt. The number of doubts sets their mood as above.
+- Proved: making a change raises no doubt by itself, and takes no step. On arriving and at each step, a guest gains one doubt for each thing in sight that differs from their own map or unfaded memory, and no others. It records what they believed and what they found, and earlier doubts stay as they were. They note all that they see as it really is, and nothing else, and only the sides of their own room are added to their map. A guest who is right about everything stays so through a step, and gains no doubt. The number of doubts sets their mood as above.
 - Only tested: what each guest starts with, which is the length of their memory and, for Theseus, the rooms on his old map. That over a whole visit, guests doubt nothing which you haven't changed.
 
 **A turning point counts only if its setup, test and witness occur in that order.** What's met too soon does nothing, and can be met again.

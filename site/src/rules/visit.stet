@@ -56,6 +56,7 @@ pub fn Visit.new(
   require visitors.all(it => maze.has_room(it.room))
   claim identical(result.maze, old maze) and result.step == 0 and result.oil == oil
   claim has_taken_in(old visitors, result.visitors, result.maze, 0)
+  claim result.labours_left() == labours_per_step
 
   look_around(edit visitors, maze, 0)
   Visit { maze, visitors, company, oil, last_seen: maze }
@@ -114,6 +115,21 @@ pub fn Visit.change(edit self, change: Change) {
   // No wall shifts but the one that was asked for, and the exit and the clock are left alone.
   claim every passage: Passage {
     change == :shift(passage) or @maze.walls.has(passage) == (old @maze).walls.has(passage)
+  }
+
+  // A player ends up where they're put, and nobody else is moved, replaced or brought on.
+  claim if succeeds and change is :place(player, room) { @maze.encounters.get(room) == player }
+  claim every room: Room {
+    (before, after) = ((old @maze).encounters.get(room), @maze.encounters.get(room))
+    before == after or match change {
+      :shift(_) => false
+      :place(player, to) => if room == to {
+        before is none
+      } else {
+        before == player and after is none
+      }
+      :send_off(player) => before == player and after is none
+    }
   }
 
   claim identical(@maze, Maze { ..old @maze, walls: @maze.walls, encounters: @maze.encounters })
@@ -187,6 +203,7 @@ pub fn Visit.walk(edit self) {
   claim @visitors.size == old @visitors.size
   claim if fails { identical(self, old self) }
   claim if succeeds { @step == old @step + 1 and @oil == old @oil }
+  claim if succeeds { @labours_left() == labours_per_step }
   claim if succeeds { has_taken_in(old @visitors, @visitors, @maze, @step) }
 
   // Nobody goes more than one room, or through a wall.
@@ -307,6 +324,40 @@ pub fn Visit.play(edit self, move: Move) {
 
   claim identical(@visitors, old @visitors) or has_taken_in(old @visitors, @visitors, @maze, @step)
   claim if fails { identical(self, old self) }
+
+  // Nobody goes more than one room, or through a wall.
+  claim every i, visitor in @visitors {
+    from = (old @visitors)[i].room
+    visitor.room == from
+      or (from.adjoins(visitor.facing, visitor.room)
+        and not @maze.walls.has(from.passage(visitor.facing)))
+  }
+
+  // A step is taken just when it's asked for, and a change does nothing to the guests.
+  claim if move == :walk {
+    succeeds == not old @is_over() and identical(@maze, old @maze)
+  } else {
+    @step == old @step and identical(@visitors, old @visitors)
+  }
+
+  claim if move == :walk and succeeds {
+    @step == old @step + 1
+      and @labours_left() == labours_per_step
+      and has_taken_in(old @visitors, @visitors, @maze, @step)
+  }
+
+  // The passage that was asked for shifts if it may, and no other does.
+  claim every passage: Passage {
+    is_shifted = @maze.walls.has(passage) != (old @maze).walls.has(passage)
+    if move != :change(:shift(passage)) {
+      not is_shifted
+    } else if (old @maze).has_spot(:passage(passage))
+        and (old @visitors).all(it => not it.sees(old @maze, :passage(passage)))
+        and not old @is_over()
+        and old @labours_left() > 0 {
+      is_shifted
+    }
+  }
 
   match move {
     :change(change) => @change(change)
