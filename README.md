@@ -54,7 +54,7 @@ It's all in site/src.
 - words/ has what the minotaur says and what the guests write, and art/ has the pictures.
 - saved.stet and hosting.stet have the state, and views/ has the screens.
 
-A visit is saved as its list of moves, and is replayed through the rules whenever it's shown. So changing a labyrinth or the way that guests walk also changes the visits that people have saved.
+A visit is saved as its list of moves, and is replayed through the rules whenever it's shown. So changing a labyrinth or the way that guests walk also changes the visits that people have saved. rules/guest_book.tests keeps a saved perfect visit for each party, and fails if one of those loses a laurel.
 
 The page uses Stet's look, icons, dialog, tabs, tooltips and shortcuts. It leaves these parts:
 

@@ -42,3 +42,26 @@ test "a forged save can't change what's in sight" {
   book = json.decode<GuestBook>(`{"entries": {"coward": {"current": "A2-B2 lion@B2 Z9-Z8"}}}`)
   expect book.visit(:coward).maze == Party.coward.arrive().maze
 }
+
+// Perfect visits as people may have saved them, with the party's key, the labours, and a dot for
+// each "walk". If a change breaks one, it takes away laurels, so convert the saves and keep these.
+const saved_visits: List<(Text, Int, Text)> = [
+  ("coward", 3, ". bones@C3 . lion@B3 . poet@A4 . . . . ."),
+  ("champion", 3, ". . . . . B1-C1 . . . D2-E2 . . sphinx@E1 . . . . . . . ."),
+  ("friends", 3, ". . . . . . supper@F2 . apple@F1 . . . . . . . . D3-E3 . . . . . . . . ."),
+  ("miser", 3, ". . . . . . . E2-E3 hoard@E3 . . . . lamb@C4 . . . . . . . . . . ."),
+  ("mourners", 4, ". C4-D4 . . shade@D2 E1-E2 . D4-E4 . . . . . . . . . . . . . . ."),
+  (
+    "legend",
+    5,
+    ". . . bones@D4 . host@E4 . lamb@F3 . sphinx@F1 . poet@F2 . . . . . . . . . . . . .",
+  ),
+]
+
+test "a visit that was saved by an earlier version keeps its laurels" {
+  (name, labours, steps) = each(saved_visits)
+  moves = steps.replace(".", "walk")
+  book = json.decode<GuestBook>(`{"entries": {"` + name + `": {"best": "` + moves + `"}}}`)
+  party = Party.from_name(name) else panic("a party's key has changed")
+  expect book.best(party) == Score { laurels: 3, labours }
+}
