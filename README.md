@@ -5,6 +5,7 @@ A puzzle game in a web page. You're a retired minotaur, and six parties are comi
 - Click a wall to open it, or a doorway to wall it up. Pick one of your company, and click a room to put them there. You have two labours for each step that the guests take.
 - The dots foretell their next eight steps. They choose their own turns: toward a lost friend, then anything that they see in a room they haven't walked, then the exit, and otherwise the nearest room they haven't walked. Whoever steps into the exit goes home.
 - A visit earns a laurel if every story is told, and then one if nobody suspected, and one if everyone left before the lamps ran dry.
+- Walking on takes up to eight steps. It stops at any news, at a click on the labyrinth, and when you leave the screen.
 - Undo is free, the light bulb plays a solution, and `?` shows the rules and the keys. Progress is kept in your browser.
 
 It's written in Stet, whose pages are experimental, and has been tried only in Chromium.
@@ -13,6 +14,18 @@ It's written in Stet, whose pages are experimental, and has been tried only in C
     stet test           # needs Node 22.15 or later, and Chromium for a few tests
     stet prove
     stet release        # writes the site to site/dist
+
+## Open questions for the owner
+
+The spec doesn't settle these. Changing any of the first three would change the visits that people have saved.
+
+- Should a player who's put in a room that a guest has walked draw them back? Today they don't.
+- Should a guest stop short of the exit when they're heading for something beyond it? Today they go home.
+- Should two guests meet when they pass in a doorway? Today one who has gone off alone can slip past the others.
+- Should laurels outlast a change to a labyrinth? Today they're worked out again from the saved moves, so they could be lost. Saving the score too would keep them.
+- Should "Try again" on the letters ask first, as "Start over" does? Today it erases the finished visit and its letters at once, and keeps the laurels.
+- Should progress outlast a browser's crash? Today the last minute of it can be lost.
+- Should a letter mention an encounter that was met in the wrong company? Today Theseus can meet the minotaur with Phoebe beside him, and write that it was mostly corridors.
 
 ## The rules, and how they're kept
 
@@ -42,7 +55,7 @@ It's written in Stet, whose pages are experimental, and has been tried only in C
 - Proved: no laurel is given until the visit is over and every turning point has counted. Then the first is always given, the second exactly when no guest has a doubt, and the third exactly when every guest is home. A score with more laurels beats one with fewer, whatever the labours. A letter sums up and is signed as by someone changed exactly when its writer's turning point has counted.
 - Only tested: the rest of each letter, including the postscript that tells what they suspected, and that the guest book keeps the best visit.
 
-The proofs are about the rules' functions, and say nothing of a call that panics, as on a number that overflows. What feeds them and shows their answers is only tested: reading the labyrinths' drawings, saving and replaying moves, the cost in labours, the forecast, the diary, and all that's drawn.
+The proofs are about the rules' functions, and say nothing of a call that panics, as on a number that overflows. What feeds them and shows their answers is only tested: reading the labyrinths' drawings, saving and replaying moves, the cost in labours, the forecast, the minotaur's advice, the diary, and all that's drawn.
 
 For those tests, a host meddles at random with all six parties (rules/meddling.tests), and each move is compared with a plain second version of the rules (rules/referee.tests). The referee chooses each guest's turns too, and takes the labyrinths and the heroes' traits and needs from the real code. Each party is also played to three laurels by clicks. Par is the fewest labours that a random search found, and may be beatable.
 
