@@ -2,6 +2,7 @@
 import random { Rng }
 import ./encounters { Encounter }
 import ./grid { Direction, Room }
+import ./notation
 import ./parties { Party }
 import ./score { model_answer }
 import ./visit { Change, Move, Visit }
@@ -39,4 +40,9 @@ pub fn drawn_moves(party: Party, seed: u32) -> List<Move> {
 
 pub fn drawn_ending(party: Party, seed: u32) -> Visit {
   party.arrive().after(drawn_moves(party, seed))
+}
+
+// How a visit ends if the host makes these moves, and then leaves the party to walk.
+pub fn ending_after(party: Party, moves: Str) -> Visit {
+  party.arrive().after(notation.read(moves + " walk".repeat(party.oil)))
 }

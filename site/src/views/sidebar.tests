@@ -1,5 +1,5 @@
-import test_tabs { css, open_tab }
-import ../helpers { perform, text_of }
+import test_tabs { css, open_tab, wait }
+import ../helpers { has_label, perform, text_of }
 
 with test_tabs
 
@@ -59,4 +59,25 @@ test "a map traces the way from the entrance" {
   tab = open_tab("/?party=coward")
   perform(tab, "walk walk")
   expect tab.attribute(css(".walked"), "points") == "74,157 126,157 174,157 226,157"
+}
+
+test "an encounter in the wrong company is foreseen, stops the walk, and is told of" {
+  tab = open_tab("/?party=legend")
+  tab.click("Diary")
+  perform(tab, "poet@C4 sphinx@F1" + " walk".repeat(6))
+  expect text_of(tab, ".omen[data-room=F1]") == "×"
+  tab.click("Walk on until something happens")
+  wait(10s)
+  expect has_label(tab, "Phoebe in F1") and text_of(tab, "#oil") == "23 steps"
+  line = "Phoebe reaches the sphinx with Theseus, who has to be somewhere else."
+  expect text_of(tab, "#news") == line
+  expect tab.texts(css(".diary li")).filter(it => it.starts_with("Step 9.")) == ["Step 9. {line}"]
+
+  perform(tab, "walk ".repeat(7))
+  tab.click("Read the letters")
+  expect text_of(tab, "[aria-label^=Phoebe] p").contains(
+    "all of them were about Grandfather. "
+      + "I found the sphinx, but Grandfather was with me, and nothing came of it. |"
+  )
+  expect tab.count(css("li.earned")) == 0
 }

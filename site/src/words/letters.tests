@@ -1,11 +1,12 @@
-import ../rules/meddling { drawn_ending }
-import ../rules/notation
+import ../rules/meddling { drawn_ending, ending_after }
 import ../rules/parties { Party }
-import ../rules/score { model_answer }
+import ../rules/score { Score, model_answer }
 
-fn philons_letter(moves: Str) -> Letter {
-  letter_from(Party.coward.arrive().after(notation.read(moves + " walk".repeat(16))).visitors[0])
+fn letters_after(party: Party, moves: Str) -> List<Letter> {
+  ending_after(party, moves).visitors.map(letter_from)
 }
+
+fn philons_letter(moves: Str) -> Letter { letters_after(:coward, moves)[0] }
 
 const whole_story = "bones@C3 lion@B3 walk poet@A4 walk walk walk walk walk "
 
@@ -33,6 +34,31 @@ test "encounters in the wrong order are mentioned, but change nobody" {
     "I did come across the lion, but at the time it meant nothing to me."
   )
   expect letter.epithet == "who is still afraid"
+}
+
+test "a letter tells of all that came too soon, and of nobody else's encounters" {
+  expect letters_after(:legend, "host@D4").map(it => it.paragraphs[0]) == [
+    "Report follows. It was mostly corridors.",
+    "{voice_of(:phoebe).opening} It was mostly corridors.",
+    "{voice_of(:theseus).opening} "
+      + "I did come across the minotaur, but at the time it meant nothing to me. "
+      + "I did come across the weaver, but at the time it meant nothing to me.",
+  ]
+}
+
+test "an encounter that was twice met in the wrong company has one sentence" {
+  expect letters_after(:miser, "hoard@E1 lamb@G2").map(it => it.paragraphs[0]) == [
+    "{voice_of(:chloe).opening} {recollection_of(:chloe, :setup)}",
+    "{voice_of(:kreon).opening} {recollection_of(:kreon, :setup)} "
+      + "I found the lost lamb, but my niece was with me, and nothing came of it.",
+  ]
+}
+
+test "the wrong company is forgotten once the beat has played" {
+  visit = ending_after(:friends, "supper@C1 apple@F2 walk E4-E5")
+  expect Score.of(visit) == Score { laurels: 3, labours: 3 }
+  expect visit.visitors.map(letter_from)
+    == Party.friends.arrive().after(model_answer(:friends)).visitors.map(letter_from)
 }
 
 test "the postscript names what was noticed" {

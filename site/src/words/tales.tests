@@ -1,4 +1,6 @@
+import ../rules/events { events_of }
 import ../rules/grid { Room }
+import ../rules/meddling { ending_after }
 
 fn homecoming(step: Int) -> Event {
   Event { step, hero: :philon, room: Room { x: 0, y: 0 }, happening: :got_home }
@@ -11,4 +13,27 @@ test "the news is of the latest step, and stops at three events" {
   expect news(:coward, [2, 2, 2].map(homecoming)) == "{line} {line} {line}"
   expect news(:coward, [2, 2, 2, 2].map(homecoming))
     == "{line} {line} {line} The diary has the rest."
+}
+
+fn diary_after(party: Party, moves: Str) -> List<(Int, Text)> {
+  events_of(ending_after(party, moves)).map(event => (event.step, narrate(event)))
+}
+
+test "what's met too soon is too soon, whatever the company" {
+  expect diary_after(:legend, "host@D4").filter(it => it.0 == 6)
+    == [(6, "Theseus meets the minotaur too soon, and it means nothing yet.")]
+}
+
+test "each arrival in the wrong company has a line, but only for the guest whose story it is" {
+  line = "Kreon reaches the lost lamb with Chloe, who has to be somewhere else."
+  expect diary_after(:miser, "hoard@E1 lamb@G2").filter(it => it.1.contains("lamb"))
+    == [(13, line), (27, line)]
+}
+
+test "a beat that was met in the wrong company can still play" {
+  expect diary_after(:friends, "supper@C1 apple@F2 walk E4-E5").filter(it => 8 < it.0 <= 14) == [
+    (12, "Melitta reaches the hearth without Ianthe, who has to be there too."),
+    (14, narration_of(:ianthe, :witness)),
+    (14, narration_of(:melitta, :witness)),
+  ]
 }
