@@ -1,7 +1,8 @@
 // What has happened in a visit, and what will happen if the host does nothing more.
 import ./grid { Room }
-import ./heroes { Beat, Hero }
+import ./heroes { Beat, Hero, cue_for }
 import ./mind { Doubt }
+import ./story { Story }
 import ./visit { Move, Visit }
 import ./visitor { Visitor }
 
@@ -13,7 +14,31 @@ pub data Event { step: Int, hero: Hero, room: Room, happening: Happening }
 
 // Everything of note so far, oldest first.
 pub fn events_of(visit: Visit) -> List<Event> {
+  // A guest never comes to an encounter that their story still needs without a word being said.
+  claim every visitor in visit.visitors {
+    every step in 0..visitor.story.scenes.size {
+      every beat: Beat {
+        if comes_to(visitor.story, step, beat) {
+          any it in result {
+            (it.hero, it.step) == (visitor.story.hero, step)
+              and (it.happening == :played(beat) or it.happening == :too_soon(beat))
+          }
+        }
+      }
+    }
+  }
+
   visit.visitors.flat_map(events_for).sorted_by(event => event.step)
+}
+
+// Whether the hero came into a room at this step, and it had the encounter for a beat that they
+// hadn't yet played.
+spec fn comes_to(story: Story, step: Int, beat: Beat) -> Bool {
+  scene = story.scenes.get(step) else return false
+  scene.encounter is not none
+    and scene.encounter == cue_for(story.hero, beat).encounter
+    and story.scenes.get(step - 1)?.room != scene.room
+    and not (story.step_of(beat) is some(played) and played < step)
 }
 
 fn events_for(visitor: Visitor) -> List<Event> {

@@ -38,6 +38,24 @@ pub fn drawn_moves(party: Party, seed: u32) -> List<Move> {
   moves
 }
 
+// A host who sets out the whole company at random, and then leaves the party to walk. That brings
+// far more encounters out of turn, or in the wrong company.
+pub fn careless_moves(party: Party, seed: u32) -> List<Move> {
+  visit = party.arrive()
+  var rng = random.new(seed), moves = List<Move>()
+  for player in visit.company {
+    room = Room { x: rng.below(visit.maze.width), y: rng.below(visit.maze.height) }
+    moves.extend([:change(:place(player, room)), :walk])
+  }
+
+  moves + List.filled(party.oil, Move.walk)
+}
+
+// The moves of both kinds of host, with each party.
+pub fn drawn_plays(seed: u32) -> List<(Party, List<Move>)> {
+  Party.all.flat_map(it => [(it, drawn_moves(it, seed)), (it, careless_moves(it, seed))])
+}
+
 pub fn drawn_ending(party: Party, seed: u32) -> Visit {
   party.arrive().after(drawn_moves(party, seed))
 }

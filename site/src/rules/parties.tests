@@ -31,6 +31,20 @@ fn referee_for(party: Party) -> Referee {
   referee
 }
 
+// How the referee says that a visit stands after these moves.
+pub fn refereed(party: Party, moves: [Move]) -> Referee {
+  var referee = referee_for(party)
+  for move in moves {
+    if move is :change(change) {
+      _ = referee.change(change)
+    } else if not referee.is_over() {
+      referee.walk()
+    }
+  }
+
+  referee
+}
+
 fn expect_same(visit: Visit, referee: Referee) {
   expect (visit.maze, visit.step, visit.is_over())
     == (referee.maze, referee.step, referee.is_over())

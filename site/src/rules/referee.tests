@@ -30,6 +30,9 @@ fn sides_of(maze: Maze, room: Room) -> List<Spot> {
     .map(way => Spot.passage(room.passage(way)))
 }
 
+// An arrival at which a beat didn't play. It came too soon, unless there's a `friend` to blame.
+pub data Letdown { step: Int, beat: Beat, encounter: Encounter, friend: Hero? }
+
 pub data Guest {
   hero: Hero,
   room: Room,
@@ -39,6 +42,9 @@ pub data Guest {
   doubts: List<Doubt> = [],
   // The step at which each beat has played so far.
   beats: List<Int> = [],
+  letdowns: List<Letdown> = [],
+  // The step at which they came into this room.
+  arrived_at: Int = 0,
   is_home: Bool = false,
   facing: Direction = :east,
   walked: Set<Room> = Set(),
@@ -78,6 +84,16 @@ fn Guest.meet(edit self, encounter: Encounter?, present: [Hero], step: Int) {
   if cue.company is :beside(friend) and not present.has(friend) { return }
   if cue.company is :away_from(friend) and present.has(friend) { return }
   @beats.push(step)
+}
+
+fn Guest.note_letdowns(edit self, encounter: Encounter, step: Int) {
+  for beat in Beat.all[@beats.size..] {
+    cue = cue_for(@hero, beat)
+    if cue.encounter != encounter { continue }
+    is_next = Int(beat) == @beats.size
+    friend = if is_next and cue.company is :beside(it) | :away_from(it) { some(it) } else { none }
+    @letdowns.push(Letdown { step, beat, encounter, friend })
+  }
 }
 
 // Whether they'll take the step after this one by themselves.
@@ -228,6 +244,7 @@ pub fn Referee.walk(edit self) {
     way = ways[i] else continue
     guest.room = guest.room.next(way)
     guest.facing = way
+    guest.arrived_at = @step + 1
   }
 
   @step += 1
@@ -243,6 +260,10 @@ pub fn Referee.look_around(edit self) {
     present = inside.filter(it => it.room == guest.room).map(it => it.hero)
     guest.look_around(@maze, @step)
     guest.meet(@maze.encounters.get(guest.room), present, @step)
+    if guest.arrived_at == @step and @maze.encounters.get(guest.room) is some(encounter) {
+      guest.note_letdowns(encounter, @step)
+    }
+
     guest.is_home = guest.room == @maze.exit
   }
 }

@@ -1,5 +1,5 @@
-import ../rules/meddling { drawn_ending, ending_after }
-import ../rules/parties { Party }
+import ../rules/meddling { drawn_ending, drawn_plays, ending_after }
+import ../rules/parties { Party, refereed }
 import ../rules/score { Score, model_answer }
 
 fn letters_after(party: Party, moves: Str) -> List<Letter> {
@@ -101,5 +101,34 @@ test "every letter owns to its writer's suspicions, and to nobody else's" (seed:
     }
 
     expect letter.paragraphs.any(it => it.contains("the lamp went out")) == not visitor.is_home
+  }
+}
+
+// The sentences of a text, less the marks that end them.
+fn sentences_of(text: Str) -> List<Text> {
+  text
+    .replace("?", ".")
+    .replace("!", ".")
+    .split('.')
+    .list()
+    .map(it => Text(it.trim()))
+    .filter(it => not it.is_empty())
+}
+
+test "a letter has one true sentence for each encounter that never played" (seed: u32) {
+  for (party, moves) in drawn_plays(seed) {
+    visit = party.arrive().after(moves)
+    for i, guest in refereed(party, moves).guests {
+      told = sentences_of(letter_from(visit.visitors[i]).paragraphs[0])
+        .filter(it => it.ends_with("meant nothing to me") or it.ends_with("nothing came of it"))
+      missed = Beat.all[guest.beats.size..]
+        .map(beat => guest.letdowns.filter(it => it.beat == beat))
+        .filter(it => not it.is_empty())
+      expect told.size == missed.size
+      for at, letdowns in missed {
+        expect told[at].contains(letdowns[0].encounter.phrase)
+        expect told[at].ends_with("nothing came of it") == letdowns.any(it => it.friend is not none)
+      }
+    }
   }
 }

@@ -1,6 +1,7 @@
 import ../rules/events { events_of }
 import ../rules/grid { Room }
-import ../rules/meddling { ending_after }
+import ../rules/meddling { drawn_plays, ending_after }
+import ../rules/parties { refereed }
 
 fn homecoming(step: Int) -> Event {
   Event { step, hero: :philon, room: Room { x: 0, y: 0 }, happening: :got_home }
@@ -36,4 +37,26 @@ test "a beat that was met in the wrong company can still play" {
     (14, narration_of(:ianthe, :witness)),
     (14, narration_of(:melitta, :witness)),
   ]
+}
+
+test "the diary gives the referee's reason each time that an encounter doesn't play" (seed: u32) {
+  for (party, moves) in drawn_plays(seed) {
+    events = events_of(party.arrive().after(moves))
+      .filter(it => it.happening is not :played(_) | :doubted(_) | :got_home)
+    for guest in refereed(party, moves).guests {
+      own = events.filter(it => it.hero == guest.hero)
+      expect own.map(it => it.step) == guest.letdowns.map(it => it.step)
+      for i, letdown in guest.letdowns {
+        reason = match letdown.friend {
+          none => "too soon"
+          some(friend) if cue_for(guest.hero, letdown.beat).company is :beside(_) =>
+            "without {friend.title}"
+          some(friend) => "with {friend.title}"
+        }
+
+        expect narrate(own[i]).starts_with(guest.hero.title)
+        expect narrate(own[i]).contains("{letdown.encounter.phrase} {reason},")
+      }
+    }
+  }
 }
