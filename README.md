@@ -25,7 +25,6 @@ The spec doesn't settle these. Changing any of the first three would change the 
 - Should laurels outlast a change to a labyrinth? Today they're worked out again from the saved moves, so they could be lost. Saving the score too would keep them.
 - Should "Try again" on the letters ask first, as "Start over" does? Today it erases the finished visit and its letters at once, and keeps the laurels.
 - Should progress outlast a browser's crash? Today the last minute of it can be lost.
-- Should a letter mention an encounter that was met in the wrong company? Today Theseus can meet the minotaur with Phoebe beside him, and write that it was mostly corridors.
 
 ## The rules, and how they're kept
 
@@ -39,10 +38,15 @@ The spec doesn't settle these. Changing any of the first three would change the 
 - Proved: making a change raises no doubt by itself, and takes no step. On arriving and at each step, a guest gains one doubt for each thing in sight that differs from their own map or unfaded memory, and no others. It records what they believed and what they found, and earlier doubts stay as they were. They note all that they see as it really is, and nothing else, and only the sides of their own room are added to their map. A guest who is right about everything stays so through a step, and gains no doubt. The number of doubts sets their mood as above.
 - Only tested: what each guest starts with, which is the length of their memory and, for Theseus, the rooms on his old map. That over a whole visit, guests doubt nothing which you haven't changed.
 
-**A turning point counts only if its setup, test and witness occur in that order.** What's met too soon does nothing, and can be met again.
+**A turning point counts only if its setup, test and witness occur in that order.** What's met too soon, or in the wrong company, does nothing, and can be met again.
 
 - Proved: a turning point counts exactly when the guest's story has a scene that fits the setup, a later one that fits the test, and a later one that fits the witness. A scene fits when it has the encounter that the beat calls for, and any friend that it names is there, or away, as it asks. Each step adds one scene for each guest who is still inside, with the room that they're really in, the encounter that's there, and just the others who are there too. Someone who went home at an earlier step isn't company. A witness is always the poet, the weaver or another guest.
-- Only tested: what each hero's beats call for, and which of them are shown as done, or as having come too soon.
+- Only tested: what each hero's beats call for, and which of them are shown as done.
+
+**When a guest arrives at the encounter for a beat that they haven't played, either it plays or the diary says why not.** It's too soon if an earlier beat is still to come, whatever the company. Otherwise it's the wrong company, and the friend who had to be there, or away, is named. Either is marked × in the forecast, told by the minotaur, written down once for each arrival, and stops walking on. Encounters that aren't in a guest's own story go unmentioned.
+
+- Proved: the list of events that the diary is written from has an entry for each such arrival. One that says a beat played is true. One that gives a reason is for such an arrival, at which the beat didn't play, and has the right reason and friend.
+- Only tested: that no arrival has two entries, the words for each entry, and what the forecast, the minotaur and walking on do with it.
 
 **Guests walk by the doorways.**
 
@@ -50,14 +54,14 @@ The spec doesn't settle these. Changing any of the first three would change the 
 - Checked as each visit begins: that everyone starts inside the labyrinth.
 - Only tested: how they choose their turns, when they go off alone, and that unseen changes don't sway them.
 
-**Laurels and letters tell the truth.**
+**Laurels and letters tell the truth.** If a guest met a beat's encounter and it never played, their letter gives it one sentence. That tells of the wrong company if that ever happened, and else that it came too soon.
 
 - Proved: no laurel is given until the visit is over and every turning point has counted. Then the first is always given, the second exactly when no guest has a doubt, and the third exactly when every guest is home. A score with more laurels beats one with fewer, whatever the labours. A letter sums up and is signed as by someone changed exactly when its writer's turning point has counted.
 - Only tested: the rest of each letter, including the postscript that tells what they suspected, and that the guest book keeps the best visit.
 
-The proofs are about the rules' functions, and say nothing of a call that panics, as on a number that overflows. What feeds them and shows their answers is only tested: reading the labyrinths' drawings, saving and replaying moves, the cost in labours, the forecast, the minotaur's advice, the diary, and all that's drawn.
+The proofs are about the rules' functions, and say nothing of a call that panics, as on a number that overflows. What feeds them and shows their answers is only tested: reading the labyrinths' drawings, saving and replaying moves, the cost in labours, the forecast, the minotaur's advice, the diary's words, and all that's drawn.
 
-For those tests, a host meddles at random with all six parties (rules/meddling.tests), and each move is compared with a plain second version of the rules (rules/referee.tests). The referee chooses each guest's turns too, and takes the labyrinths and the heroes' traits and needs from the real code. Each party is also played to three laurels by clicks. Par is the fewest labours that a random search found, and may be beatable.
+For those tests, a host meddles at random with all six parties (rules/meddling.tests), and each move is compared with a plain second version of the rules (rules/referee.tests). The referee chooses each guest's turns too, and says why a beat didn't play. It takes the labyrinths and the heroes' traits and needs from the real code. Each party is also played to three laurels by clicks. Par is the fewest labours that a random search found, and may be beatable.
 
 ## The code
 

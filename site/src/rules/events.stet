@@ -2,33 +2,58 @@
 import ./grid { Room }
 import ./heroes { Beat, Hero, cue_for }
 import ./mind { Doubt }
-import ./story { Story }
+import ./story { Snag, Story }
 import ./visit { Move, Visit }
 import ./visitor { Visitor }
 
 // How many steps ahead the host can foresee.
 pub const foresight = 8
 
-pub type Happening = doubted(Doubt) | played(Beat) | too_soon(Beat) | got_home
+pub type Happening = doubted(Doubt) | played(Beat) | spoiled(Beat, Snag) | got_home
 pub data Event { step: Int, hero: Hero, room: Room, happening: Happening }
 
 // Everything of note so far, oldest first.
 pub fn events_of(visit: Visit) -> List<Event> {
   // A guest never comes to an encounter that their story still needs without a word being said.
   claim every visitor in visit.visitors {
-    every step in 0..visitor.story.scenes.size {
-      every beat: Beat {
-        if comes_to(visitor.story, step, beat) {
-          any it in result {
-            (it.hero, it.step) == (visitor.story.hero, step)
-              and (it.happening == :played(beat) or it.happening == :too_soon(beat))
-          }
+    accounts_for(result, visitor.story, visitor.story.scenes.size)
+  }
+
+  // And what's said of it is true.
+  claim every event in result {
+    any visitor in visit.visitors { is_true_of(event, visitor.story) }
+  }
+
+  visit.visitors.flat_map(events_for).sorted_by(event => event.step)
+}
+
+// Whether the events say what came of each such encounter before the `end` step.
+spec fn accounts_for(events: [Event], story: Story, end: Int) -> Bool {
+  every step in 0..end {
+    every beat: Beat {
+      if comes_to(story, step, beat) {
+        any it in events {
+          it.hero == story.hero and it.step == step and is_about(it.happening, beat)
         }
       }
     }
   }
+}
 
-  visit.visitors.flat_map(events_for).sorted_by(event => event.step)
+spec fn is_about(happening: Happening, beat: Beat) -> Bool {
+  happening is :played(told) | :spoiled(told, _) and told == beat
+}
+
+spec fn is_true_of(event: Event, story: Story) -> Bool {
+  event.hero == story.hero and has_happened(event.happening, story, event.step)
+}
+
+spec fn has_happened(happening: Happening, story: Story, step: Int) -> Bool {
+  match happening {
+    :played(beat) => story.step_of(beat) == step
+    :spoiled(beat, snag) => is_to_blame(story, step, beat, snag)
+    :doubted(_) | :got_home => true
+  }
 }
 
 // Whether the hero came into a room at this step, and it had the encounter for a beat that they
@@ -41,24 +66,56 @@ spec fn comes_to(story: Story, step: Int, beat: Beat) -> Bool {
     and not (story.step_of(beat) is some(played) and played < step)
 }
 
-fn events_for(visitor: Visitor) -> List<Event> {
-  story = visitor.story
-  var events = List<Event>()
-  for step, scene in story.scenes {
-    var happenings =
-      visitor.mind.doubts.filter(it => it.step == step).map(it => Happening.doubted(it))
-    if story.beat_at(step) is some(beat) { happenings.push(:played(beat)) }
-    if story.spoiled_at(step) is some(beat) and is_arrival(visitor, step) {
-      happenings.push(:too_soon(beat))
-    }
+// Whether the hero came to the beat's encounter at this step, and it didn't play for this reason.
+spec fn is_to_blame(story: Story, step: Int, beat: Beat, snag: Snag) -> Bool {
+  scene = story.scenes.get(step) else return false
+  company = cue_for(story.hero, beat).company
+  is_due = every earlier: Beat {
+    Int(earlier) >= Int(beat) or (story.step_of(earlier) is some(played) and played < step)
+  }
 
-    if visitor.is_home and step == story.scenes.size - 1 { happenings.push(:got_home) }
-    for happening in happenings {
-      events.push(Event { step, hero: story.hero, room: scene.room, happening })
-    }
+  comes_to(story, step, beat) and story.step_of(beat) != step and match snag {
+    :too_soon => not is_due
+    :without(friend) => is_due and company == :beside(friend) and not scene.companions.has(friend)
+    :beside(friend) => is_due and company == :away_from(friend) and scene.companions.has(friend)
+  }
+}
+
+fn events_for(visitor: Visitor) -> List<Event> {
+  claim accounts_for(result, visitor.story, visitor.story.scenes.size)
+  claim every event in result { is_true_of(event, visitor.story) }
+
+  var events = List<Event>()
+  for step, scene in visitor.story.scenes {
+    invariant accounts_for(events, visitor.story, step)
+    invariant every event in events { is_true_of(event, visitor.story) }
+
+    events.append(happenings_at(visitor, step)
+      .map(happening => Event { step, hero: visitor.story.hero, room: scene.room, happening }))
   }
 
   events
+}
+
+fn happenings_at(visitor: Visitor, step: Int) -> List<Happening> {
+  claim every beat: Beat {
+    if comes_to(visitor.story, step, beat) { result.any(it => is_about(it, beat)) }
+  }
+
+  claim every it in result { has_happened(it, visitor.story, step) }
+
+  story = visitor.story
+  var happenings =
+    visitor.mind.doubts.filter(it => it.step == step).map(it => Happening.doubted(it))
+  if story.beat_at(step) is some(beat) { happenings.push(:played(beat)) }
+  if is_arrival(visitor, step) {
+    happenings.append(
+      Beat.all.filter_map(beat => story.snag_at(step, beat).map(it => Happening.spoiled(beat, it)))
+    )
+  }
+
+  if visitor.is_home and step == story.scenes.size - 1 { happenings.push(:got_home) }
+  happenings
 }
 
 fn is_arrival(visitor: Visitor, step: Int) -> Bool {

@@ -27,7 +27,7 @@ test "what has happened and what's to come are kept apart" {
   visit = coward_after("bones@C3 poet@B3 walk lion@A4 walk walk")
   expect outline(events_of(visit)) == [(3, "C3", :played(:setup))]
   expect outline(Forecast.of(visit).events)
-    == [(4, "B3", :too_soon(:witness)), (6, "A4", :played(:test)), (8, "C4", :got_home)]
+    == [(4, "B3", :spoiled(:witness, :too_soon)), (6, "A4", :played(:test)), (8, "C4", :got_home)]
 }
 
 test "a doubt is foreseen before it's raised" {
@@ -55,5 +55,13 @@ test "an encounter that comes too soon is told of once, however long they stand 
   for way in Direction.all { maze.walls.add(maze.entrance.passage(way)) }
   maze.encounters[maze.entrance] = :lion
   visit = Visit(maze, [Visitor(:philon, maze.entrance)], [], 3).after([:walk, :walk, :walk])
-  expect outline(events_of(visit)) == [(0, "A2", :too_soon(:test))]
+  expect outline(events_of(visit)) == [(0, "A2", :spoiled(:test, :too_soon))]
+}
+
+test "so is one in the wrong company" {
+  var maze = Party.friends.arrive().maze
+  for way in Direction.all { maze.walls.add(maze.entrance.passage(way)) }
+  maze.encounters[maze.entrance] = :supper
+  visit = Visit(maze, [Visitor(:ianthe, maze.entrance)], [], 3).after([:walk, :walk, :walk])
+  expect outline(events_of(visit)) == [(0, "A1", :spoiled(:setup, :without(:melitta)))]
 }

@@ -21,6 +21,10 @@ pub fn Scene.fits(self, cue: Cue) -> Bool {
   is_in_company and (cue.encounter is none or cue.encounter == @encounter)
 }
 
+// What can keep a beat from playing at its encounter: an earlier beat that's still to come, or else
+// the wrong company.
+pub type Snag = too_soon | without(Hero) | beside(Hero)
+
 // There's a scene for each step, starting at 0. A beat's field is the step at which it played.
 pub type Story {
   pub readonly hero: Hero,
@@ -108,13 +112,20 @@ pub fn Story.add(edit self, take scene: Scene) -> Beat? {
   played
 }
 
-// The later beat that a scene would have played, if it hadn't come too soon.
-pub fn Story.spoiled_at(self, step: Int) -> Beat? {
+// Why a beat didn't play, if its encounter was there at this step and it hadn't played before.
+pub fn Story.snag_at(self, step: Int, beat: Beat) -> Snag? {
   scene = try @scenes.get(step)
-  if @beat_at(step) is not none { return none }
-  Beat.all.first_where(beat => {
-    cue = cue_for(@hero, beat)
-    is_to_come = not (@step_of(beat) is some(played) and played < step)
-    is_to_come and cue.encounter is not none and scene.fits(cue)
-  })
+  cue = cue_for(@hero, beat)
+  if scene.encounter != try cue.encounter { return none }
+  if @has_played(beat, step) { return none }
+  if Beat.all[..Int(beat)].any(it => not @has_played(it, step)) { return :too_soon }
+  match cue.company {
+    :beside(friend) => :without(friend)
+    :away_from(friend) => :beside(friend)
+    :anyone => none
+  }
+}
+
+fn Story.has_played(self, beat: Beat, by_step: Int) -> Bool {
+  @step_of(beat) is some(step) and step <= by_step
 }

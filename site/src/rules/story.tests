@@ -21,8 +21,10 @@ test "of the six orders, only setup, test, witness is a turning point" {
 test "an encounter that came too soon can be met again" {
   story = story_of(:philon, [:lion, :bones, :bones, :lion, :lamb, :poet, :lion])
   expect Beat.all.map(beat => story.step_of(beat)) == [some(1), some(3), some(5)]
-  expect story.spoiled_at(0) == :test
-  for step in 1..=7 { expect story.spoiled_at(step) is none }
+  expect Beat.all.map(beat => story.snag_at(0, beat)) == [none, some(:too_soon), none]
+  for step in 1..=7 {
+    expect Beat.all.all(beat => story.snag_at(step, beat) is none)
+  }
 }
 
 test "a quarrel takes two" {

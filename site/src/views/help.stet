@@ -29,13 +29,13 @@ pub view Help(commands: [Command<Order>], on.close) {
           </li>
           <li>
             <b>"Setup, test, witness. "</b>
-            "A turning point counts only in that order. What's met too soon has to be met again."
+            "A turning point counts only in that order. What's met too soon, or in the wrong company, has to be met again."
           </li>
         </ol>
         <h3>"Reading the floor"</h3>
         <p>
-          "The dots foretell the next {foresight} steps. Along them, 1, 2 and 3 are a story's beats, × is one that comes too soon, "
-          "and ? is a doubt. A number in a brown room counts down until it's forgotten. A red outline marks what no longer matches a map or a memory."
+          "The dots foretell the next {foresight} steps. Along them, 1, 2 and 3 are a story's beats, × is one that comes too soon "
+          "or in the wrong company, and ? is a doubt. A number in a brown room counts down until it's forgotten. A red outline marks what no longer matches a map or a memory."
         </p>
       </section>
       <section>

@@ -85,7 +85,7 @@ table Sign | text: Str | is_good: Bool {
   setup    | "1"       | true
   test     | "2"       | true
   witness  | "3"       | true
-  too_soon | "×"       | false
+  spoiled  | "×"       | false
   doubt    | "?"       | false
 }
 
@@ -93,7 +93,7 @@ table sign_for(happening: Happening) -> Sign? {
   :played(:setup)   => :setup
   :played(:test)    => :test
   :played(:witness) => :witness
-  :too_soon(_)      => :too_soon
+  :spoiled(_, _)    => :spoiled
   :doubted(_)       => :doubt
   :got_home         => none
 }

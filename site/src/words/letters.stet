@@ -1,10 +1,10 @@
 // Puts together a visitor's letter home, from what really happened to them.
 import ../rules/heroes { Beat }
 import ../rules/mind { Doubt }
-import ../rules/story { Story }
+import ../rules/story { Snag, Story }
 import ../rules/visitor { Visitor }
 import ./tales { noun, subject_of }
-import ./voices { Voice, recollection_of, voice_of }
+import ./voices { Voice, name_for, recollection_of, voice_of }
 
 pub data Letter { greeting: Str, paragraphs: List<Text>, epithet: Str, postscript: Text }
 
@@ -35,16 +35,14 @@ pub fn letter_from(visitor: Visitor) -> Letter {
   }
 }
 
-// A sentence for each beat that played, and for one that only ever came too soon.
+// A sentence for each beat that played, and for one that was met but never played.
 fn adventures(story: Story) -> List<Text> {
   var sentences = List<Text>()
   for beat in Beat.all {
     if story.step_of(beat) is not none {
       sentences.push(recollection_of(story.hero, beat))
-    } else if any step in 0..story.scenes.size { story.spoiled_at(step) == beat } {
-      sentences.push(
-        "I did come across {subject_of(story.hero, beat)}, but at the time it meant nothing to me."
-      )
+    } else if near_miss(story, beat) is some(sentence) {
+      sentences.push(sentence)
     }
   }
 
@@ -54,6 +52,23 @@ fn adventures(story: Story) -> List<Text> {
 
   if sentences.is_empty() { sentences.push("It was mostly corridors.") }
   sentences
+}
+
+// Tells of the wrong company if that ever spoiled the beat, and else that it came too soon.
+fn near_miss(story: Story, beat: Beat) -> Text? {
+  var snags = List<Snag>()
+  for step in 0..story.scenes.size {
+    if story.snag_at(step, beat) is some(snag) { snags.push(snag) }
+  }
+
+  subject = subject_of(story.hero, beat)
+  match snags.first_where(it => it != :too_soon) else try snags.first() {
+    :too_soon => "I did come across {subject}, but at the time it meant nothing to me."
+    :without(friend) =>
+      "I found {subject} without {name_for(story.hero, friend)}, and nothing came of it."
+    :beside(friend) =>
+      "I found {subject}, but {name_for(story.hero, friend)} was with me, and nothing came of it."
+  }
 }
 
 fn postscript(visitor: Visitor, voice: Voice) -> Text {

@@ -106,8 +106,16 @@ pub fn narrate(event: Event) -> Text {
   name = event.hero.title
   match event.happening {
     :played(beat) => narration_of(event.hero, beat)
-    :too_soon(beat) =>
-      "{name} meets {subject_of(event.hero, beat)} too soon, and it means nothing yet."
+    :spoiled(beat, snag) => {
+      subject = subject_of(event.hero, beat)
+      match snag {
+        :too_soon => "{name} meets {subject} too soon, and it means nothing yet."
+        :without(friend) =>
+          "{name} reaches {subject} without {friend.title}, who has to be there too."
+        :beside(friend) =>
+          "{name} reaches {subject} with {friend.title}, who has to be somewhere else."
+      }
+    }
     :doubted(doubt) => "{name} frowns. {evidence(doubt)} {noun(doubt.believed)} where there's now {noun(doubt.found)}."
     :got_home => "{name} steps out into the daylight."
   }

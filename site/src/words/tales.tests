@@ -41,8 +41,7 @@ test "a beat that was met in the wrong company can still play" {
 
 test "the diary gives the referee's reason each time that an encounter doesn't play" (seed: u32) {
   for (party, moves) in drawn_plays(seed) {
-    events = events_of(party.arrive().after(moves))
-      .filter(it => it.happening is not :played(_) | :doubted(_) | :got_home)
+    events = events_of(party.arrive().after(moves)).filter(it => it.happening is :spoiled(_, _))
     for guest in refereed(party, moves).guests {
       own = events.filter(it => it.hero == guest.hero)
       expect own.map(it => it.step) == guest.letdowns.map(it => it.step)

@@ -129,6 +129,14 @@ pub fn voice_of(hero: Hero) -> Voice {
   }
 }
 
+// What a writer calls someone else in the party.
+pub table name_for(writer: Hero, friend: Hero) -> Str {
+  :chloe  | :kreon   => "Uncle"
+  :kreon  | :chloe   => "my niece"
+  :phoebe | :theseus => "Grandfather"
+  _       | _        => friend.title
+}
+
 pub table recollection_of(hero: Hero, beat: Beat) -> Str {
   :philon   | :setup   => "I found the bones of someone who had run away, and I could see that it hadn't helped."
   :philon   | :test    => "So when I met a lion, I stayed where I was. We looked at each other until he sat down."
