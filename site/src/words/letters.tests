@@ -80,6 +80,22 @@ test "a test with no witness changes nobody" {
   expect letter.epithet == "who is still afraid"
 }
 
+test "friends who quarrelled face to face write that they never sat at the fire" {
+  [ianthe, melitta] = letters_after(:friends, "supper@C1 apple@D2") else panic("two friends came")
+  for letter in [ianthe, melitta] {
+    expect not letter.paragraphs[0].contains("nobody")
+    expect letter.paragraphs[0].contains("never sat at the fire together")
+  }
+
+  expect melitta.paragraphs[0].contains("I found the hearth without Ianthe")
+  expect not ianthe.paragraphs[0].contains("hearth")
+}
+
+test "a widow with a suitor at her elbow writes that she never told the weaver" {
+  story = letters_after(:mourners, "shade@D3")[0].paragraphs[0]
+  expect story.contains("never told the weaver") and not story.contains("nobody")
+}
+
 test "every letter owns to its writer's suspicions, and to nobody else's" (seed: u32) {
   for visitor in drawn_ending(each(Party.all), seed).visitors {
     (letter, voice) = (letter_from(visitor), voice_of(visitor.hero()))
