@@ -1,6 +1,9 @@
+import ../rules/grid { Room }
+import ../rules/heroes { Hero, cue_for }
 import ../rules/meddling { drawn_ending, drawn_plays, ending_after }
 import ../rules/parties { Party, refereed }
 import ../rules/score { Score, model_answer }
+import ../rules/story { Scene }
 
 fn letters_after(party: Party, moves: Str) -> List<Letter> {
   ending_after(party, moves).visitors.map(letter_from)
@@ -145,6 +148,51 @@ test "a letter has one true sentence for each encounter that never played" (seed
         expect told[at].contains(letdowns[0].encounter.phrase)
         expect told[at].ends_with("nothing came of it") == letdowns.any(it => it.friend is not none)
       }
+    }
+  }
+}
+
+// A guest who has had just these beats.
+fn guest_with(hero: Hero, beats: [Beat]) -> Visitor {
+  var visitor = Visitor(hero, Room { x: 0, y: 0 })
+  for beat in beats {
+    cue = cue_for(hero, beat)
+    companions: List<Hero> = if cue.company is :beside(friend) { [friend] } else { [] }
+    expect visitor.story.add(Scene { room: visitor.room, encounter: cue.encounter, companions })
+      == beat
+  }
+
+  visitor
+}
+
+// The last thing that a hero tells, if they've had their test and no witness.
+fn lament_of(hero: Hero) -> Text {
+  sentences_of(letter_from(guest_with(hero, [:setup, :test])).paragraphs[0]).last()
+    else panic("the letter is empty")
+}
+
+test "each guest with no witness names the one that their story needs, in words of their own" {
+  hero = each(Hero.all)
+  (lament, cue) = (lament_of(hero), cue_for(hero, :witness))
+  expect lament.contains("never") and not lament.contains("nobody")
+  if cue.encounter is some(it) {
+    expect lament.contains(if it == :hearth { "fire" } else { it.name })
+  }
+
+  if cue.company is :beside(friend) {
+    expect lament.contains("together")
+      or lament.lower_ascii().contains(name_for(hero, friend).lower_ascii())
+  }
+
+  expect Hero.all.count(other => lament_of(other) == lament) == 1
+}
+
+test "a letter says that the witness is missing just when it's all that is" (seed: u32) {
+  for (party, moves) in drawn_plays(seed) {
+    visit = party.arrive().after(moves)
+    for i, guest in refereed(party, moves).guests {
+      expect letter_from(visit.visitors[i]).paragraphs[0].contains(lament_of(guest.hero))
+        == (guest.beats.size == 2)
     }
   }
 }
