@@ -54,7 +54,7 @@ The spec doesn't settle these. Changing any of the first three would change the 
 - Checked as each visit begins: that everyone starts inside the labyrinth.
 - Only tested: how they choose their turns, when they go off alone, and that unseen changes don't sway them.
 
-**Laurels and letters tell the truth.** If a guest met a beat's encounter and it never played, their letter gives it one sentence. That tells of the wrong company if that ever happened, and else that it came too soon.
+**Laurels and letters tell the truth.** If a guest met a beat's encounter and it never played, their letter gives it one sentence. That tells of the wrong company if that ever happened, and else that it came too soon. A guest who had their test and no witness says what was missing.
 
 - Proved: no laurel is given until the visit is over and every turning point has counted. Then the first is always given, the second exactly when no guest has a doubt, and the third exactly when every guest is home. A score with more laurels beats one with fewer, whatever the labours. A letter sums up and is signed as by someone changed exactly when its writer's turning point has counted.
 - Only tested: the rest of each letter, including the postscript that tells what they suspected, and that the guest book keeps the best visit.

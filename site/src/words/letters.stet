@@ -46,10 +46,7 @@ fn adventures(story: Story) -> List<Text> {
     }
   }
 
-  if story.next_beat() == :witness {
-    sentences.push("But there was nobody to know of it, and I've decided that it didn't happen.")
-  }
-
+  if story.next_beat() == :witness { sentences.push(voice_of(story.hero).unwitnessed) }
   if sentences.is_empty() { sentences.push("It was mostly corridors.") }
   sentences
 }

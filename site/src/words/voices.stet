@@ -4,6 +4,8 @@ import ../rules/heroes { Beat, Hero }
 pub data Voice {
   greeting: Str,
   opening: Str,
+  // What was missing if they had their test and no witness, whom they may still have met too soon.
+  unwitnessed: Str,
   // How they sum up, and the name that they sign, with their turning point and without it.
   changed: Str,
   unchanged: Str,
@@ -19,6 +21,7 @@ pub fn voice_of(hero: Hero) -> Voice {
     :philon => Voice {
       greeting: "Dear Mother,",
       opening: "I am alive, so you can stop reading so fast.",
+      unwitnessed: "I never told the poet about the lion, and I've decided that it didn't happen.",
       changed: "I am still afraid of geese. But I know now that a person can be afraid and stay where he is.",
       unchanged: "I don't think I am cut out for adventures. Please keep my room as it is.",
       became: "who stood his ground",
@@ -29,6 +32,7 @@ pub fn voice_of(hero: Hero) -> Voice {
     :kallisto => Voice {
       greeting: "Coach,",
       opening: "Entered the labyrinth at a good pace. No other competitors.",
+      unwitnessed: "Lost, but never told the weaver, so the result is unofficial.",
       changed: "I ran home for no reason, and forgot to count. Is that what it's like for other people?",
       unchanged: "Record intact. Felt nothing. Enter me for the next one.",
       became: "who lost once, and liked it",
@@ -39,6 +43,7 @@ pub fn voice_of(hero: Hero) -> Voice {
     :ianthe => Voice {
       greeting: "Dearest sister,",
       opening: "You asked how Melitta and I are getting on.",
+      unwitnessed: "We never sat at the fire together after the quarrel, so I am pretending that we didn't have one.",
       changed: "We were vile to each other, and I have never been so fond of her.",
       unchanged: "It was all perfectly pleasant. It is always so perfectly pleasant.",
       became: "who said what she thought",
@@ -49,6 +54,7 @@ pub fn voice_of(hero: Hero) -> Voice {
     :melitta => Voice {
       greeting: "Dear Father,",
       opening: "Ianthe chose the labyrinth. I had wanted the seaside.",
+      unwitnessed: "We never sat at the fire together after I shouted, so I expect that I shall take it all back.",
       changed: "Next year we are going to the seaside. I told her so, out loud.",
       unchanged: "Next year she would like to see some caves. I said that sounded lovely.",
       became: "who stormed off, and came back",
@@ -59,6 +65,7 @@ pub fn voice_of(hero: Hero) -> Voice {
     :chloe => Voice {
       greeting: "Dear Mama,",
       opening: "Uncle let me carry the lamp, because porters cost money.",
+      unwitnessed: "Uncle never found me in there after the bridge, so I suppose it doesn't count.",
       changed: "From now on I should like to go to the well by myself. This is not a question.",
       unchanged: "I was very good, and touched nothing. I expect that I shall always be very good.",
       became: "who crossed by herself",
@@ -69,6 +76,7 @@ pub fn voice_of(hero: Hero) -> Voice {
     :kreon => Voice {
       greeting: "To my steward,",
       opening: "I write small, to save ink.",
+      unwitnessed: "My niece never found me once I had picked up the lamb, so I have left it out of the accounts.",
       changed: "Clear out the second strongroom and put down straw. Do not ask what it will cost. I haven't.",
       unchanged: "Count the spoons before I return, and again after.",
       became: "who put down the gold",
@@ -79,6 +87,7 @@ pub fn voice_of(hero: Hero) -> Voice {
     :myrrine => Voice {
       greeting: "My dear boy,",
       opening: "You said that I should get out of the house, so I have been underground.",
+      unwitnessed: "I never told the weaver that he had gone, and so it doesn't seem quite true.",
       changed: "You may have your father's cloak. It should be out in the weather, and so should I.",
       unchanged: "I'll be home by the new moon. Lay his place at the table, as usual.",
       became: "who said goodbye",
@@ -89,6 +98,7 @@ pub fn voice_of(hero: Hero) -> Voice {
     :nikias => Voice {
       greeting: "Dear (or dearest) Thalia,",
       opening: "This is my ninth draft.",
+      unwitnessed: "After the bridge I never stood under the olive tree with Myrrine, so nothing has been said aloud.",
       changed: "The first day of spring, if you'll still have me. There will be no tenth draft.",
       unchanged: "As to your question, there is much to be said on both sides. More soon, or later.",
       became: "who named the day",
@@ -99,6 +109,7 @@ pub fn voice_of(hero: Hero) -> Voice {
     :drakon => Voice {
       greeting: "To the garrison,",
       opening: "Report follows.",
+      unwitnessed: "The engagement was never reported to the poet, and has been struck from the log.",
       changed: "All ranks will take the afternoon off. Anyone who knows a joke is to report to me.",
       unchanged: "Nothing amusing occurred. Drill will be at dawn.",
       became: "who laughed",
@@ -109,6 +120,7 @@ pub fn voice_of(hero: Hero) -> Voice {
     :phoebe => Voice {
       greeting: "Dear Xanthe,",
       opening: "We are doing the labyrinth, which I have heard about at every meal since I was born.",
+      unwitnessed: "Grandfather never caught up to hear about it, so it hardly counts as a story.",
       changed: "When I'm old I shall bore my own grandchildren, with my own material.",
       unchanged: "It is exactly as he always said. I held his cloak.",
       became: "who has a story of her own",
@@ -119,6 +131,7 @@ pub fn voice_of(hero: Hero) -> Voice {
     :theseus => Voice {
       greeting: "To the archivist at Athens,",
       opening: "I have been back, with the old map. You will remember that I slew a monster here.",
+      unwitnessed: "I never told the weaver that I was sorry too, and one apology out of two is no use to anyone.",
       changed: "Please amend the record. Nobody was slain, and the clever part was hers.",
       unchanged: "Let the record stand. It is rather late to be changing it.",
       became: "who said he was sorry",
