@@ -54,3 +54,22 @@ test "there are no letters until a visit is over, nor after it's started again" 
   tab.back()
   expect tab.count(css(".letter")) == 0
 }
+
+const two_like_doubts =
+  "bones@C3 lion@B3 walk poet@A4 walk walk walk walk walk C3-D3 C2-D2 walk walk"
+
+test "two like doubts can be told apart, and the postscript doesn't say the same thing twice" {
+  tab = open_tab("/?party=coward")
+  tab.click("Diary")
+  perform(tab, two_like_doubts)
+  lines = ["C2 and D2", "C3 and D3"].map(
+    it => "Philon frowns: the map shows a wall between {it}, where there's now a doorway."
+  )
+  expect tab.texts(css(".diary .doubt")) == lines.map(it => "Step 8. {it}")
+  expect text_of(tab, "#news") == lines.join(" ") + " Philon steps out into the daylight."
+  tab.click("Read the letters")
+  expect text_of(tab, ".postscript")
+    == "P.S. My map showed a wall where I found a doorway. The very same thing happened a second time. "
+      + "Somebody was moving things about. I suppose even the fright was laid on for me."
+  expect tab.count(css("li.earned")) == 2
+}
