@@ -1,5 +1,6 @@
 import test_tabs { BrowserTab, css }
 import ./rules/encounters { Encounter }
+import ./rules/grid { Spot }
 
 // Clicks a passage such as "C3-C4", whether it's a wall or a doorway.
 pub fn shift(tab: BrowserTab, passage: Str) {
@@ -27,6 +28,29 @@ pub fn perform(tab: BrowserTab, moves: Str) {
 }
 
 pub fn text_of(tab: BrowserTab, selector: Str) -> Text { tab.texts(css(selector)).join(" | ") }
+
+// The sentences of a text, less the marks that end them.
+pub fn sentences_of(text: Str) -> List<Text> {
+  text.replace("?", ".")
+    .replace("!", ".")
+    .split('.')
+    .list()
+    .map(it => Text(it.trim()))
+    .filter(it => not it.is_empty())
+}
+
+pub fn repeats_in(text: Str) -> List<Text> {
+  sentences = sentences_of(text)
+  sentences.filter(it => sentences.count(other => other == it) > 1)
+}
+
+// Whether the text names this room, or the rooms on both sides of this passage.
+pub fn names_spot(text: Str, spot: Spot) -> Bool {
+  match spot {
+    :room(room) => text.contains("at {room.name()}")
+    :passage(passage) => text.contains("between {passage.room.name()} and {passage.beyond().name()}")
+  }
+}
 
 pub fn has_label(tab: BrowserTab, label: Str) -> Bool {
   tab.count(css("[aria-label='{label}']")) == 1

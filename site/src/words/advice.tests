@@ -1,3 +1,4 @@
+import ../helpers { names_spot }
 import ../rules/events { foresight }
 import ../rules/meddling { drawn_moves }
 import ../rules/notation
@@ -22,7 +23,7 @@ test "it isn't going nicely when a guest has a doubt" {
 
 test "what the minotaur says of the next steps comes true, if the host leaves them alone" {
   set_time_limit(120s)
-  var reassurances = 0, alarms = 0
+  var reassurances = 0, alarms = 0, doubts = 0
   for party in Party.all {
     for seed in 0..12 {
       var visit = party.arrive()
@@ -38,6 +39,14 @@ test "what the minotaur says of the next steps comes true, if the host leaves th
           expect not is_stranded
         }
 
+        if text.contains("notice") {
+          doubts += 1
+          expect later.visitors.any(visitor => {
+            text.contains(visitor.hero().title)
+              and visitor.mind.doubts.any(it => names_spot(text, it.spot))
+          })
+        }
+
         if text.contains("see them out") { expect not is_stranded }
         if text.contains("run dry") {
           alarms += 1
@@ -47,5 +56,5 @@ test "what the minotaur says of the next steps comes true, if the host leaves th
     }
   }
 
-  expect reassurances > 0 and alarms > 0
+  expect reassurances > 0 and alarms > 0 and doubts > 0
 }

@@ -1,6 +1,9 @@
-import ../rules/grid { Room }
+import ../helpers { repeats_in, sentences_of }
+import ../rules/grid { Room, Spot }
 import ../rules/heroes { Hero, cue_for }
+import ../rules/maze { Look }
 import ../rules/meddling { drawn_ending, drawn_plays, ending_after }
+import ../rules/mind { Sighting }
 import ../rules/parties { Party, refereed }
 import ../rules/score { Score, model_answer }
 import ../rules/story { Scene }
@@ -123,17 +126,6 @@ test "every letter owns to its writer's suspicions, and to nobody else's" (seed:
   }
 }
 
-// The sentences of a text, less the marks that end them.
-fn sentences_of(text: Str) -> List<Text> {
-  text
-    .replace("?", ".")
-    .replace("!", ".")
-    .split('.')
-    .list()
-    .map(it => Text(it.trim()))
-    .filter(it => not it.is_empty())
-}
-
 test "a letter has one true sentence for each encounter that never played" (seed: u32) {
   for (party, moves) in drawn_plays(seed) {
     visit = party.arrive().after(moves)
@@ -195,4 +187,40 @@ test "a letter says that the witness is missing just when it's all that is" (see
         == (guest.beats.size == 2)
     }
   }
+}
+
+fn expect_no_repeats(letter: Letter) {
+  expect repeats_in("{letter.paragraphs.join(" ")} {letter.postscript}") == []
+}
+
+test "no letter repeats a sentence" (seed: u32) {
+  for (party, moves) in drawn_plays(seed) {
+    for visitor in party.arrive().after(moves).visitors { expect_no_repeats(letter_from(visitor)) }
+  }
+}
+
+// What was believed and what was found, for each sort of doubt.
+const surprises: List<(Look, Look)> = [
+  (:wall, :doorway), (:doorway, :wall), (:empty, :holds(:lion)), (:holds(:lion), :empty),
+]
+
+test "whoever has two doubts, of whatever sorts, tells of both and repeats nothing" {
+  var visitor = guest_with(each(Hero.all), Beat.all[..each(0, 2, 3)])
+  for x in 0..2 {
+    ((believed, found), room) = (each(surprises), Room { x, y: 0 })
+    is_inked = believed is :wall | :doorway and each(true, false)
+    spot = if believed is :wall | :doorway {
+      Spot.passage(room.passage(:south))
+    } else {
+      :room(room)
+    }
+
+    for look in [believed, found] { visitor.mind.observe([Sighting { spot, look, is_inked }], 0) }
+  }
+
+  letter = letter_from(visitor)
+  expect_no_repeats(letter)
+  [first, second] = visitor.mind.doubts.map(oddity) else panic("there are two doubts")
+  expect letter.postscript.starts_with(first)
+  expect letter.postscript.contains(if first == second { "a second time" } else { second })
 }

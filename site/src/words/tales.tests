@@ -1,3 +1,4 @@
+import ../helpers { names_spot, repeats_in }
 import ../rules/events { events_of }
 import ../rules/grid { Room }
 import ../rules/meddling { drawn_plays, ending_after }
@@ -56,6 +57,20 @@ test "the diary gives the referee's reason each time that an encounter doesn't p
         expect narrate(own[i]).starts_with(guest.hero.title)
         expect narrate(own[i]).contains("{letdown.encounter.phrase} {reason},")
       }
+    }
+  }
+}
+
+test "the diary and the news name the place of every doubt, and don't repeat themselves" (
+  seed: u32,
+) {
+  for (party, moves) in drawn_plays(seed) {
+    events = events_of(party.arrive().after(moves))
+    for event in events {
+      :doubted(doubt) = event.happening else continue
+      told = news(party, events.filter(it => it.step <= event.step))
+      expect names_spot(narrate(event), doubt.spot) and names_spot(told, doubt.spot)
+      expect repeats_in(told) == []
     }
   }
 }
