@@ -33,10 +33,10 @@ The spec doesn't settle these. Changing any of the first three would change the 
 - Proved: in a labyrinth of any size, a guest sees exactly that, until they've gone home. No move alters a passage or a room that a guest can see, and no change alters which ones they can see. The guests' steps never alter the labyrinth. An unseen passage does shift, if there's time and labour left, and no other passage shifts with it. Both labours are there at the start and after each step. A change that puts a player in a room leaves them there, and no change moves or replaces anyone else.
 - Only tested: that a player can be put in any free room out of sight, that they leave their old room, and that landmarks can't be moved.
 
-**Visitors grow suspicious only when the maze contradicts their own map or memory.** Each guest maps the sides of the rooms that they enter, for good, and remembers whatever else they see for a few steps. One doubt makes them uneasy, and two make them certain.
+**Visitors grow suspicious only when the maze contradicts their own map or memory.** Each guest maps the sides of the rooms that they enter, for good, and remembers whatever else they see for a few steps. One doubt makes them uneasy, and two make them certain. The minotaur and the diary name the passage or room of each.
 
 - Proved: making a change raises no doubt by itself, and takes no step. On arriving and at each step, a guest gains one doubt for each thing in sight that differs from their own map or unfaded memory, and no others. It records what they believed and what they found, and earlier doubts stay as they were. They note all that they see as it really is, and nothing else, and only the sides of their own room are added to their map. A guest who is right about everything stays so through a step, and gains no doubt. The number of doubts sets their mood as above.
-- Only tested: what each guest starts with, which is the length of their memory and, for Theseus, the rooms on his old map. That over a whole visit, guests doubt nothing which you haven't changed.
+- Only tested: what each guest starts with, which is the length of their memory and, for Theseus, the rooms on his old map. That over a whole visit, guests doubt nothing which you haven't changed. That each doubt's place is named.
 
 **A turning point counts only if its setup, test and witness occur in that order.** What's met too soon, or in the wrong company, does nothing, and can be met again.
 
@@ -54,7 +54,7 @@ The spec doesn't settle these. Changing any of the first three would change the 
 - Checked as each visit begins: that everyone starts inside the labyrinth.
 - Only tested: how they choose their turns, when they go off alone, and that unseen changes don't sway them.
 
-**Laurels and letters tell the truth.** If a guest met a beat's encounter and it never played, their letter gives it one sentence. That tells of the wrong company if that ever happened, and else that it came too soon. A guest who had their test and no witness says what was missing.
+**Laurels and letters tell the truth.** If a guest met a beat's encounter and it never played, their letter gives it one sentence. That tells of the wrong company if that ever happened, and else that it came too soon. A guest who had their test and no witness says what was missing. A postscript tells of their first two doubts, and no letter repeats a sentence.
 
 - Proved: no laurel is given until the visit is over and every turning point has counted. Then the first is always given, the second exactly when no guest has a doubt, and the third exactly when every guest is home. A score with more laurels beats one with fewer, whatever the labours. A letter sums up and is signed as by someone changed exactly when its writer's turning point has counted.
 - Only tested: the rest of each letter, including the postscript that tells what they suspected, and that the guest book keeps the best visit.

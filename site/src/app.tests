@@ -58,7 +58,8 @@ test "a change to something remembered is outlined, and its doubt is foreseen" {
   expect text_of(tab, "[aria-label='Room A1'] .countdown") == "1"
   perform(tab, "bones@C3 lion@B3 walk poet@A4 walk walk walk walk C2-C3")
   expect tab.count(css(".belied")) == 1 and text_of(tab, ".omen[data-room=C4]") == "?"
-  expect text_of(tab, "#advice") == "Careful! In 2 steps, Philon will notice a change."
+  expect text_of(tab, "#advice")
+    == "Careful! In 2 steps, Philon will notice a change between C2 and C3."
 }
 
 test "a visit outlasts a reload, shows in another tab, and can be undone to the start" {

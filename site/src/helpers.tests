@@ -31,7 +31,8 @@ pub fn text_of(tab: BrowserTab, selector: Str) -> Text { tab.texts(css(selector)
 
 // The sentences of a text, less the marks that end them.
 pub fn sentences_of(text: Str) -> List<Text> {
-  text.replace("?", ".")
+  text
+    .replace("?", ".")
     .replace("!", ".")
     .split('.')
     .list()
@@ -48,7 +49,8 @@ pub fn repeats_in(text: Str) -> List<Text> {
 pub fn names_spot(text: Str, spot: Spot) -> Bool {
   match spot {
     :room(room) => text.contains("at {room.name()}")
-    :passage(passage) => text.contains("between {passage.room.name()} and {passage.beyond().name()}")
+    :passage(passage) =>
+      text.contains("between {passage.room.name()} and {passage.beyond().name()}")
   }
 }
 

@@ -34,8 +34,9 @@ test "a map stays wrong until its owner sees better, and then they're uneasy" {
   perform(tab, "walk")
   expect tab.count(new_wall) == 1 and tab.count(css(".query")) == 1
   expect text_of(tab, ".suspicion") == "Uneasy" and tab.count(css(".puzzled")) == 1
-  expect text_of(tab, "#news")
-    .starts_with("Philon frowns. The map shows a doorway where there's now a wall.")
+  expect text_of(tab, "#news").starts_with(
+    "Philon frowns: the map shows a doorway between C2 and C3, where there's now a wall."
+  )
 }
 
 test "each guest has a map of their own" {

@@ -4,6 +4,7 @@ import ../rules/events { Event, Forecast }
 import ../rules/heroes { Beat, Cue, cue_for }
 import ../rules/visit { Refusal, Visit }
 import ../rules/visitor { Visitor }
+import ./spots { whereabouts }
 
 pub fn excuse(refusal: Refusal) -> Text {
   match refusal {
@@ -48,7 +49,8 @@ fn lamp_warning(visit: Visit, forecast: Forecast) -> Text? {
 
 fn regret(visit: Visit) -> Text? {
   doubter = try visit.visitors.first_where(it => it.mind.suspicion() != :at_ease)
-  "The stories are in hand, but {doubter.hero().title} has noticed a change. I could undo a few steps."
+  place = whereabouts(doubter.mind.doubts[0].spot)
+  "The stories are in hand, but {doubter.hero().title} has noticed a change {place}. I could undo a few steps."
 }
 
 fn warning(visit: Visit, forecast: Forecast) -> Text? {
@@ -58,8 +60,8 @@ fn warning(visit: Visit, forecast: Forecast) -> Text? {
 
   for event in forecast.events {
     soon = (event.step - visit.step).with_noun("step", "steps")
-    if event.happening is :doubted(_) {
-      return "Careful! In {soon}, {event.hero.title} will notice a change."
+    if event.happening is :doubted(doubt) {
+      return "Careful! In {soon}, {event.hero.title} will notice a change {whereabouts(doubt.spot)}."
     }
 
     if event.happening == :got_home

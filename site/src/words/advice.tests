@@ -18,7 +18,7 @@ test "it isn't going nicely when the lamps are about to run dry" {
 
 test "it isn't going nicely when a guest has a doubt" {
   expect advice_after(:friends, ". . supper@C1 . apple@F2 . . C2-D2 . .")
-    == "The stories are in hand, but Ianthe has noticed a change. I could undo a few steps."
+    == "The stories are in hand, but Ianthe has noticed a change between C2 and D2. I could undo a few steps."
 }
 
 test "what the minotaur says of the next steps comes true, if the host leaves them alone" {

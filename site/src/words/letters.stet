@@ -69,7 +69,11 @@ fn near_miss(story: Story, beat: Beat) -> Text? {
 }
 
 fn postscript(visitor: Visitor, voice: Voice) -> Text {
-  oddities = visitor.mind.doubts[..min(2, visitor.mind.doubts.size)].map(oddity).join(" ")
+  oddities = match visitor.mind.doubts[..min(2, visitor.mind.doubts.size)].map(oddity) {
+    [first, second] if first == second => "{first} The very same thing happened a second time."
+    sentences => sentences.join(" ")
+  }
+
   match visitor.mind.suspicion() {
     :at_ease if visitor.story.has_turned() => voice.innocent
     :at_ease => "It's only a heap of old stones. I can't think why people talk about it."

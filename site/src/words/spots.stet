@@ -3,12 +3,20 @@ import ../rules/exposure { Exposure }
 import ../rules/grid { Spot }
 import ../rules/maze { Maze }
 
+// Such as "between A1 and B1", or "at C3".
+pub fn whereabouts(spot: Spot) -> Text {
+  match spot {
+    :passage(passage) => "between {passage.room.name()} and {passage.beyond().name()}"
+    :room(room) => "at {room.name()}"
+  }
+}
+
 // Such as "Wall between A1 and B1", or "Room C3, the lion".
 pub fn label_of(maze: Maze, spot: Spot) -> Text {
   match spot {
-    :passage(passage) => {
+    :passage(_) => {
       kind = if maze.look(spot) == :wall { "Wall" } else { "Doorway" }
-      "{kind} between {passage.room.name()} and {passage.beyond().name()}"
+      "{kind} {whereabouts(spot)}"
     }
     :room(room) if room == maze.exit => "Room {room.name()}, the way out"
     :room(room) if maze.look(spot) is :holds(encounter) => "Room {room.name()}, {encounter.phrase}"

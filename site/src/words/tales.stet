@@ -5,6 +5,7 @@ import ../rules/maze { Look }
 import ../rules/mind { Doubt }
 import ../rules/parties { Party }
 import ../rules/wayfinding { Reason }
+import ./spots { whereabouts }
 
 // More events than this in one step wouldn't fit above the labyrinth.
 const most_news = 3
@@ -116,7 +117,9 @@ pub fn narrate(event: Event) -> Text {
           "{name} reaches {subject} with {friend.title}, who has to be somewhere else."
       }
     }
-    :doubted(doubt) => "{name} frowns. {evidence(doubt)} {noun(doubt.believed)} where there's now {noun(doubt.found)}."
+    :doubted(doubt) =>
+      "{name} frowns: {evidence(doubt)} {noun(doubt.believed)} {whereabouts(doubt.spot)}, "
+        + "where there's now {noun(doubt.found)}."
     :got_home => "{name} steps out into the daylight."
   }
 }
@@ -124,9 +127,20 @@ pub fn narrate(event: Event) -> Text {
 // The latest that has happened, which at first is the party's arrival.
 pub fn news(party: Party, events: [Event]) -> Text {
   latest = events.last() else return billing_of(party).welcome
-  sentences = events.filter(event => event.step == latest.step).map(narrate)
-  if sentences.size <= most_news { return sentences.join(" ") }
-  sentences[..most_news].join(" ") + " The diary has the rest."
+  fresh = events.filter(event => event.step == latest.step)
+  if fresh.size <= most_news { return fresh.map(narrate).join(" ") }
+
+  // However much is left to the diary, the host is told every place that he may have to put back.
+  told = fresh[..most_news].map(narrate).join(" ")
+  var places = List<Text>()
+  for event in fresh[most_news..] {
+    :doubted(doubt) = event.happening else continue
+    place = whereabouts(doubt.spot)
+    if not told.contains(place) and not places.has(place) { places.push(place) }
+  }
+
+  if places.is_empty() { return "{told} The diary has the rest." }
+  "{told} The diary has the rest, including what was noticed {places.join(", and ")}."
 }
 
 pub fn subject_of(hero: Hero, beat: Beat) -> Text {
@@ -134,7 +148,7 @@ pub fn subject_of(hero: Hero, beat: Beat) -> Text {
 }
 
 fn evidence(doubt: Doubt) -> Str {
-  if doubt.was_inked { "The map shows" } else { "Memory puts" }
+  if doubt.was_inked { "the map shows" } else { "memory puts" }
 }
 
 pub fn noun(look: Look) -> Text {

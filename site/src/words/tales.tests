@@ -17,6 +17,27 @@ test "the news is of the latest step, and stops at three events" {
     == "{line} {line} {line} The diary has the rest."
 }
 
+fn lost_lamb(hero: Hero, x: Int) -> Event {
+  room = Room { x, y: 0 }
+  doubt = Doubt {
+    spot: :room(room),
+    believed: :holds(:lamb),
+    found: :empty,
+    step: 1,
+    was_inked: false,
+  }
+
+  Event { step: 1, hero, room, happening: :doubted(doubt) }
+}
+
+test "news that's cut short still names the place of every doubt, once" {
+  doubts = [Hero.chloe, :kreon].flat_map(hero => [0, 1, 2].map(x => lost_lamb(hero, x)))
+  expect news(:miser, [homecoming(1), homecoming(1)] + doubts).ends_with(
+    "Chloe frowns: memory puts the lost lamb at A1, where there's now an empty room. "
+      + "The diary has the rest, including what was noticed at B1, and at C1."
+  )
+}
+
 fn diary_after(party: Party, moves: Str) -> List<(Int, Text)> {
   events_of(ending_after(party, moves)).map(event => (event.step, narrate(event)))
 }
