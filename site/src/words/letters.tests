@@ -52,6 +52,10 @@ test "a letter tells of all that came too soon, and of nobody else's encounters"
   ]
 }
 
+test "three guests with no story and no doubt write three different postscripts" {
+  expect Set.of(letters_after(:legend, "host@D4").map(it => it.postscript)).size == 3
+}
+
 test "an encounter that was twice met in the wrong company has one sentence" {
   expect letters_after(:miser, "hoard@E1 lamb@G2").map(it => it.paragraphs[0]) == [
     "{voice_of(:chloe).opening} {recollection_of(:chloe, :setup)}",
