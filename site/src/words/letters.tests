@@ -228,3 +228,10 @@ test "whoever has two doubts, of whatever sorts, tells of both and repeats nothi
   expect letter.postscript.starts_with(first)
   expect letter.postscript.contains(if first == second { "a second time" } else { second })
 }
+
+test "no two guests who suspect nothing have a sentence of their postscripts in common" {
+  postscripts = Hero.all.flat_map(
+    hero => [0, 3].map(count => letter_from(guest_with(hero, Beat.all[..count])).postscript)
+  )
+  expect postscripts.all(it => not it.is_blank()) and repeats_in(postscripts.join(" ")) == []
+}
