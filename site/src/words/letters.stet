@@ -76,7 +76,7 @@ fn postscript(visitor: Visitor, voice: Voice) -> Text {
 
   match visitor.mind.suspicion() {
     :at_ease if visitor.story.has_turned() => voice.innocent
-    :at_ease => "It's only a heap of old stones. I can't think why people talk about it."
+    :at_ease => voice.unimpressed
     :uneasy => "One odd thing. {oddities} It may have been the light."
     :certain => "{oddities} {voice.accusing}"
   }

@@ -11,8 +11,10 @@ pub data Voice {
   unchanged: Str,
   became: Str,
   remained: Str,
-  // Their postscript if they suspect nothing, and the end of it if they're certain.
+  // Their postscript if they suspect nothing, with their turning point and without it.
   innocent: Str,
+  unimpressed: Str,
+  // The end of their postscript if they're certain.
   accusing: Str,
 }
 
@@ -27,6 +29,7 @@ pub fn voice_of(hero: Hero) -> Voice {
       became: "who stood his ground",
       remained: "who is still afraid",
       innocent: "What luck that it all came in just that order. Any other way round and I should have run.",
+      unimpressed: "It is only a lot of old passages, and I still didn't care for it.",
       accusing: "Somebody was moving things about. I suppose even the fright was laid on for me.",
     }
     :kallisto => Voice {
@@ -38,6 +41,7 @@ pub fn voice_of(hero: Hero) -> Voice {
       became: "who lost once, and liked it",
       remained: "undefeated, unfortunately",
       innocent: "Best course I ever ran. You couldn't design one like it.",
+      unimpressed: "Ordinary course. Poorly signposted.",
       accusing: "The course was tampered with. I'm lodging a protest.",
     }
     :ianthe => Voice {
@@ -49,6 +53,7 @@ pub fn voice_of(hero: Hero) -> Voice {
       became: "who said what she thought",
       remained: "who is fine, really",
       innocent: "To think that we might have taken another turning, and stayed polite for ever!",
+      unimpressed: "It is really just a large cellar, though of course I shall say that it was charming.",
       accusing: "We were managed, my dear, like two hens into a basket.",
     }
     :melitta => Voice {
@@ -60,6 +65,7 @@ pub fn voice_of(hero: Hero) -> Voice {
       became: "who stormed off, and came back",
       remained: "who doesn't mind at all",
       innocent: "People do leave the oddest things lying about in labyrinths.",
+      unimpressed: "It would be much improved by a view of the sea.",
       accusing: "I know when I'm being steered. I've had nineteen years of practice.",
     }
     :chloe => Voice {
@@ -71,6 +77,7 @@ pub fn voice_of(hero: Hero) -> Voice {
       became: "who crossed by herself",
       remained: "who was careful",
       innocent: "There isn't any minotaur. I looked.",
+      unimpressed: "It is just a lot of rooms. We have rooms at home.",
       accusing: "There is somebody in the walls and he breathes quite loudly.",
     }
     :kreon => Voice {
@@ -82,6 +89,7 @@ pub fn voice_of(hero: Hero) -> Voice {
       became: "who put down the gold",
       remained: "who kept the receipt",
       innocent: "A shockingly run establishment. Nobody appears to be in charge of it at all.",
+      unimpressed: "So much good stone, and not a room of it let.",
       accusing: "All that shifting of walls must take staff. Find out who pays, and what they want from me.",
     }
     :myrrine => Voice {
@@ -93,6 +101,7 @@ pub fn voice_of(hero: Hero) -> Voice {
       became: "who said goodbye",
       remained: "who still lays two places",
       innocent: "I had the strangest feeling of being looked after. It must be my age.",
+      unimpressed: "It wants a good sweeping. I don't suppose anyone looks after it.",
       accusing: "Someone went to a lot of trouble. It was kindly meant, but I wish it had been chance.",
     }
     :nikias => Voice {
@@ -104,6 +113,7 @@ pub fn voice_of(hero: Hero) -> Voice {
       became: "who named the day",
       remained: "yours, on the whole",
       innocent: "I chose every turning myself. Every one! You can't imagine the feeling.",
+      unimpressed: "I can't decide whether I would recommend it.",
       accusing: "If the turnings were chosen for me, did I decide anything? I shall have to think it over.",
     }
     :drakon => Voice {
@@ -115,6 +125,7 @@ pub fn voice_of(hero: Hero) -> Voice {
       became: "who laughed",
       remained: "at attention",
       innocent: "I swept the position thoroughly, and can confirm that we were unobserved.",
+      unimpressed: "The position is of no military value.",
       accusing: "The terrain was manoeuvring. I should like to recruit whoever was in command of it.",
     }
     :phoebe => Voice {
@@ -126,6 +137,7 @@ pub fn voice_of(hero: Hero) -> Voice {
       became: "who has a story of her own",
       remained: "granddaughter of Theseus",
       innocent: "And nobody arranged it for me! That's the part I keep coming back to.",
+      unimpressed: "It is a good deal smaller than it is at dinner.",
       accusing: "So it was fixed, like everything else that I've ever been given.",
     }
     :theseus => Voice {
@@ -137,6 +149,7 @@ pub fn voice_of(hero: Hero) -> Voice {
       became: "who said he was sorry",
       remained: "slayer of the minotaur, officially",
       innocent: "Forty years, and not a stone out of place. He must never lift a finger.",
+      unimpressed: "One labyrinth is much like another, even when it's the same one.",
       accusing: "The old fellow was herding me. I'd know that footwork anywhere.",
     }
   }
