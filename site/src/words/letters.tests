@@ -79,6 +79,16 @@ test "the postscript names what was noticed" {
       + "Somebody was moving things about. I suppose even the fright was laid on for me."
 }
 
+test "a miser who only saw the lamb move doesn't write that the walls did" {
+  moves = "walk walk walk walk lamb@E2 walk hoard@B1 walk walk hoard@F1 walk walk walk walk lamb@G2"
+  postscript = letters_after(:miser, moves)[1].postscript
+  expect postscript.starts_with(
+    "I clearly remembered the lost lamb where I found an empty room. "
+      + "I clearly remembered an empty room where I found the lost lamb."
+  )
+  expect not postscript.contains("wall")
+}
+
 test "a guest who is left in the dark says so" {
   letter = philons_letter("C3-C4 B4-C4 walk C4-D4")
   expect letter.paragraphs[1].starts_with("In the end the lamp went out")
