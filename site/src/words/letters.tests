@@ -218,7 +218,7 @@ const surprises: List<(Look, Look)> = [
   (:wall, :doorway), (:doorway, :wall), (:empty, :holds(:lion)), (:holds(:lion), :empty),
 ]
 
-test "whoever has two doubts, of whatever sorts, tells of both and repeats nothing" {
+test "whoever has two doubts, of whatever sorts, tells of just those and repeats nothing" {
   var visitor = guest_with(each(Hero.all), Beat.all[..each(0, 2, 3)])
   for x in 0..2 {
     ((believed, found), room) = (each(surprises), Room { x, y: 0 })
@@ -237,6 +237,11 @@ test "whoever has two doubts, of whatever sorts, tells of both and repeats nothi
   [first, second] = visitor.mind.doubts.map(oddity) else panic("there are two doubts")
   expect letter.postscript.starts_with(first)
   expect letter.postscript.contains(if first == second { "a second time" } else { second })
+
+  // Anyone may guess who is in the walls, but only a doubt about a passage shows that one changed.
+  told = letter.postscript.replace("in the walls", "")
+  expect (told.contains("wall") or told.contains("doorway"))
+    == visitor.mind.doubts.any(it => it.spot is :passage(_))
 }
 
 test "no two guests who suspect nothing have a sentence of their postscripts in common" {
