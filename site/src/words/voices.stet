@@ -90,7 +90,7 @@ pub fn voice_of(hero: Hero) -> Voice {
       remained: "who kept the receipt",
       innocent: "A shockingly run establishment. Nobody appears to be in charge of it at all.",
       unimpressed: "So much good stone, and not a room of it let.",
-      accusing: "All that shifting of walls must take staff. Find out who pays, and what they want from me.",
+      accusing: "All that shifting about must take staff. Find out who pays, and what they want from me.",
     }
     :myrrine => Voice {
       greeting: "My dear boy,",
