@@ -73,3 +73,22 @@ test "two like doubts can be told apart, and the postscript doesn't say the same
       + "Somebody was moving things about. I suppose even the fright was laid on for me."
   expect tab.count(css("li.earned")) == 2
 }
+
+test "trying again asks first, and declining changes nothing" {
+  tab = open_tab("/?party=coward")
+  perform(tab, two_like_doubts)
+  tab.click("Read the letters")
+  (letters, as_saved) = (text_of(tab, ".letter"), tab.stored(:local, "guest-book"))
+  tab.click("Try again")
+  expect tab.is_visible("Start this visit again?")
+  if each(true, false) { tab.click("Cancel") } else { tab.press("escape") }
+  expect text_of(tab, ".letter") == letters and tab.stored(:local, "guest-book") == as_saved
+  tab.reload()
+  expect text_of(tab, ".letter") == letters
+
+  tab.click("Try again")
+  tab.click("Start again")
+  expect has_label(tab, "Philon in A2") and text_of(tab, "#oil") == "16 steps"
+  tab.click("Guest book")
+  expect tab.count(css("[data-party=coward] .earned")) == 2
+}
