@@ -1,7 +1,9 @@
 // Chooses the screen that the address asks for.
 import router
 import site
+import widgets/dialog
 import widgets/tooltips
+import ./rules/guest_book { GuestBook }
 import ./rules/parties { Party }
 import ./saved
 import ./views/cover { Cover }
@@ -9,6 +11,9 @@ import ./views/letters_screen { LettersScreen }
 import ./views/visit_screen { VisitScreen }
 
 const config = site.Config { base: "./" }
+
+// On any screen, a visit is only started again once the player has said yes.
+claim before GuestBook.start_over(_, _) { dialog.confirm returned true }
 
 view Page() {
   live party = Party.from_name(router.query("party") else "")
