@@ -23,7 +23,6 @@ The spec doesn't settle these. Changing any of the first three would change the 
 - Should a guest stop short of the exit when they're heading for something beyond it? Today they go home.
 - Should two guests meet when they pass in a doorway? Today one who has gone off alone can slip past the others.
 - Should laurels outlast a change to a labyrinth? Today they're worked out again from the saved moves, so they could be lost. Saving the score too would keep them.
-- Should "Try again" on the letters ask first, as "Start over" does? Today it erases the finished visit and its letters at once, and keeps the laurels.
 - Should progress outlast a browser's crash? Today the last minute of it can be lost.
 
 ## The rules, and how they're kept
@@ -59,7 +58,12 @@ The spec doesn't settle these. Changing any of the first three would change the 
 - Proved: no laurel is given until the visit is over and every turning point has counted. Then the first is always given, the second exactly when no guest has a doubt, and the third exactly when every guest is home. A score with more laurels beats one with fewer, whatever the labours. A letter sums up and is signed as by someone changed exactly when its writer's turning point has counted.
 - Only tested: the rest of each letter, including the postscript that tells what they suspected, and that the guest book keeps the best visit.
 
-The proofs are about the rules' functions, and say nothing of a call that panics, as on a number that overflows. What feeds them and shows their answers is only tested: reading the labyrinths' drawings, saving and replaying moves, the cost in labours, the forecast, the minotaur's advice, the diary's words, and all that's drawn.
+**"Start over" and "Try again" ask first.** Declining changes nothing, and accepting leaves the laurels in the guest book.
+
+- Proved: on every screen, a visit is started again only after the player has said yes to a question.
+- Only tested: what the question says, and what each answer leaves on the screen and in the guest book.
+
+The other proofs are about the rules' functions, and say nothing of a call that panics, as on a number that overflows. What feeds them and shows their answers is only tested: reading the labyrinths' drawings, saving and replaying moves, the cost in labours, the forecast, the minotaur's advice, the diary's words, and all that's drawn.
 
 For those tests, a host meddles at random with all six parties (rules/meddling.tests), and each move is compared with a plain second version of the rules (rules/referee.tests). The referee chooses each guest's turns too, and says why a beat didn't play. It takes the labyrinths and the heroes' traits and needs from the real code. Each party is also played to three laurels by clicks. Par is the fewest labours that a random search found, and may be beatable.
 

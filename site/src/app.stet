@@ -27,5 +27,6 @@ view Page() {
       />
     some(party) => <VisitScreen party={party} key={party}/>
   }
+  <dialog.ConfirmDialog/>
   <tooltips.Tooltips delay={700ms} popup_class="tip"/>
 }

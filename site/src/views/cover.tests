@@ -10,6 +10,7 @@ test "the guest book keeps the best visit, and offers the first party that's sti
   perform(tab, "C3-C4 bones@C3 walk lion@B3 poet@A4" + " walk".repeat(7))
   tab.click("Read the letters")
   tab.click("Try again")
+  tab.click("Start again")
   perform(tab, "walk walk walk walk")
   tab.click("Guest book")
   expect (tab.count(css("[data-party=coward] .earned")), tab.count(css(".earned"))) == (3, 3)

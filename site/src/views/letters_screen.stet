@@ -10,12 +10,16 @@ import ../saved
 import ../words/letters { letter_from }
 import ../words/tales { billing_of }
 import ./links { cover_link, visit_link }
+import ./questions { confirm_starting_over }
 import ./sketch_map { SketchMap }
 
 pub view LettersScreen(party: Party, visit: Visit) {
   live is_told = has_earned(visit, :told)
 
-  fn try_again() {
+  action try_again() {
+    skip if running
+
+    if not await confirm_starting_over() { return }
     router.push(visit_link(party))
     saved.start_over(party)
   }

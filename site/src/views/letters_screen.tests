@@ -50,6 +50,7 @@ test "there are no letters until a visit is over, nor after it's started again" 
   expect text_of(tab, "#effort").starts_with("There are no laurels until")
     and text_of(tab, ".primary") == "Try again"
   tab.click("Try again")
+  tab.click("Start again")
   expect has_label(tab, "Philon in A2")
   tab.back()
   expect tab.count(css(".letter")) == 0
@@ -91,4 +92,16 @@ test "trying again asks first, and declining changes nothing" {
   expect has_label(tab, "Philon in A2") and text_of(tab, "#oil") == "16 steps"
   tab.click("Guest book")
   expect tab.count(css("[data-party=coward] .earned")) == 2
+}
+
+test "the answer still decides, if another tab takes a step back while the question is open" {
+  tab = open_tab("/?party=coward")
+  perform(tab, "walk walk walk walk")
+  tab.click("Read the letters")
+  tab.click("Try again")
+  expect tab.is_visible("Start this visit again?")
+  open_tab("/?party=coward").click("Undo")
+  (answer, room) = each(("Cancel", "C3"), ("Start again", "A2"))
+  tab.click(answer)
+  expect has_label(tab, "Philon in {room}")
 }

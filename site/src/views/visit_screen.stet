@@ -1,6 +1,5 @@
 // The screen on which a party is entertained.
 import icons { Icon }
-import widgets/dialog
 import widgets/shortcuts
 import ../art/emblems { EmblemIcon }
 import ../hosting { hosting }
@@ -10,6 +9,7 @@ import ./board { Board }
 import ./commands { Order, commands_for }
 import ./help { Help }
 import ./links { cover_link, letters_link }
+import ./questions { confirm_starting_over }
 import ./sidebar { Sidebar }
 import ./toolbar { Gauges, Legend, Tray }
 
@@ -39,10 +39,7 @@ pub view VisitScreen(party: Party) {
     skip if running
 
     @host.settle()
-    detail = "Your laurels stay in the guest book."
-    if await dialog.confirm("Start this visit again?", detail: detail, accept: "Start again") {
-      @host.start_over()
-    }
+    if await confirm_starting_over() { @host.start_over() }
   }
 
   <main
@@ -126,7 +123,6 @@ pub view VisitScreen(party: Party) {
     if @is_reading_help {
       <Help commands={@commands} on.close={@is_reading_help = false}/>
     }
-    <dialog.ConfirmDialog/>
   </main>
 }
 
