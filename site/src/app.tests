@@ -139,3 +139,10 @@ test "the visit ends when the lamps run dry" {
     and text_of(tab, "#advice").starts_with("The lamps have gone out.")
   expect tab.is_visible("Read the letters") and tab.is_disabled("Lion")
 }
+
+test "the key shows a glimpsed floor as the labyrinth paints it" {
+  tab = open_tab("/?party=coward")
+  perform(tab, "walk")
+  expect tab.count(css("#room-0-0.remembered .floor")) == 1
+  expect text_of(tab, ".legend li:has(.remembered .floor)") == "Glimpsed: soon forgotten"
+}
