@@ -146,3 +146,25 @@ test "the key shows a glimpsed floor as the labyrinth paints it" {
   expect tab.count(css("#room-0-0.remembered .floor")) == 1
   expect text_of(tab, ".legend li:has(.remembered .floor)") == "Glimpsed: soon forgotten"
 }
+
+// A test can't read a colour, but the labyrinth takes its colours from these classes.
+test "the key has each floor and wall that the labyrinth shows, and no colours of its own" {
+  tab = open_tab("/?party=legend")
+  perform(tab, "walk walk walk walk")
+  var explained = 0
+  for (look, label) in [
+    ("in-sight", "In sight: can't change"),
+    ("mapped", "On a map: never forgotten"),
+    ("remembered", "Glimpsed: soon forgotten"),
+    ("unknown", "Unknown: safe to change"),
+  ] {
+    for part in [".floor", ".slab"] {
+      shown = tab.count(css(".board .{look} {part}"))
+      explained += shown
+      expect text_of(tab, ".legend li:has(.{look} {part})") == if shown > 0 { label } else { "" }
+    }
+  }
+
+  expect explained == tab.count(css(".board .floor, .board .slab"))
+  expect tab.count(css(".legend [style], .legend [fill]")) == 0
+}
