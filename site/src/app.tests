@@ -150,7 +150,9 @@ test "the key shows a glimpsed floor as the labyrinth paints it" {
 // A test can't read a colour, but the labyrinth takes its colours from these classes.
 test "the key has each floor and wall that the labyrinth shows, and no colours of its own" {
   tab = open_tab("/?party=legend")
-  perform(tab, "walk walk walk walk")
+
+  // By now the labyrinth has a floor and a wall of every sort.
+  perform(tab, "walk walk walk")
   var explained = 0
   for (look, label) in [
     ("in-sight", "In sight: can't change"),

@@ -1,9 +1,12 @@
 .board { display: block; width: 100%; height: 100%; user-select: none }
 
-/* In the dark, figures are clay on glaze. In the lamplight, they're glaze on clay. */
-.room, .figure { --clay: #171a24; --paint: #d9834a }
-:is(.room, .figure).remembered { --clay: #4a2c1c; --paint: #f0a066 }
-:is(.room, .figure).in-sight { --clay: #dd8743; --paint: #1c120d }
+/* The colours of the floors, figures and walls, in the labyrinth and in its key. In the dark, figures
+   are clay on glaze. In the lamplight, they're glaze on clay. */
+.unknown { --clay: #171a24; --paint: #d9834a; --stone: #666b7c }
+.remembered { --clay: #4a2c1c; --paint: #f0a066; --stone: #c98549 }
+.in-sight { --clay: #dd8743; --paint: #1c120d; --stone: #fbeed0 }
+.mapped { --stone: var(--ink) }
+
 .floor { fill: var(--clay); shape-rendering: crispEdges }
 .floor, .figure :global(*) { transition: fill 350ms, stroke 350ms }
 .grout { fill: none; stroke: #fff; stroke-opacity: 0.045 }
@@ -18,10 +21,6 @@
 .daylight text { fill: var(--glaze); font: 700 11px system-ui, sans-serif; text-anchor: middle }
 .countdown { fill: #f0a066; font: 600 14px system-ui, sans-serif; text-anchor: middle }
 
-.gate { --stone: #666b7c }
-.gate.in-sight { --stone: #fbeed0 }
-.gate.mapped { --stone: var(--ink) }
-.gate.remembered { --stone: #c98549 }
 .groove { stroke: var(--stone); stroke-width: 3; stroke-dasharray: 4 7.3; opacity: 0.8 }
 .unknown .groove { opacity: 0.55 }
 
@@ -44,6 +43,21 @@
 .outer { fill: none; stroke: #8a7458; stroke-width: 13 }
 .pillar { fill: #a38b69; stroke: var(--glaze); stroke-width: 2 }
 .masonry text { fill: var(--faded); font: 13px system-ui, sans-serif; text-anchor: middle }
+
+.legend {
+  display: grid;
+  grid-template-columns: auto auto;
+  gap: 0 0.9rem;
+  margin: 0;
+  padding: 0;
+  color: var(--faded);
+  font-size: 0.75rem;
+  list-style: none;
+}
+
+.legend li { margin: 0 }
+.sample { display: inline-block; width: 1.5rem; margin-right: 0.3rem; vertical-align: middle }
+.sample .floor { stroke: var(--edge); stroke-width: 2 }
 
 /* What can be clicked lights up under the pointer. */
 .target { fill: transparent; transition: fill 120ms }

@@ -95,6 +95,27 @@ pub view Board(
   </svg>
 }
 
+// The key is drawn here so that it's painted by the same styles as the labyrinth.
+pub view Legend() {
+  <ul class="legend" aria-label="What the colours of the floors and walls mean">
+    <Sample look="in-sight" label="In sight: can't change"/>
+    // Only passages go on a map.
+    <Sample look="mapped" label="On a map: never forgotten" has_floor={false}/>
+    <Sample look="remembered" label="Glimpsed: soon forgotten"/>
+    <Sample look="unknown" label="Unknown: safe to change"/>
+  </ul>
+}
+
+view Sample(look: Literal, label: Str, has_floor: Bool = true) {
+  <li>
+    <svg class="sample shut {look}" viewBox="0 0 50 30" aria-hidden="true">
+      if has_floor { <rect class="floor" x="1" y="1" width="34" height="28"/> }
+      <rect class="slab" x="37" width="12" height="30" rx="2"/>
+    </svg>
+    {label}
+  </li>
+}
+
 view Defs() {
   <defs>
     <pattern id="flagstones" width="50" height="50" patternUnits="userSpaceOnUse" x="25" y="25">

@@ -33,29 +33,6 @@
 .pip { width: 0.7rem; height: 0.7rem; border: 2px solid var(--gold); border-radius: 50%; background: var(--gold) }
 .pip.spent { border-color: #6b5535; background: none }
 
-.legend {
-  display: grid;
-  grid-template-columns: auto auto;
-  gap: 0 0.9rem;
-  margin: 0;
-  padding: 0;
-  color: var(--faded);
-  font-size: 0.75rem;
-  list-style: none;
-}
-
-.legend li { margin: 0 }
-
-.legend li::before {
-  content: "";
-  display: inline-block;
-  width: 1.1rem;
-  height: 0.4rem;
-  margin-right: 0.35rem;
-  background: var(--swatch);
-  vertical-align: middle;
-}
-
 @media (max-width: 62rem) {
   .tray { flex-flow: row wrap; justify-content: center; align-items: center; gap: 0.3rem; width: auto; padding: 0 }
   .tray h2 { display: none }

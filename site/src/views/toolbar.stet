@@ -56,12 +56,3 @@ pub view Gauges(visit: Visit) {
     </div>
   </dl>
 }
-
-pub view Legend() {
-  <ul class="legend" aria-label="What the colours mean">
-    <li style.--swatch="#fbeed0">"In sight: can't change"</li>
-    <li style.--swatch="#7fb0ff">"On a map: never forgotten"</li>
-    <li style.--swatch="#c98549">"Glimpsed: soon forgotten"</li>
-    <li style.--swatch="#666b7c">"Unknown: safe to change"</li>
-  </ul>
-}

@@ -5,13 +5,13 @@ import ../art/emblems { EmblemIcon }
 import ../hosting { hosting }
 import ../rules/parties { Party }
 import ../words/tales { billing_of, news }
-import ./board { Board }
+import ./board { Board, Legend }
 import ./commands { Order, commands_for }
 import ./help { Help }
 import ./links { cover_link, letters_link }
 import ./questions { confirm_starting_over }
 import ./sidebar { Sidebar }
-import ./toolbar { Gauges, Legend, Tray }
+import ./toolbar { Gauges, Tray }
 
 pub view VisitScreen(party: Party) {
   live host = hosting(party)

@@ -248,6 +248,8 @@ test "at any size, no button lies over another or over the labyrinth" {
       boxes = tab.bounding_boxes(css(".stage button, header button, .board"))
       clashes = boxes.count(box => boxes.count(other => other.overlaps(box)) > 1)
       expect (width, height, boxes.size, clashes) == (width, height, 13, 0)
+      sidebar = tab.bounding_box(css("aside"))
+      expect not boxes.any(box => box.overlaps(sidebar))
       expect boxes.all(box => box.width >= 24.0 and box.height >= 24.0)
       expect not tab.overflows_horizontally(css("html"))
     }
