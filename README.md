@@ -6,6 +6,7 @@ A puzzle game in a web page. You're a retired minotaur, and six parties are comi
 - The dots foretell their next eight steps. They choose their own turns: toward a lost friend, then anything that they see in a room they haven't walked, then the exit, and otherwise the nearest room they haven't walked. Whoever steps into the exit goes home.
 - A visit earns a laurel if every story is told, and then one if nobody suspected, and one if everyone left before the lamps ran dry.
 - Walking on takes up to eight steps. It stops at any news, at a click on the labyrinth, and when you leave the screen.
+- The key below the labyrinth shows the colour of a floor and a wall that's in sight, glimpsed or unknown, and of a wall that's on a map.
 - Undo is free, the light bulb plays a solution, and `?` shows the rules and the keys. Progress is kept in your browser.
 
 It's written in Stet, whose pages are experimental, and has been tried only in Chromium.
@@ -15,15 +16,10 @@ It's written in Stet, whose pages are experimental, and has been tried only in C
     stet prove
     stet release        # writes the site to site/dist
 
-## Open questions for the owner
+## Limits
 
-The spec doesn't settle these. Changing any of the first three would change the visits that people have saved.
-
-- Should a player who's put in a room that a guest has walked draw them back? Today they don't.
-- Should a guest stop short of the exit when they're heading for something beyond it? Today they go home.
-- Should two guests meet when they pass in a doorway? Today one who has gone off alone can slip past the others.
-- Should laurels outlast a change to a labyrinth? Today they're worked out again from the saved moves, so they could be lost. Saving the score too would keep them.
-- Should progress outlast a browser's crash? Today the last minute of it can be lost.
+- Laurels aren't saved, but are worked out from the saved moves. So the six labyrinths and the way that guests walk have to stay as they are.
+- A browser's crash may lose the last minute of progress.
 
 ## The rules, and how they're kept
 
@@ -47,7 +43,7 @@ The spec doesn't settle these. Changing any of the first three would change the 
 - Proved: the list of events that the diary is written from has an entry for each such arrival. One that says a beat played is true. One that gives a reason is for such an arrival, at which the beat didn't play, and has the right reason and friend.
 - Only tested: that no arrival has two entries, the words for each entry, and what the forecast, the minotaur and walking on do with it.
 
-**Guests walk by the doorways.**
+**Guests walk by the doorways.** A player in a room that they've walked draws nobody back. Whoever steps into the exit goes home, even on the way to something else. Guests who pass in a doorway don't meet.
 
 - Proved: at each step a guest stays put or goes one room, through an open doorway and inside the outer wall. They're home exactly when they've reached the exit, and nothing happens to them after that.
 - Checked as each visit begins: that everyone starts inside the labyrinth.
@@ -60,8 +56,8 @@ The spec doesn't settle these. Changing any of the first three would change the 
 
 **"Start over" and "Try again" ask first.** Declining changes nothing, and accepting leaves the laurels in the guest book.
 
-- Proved: on every screen, a visit is started again only after the player has said yes to a question.
-- Only tested: what the question says, and what each answer leaves on the screen and in the guest book.
+- Proved: no screen calls the function that starts a visit again until the player has said yes to a question.
+- Only tested: that nothing else erases a visit, what the question says, and what each answer leaves on the screen and in the guest book.
 
 The other proofs are about the rules' functions, and say nothing of a call that panics, as on a number that overflows. What feeds them and shows their answers is only tested: reading the labyrinths' drawings, saving and replaying moves, the cost in labours, the forecast, the minotaur's advice, the diary's words, and all that's drawn.
 
