@@ -16,6 +16,20 @@ It's written in Stet, whose pages are experimental, and has been tried only in C
     stet prove
     stet release        # writes the site to site/dist
 
+## The lean season
+
+Each party can be received a second way, while the company is on tour and has left you one actor and two spare stones. It has the same labyrinth, guests and rules, except as follows.
+
+- A party's lean visit opens once its ordinary visit has a laurel. Until then the guest book shows it shut, and its address shows the guest book. It has its own progress, best score and par.
+- The lamps last four steps longer.
+- Only one of the company can be on at a time. The minotaur counts, and landmarks don't.
+- Only two passages can be out of place, which means different from when the party arrived. They're marked in the labyrinth. Putting one back frees its stone at once, and is a change like any other.
+- A refusal names who's on, or the two passages, and costs nothing. Sight or a taken room is given first, then these limits, then labours.
+- A fourth laurel, "Not a stone out of place", is earned if every story is told, and the visit ends with no player on and no passage out of place.
+- When a story needs another player, the minotaur says who has to go off first. Once every story is told, he names all that's still to be put back, unless he has a warning to give. While there's any such thing, walking on stops short of a step that would end the visit, unless that's its first.
+- After the guests' letters comes the minotaur's, to his company. It says whether every story was told, and names what he left out.
+- Once every ordinary visit has a laurel, the cover offers the first lean visit that has none. "Next" after a lean visit offers the next party's lean visit, if that's open.
+
 ## Limits
 
 - Laurels aren't saved, but are worked out from the saved moves. So the six labyrinths and the way that guests walk have to stay as they are.
