@@ -55,6 +55,20 @@ pub fn Maze.room_of(self, encounter: Encounter) -> Room? {
   none
 }
 
+// One of the company who is on, and where. A landmark isn't a player.
+pub fn Maze.player_on(self) -> (Encounter, Room)? {
+  claim (result is none) == every _, encounter in @encounters { encounter.is_landmark }
+  claim if result is some((player, room)) {
+    @encounters.get(room) == player and not player.is_landmark
+  }
+
+  for room, encounter in @encounters {
+    if not encounter.is_landmark { return (encounter, room) }
+  }
+
+  none
+}
+
 // Whether the spot is a room or a passage inside the outer wall.
 pub spec fn Maze.has_spot(self, spot: Spot) -> Bool {
   match spot {

@@ -5,6 +5,7 @@ import ./grid { Direction, Room }
 import ./notation
 import ./parties { Party }
 import ./score { model_answer }
+import ./seasons { Season }
 import ./visit { Change, Move, Visit }
 
 // Any change at all, including those outside the walls and those that move a landmark.
@@ -21,11 +22,11 @@ fn drawn_change(edit rng: Rng, visit: Visit) -> Change {
 
 // The model answer, so that stories get told and friends part, with a little meddling or a lot.
 // It runs on past the end of the oil.
-pub fn drawn_moves(party: Party, seed: u32) -> List<Move> {
-  visit = party.arrive()
+pub fn drawn_moves(party: Party, seed: u32, season: Season = :ordinary) -> List<Move> {
+  visit = party.arrive(season: season)
   var rng = random.new(seed), moves = List<Move>()
   rate = [0.05, 0.2, 0.7][rng.below(3)]
-  for move in model_answer(party) + List.filled(party.oil, Move.walk) {
+  for move in model_answer(party) + List.filled(visit.oil, Move.walk) {
     while rng.chance(rate) {
       change = drawn_change(edit rng, visit)
       moves.push(:change(change))

@@ -2,10 +2,11 @@
 import ./encounters { Encounter }
 import ./heroes { Beat, Hero, cue_for }
 import ./plan
+import ./seasons { Season }
 import ./visit { Visit }
 import ./visitor { Visitor }
 
-// `oil` is the number of steps that the party's lamps will last.
+// `oil` is the number of steps that the party's lamps will last in the ordinary season.
 pub table Party | oil: Int {
   coward        | 16
   champion      | 22
@@ -26,7 +27,7 @@ pub table heroes_of(party: Party) -> List<Hero> {
 }
 
 // The visit as it stands when the door has closed behind the party.
-pub fn Party.arrive(self) -> Visit {
+pub fn Party.arrive(self, season: Season = :ordinary) -> Visit {
   drawing = drawing_for(self)
   maze = plan.read(drawing)
   var visitors = heroes_of(self).map(hero => Visitor(hero, maze.entrance))
@@ -34,7 +35,7 @@ pub fn Party.arrive(self) -> Visit {
     if visitor.hero() == :theseus { visitor.bring_map(maze, plan.dotted_rooms(drawing)) }
   }
 
-  Visit(maze, visitors, @company(), @oil)
+  Visit(maze, visitors, @company(), @oil + season.extra_oil, season: season)
 }
 
 // The players that this party's stories call for.

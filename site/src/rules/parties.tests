@@ -3,13 +3,13 @@ import ./grid { Room, Spot }
 import ./meddling { drawn_ending, drawn_moves }
 import ./mind { Doubt }
 import ./notation
-import ./referee { Guest, Referee }
+import ./referee { Bar, Guest, Referee }
 import ./score { Laurel, Score, has_earned }
 import ./visit { Move }
 
 const theseus_old_route = "B5 B4 B3 C3 D3 D2 E2"
 
-fn referee_for(party: Party) -> Referee {
+fn referee_for(party: Party, season: Season) -> Referee {
   maze = plan.read(drawing_for(party))
   var guests = heroes_of(party).map(hero => Guest { hero, room: maze.entrance })
   for edit guest in guests {
@@ -23,7 +23,9 @@ fn referee_for(party: Party) -> Referee {
     maze,
     guests,
     company: party.company(),
-    oil: party.oil,
+    oil: party.oil + if season == :lean { 4 } else { 0 },
+    season,
+    at_arrival: maze,
     at_last_step: maze,
   }
 
@@ -32,8 +34,8 @@ fn referee_for(party: Party) -> Referee {
 }
 
 // How the referee says that a visit stands after these moves.
-pub fn refereed(party: Party, moves: [Move]) -> Referee {
-  var referee = referee_for(party)
+pub fn refereed(party: Party, moves: [Move], season: Season = :ordinary) -> Referee {
+  var referee = referee_for(party, season)
   for move in moves {
     if move is :change(change) {
       _ = referee.change(change)
@@ -52,6 +54,8 @@ fn expect_same(visit: Visit, referee: Referee) {
   expect (visit.labours_left(), Score.of(visit).labours)
     == (2 - labours, referee.earlier_labours + labours)
   expect Laurel.all.filter(it => has_earned(visit, it)) == referee.laurels()
+  expect Set.of(visit.out_of_place.keys().map(it => Spot.passage(it)))
+    == Set.of(referee.out_of_place(referee.maze))
   expect visit.choices().map(it => it.direction) == referee.ways()
   for i, guest in referee.guests {
     visitor = visit.visitors[i]
@@ -72,17 +76,39 @@ fn accepts(edit visit: Visit, move: Move) -> Bool {
   true
 }
 
+// Makes the move, or else returns what bars it. A lean season's refusal has to name what's in use.
+fn bar_to(edit visit: Visit, move: Move, referee: Referee) -> Bar? {
+  visit.play(move) catch refusal {
+    return match refusal {
+      :already_on(player, room) => {
+        expect referee.players_on(referee.maze) == [player] and referee.maze.room_of(player) == room
+        :second_player
+      }
+      :no_stone_left(passages) => {
+        expect Set.of(passages.map(it => Spot.passage(it)))
+          == Set.of(referee.out_of_place(referee.maze))
+        :third_passage
+      }
+      :no_labour_left => :labours
+      else => :house_rules
+    }
+  }
+
+  none
+}
+
 test "every party's visit goes as the referee says" (seed: u32) {
-  party = each(Party.all)
-  moves = drawn_moves(party, seed)
-  var visit = party.arrive(), referee = referee_for(party)
+  (party, season) = (each(Party.all), each(Season.all))
+  moves = drawn_moves(party, seed, season: season)
+  var visit = party.arrive(season: season), referee = referee_for(party, season)
   expect_same(visit, referee)
   for move in moves {
     intended = visit.choices()
     was_over = referee.is_over()
-    is_accepted = accepts(edit visit, move)
+    bar = bar_to(edit visit, move, referee)
+    is_accepted = bar is none
     if move is :change(change) {
-      expect is_accepted == referee.change(change)
+      expect bar == referee.change(change)
 
       // A change that nobody can see sways nobody.
       expect visit.choices() == intended
@@ -95,13 +121,13 @@ test "every party's visit goes as the referee says" (seed: u32) {
   }
 
   // A saved visit is replayed from its moves.
-  expect_same(party.arrive().after(notation.read(notation.write(moves))), referee)
+  expect_same(party.arrive(season: season).after(notation.read(notation.write(moves))), referee)
 }
 
 test "in every party, guests only doubt what the host has changed" (seed: u32) {
-  party = each(Party.all)
-  var visit = party.arrive(), changed = Set<Spot>()
-  for move in drawn_moves(party, seed) {
+  (party, season) = (each(Party.all), each(Season.all))
+  var visit = party.arrive(season: season), changed = Set<Spot>()
+  for move in drawn_moves(party, seed, season: season) {
     earlier = visit.maze
     if not accepts(edit visit, move) { continue }
     for spot in earlier.spots() {

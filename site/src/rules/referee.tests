@@ -6,6 +6,7 @@ import ./heroes { Beat, Hero, cue_for }
 import ./maze { Look, Maze }
 import ./mind { Doubt }
 import ./score { Laurel }
+import ./seasons { Season }
 import ./visit { Change }
 
 // The plain way to find what's lit is to walk down each corridor until a wall stops you.
@@ -156,6 +157,8 @@ pub data Referee {
   guests: List<Guest>,
   company: List<Encounter>,
   oil: Int,
+  season: Season,
+  at_arrival: Maze,
   at_last_step: Maze,
   step: Int = 0,
   earlier_labours: Int = 0,
@@ -173,12 +176,24 @@ pub fn Referee.labours_for(self, maze: Maze) -> Int {
     + @company.count(it => maze.room_of(it) != @at_last_step.room_of(it))
 }
 
-// Returns false if the change isn't allowed.
-pub fn Referee.change(edit self, change: Change) -> Bool {
+pub fn Referee.out_of_place(self, maze: Maze) -> List<Spot> {
+  maze.spots().filter(it => it is :passage(_) and maze.look(it) != @at_arrival.look(it))
+}
+
+pub fn Referee.players_on(self, maze: Maze) -> List<Encounter> {
+  @company.filter(it => maze.room_of(it) is not none)
+}
+
+// What can bar a change, in the order in which the reasons are given. Sight and a taken room are
+// among the `house_rules`.
+pub type Bar = house_rules | second_player | third_passage | labours
+
+// Makes the change, or else returns what bars it.
+pub fn Referee.change(edit self, change: Change) -> Bar? {
   var maze = @maze
   match change {
     :shift(passage) => {
-      if not maze.spots().has(:passage(passage)) { return false }
+      if not maze.spots().has(:passage(passage)) { return :house_rules }
       if maze.walls.has(passage) {
         maze.walls.swap_remove(passage)
       } else {
@@ -186,20 +201,26 @@ pub fn Referee.change(edit self, change: Change) -> Bool {
       }
     }
     :place(player, _) | :send_off(player) => {
-      if not @company.has(player) { return false }
+      if not @company.has(player) { return :house_rules }
       maze.encounters.retain((_, it) => it != player)
     }
   }
 
   if change is :place(player, room) {
-    if not maze.has_room(room) or room == maze.exit or maze.encounters.has(room) { return false }
+    if not maze.has_room(room) or room == maze.exit or maze.encounters.has(room) {
+      return :house_rules
+    }
+
     maze.encounters[room] = player
   }
 
   altered = maze.spots().filter(it => maze.look(it) != @maze.look(it))
-  if @is_over() or altered.any(it => @is_watched(it)) or @labours_for(maze) > 2 { return false }
+  if @is_over() or altered.any(it => @is_watched(it)) { return :house_rules }
+  if @season == :lean and @players_on(maze).size > 1 { return :second_player }
+  if @season == :lean and @out_of_place(maze).size > 2 { return :third_passage }
+  if @labours_for(maze) > 2 { return :labours }
   @maze = maze
-  true
+  none
 }
 
 // Which way each guest will go next, as the page's help tells it.

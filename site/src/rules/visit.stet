@@ -3,6 +3,7 @@ import ./encounters { Encounter }
 import ./grid { Direction, Passage, Room, Spot }
 import ./heroes { Hero }
 import ./maze { Maze }
+import ./seasons { Season, spare_stones }
 import ./visitor { Visitor, doubts_are_fair, is_right, notes_are_true, stays_right }
 import ./wayfinding { Choice, are_inside, choose_all }
 
@@ -18,6 +19,8 @@ pub type Refusal =
   | seen_by(Hero, Spot)
   | room_taken
   | not_movable
+  | already_on(Encounter, Room)
+  | no_stone_left(List<Passage>)
   | no_labour_left
 
 // Something that takes a labour to move.
@@ -29,7 +32,11 @@ pub type Visit {
   // The encounters that the host has on hand, and the number of steps that the lamps will last.
   pub readonly company: List<Encounter>,
   pub readonly oil: Int,
+  pub readonly season: Season,
   pub readonly step: Int = 0,
+  // The walls as they were when the party arrived, and the passages that differ from that now.
+  pub readonly first_walls: Set<Passage>,
+  pub readonly out_of_place: Set<Passage> = Set(),
   // The maze as the visitors last looked at it, and the pieces that have been moved since.
   pub readonly last_seen: Maze,
   moved: Set<Piece> = Set(),
@@ -46,20 +53,35 @@ pub type Visit {
   }
   claim @moved.size <= labours_per_step
   claim are_inside(@maze, @visitors)
+  claim every passage: Passage {
+    @out_of_place.has(passage) == (@maze.walls.has(passage) != @first_walls.has(passage))
+  }
+  // A lean visit never has more than two passages out of place, or more than one player on.
+  claim if @season == :lean { @out_of_place.size <= 2 }
+  claim if @season == :lean {
+    every room, one in @maze.encounters {
+      every other_room, other in @maze.encounters {
+        room == other_room or one.is_landmark or other.is_landmark
+      }
+    }
+  }
 
 pub fn Visit.new(
   take maze: Maze,
   take visitors: List<Visitor>,
   take company: List<Encounter>,
   oil: Int,
+  season: Season = :ordinary,
 ) -> Visit {
   require visitors.all(it => maze.has_room(it.room))
+  require season == :ordinary or maze.player_on() is none
+  claim result.season == season and result.first_walls == result.maze.walls
   claim identical(result.maze, old maze) and result.step == 0 and result.oil == oil
   claim has_taken_in(old visitors, result.visitors, result.maze, 0)
   claim result.labours_left() == labours_per_step
 
   look_around(edit visitors, maze, 0)
-  Visit { maze, visitors, company, oil, last_seen: maze }
+  Visit { maze, visitors, company, oil, season, first_walls: maze.walls, last_seen: maze }
 }
 
 pub fn Visit.is_everyone_home(self) -> Bool { @visitors.all(visitor => visitor.is_home) }
@@ -73,6 +95,11 @@ pub fn Visit.is_over(self) -> Bool {
 pub fn Visit.labours_left(self) -> Int { labours_per_step - @moved.size }
 
 pub fn Visit.labours_spent(self) -> Int { @earlier_labours + @moved.size }
+
+// Whether the season allows this passage to shift. Putting one back takes no stone.
+spec fn Visit.has_stone_for(self, passage: Passage) -> Bool {
+  @season == :ordinary or @out_of_place.has(passage) or @out_of_place.size < 2
+}
 
 // The first visitor who can see this spot, if anyone can.
 pub fn Visit.watcher(self, spot: Spot) -> Hero? {
@@ -135,11 +162,12 @@ pub fn Visit.change(edit self, change: Change) {
   claim identical(@maze, Maze { ..old @maze, walls: @maze.walls, encounters: @maze.encounters })
   claim @step == old @step and @oil == old @oil
 
-  // A passage that nobody can see does shift, if there's time and labour left.
+  // A passage that nobody can see does shift, if there's time, labour and a stone left.
   claim if change is :shift(passage)
       and (old @maze).has_passage(passage)
       and (old self).watcher(:passage(passage)) is none
       and not old @is_over()
+      and (old self).has_stone_for(passage)
       and old @labours_left() > 0 {
     succeeds and @maze.walls.has(passage) != (old @maze).walls.has(passage)
   }
@@ -155,8 +183,14 @@ pub fn Visit.change(edit self, change: Change) {
 fn Visit.shift(edit self, passage: Passage) {
   if not @maze.has_passage(passage) { fail Refusal.out_of_bounds }
   @check_unseen(:passage(passage))
+  takes_stone = not @out_of_place.has(passage)
+  if @season == :lean and takes_stone and @out_of_place.size >= spare_stones {
+    fail Refusal.no_stone_left(@out_of_place.keys())
+  }
+
   is_wall = not @maze.walls.has(passage)
   spend(edit @moved, :wall(passage), is_wall == @last_seen.walls.has(passage))
+  if takes_stone { @out_of_place.add(passage) } else { @out_of_place.swap_remove(passage) }
   if is_wall { @maze.walls.add(passage) } else { @maze.walls.swap_remove(passage) }
 }
 
@@ -170,6 +204,9 @@ fn Visit.move_player(edit self, encounter: Encounter, to: Room?) {
     if not @maze.has_room(room) { fail Refusal.out_of_bounds }
     @check_unseen(:room(room))
     if room == @maze.exit or @maze.encounters.has(room) { fail Refusal.room_taken }
+    if @season == :lean and @maze.player_on() is some((other, its_room)) and other != encounter {
+      fail Refusal.already_on(other, its_room)
+    }
   }
 
   spend(edit @moved, :player(encounter), to == @last_seen.room_of(encounter))
@@ -323,6 +360,7 @@ pub fn Visit.play(edit self, move: Move) {
   }
 
   claim identical(@visitors, old @visitors) or has_taken_in(old @visitors, @visitors, @maze, @step)
+  claim @season == old @season and identical(@first_walls, old @first_walls)
   claim if fails { identical(self, old self) }
 
   // Nobody goes more than one room, or through a wall.
@@ -354,6 +392,7 @@ pub fn Visit.play(edit self, move: Move) {
     } else if (old @maze).has_spot(:passage(passage))
         and (old @visitors).all(it => not it.sees(old @maze, :passage(passage)))
         and not old @is_over()
+        and (old self).has_stone_for(passage)
         and old @labours_left() > 0 {
       is_shifted
     }

@@ -4,7 +4,7 @@ import ../rules/events { Event, Forecast }
 import ../rules/heroes { Beat, Cue, cue_for }
 import ../rules/visit { Refusal, Visit }
 import ../rules/visitor { Visitor }
-import ./spots { whereabouts }
+import ./spots { list_of, name_passage, name_player, whereabouts }
 
 pub fn excuse(refusal: Refusal) -> Text {
   match refusal {
@@ -14,6 +14,9 @@ pub fn excuse(refusal: Refusal) -> Text {
     :seen_by(hero, :room(room)) => "Not while {hero.title} can see into {room.name()}."
     :room_taken => "That room is spoken for."
     :not_movable => "That's a landmark, and it stays put. I'll have to bring the guests to it."
+    :already_on(player, room) =>
+      "Only one of us can be on at a time, and just now that's {name_player(player, room)}."
+    :no_stone_left(passages) => "Both my stones are in use, for {list_of(passages.map(name_passage))}. One has to go back first."
     :no_labour_left =>
       "Two labours a step is my limit. I should let them walk, or put something back."
   }

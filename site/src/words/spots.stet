@@ -1,6 +1,7 @@
 // Plain descriptions of the rooms and passages, for labels and hints.
+import ../rules/encounters { Encounter }
 import ../rules/exposure { Exposure }
-import ../rules/grid { Spot }
+import ../rules/grid { Passage, Room, Spot }
 import ../rules/maze { Maze }
 
 // Such as "between A1 and B1", or "at C3".
@@ -9,6 +10,21 @@ pub fn whereabouts(spot: Spot) -> Text {
     :passage(passage) => "between {passage.room.name()} and {passage.beyond().name()}"
     :room(room) => "at {room.name()}"
   }
+}
+
+// A player who is on, as the minotaur would put it. Such as "the lion at B3", or "myself at F2".
+pub fn name_player(player: Encounter, room: Room) -> Text {
+  who = if player == :host { "myself" } else { player.phrase }
+  "{who} {whereabouts(:room(room))}"
+}
+
+pub fn name_passage(passage: Passage) -> Text { "the passage {whereabouts(:passage(passage))}" }
+
+// Such as "this, that, and the other". It keeps the last comma, since a passage's name has an
+// "and".
+pub fn list_of(names: [Text]) -> Text {
+  if names.size <= 1 { return names.join("") }
+  "{names[..names.size - 1].join(", ")}, and {names[names.size - 1]}"
 }
 
 // Such as "Wall between A1 and B1", or "Room C3, the lion".
