@@ -26,7 +26,7 @@ pub fn drawn_moves(party: Party, seed: u32, season: Season = :ordinary) -> List<
   visit = party.arrive(season: season)
   var rng = random.new(seed), moves = List<Move>()
   rate = [0.05, 0.2, 0.7][rng.below(3)]
-  for move in model_answer(party) + List.filled(visit.oil, Move.walk) {
+  for move in model_answer(party, season: season) + List.filled(visit.oil, Move.walk) {
     while rng.chance(rate) {
       change = drawn_change(edit rng, visit)
       moves.push(:change(change))
@@ -57,11 +57,34 @@ pub fn drawn_plays(seed: u32) -> List<(Party, List<Move>)> {
   Party.all.flat_map(it => [(it, drawn_moves(it, seed)), (it, careless_moves(it, seed))])
 }
 
-pub fn drawn_ending(party: Party, seed: u32) -> Visit {
-  party.arrive().after(drawn_moves(party, seed))
+pub fn drawn_ending(party: Party, seed: u32, season: Season = :ordinary) -> Visit {
+  party.arrive(season: season).after(drawn_moves(party, seed, season: season))
 }
 
 // How a visit ends if the host makes these moves, and then leaves the party to walk.
 pub fn ending_after(party: Party, moves: Str) -> Visit {
   party.arrive().after(notation.read(moves + " walk".repeat(party.oil)))
+}
+
+// Fills in the steps of a plan such as "1: C3-C4 bones@C1 5: C3-C4 9:", in which each number says
+// how many steps have been taken by then.
+pub fn timed(plan: Str) -> Text {
+  var words = List<Text>(), taken = 0
+  for word in plan.words() {
+    if word.strip_suffix(":")?.to_int() is some(step) {
+      words.append(List.filled(step - taken, Text("walk")))
+      taken = step
+    } else {
+      words.push(word)
+    }
+  }
+
+  words.join(" ")
+}
+
+// How a lean visit stands after a timed plan. It fails if a move is refused.
+pub fn lean_visit(party: Party, plan: Str) -> Visit {
+  var visit = party.arrive(season: :lean)
+  for move in notation.read(timed(plan)) { visit.play(move) }
+  visit
 }

@@ -158,3 +158,10 @@ test "Theseus doubts a wall on his old map the first time he sees it, and the ot
   expect visit.visitors[2].mind.doubts
     == [Doubt { spot: wall, believed: :doorway, found: :wall, step: 1, was_inked: true }]
 }
+
+test "the drawn lean visits reach every score" {
+  endings = Party.all.flat_map(
+    party => List.filled_by(100, seed => drawn_ending(party, u32(seed), season: :lean))
+  )
+  for laurels in 0..=4 { expect endings.any(it => Score.of(it).laurels == laurels) }
+}

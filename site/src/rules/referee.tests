@@ -294,5 +294,6 @@ pub fn Referee.laurels(self) -> List<Laurel> {
   var laurels: List<Laurel> = [:told]
   if @guests.sum(it => it.doubts.size) == 0 { laurels.push(:unsuspected) }
   if @guests.count(it => it.is_home) == @guests.size { laurels.push(:home) }
+  if @season == :lean and @maze == @at_arrival { laurels.push(:tidy) }
   laurels
 }

@@ -1,12 +1,19 @@
 // How well a visit went, and how well it could have gone.
 import ./notation
 import ./parties { Party }
-import ./visit { Move, Visit }
+import ./seasons { Season }
+import ./visit { Move, Visit, is_as_found }
 
 pub table Laurel | title: Str {
   told           | "Every story told"
   unsuspected    | "Nobody suspected"
   home           | "Home by lamplight"
+  tidy           | "Not a stone out of place"
+}
+
+// The laurels that can be earned in a season.
+pub fn laurels_of(season: Season) -> List<Laurel> {
+  Laurel.all.filter(laurel => laurel != :tidy or season == :lean)
 }
 
 // Doing nothing raises no suspicion either, so every laurel needs the stories to have been told.
@@ -30,21 +37,24 @@ pub fn has_earned(visit: Visit, laurel: Laurel) -> Bool {
       :told => true
       :unsuspected => every it in visit.visitors { it.mind.doubts.is_empty() }
       :home => every it in visit.visitors { it.is_home }
+      :tidy => visit.season == :lean and is_as_found(visit)
     }
   }
 
-  if not visit.is_over() or not visit.visitors.all(it => it.story.has_turned()) { return false }
+  if not visit.is_over() or not visit.is_every_story_told() { return false }
   match laurel {
     :told => true
     :unsuspected => visit.visitors.all(it => it.mind.suspicion() == :at_ease)
     :home => visit.is_everyone_home()
+    :tidy => visit.season == :lean and not visit.needs_tidying()
   }
 }
 
 pub data Score { laurels: Int, labours: Int }
 
 pub fn Score.of(visit: Visit) -> Score {
-  claim result.laurels == [Laurel.told, :unsuspected, :home].count(it => has_earned(visit, it))
+  claim result.laurels
+    == [Laurel.told, :unsuspected, :home, :tidy].count(it => has_earned(visit, it))
 
   Score {
     laurels: Laurel.all.count(laurel => has_earned(visit, laurel)),
@@ -59,13 +69,16 @@ pub fn Score.beats(self, other: Score) -> Bool {
   @laurels > other.laurels or (@laurels == other.laurels and @labours < other.labours)
 }
 
-// A way to earn all three laurels, with the fewest labours that a long random search could find.
-pub fn model_answer(party: Party) -> List<Move> {
-  notation.read(written_answer(party).replace(".", "walk"))
+// A way to earn every laurel, with the fewest labours that a long random search could find.
+pub fn model_answer(party: Party, season: Season = :ordinary) -> List<Move> {
+  written = if season == :lean { lean_answer(party) } else { written_answer(party) }
+  notation.read(written.replace(".", "walk"))
 }
 
 // The number of labours in the model answer.
-pub fn par(party: Party) -> Int { model_answer(party).count(move => move is :change(_)) }
+pub fn par(party: Party, season: Season) -> Int {
+  model_answer(party, season: season).count(move => move is :change(_))
+}
 
 // Each dot is a step.
 table written_answer(party: Party) -> Str {
@@ -75,4 +88,31 @@ table written_answer(party: Party) -> Str {
   :miser    => ". . . . lamb@C4 . hoard@E3 . . E2-E3 . . . . . . . . . . . . . . ."
   :mourners => ". C4-D4 . . shade@D2 E1-E2 . D4-E4 . . . . . . . . . . . . . . ."
   :legend   => ". . . bones@D4 . host@E4 . lamb@F3 . sphinx@F1 . poet@F2 . . . . . . . . . . . . ."
+}
+
+fn lean_answer(party: Party) -> Str {
+  match party {
+    :coward => """
+      . C3-C4 bones@C1 . . . . C3-C4 D2-D3 . . . bones@off lion@D1 . . . . lion@off poet@A3 .
+      . . . . D2-D3 poet@off .
+      """
+    :champion => ". . C1-C2 . . . D1-E1 sphinx@D1 . . . . . . . sphinx@off . C1-C2 D1-E1 ."
+    :friends => """
+      . supper@C2 . . . . . supper@off apple@F2 . . . . . . . apple@off . . . . . . . . . . .
+      . . .
+      """
+    :miser => """
+      . . . . . . . E2-E3 hoard@E4 . . . . . . hoard@off lamb@C4 . . . . . . lamb@off . . . .
+      E2-E3 .
+      """
+    :mourners => """
+      . C4-D4 . . . shade@D2 . E1-E2 . . . . E1-E2 D4-E4 . . . . . . . . shade@off . C4-D4
+      D4-E4 .
+      """
+    :legend => """
+      bones@B4 . . A2-A3 . . . . E1-F1 . . bones@off lamb@F2 . . . . lamb@off poet@D4 . . . .
+      poet@off . . sphinx@B4 . . . . . . . . sphinx@off host@F2 . . . . . . host@off . A2-A3
+      E1-F1 .
+      """
+  }
 }

@@ -1,7 +1,8 @@
 import ./grid { Room, Spot }
 import ./heroes { Beat, Hero, cue_for }
 import ./maze { Maze }
-import ./mind { Sighting }
+import ./meddling { lean_visit }
+import ./mind { Doubt, Sighting }
 import ./story { Scene }
 import ./visitor { Visitor }
 
@@ -15,7 +16,7 @@ test "every party can be given a perfect visit" {
   party = each(Party.all)
   var visit = party.arrive()
   for move in model_answer(party) { visit.play(move) }
-  expect Score.of(visit) == Score { laurels: 3, labours: par(party) }
+  expect Score.of(visit) == Score { laurels: 3, labours: par(party, :ordinary) }
 }
 
 test "a party that's left alone gets no story, and suspects nothing" {
@@ -93,4 +94,79 @@ test "only Theseus arrives with a map of rooms that he hasn't entered" {
   far_side = Spot.passage(Room { x: 4, y: 1 }.passage(:east))
   expect Party.legend.arrive().visitors.map(it => it.mind.has_inked(far_side))
     == [false, false, true]
+}
+
+test "every party can be given a perfect lean visit, in par" {
+  party = each(Party.all)
+  var visit = party.arrive(season: :lean)
+  for move in model_answer(party, season: :lean) { visit.play(move) }
+  expect Score.of(visit) == Score { laurels: 4, labours: par(party, :lean) }
+}
+
+// Each has its labours, and ends with the step at which everyone is home.
+const perfect_lean_visits: List<(Party, Int, Text)> = [
+  (
+    :coward,
+    10,
+    """
+      1: C3-C4 bones@C1 5: C3-C4 D2-D3 8: bones@off lion@D1 12: lion@off poet@A3 17: D2-D3 poet@off
+      18:
+      """,
+  ),
+  (:champion, 6, "2: C1-C2 5: D1-E1 sphinx@D1 12: sphinx@off 13: C1-C2 D1-E1 14:"),
+  (:friends, 4, "1: supper@C2 6: supper@off apple@F2 13: apple@off 27:"),
+  (:miser, 6, "7: E2-E3 hoard@E4 13: hoard@off lamb@C4 19: lamb@off 23: E2-E3 24:"),
+  (:mourners, 8, "1: C4-D4 4: shade@D2 5: E1-E2 9: E1-E2 D4-E4 17: shade@off 18: C4-D4 D4-E4 19:"),
+  (
+    :legend,
+    14,
+    """
+      0: bones@B4 2: A2-A3 6: E1-F1 8: bones@off lamb@F2 12: lamb@off poet@D4 16: poet@off 18:
+      sphinx@B4 26: sphinx@off host@F2 32: host@off 33: A2-A3 E1-F1 34:
+      """,
+  ),
+]
+
+test "these lean visits earn four laurels, and par is no higher" {
+  (party, labours, plan) = each(perfect_lean_visits)
+  visit = lean_visit(party, plan)
+  expect visit.is_everyone_home() and Score.of(visit) == Score { laurels: 4, labours }
+  expect par(party, :lean) <= labours
+}
+
+test "a player or a passage that's left out costs the fourth laurel alone" {
+  ending = each("", "13: C1-C2 D1-E1", "12: sphinx@off 13: C1-C2")
+  visit = lean_visit(:champion, "2: C1-C2 5: D1-E1 sphinx@D1 {ending} 14:")
+  expect laurels(visit) == [:told, :unsuspected, :home]
+}
+
+test "the fourth laurel outlasts a doubt" {
+  visit = lean_visit(
+    :mourners,
+    "1: C4-D4 4: shade@D2 5: E1-E2 9: E1-E2 D4-E4 10: shade@off 18: C4-D4 D4-E4 19:",
+  )
+  expect visit.visitors.map(it => it.mind.doubts.map(doubt => (doubt.step, doubt.spot)))
+    == [[], [(13, :room(Room { x: 3, y: 1 }))]]
+  expect laurels(visit) == [:told, :home, :tidy]
+}
+
+test "the fourth laurel outlasts the lamps" {
+  visit =
+    lean_visit(:friends, "1: supper@C2 6: supper@off apple@F2 13: apple@off D5-E5 27: D5-E5 28:")
+  expect laurels(visit) == [:told, :unsuspected, :tidy]
+}
+
+test "the fourth laurel needs every story told, and is never given in the ordinary season" {
+  expect laurels(lean_visit(:coward, "4:")).is_empty()
+  tidied = Party.champion.arrive().after(model_answer(:champion, season: :lean))
+  expect tidied.maze == Party.champion.arrive().maze
+  expect laurels(tidied) == [:told, :unsuspected, :home]
+}
+
+test "a passage that's put back can contradict a map" {
+  visit = lean_visit(:mourners, "1: C4-D4 4: shade@D2 5: E1-E2 9: C4-D4 D4-E4 32:")
+  spot = Spot.passage(Room { x: 2, y: 3 }.passage(:east))
+  doubt = Doubt { spot, believed: :doorway, found: :wall, step: 14, was_inked: true }
+  expect visit.visitors.map(it => it.mind.doubts) == [[doubt], [doubt]]
+  expect visit.is_over() and laurels(visit) == [:told]
 }

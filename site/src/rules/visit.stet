@@ -96,6 +96,23 @@ pub fn Visit.labours_left(self) -> Int { labours_per_step - @moved.size }
 
 pub fn Visit.labours_spent(self) -> Int { @earlier_labours + @moved.size }
 
+pub fn Visit.is_every_story_told(self) -> Bool { @visitors.all(it => it.story.has_turned()) }
+
+// Whether a lean visit has a player on or a passage out of place. An ordinary one needs no tidying.
+pub fn Visit.needs_tidying(self) -> Bool {
+  claim result == (@season == :lean and not is_as_found(self))
+
+  @season == :lean and (@maze.player_on() is not none or not @out_of_place.is_empty())
+}
+
+// Whether no player is on, and every passage is as it was when the party arrived.
+pub spec fn is_as_found(visit: Visit) -> Bool {
+  (every _, encounter in visit.maze.encounters { encounter.is_landmark })
+    and every passage: Passage {
+      visit.maze.walls.has(passage) == visit.first_walls.has(passage)
+    }
+}
+
 // Whether the season allows this passage to shift. Putting one back takes no stone.
 spec fn Visit.has_stone_for(self, passage: Passage) -> Bool {
   @season == :ordinary or @out_of_place.has(passage) or @out_of_place.size < 2

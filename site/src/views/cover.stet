@@ -3,7 +3,7 @@ import ../art/laurel { Wreath }
 import ../art/portraits { PortraitIcon }
 import ../art/tondo { Tondo }
 import ../rules/parties { Party, heroes_of }
-import ../rules/score { Laurel, par }
+import ../rules/score { laurels_of, par }
 import ../saved
 import ../words/tales { billing_of }
 import ./links { visit_link }
@@ -42,6 +42,7 @@ view Booking(party: Party) {
   live billing = billing_of(party)
   live best = saved.book.best(party)
   live laurels = @best?.laurels else 0
+  live most = laurels_of(:ordinary).size
 
   <a class="booking" data-party={party.name} href={visit_link(party)}>
     <span class="faces">
@@ -50,11 +51,11 @@ view Booking(party: Party) {
     <h3>"{@billing.numeral}. {@billing.title}"</h3>
     <p>{@billing.blurb}</p>
     <footer>
-      <span class="wreaths" role="img" aria-label="{@laurels} of {Laurel.all.size} laurels">
-        for i in 0..Laurel.all.size { <Wreath is_earned={i < @laurels}/> }
+      <span class="wreaths" role="img" aria-label="{@laurels} of {@most} laurels">
+        for i in 0..@most { <Wreath is_earned={i < @laurels}/> }
       </span>
-      if @best is some(score) and score.laurels == Laurel.all.size {
-        <small>"{score.labours} labours, par {par(party)}"</small>
+      if @best is some(score) and score.laurels == @most {
+        <small>"{score.labours} labours, par {par(party, :ordinary)}"</small>
       }
     </footer>
   </a>

@@ -3,7 +3,7 @@ import router
 import ../art/laurel { Wreath }
 import ../art/portraits { PortraitIcon }
 import ../rules/parties { Party }
-import ../rules/score { Laurel, has_earned, par }
+import ../rules/score { has_earned, laurels_of, par }
 import ../rules/visit { Visit }
 import ../rules/visitor { Visitor }
 import ../saved
@@ -31,7 +31,7 @@ pub view LettersScreen(party: Party, visit: Visit) {
       <h1>"Letters home"</h1>
     </header>
     <ul class="laurels">
-      for laurel in Laurel.all {
+      for laurel in laurels_of(visit.season) {
         is_earned = has_earned(visit, laurel)
         <li class.earned={is_earned}>
           <Wreath is_earned={is_earned}/>
@@ -42,7 +42,7 @@ pub view LettersScreen(party: Party, visit: Visit) {
     </ul>
     <p id="effort">
       if @is_told {
-        "You used {visit.labours_spent().with_noun("labour", "labours")}. A perfect visit can be had with {par(party)}."
+        "You used {visit.labours_spent().with_noun("labour", "labours")}. A perfect visit can be had with {par(party, visit.season)}."
       } else {
         "There are no laurels until every guest has had their turning point."
       }
