@@ -1,5 +1,5 @@
 import test_tabs { css, open_tab, role }
-import ./helpers { click_room, has_label, perform, text_of }
+import ./helpers { click_room, has_label, open_lean, perform, text_of }
 
 with test_tabs
 
@@ -169,4 +169,43 @@ test "the key has each floor and wall that the labyrinth shows, and no colours o
 
   expect explained == tab.count(css(".board .floor, .board .slab"))
   expect tab.count(css(".legend [style], .legend [fill]")) == 0
+}
+
+test "the address of a shut lean visit shows the guest book" {
+  tab = open_lean(:coward)
+  expect text_of(tab, "#oil") == "20 steps" and not tab.is_visible("The guest book")
+  tab.visit("/?party=champion&season=lean" + each("", "&letters=open"))
+  expect tab.is_visible("The guest book") and tab.count(css(".board")) == 0
+}
+
+test "two tabs can play a party's two seasons in turn" {
+  lean = open_lean(:coward)
+  ordinary = open_tab("/?party=coward")
+  for _ in 0..2 {
+    perform(lean, "walk")
+    ordinary.click("Undo")
+  }
+
+  lean.reload()
+  expect (text_of(lean, "#oil"), text_of(ordinary, "#oil")) == ("18 steps", "10 steps")
+  lean.click("Start over")
+  lean.click("Start again")
+  expect (text_of(lean, "#oil"), text_of(ordinary, "#oil")) == ("20 steps", "10 steps")
+}
+
+test "a second player is refused by naming the first, and costs nothing" {
+  tab = open_lean(:coward)
+  expect tab.count(css(".nudge")) == 0
+  perform(tab, "bones@C3 lion@B3")
+  expect text_of(tab, "#advice")
+    == "Only one of us can be on at a time, and just now that's the old bones at C3."
+  expect text_of(tab, "#labours") == "1 left" and has_label(tab, "Room B3")
+  click_room(tab, "B2")
+  expect text_of(tab, "#advice") == "Not while Philon can see into B2."
+  perform(tab, "bones@C1")
+  expect has_label(tab, "Room C1, the old bones")
+  perform(tab, "bones@off")
+  expect text_of(tab, "#labours") == "2 left"
+  perform(tab, "lion@B3")
+  expect has_label(tab, "Room B3, the lion")
 }

@@ -1,6 +1,31 @@
-import test_tabs { BrowserTab, css }
+import json
+import test_tabs { BrowserTab, css, open_tab }
 import ./rules/encounters { Encounter }
 import ./rules/grid { Spot }
+import ./rules/guest_book { GuestBook }
+import ./rules/parties { Party }
+import ./rules/score { model_answer }
+import ./rules/seasons { Season }
+
+// Saves a guest book in which these visits have been won, and no others.
+pub fn save_wins(tab: BrowserTab, wins: [(Party, Season)]) {
+  var book = GuestBook()
+  for (party, season) in wins {
+    for move in model_answer(party, season: season) {
+      book.play(party, season, move) catch _ { panic("the model answer was refused") }
+    }
+  }
+
+  tab.store(:local, "guest-book", json.encode(book))
+}
+
+// A party's lean visit, in a browser where only its ordinary visit has been won.
+pub fn open_lean(party: Party) -> BrowserTab {
+  tab = open_tab("/")
+  save_wins(tab, [(party, :ordinary)])
+  tab.visit("/?party={party.name}&season=lean")
+  tab
+}
 
 // Clicks a passage such as "C3-C4", whether it's a wall or a doorway.
 pub fn shift(tab: BrowserTab, passage: Str) {

@@ -4,6 +4,7 @@ import ./rules/events { Forecast, events_of, foresight }
 import ./rules/grid { Passage, Room, Spot }
 import ./rules/parties { Party }
 import ./rules/score { model_answer }
+import ./rules/seasons { Season }
 import ./rules/visit { Move }
 import ./saved
 import ./words/advice { advice, excuse }
@@ -14,12 +15,14 @@ const first_doorway = Room { x: 2, y: 2 }.passage(:south)
 const hurried_step = 400ms
 const rehearsed_move = 900ms
 
-pub helper hosting(party: Party) {
+pub helper hosting(party: Party, season: Season) {
   // The player that the host has picked up, and why his last click did nothing.
   pub var held: Encounter? = none
   pub var complaint: Text? = none
 
   pub var is_hurrying = false
+
+  live answer = model_answer(party, season: season)
 
   // A rehearsal shows this many moves of the model answer in place of the host's own, which it
   // leaves as they were.
@@ -27,16 +30,17 @@ pub helper hosting(party: Party) {
   pub live is_rehearsing = @rehearsed is not none
 
   pub live moves: List<Move> = if @rehearsed is some(count) {
-    model_answer(party)[..count]
+    @answer[..count]
   } else {
-    saved.book.moves(party)
+    saved.book.moves(party, season)
   }
 
-  pub live visit = party.arrive().after(@moves)
+  pub live visit = party.arrive(season: season).after(@moves)
   pub live forecast = Forecast.of(@visit)
   pub live events = events_of(@visit)
 
   pub live nudge: Passage? = if party == :coward
+      and season == :ordinary
       and @moves.is_empty()
       and @held is none
       and not @is_rehearsing {
@@ -62,7 +66,7 @@ pub helper hosting(party: Party) {
   task rehearse {
     run while @is_rehearsing
 
-    for count in 1..=model_answer(party).size {
+    for count in 1..=@answer.size {
       await sleep(rehearsed_move)
       @rehearsed = count
     }
@@ -74,7 +78,7 @@ pub helper hosting(party: Party) {
 
     known = @events.size
     for _ in 0..foresight {
-      if saved.play(party, :walk) is not none or @events.size != known { break }
+      if saved.play(party, season, :walk) is not none or @events.size != known { break }
       await sleep(hurried_step)
     }
 
@@ -92,7 +96,11 @@ pub helper hosting(party: Party) {
   pub fn play(move: Move) {
     if @is_rehearsing { return }
     @is_hurrying = false
-    if saved.play(party, move) is some(refusal) { @complaint = excuse(refusal) } else { settle() }
+    if saved.play(party, season, move) is some(refusal) {
+      @complaint = excuse(refusal)
+    } else {
+      settle()
+    }
   }
 
   pub fn pick(player: Encounter) {
@@ -140,11 +148,11 @@ pub helper hosting(party: Party) {
   pub fn undo() {
     if @is_rehearsing { return }
     settle()
-    saved.undo(party)
+    saved.undo(party, season)
   }
 
   pub fn start_over() {
     settle()
-    saved.start_over(party)
+    saved.start_over(party, season)
   }
 }

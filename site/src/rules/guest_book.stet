@@ -1,8 +1,10 @@
-// All that's saved: for each party, the visit that's under way and the best one so far.
+// All that's saved: for each party in each season, the visit that's under way and the best one so
+// far.
 import json { Json }
 import ./notation
 import ./parties { Party }
 import ./score { Score }
+import ./seasons { Season }
 import ./visit { Move, Visit }
 
 // Both are lists of moves, as notation.stet writes them.
@@ -11,38 +13,70 @@ data Entry { current: Text = "", best: Text = "" }
 pub type GuestBook { entries: Map<Text, Entry> = Map() }
 pub GuestBook is Json
 
-pub fn GuestBook.new() -> GuestBook { GuestBook {} }
-
-pub fn GuestBook.moves(self, party: Party) -> List<Move> {
-  notation.read(@entries.get(party.name)?.current else "")
+// An ordinary visit is kept under the party's name alone, as it was before there were seasons.
+fn key_for(party: Party, season: Season) -> Text {
+  if season == :lean { "{party.name}/lean" } else { party.name }
 }
 
-pub fn GuestBook.visit(self, party: Party) -> Visit { party.arrive().after(@moves(party)) }
+// Whether every entry is as it was `earlier`, but for this party's in this season.
+spec fn GuestBook.keeps_others(self, earlier: GuestBook, party: Party, season: Season) -> Bool {
+  every other: Party {
+    every its_season: Season {
+      key = key_for(other, its_season)
+      (other == party and its_season == season) or @entries.get(key) == earlier.entries.get(key)
+    }
+  }
+}
+
+pub fn GuestBook.new() -> GuestBook { GuestBook {} }
+
+pub fn GuestBook.moves(self, party: Party, season: Season) -> List<Move> {
+  notation.read(@entries.get(key_for(party, season))?.current else "")
+}
+
+pub fn GuestBook.visit(self, party: Party, season: Season) -> Visit {
+  party.arrive(season: season).after(@moves(party, season))
+}
 
 // The best finished visit, if there has been one.
-pub fn GuestBook.best(self, party: Party) -> Score? {
-  entry = try @entries.get(party.name)
+pub fn GuestBook.best(self, party: Party, season: Season) -> Score? {
+  entry = try @entries.get(key_for(party, season))
   if entry.best.is_empty() { return none }
-  Score.of(party.arrive().after(notation.read(entry.best)))
+  Score.of(party.arrive(season: season).after(notation.read(entry.best)))
+}
+
+pub fn GuestBook.has_laurel(self, party: Party, season: Season) -> Bool {
+  @best(party, season) is some(score) and score.laurels > 0
+}
+
+pub fn GuestBook.is_open(self, party: Party, season: Season) -> Bool {
+  season == :ordinary or @has_laurel(party, :ordinary)
 }
 
 // Fails with the rules' refusal, and then writes nothing.
-pub fn GuestBook.play(edit self, party: Party, move: Move) {
-  var visit = @visit(party)
+pub fn GuestBook.play(edit self, party: Party, season: Season, move: Move) {
+  claim @keeps_others(old self, party, season)
+
+  var visit = @visit(party, season)
   visit.play(move)
-  written = notation.write(@moves(party) + [move])
-  is_best = visit.is_over() and (@best(party).map(best => Score.of(visit).beats(best)) else true)
-  edit entry = @entries.get_or_insert(party.name, Entry {})
+  written = notation.write(@moves(party, season) + [move])
+  is_best =
+    visit.is_over() and (@best(party, season).map(best => Score.of(visit).beats(best)) else true)
+  edit entry = @entries.get_or_insert(key_for(party, season), Entry {})
   if is_best { entry.best = written }
   entry.current = written
 }
 
-pub fn GuestBook.undo(edit self, party: Party) {
-  var moves = @moves(party)
+pub fn GuestBook.undo(edit self, party: Party, season: Season) {
+  claim @keeps_others(old self, party, season)
+
+  var moves = @moves(party, season)
   moves.pop()
-  @entries.get_or_insert(party.name, Entry {}).current = notation.write(moves)
+  @entries.get_or_insert(key_for(party, season), Entry {}).current = notation.write(moves)
 }
 
-pub fn GuestBook.start_over(edit self, party: Party) {
-  @entries.get_or_insert(party.name, Entry {}).current = ""
+pub fn GuestBook.start_over(edit self, party: Party, season: Season) {
+  claim @keeps_others(old self, party, season)
+
+  @entries.get_or_insert(key_for(party, season), Entry {}).current = ""
 }

@@ -1,24 +1,25 @@
+import ./meddling { drawn_moves }
 import ./score { model_answer }
 
 fn GuestBook.play_all(edit self, moves: Str) {
-  for move in notation.read(moves) { @play(:coward, move) }
+  for move in notation.read(moves) { @play(:coward, :ordinary, move) }
 }
 
 test "the best visit outlasts an undo, a fresh start and a worse visit" {
   var book = GuestBook()
   book.play_all("walk walk walk")
-  expect book.best(:coward) is none
+  expect book.best(:coward, :ordinary) is none
   book.play_all("walk")
-  expect book.best(:coward) == Score { laurels: 0, labours: 0 }
+  expect book.best(:coward, :ordinary) == Score { laurels: 0, labours: 0 }
 
-  book.start_over(:coward)
-  for move in model_answer(:coward) { book.play(:coward, move) }
-  book.undo(:coward)
-  expect book.visit(:coward).step == 7
-  book.start_over(:coward)
+  book.start_over(:coward, :ordinary)
+  for move in model_answer(:coward) { book.play(:coward, :ordinary, move) }
+  book.undo(:coward, :ordinary)
+  expect book.visit(:coward, :ordinary).step == 7
+  book.start_over(:coward, :ordinary)
   book.play_all("walk walk walk walk")
-  expect book.best(:coward) == Score { laurels: 3, labours: 3 }
-  expect book.best(:champion) is none
+  expect book.best(:coward, :ordinary) == Score { laurels: 3, labours: 3 }
+  expect book.best(:champion, :ordinary) is none
 }
 
 test "between visits with as many laurels, the one with fewer labours is kept" {
@@ -26,21 +27,21 @@ test "between visits with as many laurels, the one with fewer labours is kept" {
   thrifty = notation.write(model_answer(:coward))
   wasteful = "D1-E1 {thrifty}"
   for (moves, fewest) in [(wasteful, 4), (thrifty, 3), (wasteful, 3)] {
-    book.start_over(:coward)
+    book.start_over(:coward, :ordinary)
     book.play_all(moves)
-    expect book.best(:coward) == Score { laurels: 3, labours: fewest }
+    expect book.best(:coward, :ordinary) == Score { laurels: 3, labours: fewest }
   }
 }
 
 test "a refused move isn't written down" {
   var book = GuestBook()
   expect book.play_all("C3-C4 A2-B2") fails :seen_by(:philon, _)
-  expect notation.write(book.moves(:coward)) == "C3-C4"
+  expect notation.write(book.moves(:coward, :ordinary)) == "C3-C4"
 }
 
 test "a forged save can't change what's in sight" {
   book = json.decode<GuestBook>(`{"entries": {"coward": {"current": "A2-B2 lion@B2 Z9-Z8"}}}`)
-  expect book.visit(:coward).maze == Party.coward.arrive().maze
+  expect book.visit(:coward, :ordinary).maze == Party.coward.arrive().maze
 }
 
 // Perfect visits as people may have saved them, with the party's key, the labours, and a dot for
@@ -63,5 +64,52 @@ test "a visit that was saved by an earlier version keeps its laurels" {
   moves = steps.replace(".", "walk")
   book = json.decode<GuestBook>(`{"entries": {"` + name + `": {"best": "` + moves + `"}}}`)
   party = Party.from_name(name) else panic("a party's key has changed")
-  expect book.best(party) == Score { laurels: 3, labours }
+  expect book.best(party, :ordinary) == Score { laurels: 3, labours }
+}
+
+test "a lean visit opens with the ordinary visit's first laurel, and stays open" {
+  var book = GuestBook()
+  book.play_all("walk walk walk walk")
+  expect Party.all.all(it => book.is_open(it, :ordinary) and not book.is_open(it, :lean))
+
+  // This one loses the second laurel.
+  book.start_over(:coward, :ordinary)
+  book.play_all("bones@C3 lion@B3 walk poet@A4 walk walk walk walk walk C2-C3 walk")
+  expect not book.is_open(:coward, :lean)
+  book.play_all("walk")
+  book.start_over(:coward, :ordinary)
+  expect Party.all.filter(it => book.is_open(it, :lean)) == [:coward]
+}
+
+test "playing one season leaves the other's visit and laurels as they were" {
+  (party, (played, other)) =
+    (each(Party.all), each((Season.lean, Season.ordinary), (:ordinary, :lean)))
+  var book = GuestBook()
+  for move in model_answer(party, season: other) { book.play(party, other, move) }
+  book.undo(party, other)
+  kept = (book.moves(party, other), book.best(party, other))
+
+  for move in drawn_moves(party, u32(each(0..5)), season: played) {
+    _ = book.play(party, played, move) catch _ {}
+  }
+
+  expect book.best(party, played) is not none
+  book.undo(party, played)
+  book.start_over(party, played)
+  expect (book.moves(party, other), book.best(party, other)) == kept
+}
+
+test "each season is saved under its own key, and an earlier version's entry is left as it is" {
+  earlier = `"coward":{"current":"D1-E1 walk","best":"walk walk walk walk"}`
+  var book = json.decode<GuestBook>(`{"entries":{` + earlier + `}}`)
+  book.play(:coward, :lean, :walk)
+  expect json.encode(book)
+    == `{"entries":{` + earlier + `,"coward/lean":{"current":"walk","best":""}}}`
+}
+
+test "a forged lean save can't bring on a second player, or shift a third passage" {
+  moves = "bones@C3 walk lion@B3 walk D1-E1 E1-E2 walk E3-E4"
+  book = json.decode<GuestBook>(`{"entries": {"coward/lean": {"current": "` + moves + `"}}}`)
+  visit = book.visit(:coward, :lean)
+  expect (visit.maze.encounters.size, visit.out_of_place.size) == (1, 2)
 }

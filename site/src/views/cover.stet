@@ -9,7 +9,7 @@ import ../words/tales { billing_of }
 import ./links { visit_link }
 
 pub view Cover() {
-  live next = Party.all.first_where(party => (saved.book.best(party)?.laurels else 0) == 0)
+  live next = Party.all.first_where(party => not saved.book.has_laurel(party, :ordinary))
 
   <main class="cover">
     <title>"The Minotaur Entertains"</title>
@@ -23,7 +23,7 @@ pub view Cover() {
         </p>
         <p>"They must never know."</p>
         if @next is some(party) {
-          <a class="button primary" href={visit_link(party)}>
+          <a class="button primary" href={visit_link(party, :ordinary)}>
             if Int(party) == 0 { "Receive your first guest" } else { "Receive the next party" }
           </a>
         } else {
@@ -40,11 +40,11 @@ pub view Cover() {
 
 view Booking(party: Party) {
   live billing = billing_of(party)
-  live best = saved.book.best(party)
+  live best = saved.book.best(party, :ordinary)
   live laurels = @best?.laurels else 0
   live most = laurels_of(:ordinary).size
 
-  <a class="booking" data-party={party.name} href={visit_link(party)}>
+  <a class="booking" data-party={party.name} href={visit_link(party, :ordinary)}>
     <span class="faces">
       for hero in heroes_of(party) { <PortraitIcon hero={hero}/> }
     </span>

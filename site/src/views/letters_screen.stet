@@ -20,8 +20,8 @@ pub view LettersScreen(party: Party, visit: Visit) {
     skip if running
 
     if not await confirm_starting_over() { return }
-    router.push(visit_link(party))
-    saved.start_over(party)
+    router.push(visit_link(party, visit.season))
+    saved.start_over(party, visit.season)
   }
 
   <main class="post">
@@ -54,10 +54,10 @@ pub view LettersScreen(party: Party, visit: Visit) {
     </div>
     <nav>
       <a class="button" href={cover_link()}>"Guest book"</a>
-      <a class="button" href={visit_link(party)}>"Back to the labyrinth"</a>
+      <a class="button" href={visit_link(party, visit.season)}>"Back to the labyrinth"</a>
       <button class.primary={not @is_told} on.click={try_again()}>"Try again"</button>
-      if Party.all.get(Int(party) + 1) is some(next) {
-        <a class="button" class.primary={@is_told} href={visit_link(next)}>
+      if Party.all.get(Int(party) + 1) is some(next) and saved.book.is_open(next, visit.season) {
+        <a class="button" class.primary={@is_told} href={visit_link(next, visit.season)}>
           "Next: {billing_of(next).title}"
         </a>
       }

@@ -1,7 +1,8 @@
 import test_tabs { css, open_tab }
-import ../helpers { has_label, perform, text_of }
+import ../helpers { has_label, open_lean, perform, save_wins, text_of }
 import ../rules/notation
 import ../rules/score { model_answer }
+import ../rules/seasons { Season }
 
 with test_tabs
 
@@ -104,4 +105,40 @@ test "the answer still decides, if another tab takes a step back while the quest
   (answer, room) = each(("Cancel", "C3"), ("Start again", "A2"))
   tab.click(answer)
   expect has_label(tab, "Philon in {room}")
+}
+
+test "every party can be played by clicks to four laurels in the lean season" {
+  party = each(Party.all)
+  tab = open_lean(party)
+  perform(tab, notation.write(model_answer(party, season: :lean)))
+  tab.click("Read the letters")
+  expect text_of(tab, "li.earned")
+    == "Every story told | Nobody suspected | Home by lamplight | Not a stone out of place"
+  labours = [10, 6, 4, 6, 8, 14][Int(party)]
+  expect text_of(tab, "#effort")
+    == "You used {labours} labours. A perfect visit can be had with {labours}."
+}
+
+test "after a lean visit, the buttons keep to the lean season, and Next needs it to be open" {
+  tab = open_tab("/")
+  is_next_open = each(true, false)
+  var wins: List<(Party, Season)> = [(:coward, :ordinary), (:coward, :lean)]
+  if is_next_open { wins.push((:champion, :ordinary)) }
+  save_wins(tab, wins)
+  tab.visit("/?party=coward&season=lean&letters=open")
+  expect tab.is_visible("Next: The Undefeated") == is_next_open
+  if is_next_open {
+    tab.click("Next: The Undefeated")
+    expect has_label(tab, "Kallisto in A3") and text_of(tab, "#oil") == "26 steps"
+    tab.back()
+  }
+
+  tab.click("Back to the labyrinth")
+  expect text_of(tab, "#oil") == "2 steps"
+  tab.click("Read the letters")
+  tab.click("Try again")
+  tab.click("Start again")
+  expect text_of(tab, "#oil") == "20 steps"
+  tab.visit("/?party=coward&letters=open")
+  expect (tab.count(css(".laurels li")), tab.count(css("li.earned"))) == (3, 3)
 }

@@ -4,6 +4,7 @@ import widgets/shortcuts
 import ../art/emblems { EmblemIcon }
 import ../hosting { hosting }
 import ../rules/parties { Party }
+import ../rules/seasons { Season }
 import ../words/tales { billing_of, news }
 import ./board { Board, Legend }
 import ./commands { Order, commands_for }
@@ -13,8 +14,8 @@ import ./questions { confirm_starting_over }
 import ./sidebar { Sidebar }
 import ./toolbar { Gauges, Tray }
 
-pub view VisitScreen(party: Party) {
-  live host = hosting(party)
+pub view VisitScreen(party: Party, season: Season) {
+  live host = hosting(party, season)
   live commands = commands_for(@host.visit)
   live billing = billing_of(party)
   live can_undo = not @host.is_rehearsing and not @host.moves.is_empty()
@@ -108,7 +109,7 @@ pub view VisitScreen(party: Party) {
           if @host.is_rehearsing {
             <button class="primary" on.click={obey(:settle)}>"Stop watching"</button>
           } else if @host.visit.is_over() {
-            <a class="button primary" href={letters_link(party)}>
+            <a class="button primary" href={letters_link(party, season)}>
               <Icon name={icons.mail}/>"Read the letters"
             </a>
           } else {

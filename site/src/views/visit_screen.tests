@@ -1,5 +1,5 @@
 import test_tabs { BrowserTab, css, open_tab, wait }
-import ../helpers { click_room, has_label, perform, text_of }
+import ../helpers { click_room, has_label, open_lean, perform, text_of }
 
 with test_tabs
 
@@ -199,6 +199,16 @@ test "a rehearsal plays a solution, and neither touches the real visit nor earns
   expect has_label(tab, "Doorway between E3 and E4")
   tab.click("Guest book")
   expect tab.count(css(".wreath.earned")) == 0
+}
+
+test "in the lean season, a rehearsal plays the lean solution" {
+  tab = open_lean(:coward)
+  tab.click("Watch a solution")
+  wait(30s)
+  expect text_of(tab, ".guest li b") == "✓ Setup | ✓ Test | ✓ Witness"
+  expect text_of(tab, "#oil") == "2 steps" and tab.count(css(".figure")) == 0
+  tab.click("Stop watching")
+  expect text_of(tab, "#oil") == "20 steps"
 }
 
 test "starting over asks first" {
