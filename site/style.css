@@ -20,6 +20,7 @@
   --faded: #bfa88a;
   --gold: #f4c55c;
   --ink: #7fb0ff;
+  --lean: #b9a2ff;
   --alarm: #ff6f61;
   --papyrus: #efdfb9;
   --sepia: #3a2616;

@@ -45,12 +45,17 @@ pub fn GuestBook.best(self, party: Party, season: Season) -> Score? {
   Score.of(party.arrive(season: season).after(notation.read(entry.best)))
 }
 
-pub fn GuestBook.has_laurel(self, party: Party, season: Season) -> Bool {
+fn GuestBook.has_laurel(self, party: Party, season: Season) -> Bool {
   @best(party, season) is some(score) and score.laurels > 0
 }
 
 pub fn GuestBook.is_open(self, party: Party, season: Season) -> Bool {
   season == :ordinary or @has_laurel(party, :ordinary)
+}
+
+// The first party that has no laurel in this season.
+pub fn GuestBook.first_waiting(self, season: Season) -> Party? {
+  Party.all.first_where(party => not @has_laurel(party, season))
 }
 
 // Fails with the rules' refusal, and then writes nothing.

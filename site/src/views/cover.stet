@@ -1,15 +1,17 @@
 // The first screen: what the game is, and the guest book of parties to entertain.
+import icons { Icon }
 import ../art/laurel { Wreath }
 import ../art/portraits { PortraitIcon }
 import ../art/tondo { Tondo }
 import ../rules/parties { Party, heroes_of }
 import ../rules/score { laurels_of, par }
+import ../rules/seasons { Season }
 import ../saved
 import ../words/tales { billing_of }
 import ./links { visit_link }
 
 pub view Cover() {
-  live next = Party.all.first_where(party => not saved.book.has_laurel(party, :ordinary))
+  live next = saved.book.first_waiting(:ordinary)
 
   <main class="cover">
     <title>"The Minotaur Entertains"</title>
@@ -26,6 +28,10 @@ pub view Cover() {
           <a class="button primary" href={visit_link(party, :ordinary)}>
             if Int(party) == 0 { "Receive your first guest" } else { "Receive the next party" }
           </a>
+        } else if saved.book.first_waiting(:lean) is some(party) {
+          <a class="button primary" href={visit_link(party, :lean)}>
+            "Lean season: {billing_of(party).title}"
+          </a>
         } else {
           <p class="farewell">"Everyone has had their story. Put your hooves up."</p>
         }
@@ -40,9 +46,6 @@ pub view Cover() {
 
 view Booking(party: Party) {
   live billing = billing_of(party)
-  live best = saved.book.best(party, :ordinary)
-  live laurels = @best?.laurels else 0
-  live most = laurels_of(:ordinary).size
 
   <a class="booking" data-party={party.name} href={visit_link(party, :ordinary)}>
     <span class="faces">
@@ -50,13 +53,33 @@ view Booking(party: Party) {
     </span>
     <h3>"{@billing.numeral}. {@billing.title}"</h3>
     <p>{@billing.blurb}</p>
-    <footer>
-      <span class="wreaths" role="img" aria-label="{@laurels} of {@most} laurels">
-        for i in 0..@most { <Wreath is_earned={i < @laurels}/> }
-      </span>
-      if @best is some(score) and score.laurels == @most {
-        <small>"{score.labours} labours, par {par(party, :ordinary)}"</small>
-      }
-    </footer>
+    <Record party={party} season={:ordinary}/>
   </a>
+  if saved.book.is_open(party, :lean) {
+    <a class="lean" data-lean={party.name} href={visit_link(party, :lean)}>
+      <span class="sr-only">"{@billing.title}: "</span>
+      <Record party={party} season={:lean}/>
+    </a>
+  } else {
+    <p class="lean shut" data-lean={party.name}>
+      <Icon name={icons.lock}/>"Lean season: shut until the ordinary visit has a laurel."
+    </p>
+  }
+}
+
+// The best that a party has had in one season.
+view Record(party: Party, season: Season) {
+  live best = saved.book.best(party, season)
+  live laurels = @best?.laurels else 0
+  live most = laurels_of(season).size
+
+  <footer>
+    <span class="season">{season.title}</span>
+    <span class="wreaths" role="img" aria-label="{@laurels} of {@most} laurels">
+      for i in 0..@most { <Wreath is_earned={i < @laurels}/> }
+    </span>
+    if @best is some(score) and score.laurels == @most {
+      <small>"{score.labours} labours, par {par(party, season)}"</small>
+    }
+  </footer>
 }
