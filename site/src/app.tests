@@ -1,4 +1,4 @@
-import test_tabs { css, open_tab, role }
+import test_tabs { BrowserTab, css, open_tab, role }
 import ./helpers { click_room, has_label, open_lean, perform, text_of }
 
 with test_tabs
@@ -208,4 +208,54 @@ test "a second player is refused by naming the first, and costs nothing" {
   expect text_of(tab, "#labours") == "2 left"
   perform(tab, "lion@B3")
   expect has_label(tab, "Room B3, the lion")
+}
+
+// The passages that the labyrinth marks as out of place.
+fn marked(tab: BrowserTab) -> List<Text> {
+  passages: List<Text> = ["C4 and D4", "D4 and E4", "E1 and E2"]
+  passages.filter(it => tab.count(css("[aria-label$='between {it}'] .spare-stone")) == 1)
+}
+
+test "a third passage is refused by naming the two, which are marked until they're put back" {
+  tab = open_lean(:mourners)
+  refusal = "Both my stones are in use, for the passage between C4 and D4, "
+    + "and the passage between D4 and E4. One has to go back first."
+  perform(tab, "C4-D4 D4-E4 E1-E2")
+  expect text_of(tab, "#advice") == refusal and marked(tab) == ["C4 and D4", "D4 and E4"]
+  perform(tab, "A3-B3")
+  expect text_of(tab, "#advice") == "Not while Myrrine can see that passage."
+  perform(tab, "walk E1-E2")
+  expect text_of(tab, "#advice") == refusal
+  perform(tab, "D4-E4 E1-E2")
+  expect text_of(tab, "#labours") == "0 left" and marked(tab) == ["C4 and D4", "E1 and E2"]
+  expect tab.count(css(".board .spare-stone")) == 2
+  expect tab.attribute("Doorway between C4 and D4", "data-tip")
+    == "Doorway between C4 and D4, out of place. Nobody has it in mind."
+  expect text_of(tab, ".legend li:has(.spare-stone)") == "Out of place: uses a stone"
+}
+
+test "the screen says which season it is, and where the actor and each stone are in use" {
+  tab = open_lean(:legend)
+  expect text_of(tab, "#season, .spares dt") == "Lean season | Actor | Stone | Stone"
+  for (moves, uses) in [
+    ("", "free | free | free"),
+    ("host@F2 E1-F1", "You in F2 | E1-F1 | free"),
+    ("walk A1-B1", "You in F2 | E1-F1 | A1-B1"),
+    ("walk host@off E1-F1", "free | A1-B1 | free"),
+  ] {
+    perform(tab, moves)
+    expect text_of(tab, ".spares dd") == uses
+    expect tab.texts(css(".in-use dd")) == tab.texts(css(".spares dd")).filter(it => it != "free")
+  }
+}
+
+test "in the ordinary season, three passages can be out of place, and none is marked" {
+  tab = open_tab("/?party=mourners")
+  perform(tab, "C4-D4 D4-E4 walk E1-E2")
+  for label in ["Doorway between C4 and D4", "Wall between D4 and E4", "Wall between E1 and E2"] {
+    expect has_label(tab, label)
+  }
+
+  expect text_of(tab, "#season") == "Ordinary season"
+  expect tab.count(css(".spare-stone, .spares")) == 0
 }

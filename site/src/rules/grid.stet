@@ -82,6 +82,9 @@ pub fn Passage.beyond(self) -> Room {
   @room.next(if @side == :east { :east } else { :south })
 }
 
+// Such as "C3-C4".
+pub fn Passage.name(self) -> Text { "{@room.name()}-{@beyond().name()}" }
+
 // Anything that can be looked at, remembered or changed.
 pub type Spot = room(Room) | passage(Passage)
 

@@ -105,6 +105,11 @@ pub fn Visit.needs_tidying(self) -> Bool {
   @season == :lean and (@maze.player_on() is not none or not @out_of_place.is_empty())
 }
 
+// Whether one of the lean season's spare stones is in use at this spot.
+pub fn Visit.has_stone_at(self, spot: Spot) -> Bool {
+  @season == :lean and spot is :passage(passage) and @out_of_place.has(passage)
+}
+
 // Whether no player is on, and every passage is as it was when the party arrived.
 pub spec fn is_as_found(visit: Visit) -> Bool {
   (every _, encounter in visit.maze.encounters { encounter.is_landmark })
@@ -114,7 +119,7 @@ pub spec fn is_as_found(visit: Visit) -> Bool {
 }
 
 // Whether the season allows this passage to shift. Putting one back takes no stone.
-spec fn Visit.has_stone_for(self, passage: Passage) -> Bool {
+spec fn Visit.allows_shift(self, passage: Passage) -> Bool {
   @season == :ordinary or @out_of_place.has(passage) or @out_of_place.size < 2
 }
 
@@ -184,7 +189,7 @@ pub fn Visit.change(edit self, change: Change) {
       and (old @maze).has_passage(passage)
       and (old self).watcher(:passage(passage)) is none
       and not old @is_over()
-      and (old self).has_stone_for(passage)
+      and (old self).allows_shift(passage)
       and old @labours_left() > 0 {
     succeeds and @maze.walls.has(passage) != (old @maze).walls.has(passage)
   }
@@ -409,7 +414,7 @@ pub fn Visit.play(edit self, move: Move) {
     } else if (old @maze).has_spot(:passage(passage))
         and (old @visitors).all(it => not it.sees(old @maze, :passage(passage)))
         and not old @is_over()
-        and (old self).has_stone_for(passage)
+        and (old self).allows_shift(passage)
         and old @labours_left() > 0 {
       is_shifted
     }

@@ -35,6 +35,7 @@
 
 .shut .slab { scale: 1 }
 .belied { fill: none; stroke: var(--alarm); stroke-width: 3; stroke-dasharray: 7 5 }
+.spare-stone { fill: var(--lean); stroke: var(--glaze); stroke-width: 3; stroke-linejoin: round }
 
 .nudge { fill: #f4c55c33; stroke: var(--gold); stroke-width: 3; pointer-events: none; animation: beckon 900ms infinite alternate }
 @keyframes beckon { to { opacity: 0.25 } }

@@ -5,6 +5,7 @@ import ../rules/events { Forecast }
 import ../rules/exposure { Exposure, exposure_of, is_belied }
 import ../rules/grid { Passage, Room, Spot }
 import ../rules/maze { Maze }
+import ../rules/seasons { Season }
 import ../rules/visit { Visit }
 import ../words/spots { label_of, tip_for }
 import ./cursor { direction_of, id_of, next_spot }
@@ -96,13 +97,19 @@ pub view Board(
 }
 
 // The key is drawn here so that it's painted by the same styles as the labyrinth.
-pub view Legend() {
+pub view Legend(season: Season) {
   <ul class="legend" aria-label="What the colours of the floors and walls mean">
     <Sample look="in-sight" label="In sight: can't change"/>
     // Only passages go on a map.
     <Sample look="mapped" label="On a map: never forgotten" has_floor={false}/>
     <Sample look="remembered" label="Glimpsed: soon forgotten"/>
     <Sample look="unknown" label="Unknown: safe to change"/>
+    if season == :lean {
+      <li>
+        <svg class="sample" viewBox="-25 -15 50 30" aria-hidden="true"><SpareStone/></svg>
+        "Out of place: uses a stone"
+      </li>
+    }
   </ul>
 }
 
@@ -147,7 +154,7 @@ view Floor(visit: Visit, room: Room, ...g) {
     id={id_of(@spot)}
     role="button"
     aria-label={label_of(visit.maze, @spot)}
-    data-tip={tip_for(visit.maze, @spot, @exposure)}
+    data-tip={tip_for(visit, @spot, @exposure)}
     ...
   >
     <rect class="floor" x="-50" y="-50" width="100" height="100"/>
@@ -195,7 +202,7 @@ view Gate(visit: Visit, passage: Passage, ...g) {
     id={id_of(@spot)}
     role="button"
     aria-label={label_of(visit.maze, @spot)}
-    data-tip={tip_for(visit.maze, @spot, @exposure)}
+    data-tip={tip_for(visit, @spot, @exposure)}
     ...
   >
     <path class="target" d="M-44 0 L-24 -22 H24 L44 0 L24 22 H-24z"/>
@@ -204,8 +211,12 @@ view Gate(visit: Visit, passage: Passage, ...g) {
     if is_belied(visit, @spot) {
       <rect class="belied" x="-41" y="-11" width="82" height="22" rx="6"/>
     }
+    if visit.has_stone_at(@spot) { <SpareStone/> }
   </g>
 }
+
+// The mark on a passage that's out of place.
+view SpareStone() { <path class="spare-stone" d="M-19 0 L0 -15 L19 0 L0 15z"/> }
 
 // The outer wall, the pillars and the names of the rows and columns, none of which ever change.
 view Masonry(maze: Maze) {

@@ -27,7 +27,7 @@ pub view LettersScreen(party: Party, visit: Visit) {
   <main class="post">
     <title>"Letters home · The Minotaur Entertains"</title>
     <header>
-      <p>"{billing_of(party).numeral}. {billing_of(party).title}"</p>
+      <p>"{billing_of(party).numeral}. {billing_of(party).title} · {visit.season.title}"</p>
       <h1>"Letters home"</h1>
     </header>
     <ul class="laurels">

@@ -114,6 +114,7 @@ test "every party can be played by clicks to four laurels in the lean season" {
   tab.click("Read the letters")
   expect text_of(tab, "li.earned")
     == "Every story told | Nobody suspected | Home by lamplight | Not a stone out of place"
+  expect text_of(tab, "header p").ends_with(" · Lean season")
   labours = [10, 6, 4, 6, 8, 14][Int(party)]
   expect text_of(tab, "#effort")
     == "You used {labours} labours. A perfect visit can be had with {labours}."

@@ -2,6 +2,7 @@
 import icons { Icon }
 import ../art/emblems { EmblemIcon }
 import ../rules/encounters { Encounter }
+import ../rules/seasons { spare_stones }
 import ../rules/visit { Visit, labours_per_step }
 
 // The company of players, each of which can be picked up and put in a room.
@@ -36,9 +37,38 @@ pub view Tray(
   </div>
 }
 
+// What the company has left behind for the lean season, and where each is in use.
+pub view Spares(visit: Visit) {
+  live passages = visit.out_of_place.keys()
+
+  <dl class="spares">
+    <Spare
+      name="Actor"
+      use={visit.maze.player_on().map(((player, room)) => "{player.title} in {room.name()}")}
+    />
+    for i in 0..spare_stones {
+      <Spare name="Stone" use={@passages.get(i).map(it => it.name())}/>
+    }
+  </dl>
+}
+
+view Spare(name: Str, use: Text?) {
+  <div class.in-use={use is not none}>
+    <dt>{name}</dt>
+    <dd>{use else "free"}</dd>
+  </div>
+}
+
 pub view Gauges(visit: Visit) {
+  // In the lean season, "putting back" is what frees a stone, and that can take a labour.
+  live refund = if visit.season == :lean {
+    "Putting one back takes a labour too, unless it was moved since the last step."
+  } else {
+    "Putting one back is free."
+  }
+
   <dl class="gauges">
-    <div tabindex="0" data-tip="You can move two things between steps. Putting one back is free.">
+    <div tabindex="0" data-tip="You can move two things between steps. {@refund}">
       <dt>"Labours"</dt>
       <dd id="labours">
         for i in 0..labours_per_step {

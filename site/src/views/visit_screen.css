@@ -10,7 +10,10 @@
 }
 
 header { display: flex; grid-area: header; align-items: center; gap: 0.1rem }
-h1 { flex: 1; margin: 0; color: var(--terracotta); font-size: 1.05rem; line-height: 1.1 }
+hgroup { flex: 1; margin: 0 }
+h1 { margin: 0; color: var(--terracotta); font-size: 1.05rem; line-height: 1.1 }
+#season { margin: 0; color: var(--faded); font-size: 0.7rem; letter-spacing: 0.08em; line-height: 1.3; text-transform: uppercase }
+.lean #season { color: var(--lean); font-weight: 700 }
 
 .stage { display: grid; grid-area: stage; grid-template: auto minmax(0, 1fr) auto / minmax(0, 1fr); gap: 0.4rem; min-height: 0 }
 
@@ -39,6 +42,10 @@ h1 { flex: 1; margin: 0; color: var(--terracotta); font-size: 1.05rem; line-heig
 .buttons > * { min-height: 2.7rem }
 .buttons .icon { width: 2.7rem; border: 1px solid var(--edge) }
 .buttons .primary { min-width: 10.2rem }
+
+/* The lean season's spares take the key's place, and the key goes in a row of its own. */
+.lean .controls { flex-wrap: wrap; justify-content: end; row-gap: 0.3rem }
+.lean .controls > :global(:first-child) { display: flex; flex-basis: 100%; flex-wrap: wrap; order: 1; justify-content: center }
 
 /* On a narrow screen the page scrolls, and the guests' cards go below the labyrinth. */
 @media (max-width: 62rem) {

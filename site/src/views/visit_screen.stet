@@ -12,7 +12,7 @@ import ./help { Help }
 import ./links { cover_link, letters_link }
 import ./questions { confirm_starting_over }
 import ./sidebar { Sidebar }
-import ./toolbar { Gauges, Tray }
+import ./toolbar { Gauges, Spares, Tray }
 
 pub view VisitScreen(party: Party, season: Season) {
   live host = hosting(party, season)
@@ -45,9 +45,10 @@ pub view VisitScreen(party: Party, season: Season) {
 
   <main
     class="visit"
+    class.lean={season == :lean}
     on.keydown={if @listener.press(event, @commands) is some(order) { obey(order) }}
   >
-    <title>"{@billing.title} · The Minotaur Entertains"</title>
+    <title>"{@billing.title} · {season.title} · The Minotaur Entertains"</title>
     <header>
       <a
         class="button ghost icon"
@@ -57,7 +58,10 @@ pub view VisitScreen(party: Party, season: Season) {
       >
         <Icon name={icons.arrow_left}/>
       </a>
-      <h1>"{@billing.numeral}. {@billing.title}"</h1>
+      <hgroup>
+        <h1>"{@billing.numeral}. {@billing.title}"</h1>
+        <p id="season">{season.title}</p>
+      </hgroup>
       <Tool
         label="Start over"
         icon={icons.rotate_ccw}
@@ -95,7 +99,8 @@ pub view VisitScreen(party: Party, season: Season) {
         />
       </div>
       <div class="controls">
-        <Legend/>
+        <Legend season={season}/>
+        if season == :lean { <Spares visit={@host.visit}/> }
         <Gauges visit={@host.visit}/>
         <div class="buttons">
           <Tool label="Undo" icon={icons.undo_2} disabled={not @can_undo} on.click={obey(:undo)}/>

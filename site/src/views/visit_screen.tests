@@ -265,3 +265,26 @@ test "at any size, no button lies over another or over the labyrinth" {
     }
   }
 }
+
+test "at any size, a lean visit's season and spares are clear of everything else" {
+  set_time_limit(120s)
+  tab = open_lean(:legend)
+  perform(tab, "sphinx@G1 A1-B1 walk E1-F1")
+  tab.click("Sphinx")
+  for width in [320, 390, 768, 1000, 1100, 1366, 1920] {
+    for height in [480, 800] {
+      tab.resize(width, height)
+      boxes = tab.bounding_boxes(
+        css(".stage button, header button, .board, #season, .spares div, .gauges, .legend, aside")
+      )
+      clashes = boxes.count(box => boxes.count(other => other.overlaps(box)) > 1)
+      expect (width, height, boxes.size, clashes) == (width, height, 20, 0)
+      expect not tab.overflows_horizontally(css("html"))
+    }
+  }
+
+  // On a phone, they're in view along with the labyrinth and its buttons.
+  tab.resize(390, 800)
+  boxes = tab.bounding_boxes(css("#season, .spares div, .buttons"))
+  expect boxes.all(box => box.y >= 0.0 and box.y + box.height <= 800.0)
+}

@@ -3,6 +3,7 @@ import ../rules/encounters { Encounter }
 import ../rules/exposure { Exposure }
 import ../rules/grid { Passage, Room, Spot }
 import ../rules/maze { Maze }
+import ../rules/visit { Visit }
 
 // Such as "between A1 and B1", or "at C3".
 pub fn whereabouts(spot: Spot) -> Text {
@@ -41,9 +42,11 @@ pub fn label_of(maze: Maze, spot: Spot) -> Text {
 }
 
 // There's no tip where there's nothing to tell, so that tips don't keep covering the labyrinth.
-pub fn tip_for(maze: Maze, spot: Spot, exposure: Exposure) -> Text? {
-  if exposure == :unknown and maze.look(spot) is not :holds(_) { return none }
-  "{label_of(maze, spot)}. {describe(exposure)}"
+pub fn tip_for(visit: Visit, spot: Spot, exposure: Exposure) -> Text? {
+  label = label_of(visit.maze, spot)
+  if visit.has_stone_at(spot) { return "{label}, out of place. {describe(exposure)}" }
+  if exposure == :unknown and visit.maze.look(spot) is not :holds(_) { return none }
+  "{label}. {describe(exposure)}"
 }
 
 fn describe(exposure: Exposure) -> Text {
