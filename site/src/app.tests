@@ -228,6 +228,9 @@ test "a third passage is refused by naming the two, which are marked until they'
   expect text_of(tab, "#advice") == refusal
   perform(tab, "D4-E4 E1-E2")
   expect text_of(tab, "#labours") == "0 left" and marked(tab) == ["C4 and D4", "E1 and E2"]
+  perform(tab, "C4-D4")
+  expect text_of(tab, "#advice")
+    == "Two labours a step is my limit. I should let them walk, or undo a change."
   expect tab.count(css(".board .spare-stone")) == 2
   expect tab.attribute("Doorway between C4 and D4", "data-tip")
     == "Doorway between C4 and D4, out of place. Nobody has it in mind."

@@ -1,6 +1,6 @@
 // The state of the visit that's on the screen, and what the host's clicks and keys do to it.
 import ./rules/encounters { Encounter }
-import ./rules/events { Forecast, events_of, foresight }
+import ./rules/events { Forecast, events_of, foresight, is_last_chance_to_tidy }
 import ./rules/grid { Passage, Room, Spot }
 import ./rules/parties { Party }
 import ./rules/score { model_answer }
@@ -77,7 +77,8 @@ pub helper hosting(party: Party, season: Season) {
     run while @is_hurrying
 
     known = @events.size
-    for _ in 0..foresight {
+    for taken in 0..foresight {
+      if taken > 0 and is_last_chance_to_tidy(@visit) { break }
       if saved.play(party, season, :walk) is not none or @events.size != known { break }
       await sleep(hurried_step)
     }
@@ -97,7 +98,7 @@ pub helper hosting(party: Party, season: Season) {
     if @is_rehearsing { return }
     @is_hurrying = false
     if saved.play(party, season, move) is some(refusal) {
-      @complaint = excuse(refusal)
+      @complaint = excuse(refusal, season)
     } else {
       settle()
     }
@@ -122,11 +123,11 @@ pub helper hosting(party: Party, season: Season) {
   fn choose_room(room: Room) {
     found = @visit.maze.encounters.get(room)
     if @visit.is_over() {
-      @complaint = excuse(:visit_over)
+      @complaint = excuse(:visit_over, season)
     } else if @held is some(player) and found != player {
       play(:change(:place(player, room)))
     } else if found is some(encounter) {
-      if encounter.is_landmark { @complaint = excuse(:not_movable) } else { pick(encounter) }
+      if encounter.is_landmark { @complaint = excuse(:not_movable, season) } else { pick(encounter) }
     } else {
       @complaint = "To fill a room, I should first pick one of my company."
     }

@@ -147,3 +147,8 @@ pub fn Forecast.of(visit: Visit) -> Forecast {
     runs_dry: later.is_over() and not later.is_everyone_home(),
   }
 }
+
+// Whether all that remains is to tidy up, and the next step would end the visit.
+pub fn is_last_chance_to_tidy(visit: Visit) -> Bool {
+  visit.is_every_story_told() and visit.needs_tidying() and visit.after([:walk]).is_over()
+}

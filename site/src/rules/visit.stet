@@ -118,6 +118,12 @@ pub spec fn is_as_found(visit: Visit) -> Bool {
     }
 }
 
+// Who has to go off before this player can come on, and where they are.
+pub fn Visit.in_the_way_of(self, player: Encounter) -> (Encounter, Room)? {
+  (other, room) = try @maze.player_on()
+  if @season == :lean and other != player { (other, room) } else { none }
+}
+
 // Whether the season allows this passage to shift. Putting one back takes no stone.
 spec fn Visit.allows_shift(self, passage: Passage) -> Bool {
   @season == :ordinary or @out_of_place.has(passage) or @out_of_place.size < 2
@@ -226,9 +232,7 @@ fn Visit.move_player(edit self, encounter: Encounter, to: Room?) {
     if not @maze.has_room(room) { fail Refusal.out_of_bounds }
     @check_unseen(:room(room))
     if room == @maze.exit or @maze.encounters.has(room) { fail Refusal.room_taken }
-    if @season == :lean and @maze.player_on() is some((other, its_room)) and other != encounter {
-      fail Refusal.already_on(other, its_room)
-    }
+    if @in_the_way_of(encounter) is some((other, at)) { fail Refusal.already_on(other, at) }
   }
 
   spend(edit @moved, :player(encounter), to == @last_seen.room_of(encounter))

@@ -1,5 +1,6 @@
 import test_tabs { BrowserTab, css, open_tab, wait }
 import ../helpers { click_room, has_label, open_lean, perform, text_of }
+import ../rules/meddling { timed }
 
 with test_tabs
 
@@ -102,6 +103,48 @@ test "walking on stops at the first thing that happens" {
     wait(10s)
     expect text_of(tab, "#oil") == oil
   }
+}
+
+fn walk_on(tab: BrowserTab) {
+  tab.click("Walk on until something happens")
+  wait(10s)
+}
+
+test "walking on stops short of the end while there's tidying to do, but not twice" {
+  tab = open_lean(:champion)
+  perform(tab, timed("2: C1-C2 5: D1-E1 sphinx@D1 9:"))
+  walk_on(tab)
+  expect text_of(tab, "#oil") == "{26 - 13} steps"
+  expect text_of(tab, "#advice")
+    == "Every story is told. Still to put back: the sphinx at D1, "
+      + "the passage between C1 and C2, and the passage between D1 and E1."
+  walk_on(tab)
+  expect text_of(tab, "#oil") == "{26 - 14} steps" and tab.is_visible("Read the letters")
+}
+
+test "walking on stops short of the lamps running dry, too" {
+  tab = open_lean(:mourners)
+  perform(tab, timed("1: C4-D4 4: shade@D2 5: E1-E2 9: C4-D4 D4-E4 29:"))
+  walk_on(tab)
+  expect text_of(tab, "#oil") == "1 step"
+}
+
+test "walking on goes to the end if all is tidy, a story is untold, or the season is ordinary" {
+  (party, season, plan) = each(
+    (Party.friends, "lean", "1: supper@C2 6: supper@off apple@F2 13: apple@off 25:"),
+    (:coward, "lean", "D1-E1 lion@E1"),
+    (:champion, "ordinary", "2: C1-C2 5: D1-E1 sphinx@D1 9:"),
+  )
+  tab = open_lean(party)
+  tab.visit("/?party={party.name}&season={season}")
+  if season == "ordinary" {
+    tab.click("Start over")
+    tab.click("Start again")
+  }
+
+  perform(tab, timed(plan))
+  walk_on(tab)
+  expect tab.is_visible("Read the letters")
 }
 
 test "walking on stops when the host does anything else" {

@@ -2,11 +2,12 @@
 import ../rules/encounters { Encounter }
 import ../rules/events { Event, Forecast }
 import ../rules/heroes { Beat, Cue, cue_for }
+import ../rules/seasons { Season }
 import ../rules/visit { Refusal, Visit }
 import ../rules/visitor { Visitor }
-import ./spots { list_of, name_passage, name_player, whereabouts }
+import ./spots { list_of, name_leftovers, name_passage, name_player, whereabouts }
 
-pub fn excuse(refusal: Refusal) -> Text {
+pub fn excuse(refusal: Refusal, season: Season) -> Text {
   match refusal {
     :visit_over => "The visit is over. I could undo a step, or start again."
     :out_of_bounds => "That's the outer wall, and it holds up the roof."
@@ -17,6 +18,8 @@ pub fn excuse(refusal: Refusal) -> Text {
     :already_on(player, room) =>
       "Only one of us can be on at a time, and just now that's {name_player(player, room)}."
     :no_stone_left(passages) => "Both my stones are in use, for {list_of(passages.map(name_passage))}. One has to go back first."
+    :no_labour_left if season == :lean =>
+      "Two labours a step is my limit. I should let them walk, or undo a change."
     :no_labour_left =>
       "Two labours a step is my limit. I should let them walk, or put something back."
   }
@@ -28,20 +31,29 @@ pub fn advice(visit: Visit, forecast: Forecast, held: Encounter?) -> Text {
     return "The lamps have gone out. I had better fetch them myself."
   }
 
-  if held is some(encounter) { return "Now to choose a dark room for {encounter.phrase}." }
-  if warning(visit, forecast) is some(text) { return text }
-  if visit.visitors.all(it => it.story.has_turned()) {
-    return lamp_warning(visit, forecast) else "Every story is told. Now to see them out."
+  if held is some(encounter) {
+    (other, room) =
+      visit.in_the_way_of(encounter) else return "Now to choose a dark room for {encounter.phrase}."
+    return "To bring on {encounter.phrase}, I must first send off {name_player(other, room)}."
   }
+
+  if warning(visit, forecast) is some(text) { return text }
+  if visit.is_every_story_told() { return lamp_warning(visit, forecast) else last_jobs(visit) }
 
   if visit.labours_left() == 0 {
     return "That's all I can manage for now. Let them take a step."
   }
 
-  visit.visitors.filter_map(it => next_job(visit, it, forecast)).first()
+  visit.visitors.filter_map(it => change_of_cast(visit, it, forecast)).first()
+    else visit.visitors.filter_map(it => next_job(visit, it, forecast)).first()
     else lamp_warning(visit, forecast)
     else regret(visit)
     else "It's all going nicely. Let them take a step."
+}
+
+fn last_jobs(visit: Visit) -> Text {
+  if not visit.needs_tidying() { return "Every story is told. Now to see them out." }
+  "Every story is told. Still to put back: {name_leftovers(visit)}."
 }
 
 fn lamp_warning(visit: Visit, forecast: Forecast) -> Text? {
@@ -83,15 +95,35 @@ fn will_have_turned(visit: Visit, forecast: Forecast, event: Event) -> Bool {
     or forecast.events.any(it => it.hero == event.hero and it.happening == :played(:witness))
 }
 
-// What to arrange for the first of a visitor's beats that has neither played nor been foreseen.
-fn next_job(visit: Visit, visitor: Visitor, forecast: Forecast) -> Text? {
+// The cue for the first of a visitor's beats that has neither played nor been foreseen.
+fn next_cue(visitor: Visitor, forecast: Forecast) -> Cue? {
   hero = visitor.hero()
   beat = try Beat.all.first_where(beat => {
     visitor.story.step_of(beat) is none
       and not forecast.events.any(it => it.hero == hero and it.happening == :played(beat))
   })
 
-  cue = cue_for(hero, beat)
+  cue_for(hero, beat)
+}
+
+// Who has to go off in the lean season, if this visitor's story needs another player.
+fn change_of_cast(visit: Visit, visitor: Visitor, forecast: Forecast) -> Text? {
+  wanted = try next_cue(visitor, forecast)?.encounter
+  if wanted.is_landmark { return none }
+  (player, room) = try visit.in_the_way_of(wanted)
+  job = "{visitor.hero().title} needs {wanted.phrase}, so I must first send off {name_player(player, room)}."
+
+  // He mustn't seem to be calling a player off before their scene.
+  waiting = visit.visitors.first_where(
+    it => it.story.next_beat() is some(beat) and cue_for(it.hero(), beat).encounter == player
+  ) else return job
+  "{job} But {waiting.hero().title} has yet to play that scene."
+}
+
+// What to arrange next for this visitor.
+fn next_job(visit: Visit, visitor: Visitor, forecast: Forecast) -> Text? {
+  hero = visitor.hero()
+  cue = try next_cue(visitor, forecast)
   if cue.encounter is some(player) and visit.maze.room_of(player) is none {
     return "{hero.title} needs {player.phrase}. I can pick from my company, and then choose a dark room on the way."
   }

@@ -1,8 +1,9 @@
 import ../helpers { names_spot }
 import ../rules/events { foresight }
-import ../rules/meddling { drawn_moves }
+import ../rules/grid { Spot }
+import ../rules/meddling { drawn_moves, lean_visit }
 import ../rules/notation
-import ../rules/parties { Party }
+import ../rules/parties { Party, refereed }
 import ../rules/visit { Move }
 
 fn advice_after(party: Party, moves: Str) -> Text {
@@ -57,4 +58,68 @@ test "what the minotaur says of the next steps comes true, if the host leaves th
   }
 
   expect reassurances > 0 and alarms > 0 and doubts > 0
+}
+
+fn lean_advice(party: Party, plan: Str, held: Encounter? = none) -> Text {
+  visit = lean_visit(party, plan)
+  advice(visit, Forecast.of(visit), held)
+}
+
+test "when a story needs another player, he says who has to go off, and whether it's time" {
+  swap = "Philon needs the lion, so I must first send off the old bones at C1."
+  expect lean_advice(:coward, "1: C3-C4 bones@C1 2:")
+    == "{swap} But Philon has yet to play that scene."
+  plan = "1: C3-C4 bones@C1 5: C3-C4 D2-D3 8:"
+  expect lean_advice(:coward, plan) == swap
+  expect lean_advice(:coward, plan, held: :lion)
+    == "To bring on the lion, I must first send off the old bones at C1."
+  expect lean_advice(:coward, plan, held: :bones) == "Now to choose a dark room for the old bones."
+  expect lean_advice(:coward, "{plan} bones@off").starts_with("Philon needs the lion. I can pick")
+}
+
+test "he says so for a guest who isn't first on the list, and when it's he who has to go" {
+  expect lean_advice(:miser, "7: E2-E3 hoard@E4 13:")
+    == "Kreon needs the lost lamb, so I must first send off the hoard at E4."
+  expect lean_advice(:legend, "host@F2")
+    == "Drakon needs the old bones, so I must first send off myself at F2."
+}
+
+test "once every story is told, he names what's left to put back, unless he has a warning" {
+  plan = "2: C1-C2 5: D1-E1 sphinx@D1 12: sphinx@off 13: C1-C2"
+  expect lean_advice(:champion, plan)
+    == "Every story is told. Still to put back: the passage between D1 and E1."
+  expect lean_advice(:champion, "{plan} D1-E1") == "Every story is told. Now to see them out."
+  expect lean_advice(:mourners, "1: C4-D4 4: shade@D2 5: E1-E2 9: C4-D4 D4-E4 31:")
+    == "In 1 step, the lamps will run dry with someone still inside."
+}
+
+test "in a lean visit, he names just what the referee says is on or out of place" {
+  set_time_limit(120s)
+  var swaps = 0, lists = 0
+  for party in Party.all {
+    for seed in 0..6 {
+      moves = drawn_moves(party, u32(seed), season: :lean)
+      var visit = party.arrive(season: :lean)
+      for at, move in moves {
+        visit.play(move) catch _ { continue }
+        if move != :walk or visit.is_over() { continue }
+        text = advice(visit, Forecast.of(visit), none)
+        referee = refereed(party, moves[..at + 1], season: :lean)
+        rooms = referee.players_on(referee.maze).filter_map(it => referee.maze.room_of(it))
+        named = Set.of(visit.maze.spots().filter(it => names_spot(text, it)))
+        if text.contains(" needs ") {
+          swaps += rooms.size
+          expect named == Set.of(rooms.map(it => Spot.room(it)))
+        }
+
+        if text.starts_with("Every story is told") {
+          if named.size > 1 { lists += 1 }
+          expect named
+            == Set.of(rooms.map(it => Spot.room(it)) + referee.out_of_place(referee.maze))
+        }
+      }
+    }
+  }
+
+  expect swaps > 0 and lists > 0
 }

@@ -21,6 +21,13 @@ pub fn name_player(player: Encounter, room: Room) -> Text {
 
 pub fn name_passage(passage: Passage) -> Text { "the passage {whereabouts(:passage(passage))}" }
 
+// The player who is on in a lean visit, and the passages that are out of place.
+pub fn name_leftovers(visit: Visit) -> Text {
+  var names = List<Text>()
+  if visit.maze.player_on() is some((player, room)) { names.push(name_player(player, room)) }
+  list_of(names + visit.out_of_place.keys().map(name_passage))
+}
+
 // Such as "this, that, and the other". It keeps the last comma, since a passage's name has an
 // "and".
 pub fn list_of(names: [Text]) -> Text {
