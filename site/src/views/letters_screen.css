@@ -26,6 +26,8 @@ header p { color: var(--terracotta); font-size: 0.85rem; letter-spacing: 0.14em;
 
 .letter:nth-child(2) { rotate: 0.7deg; animation-delay: 200ms }
 .letter:nth-child(3) { animation-delay: 400ms }
+.letter:nth-child(4) { animation-delay: 600ms }
+.to-company { --paint: var(--sepia); --clay: var(--papyrus); border-top: 0.4rem solid var(--lean) }
 @keyframes arrive { from { opacity: 0; translate: 0 2rem } }
 
 .letter p + p { margin-top: 0.6rem }

@@ -1,5 +1,6 @@
 // The end of a visit: its laurels, and the letters that the guests send home.
 import router
+import ../art/emblems { EmblemIcon }
 import ../art/laurel { Wreath }
 import ../art/portraits { PortraitIcon }
 import ../rules/parties { Party }
@@ -7,6 +8,7 @@ import ../rules/score { has_earned, laurels_of, par }
 import ../rules/visit { Visit }
 import ../rules/visitor { Visitor }
 import ../saved
+import ../words/company_letter { company_letter }
 import ../words/letters { letter_from }
 import ../words/tales { billing_of }
 import ./links { cover_link, visit_link }
@@ -51,6 +53,7 @@ pub view LettersScreen(party: Party, visit: Visit) {
       for visitor in visit.visitors key visitor.hero() {
         <LetterSheet visitor={visitor} visit={visit}/>
       }
+      if visit.season == :lean { <CompanySheet party={party} visit={visit}/> }
     </div>
     <nav>
       <a class="button" href={cover_link()}>"Guest book"</a>
@@ -86,5 +89,19 @@ view LetterSheet(visitor: Visitor, visit: Visit) {
     <p class="postscript" class.suspicious={visitor.mind.suspicion() != :at_ease}>
       "P.S. {@letter.postscript}"
     </p>
+  </article>
+}
+
+view CompanySheet(party: Party, visit: Visit) {
+  live letter = company_letter(party, visit)
+
+  <article class="letter to-company" aria-label="The minotaur's letter">
+    <p>{@letter.greeting}</p>
+    for i, paragraph in @letter.paragraphs key i { <p>{paragraph}</p> }
+    <p class="signature">
+      <EmblemIcon encounter={:host}/>
+      <span><b>"The Minotaur, "</b>{@letter.epithet}</span>
+    </p>
+    <p class="postscript">"P.S. {@letter.postscript}"</p>
   </article>
 }

@@ -1,5 +1,6 @@
 import test_tabs { css, open_tab }
 import ../helpers { has_label, open_lean, perform, save_wins, text_of }
+import ../rules/meddling { timed }
 import ../rules/notation
 import ../rules/score { model_answer }
 import ../rules/seasons { Season }
@@ -115,6 +116,8 @@ test "every party can be played by clicks to four laurels in the lean season" {
   expect text_of(tab, "li.earned")
     == "Every story told | Nobody suspected | Home by lamplight | Not a stone out of place"
   expect text_of(tab, "header p").ends_with(" · Lean season")
+  expect tab.count(css(".letter")) == [1, 1, 2, 2, 2, 3][Int(party)] + 1
+  expect text_of(tab, ".letter:last-child .signature").starts_with("The Minotaur, ")
   labours = [10, 6, 4, 6, 8, 14][Int(party)]
   expect text_of(tab, "#effort")
     == "You used {labours} labours. A perfect visit can be had with {labours}."
@@ -142,4 +145,26 @@ test "after a lean visit, the buttons keep to the lean season, and Next needs it
   expect text_of(tab, "#oil") == "20 steps"
   tab.visit("/?party=coward&letters=open")
   expect (tab.count(css(".laurels li")), tab.count(css("li.earned"))) == (3, 3)
+}
+
+test "what's left out costs a laurel and goes in his letter, until it's undone and put back" {
+  tab = open_lean(:champion)
+  perform(tab, timed("2: C1-C2 5: D1-E1 sphinx@D1 14:"))
+  tab.click("Read the letters")
+  expect text_of(tab, ".laurels li:not(.earned)") == "Not earned: Not a stone out of place"
+  expect text_of(tab, "#effort") == "You used 3 labours. A perfect visit can be had with 6."
+  expect text_of(tab, ".to-company").contains(
+    "I left out the sphinx at D1, the passage between C1 and C2, and the passage between D1 and E1."
+  )
+  tab.click("Guest book")
+  expect tab.count(css("[data-lean=champion] [aria-label='3 of 4 laurels']")) == 1
+
+  tab.click(css("[data-lean=champion]"))
+  for _ in 0..2 { tab.click("Undo") }
+  perform(tab, "sphinx@off walk C1-C2 D1-E1 walk")
+  tab.click("Read the letters")
+  expect text_of(tab, ".to-company").contains("Nothing was left out")
+  tab.click("Guest book")
+  expect tab.count(css("[data-lean=champion] [aria-label='4 of 4 laurels']")) == 1
+  expect text_of(tab, ".booking small, .lean small") == "3 labours, par 3 | 6 labours, par 6"
 }

@@ -1,0 +1,44 @@
+import ../helpers { names_spot, repeats_in }
+import ../rules/grid { Spot }
+import ../rules/meddling { drawn_moves, lean_visit }
+import ../rules/parties { refereed }
+
+fn whole(letter: Letter) -> Text { "{letter.paragraphs.join(" ")} {letter.postscript}" }
+
+test "he names what was left out, and not what was put back" {
+  visit = lean_visit(:mourners, "1: C4-D4 4: shade@D2 5: E1-E2 9: C4-D4 D4-E4 32:")
+  expect company_letter(:mourners, visit).paragraphs[1..] == [
+    "Every story was told. She has said her goodbye, and he has named the day.",
+    "I confess that I left out the shade at D2, the passage between E1 and E2, and the passage between D4 and E4.",
+  ]
+}
+
+test "he says what was left out even if no story was told, and it may be himself" {
+  visit = lean_visit(:legend, "host@A1").after(List.filled(36, :walk))
+  paragraphs = company_letter(:legend, visit).paragraphs
+  expect paragraphs[1].starts_with("Not every story was told.")
+  expect paragraphs[2] == "I confess that I left out myself at A1."
+}
+
+test "each party's letter has lines of its own" {
+  lines = Party.all.map(lines_for)
+    .flat_map(it => [it.greeting, it.opening, it.told, it.untold, it.epithet, it.postscript])
+  expect Set.of(lines.map(it => Text(it))).size == 6 * 6
+}
+
+test "his letter agrees with the referee, and repeats no sentence" (seed: u32) {
+  party = each(Party.all)
+  moves = drawn_moves(party, seed, season: :lean)
+  referee = refereed(party, moves, season: :lean)
+  text = whole(company_letter(party, party.arrive(season: :lean).after(moves)))
+
+  is_told = referee.guests.all(it => it.beats.size == 3)
+  expect (text.contains("Every story was told"), text.contains("Not every story"))
+    == (is_told, not is_told)
+
+  rooms = referee.players_on(referee.maze).filter_map(it => referee.maze.room_of(it))
+  left_out = rooms.map(it => Spot.room(it)) + referee.out_of_place(referee.maze)
+  expect Set.of(referee.maze.spots().filter(it => names_spot(text, it))) == Set.of(left_out)
+  expect text.contains("Nothing was left out") == left_out.is_empty()
+  expect repeats_in(text) == []
+}
