@@ -4,5 +4,6 @@ section { flex: 3 1 20rem }
 section + section { flex: 2 1 15rem }
 h2 { margin: 0; outline: none; font-size: 1.6rem; font-weight: 400 }
 h3 { margin: 0.9rem 0 0.25rem; color: var(--terracotta); font-size: 1rem }
-p, ol { margin: 0 0 0.3rem }
+.lean h3 { color: var(--lean) }
+p, ol, ul { margin: 0 0 0.3rem }
 li { margin: 0 0 0.2rem }

@@ -2,6 +2,7 @@
 import widgets/dialog
 import widgets/shortcuts { Command }
 import ../rules/events { foresight }
+import ../rules/seasons { Season, spare_stones }
 import ../rules/visit { labours_per_step }
 import ../rules/visitor { steps_of_solitude }
 import ./commands { Order }
@@ -37,6 +38,7 @@ pub view Help(commands: [Command<Order>], on.close) {
           "The dots foretell the next {foresight} steps. Along them, 1, 2 and 3 are a story's beats, × is one that comes too soon "
           "or in the wrong company, and ? is a doubt. A number in a brown room counts down until it's forgotten. A red outline marks what no longer matches a map or a memory."
         </p>
+        <LeanSeason/>
       </section>
       <section>
         <h3>"Where guests go"</h3>
@@ -57,4 +59,30 @@ pub view Help(commands: [Command<Order>], on.close) {
     </div>
     <button class="primary" on.click={on.close()}>"Back to my guests"</button>
   </dialog.Dialog>
+}
+
+view LeanSeason() {
+  <section class="lean">
+    <h3>"The lean season"</h3>
+    <p>
+      "Once a party's ordinary visit has a laurel, you can receive them again while the company is on tour. "
+      "You're left with one actor and {spare_stones} spare stones, and the lamps last {Season.lean.extra_oil} steps longer."
+    </p>
+    <ul>
+      <li>
+        <b>"One player. "</b>
+        "Send one off before you bring on another. You count too, but landmarks don't."
+      </li>
+      <li>
+        <b>"Two passages. "</b>
+        "A passage uses a stone, and is marked with a diamond, while it differs from how it was when the party arrived. "
+        "Putting it back frees the stone, but is a change like any other: it takes a labour, can't be done in sight, and may be noticed."
+      </li>
+      <li>
+        <b>"A fourth laurel. "</b>
+        "Tell every story, and end the visit with no player on and no passage out of place. "
+        "While that's all that remains to do, walking on stops short of the last step."
+      </li>
+    </ul>
+  </section>
 }

@@ -90,6 +90,15 @@ test "the party stands still while the help is open" {
   expect has_label(tab, "Philon in A2") and not tab.is_visible("The rules of the house")
 }
 
+test "the help explains the lean season" {
+  tab = open_lean(:coward)
+  tab.press("?")
+  expect text_of(tab, ".help .lean h3, .help .lean b")
+    == "The lean season | One player. | Two passages. | A fourth laurel."
+  expect text_of(tab, ".help .lean p")
+    .ends_with("2 spare stones, and the lamps last 4 steps longer.")
+}
+
 test "walking on stops at the first thing that happens" {
   tab = open_tab("/?party=coward")
   perform(tab, "bones@C3 lion@B3")
@@ -270,6 +279,11 @@ test "random clicks never break the page" {
   set_time_limit(120s)
   tab = open_tab("/?party={each("coward", "friends", "legend")}")
   tab.run_random_steps(60)
+}
+
+test "random clicks never break a lean visit" {
+  set_time_limit(120s)
+  open_lean(:legend).run_random_steps(60)
 }
 
 test "the largest visit fits a phone, with its buttons in reach" {
