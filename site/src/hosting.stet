@@ -127,7 +127,11 @@ pub helper hosting(party: Party, season: Season) {
     } else if @held is some(player) and found != player {
       play(:change(:place(player, room)))
     } else if found is some(encounter) {
-      if encounter.is_landmark { @complaint = excuse(:not_movable, season) } else { pick(encounter) }
+      if encounter.is_landmark {
+        @complaint = excuse(:not_movable, season)
+      } else {
+        pick(encounter)
+      }
     } else {
       @complaint = "To fill a room, I should first pick one of my company."
     }

@@ -200,6 +200,13 @@ pub fn Visit.change(edit self, change: Change) {
     succeeds and @maze.walls.has(passage) != (old @maze).walls.has(passage)
   }
 
+  // The lean season never stands in the way of tidying up, or of anything in an ordinary visit.
+  claim if old @season == :ordinary
+      or change is :send_off(_)
+      or (change is :shift(passage) and (old @out_of_place).has(passage)) {
+    not (fails Refusal.already_on(_, _)) and not (fails Refusal.no_stone_left(_))
+  }
+
   if @is_over() { fail Refusal.visit_over }
   match change {
     :shift(passage) => @shift(passage)
@@ -432,6 +439,8 @@ pub fn Visit.play(edit self, move: Move) {
 
 // The visit after these moves. It leaves out any move that the rules refuse.
 pub fn Visit.after(take self, moves: [Move]) -> Visit {
+  claim result.season == @season and identical(result.first_walls, @first_walls)
+
   var visit = self
   for move in moves {
     _ = visit.play(move) catch _ {}
