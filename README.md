@@ -37,10 +37,12 @@ Each party can be received a second way, while the company is on tour and has le
 
 ## The rules, and how they're kept
 
+What's proved of a visit holds in both seasons, unless it names one.
+
 **You can never change a passage while someone can see it.** A guest sees down every straight corridor, and sees all four sides of each room there.
 
-- Proved: in a labyrinth of any size, a guest sees exactly that, until they've gone home. No move alters a passage or a room that a guest can see, and no change alters which ones they can see. The guests' steps never alter the labyrinth. An unseen passage does shift, if there's time and labour left, and no other passage shifts with it. Both labours are there at the start and after each step. A change that puts a player in a room leaves them there, and no change moves or replaces anyone else.
-- Only tested: that a player can be put in any free room out of sight, that they leave their old room, and that landmarks can't be moved.
+- Proved: in a labyrinth of any size, a guest sees exactly that, until they've gone home. No move alters a passage or a room that a guest can see, and no change alters which ones they can see. The guests' steps never alter the labyrinth. An unseen passage does shift, if there's time and labour left and the lean season's limit allows it, and no other passage shifts with it. Both labours are there at the start and after each step. A change that puts a player in a room leaves them there, and no change moves or replaces anyone else.
+- Only tested: that a player can be put in any free room out of sight, unless another is on in the lean season, that they leave their old room, and that landmarks can't be moved.
 
 **Visitors grow suspicious only when the maze contradicts their own map or memory.** Each guest maps the sides of the rooms that they enter, for good, and remembers whatever else they see for a few steps. One doubt makes them uneasy, and two make them certain. The minotaur and the diary name the passage or room of each.
 
@@ -63,10 +65,21 @@ Each party can be received a second way, while the company is on tour and has le
 - Checked as each visit begins: that everyone starts inside the labyrinth.
 - Only tested: how they choose their turns, when they go off alone, and that unseen changes don't sway them.
 
+**A lean visit never has more than one player on, or more than two passages out of place.**
+
+- Proved: just that, after any moves, including those of a forged save. A passage counts as out of place exactly when it differs from how it was at the start. A refused change alters nothing. Neither limit ever bars sending a player off, putting a passage back, or anything in an ordinary visit.
+- Checked as each lean visit begins: that no player is on.
+- Only tested: which encounters are landmarks, the extra oil, which reason a refusal gives and what it names, the marks and the gauges, what the minotaur advises, and where walking on stops.
+
+**Playing one season never changes the other's saved visits or laurels.** Ordinary visits are saved just as they were before there were seasons.
+
+- Proved: a move, an undo or a fresh start leaves the current and best moves of every other party and season as they were.
+- Only tested: that each screen plays the season that it shows, that earlier saves still open, when a lean visit opens, and what the cover and "Next" offer.
+
 **Laurels and letters tell the truth.** If a guest met a beat's encounter and it never played, their letter gives it one sentence. That tells of the wrong company if that ever happened, and else that it came too soon. A guest who had their test and no witness says what was missing. A postscript tells of their first two doubts, and no letter repeats a sentence.
 
-- Proved: no laurel is given until the visit is over and every turning point has counted. Then the first is always given, the second exactly when no guest has a doubt, and the third exactly when every guest is home. A score with more laurels beats one with fewer, whatever the labours. A letter sums up and is signed as by someone changed exactly when its writer's turning point has counted.
-- Only tested: the rest of each letter, including the postscript that tells what they suspected, and that the guest book keeps the best visit.
+- Proved: no laurel is given until the visit is over and every turning point has counted. Then the first is always given, the second exactly when no guest has a doubt, the third exactly when every guest is home, and the fourth exactly when it's a lean visit with no player on and every passage as it was at the start. A score with more laurels beats one with fewer, whatever the labours. A guest's letter sums up and is signed as by someone changed exactly when its writer's turning point has counted.
+- Only tested: the rest of each letter, including the postscript that tells what they suspected, all of the minotaur's letter, and that the guest book keeps the best visit.
 
 **"Start over" and "Try again" ask first.** Declining changes nothing, and accepting leaves the laurels in the guest book.
 
@@ -75,7 +88,7 @@ Each party can be received a second way, while the company is on tour and has le
 
 The other proofs are about the rules' functions, and say nothing of a call that panics, as on a number that overflows. What feeds them and shows their answers is only tested: reading the labyrinths' drawings, saving and replaying moves, the cost in labours, the forecast, the minotaur's advice, the diary's words, and all that's drawn.
 
-For those tests, a host meddles at random with all six parties (rules/meddling.tests), and each move is compared with a plain second version of the rules (rules/referee.tests). The referee chooses each guest's turns too, and says why a beat didn't play. It takes the labyrinths and the heroes' traits and needs from the real code. Each party is also played to three laurels by clicks. Par is the fewest labours that a random search found, and may be beatable.
+For those tests, a host meddles at random with all six parties in both seasons (rules/meddling.tests), and each move is compared with a plain second version of the rules (rules/referee.tests). The referee chooses each guest's turns too, and says why a beat didn't play. It takes the labyrinths and the heroes' traits and needs from the real code. Each party is also played by clicks to three laurels, and to four in the lean season. Par is the fewest labours that a search found, and may be beatable.
 
 ## The code
 

@@ -69,7 +69,7 @@ pub fn Score.beats(self, other: Score) -> Bool {
   @laurels > other.laurels or (@laurels == other.laurels and @labours < other.labours)
 }
 
-// A way to earn every laurel, with the fewest labours that a long random search could find.
+// A way to earn every laurel, with the fewest labours that a long search could find.
 pub fn model_answer(party: Party, season: Season = :ordinary) -> List<Move> {
   written = if season == :lean { lean_answer(party) } else { written_answer(party) }
   notation.read(written.replace(".", "walk"))
