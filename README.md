@@ -27,7 +27,9 @@ Each party can be received a second way, while the company is on tour and has le
 - A refusal names who's on, or the two passages, and costs nothing. Sight or a taken room is given first, then these limits, then labours.
 - A fourth laurel, "Not a stone out of place", is earned if every story is told, and the visit ends with no player on and no passage out of place.
 - When a story needs another player, the minotaur says who has to go off first. Once every story is told, he names all that's still to be put back, unless he has a warning to give. While there's any such thing, walking on stops short of a step that would end the visit, unless that's its first.
-- After the guests' letters comes the minotaur's, to his company. It says whether every story was told, and names what he left out.
+- "Put everything back", or B, sends off the player who's on and puts back each passage that's out of place, whether or not the stories are told. Each costs what it would by hand. Whatever wins a labour back goes first, then the player, and then the passages in the order of the stone gauges. What's in sight stays out and costs nothing, and so does whatever there's no labour left for.
+- A press puts down whoever is in hand, stops walking on, and takes no step. The minotaur says what he put back, what's still out and why, and then any warning that he has. One Undo takes back the whole press, and a press that changes nothing leaves nothing to undo. The button is disabled, and B does nothing, when nothing is out, once the visit is over, and in a rehearsal.
+- After the guests' letters comes the minotaur's, to his company. It says whether every story was told, and either names what he didn't put back or says that everything is back.
 - Once every ordinary visit has a laurel, the cover offers the first lean visit that has none. "Next" after a lean visit offers the next party's lean visit, if that's open.
 
 ## Limits
