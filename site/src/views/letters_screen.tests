@@ -154,7 +154,7 @@ test "what's left out costs a laurel and goes in his letter, until it's undone a
   expect text_of(tab, ".laurels li:not(.earned)") == "Not earned: Not a stone out of place"
   expect text_of(tab, "#effort") == "You used 3 labours. A perfect visit can be had with 6."
   expect text_of(tab, ".to-company").contains(
-    "I left out the sphinx at D1, the passage between C1 and C2, and the passage between D1 and E1."
+    "I didn't put back the sphinx at D1, the passage between C1 and C2, and the passage between D1 and E1."
   )
   tab.click("Guest book")
   expect tab.count(css("[data-lean=champion] [aria-label='3 of 4 laurels']")) == 1
@@ -163,7 +163,7 @@ test "what's left out costs a laurel and goes in his letter, until it's undone a
   for _ in 0..2 { tab.click("Undo") }
   perform(tab, "sphinx@off walk C1-C2 D1-E1 walk")
   tab.click("Read the letters")
-  expect text_of(tab, ".to-company").contains("Nothing was left out")
+  expect text_of(tab, ".to-company").contains("Everything is back")
   tab.click("Guest book")
   expect tab.count(css("[data-lean=champion] [aria-label='4 of 4 laurels']")) == 1
   expect text_of(tab, ".booking small, .lean small") == "3 labours, par 3 | 6 labours, par 6"

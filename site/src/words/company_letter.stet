@@ -17,9 +17,9 @@ pub fn company_letter(party: Party, visit: Visit) -> Letter {
   }
 
   leftovers: Text = if visit.needs_tidying() {
-    "I confess that I left out {name_leftovers(visit)}."
+    "I confess that I didn't put back {name_leftovers(visit)}."
   } else {
-    "Nothing was left out, and you'll find the place just as you remember it."
+    "Everything is back, and you'll find the place just as you remember it."
   }
 
   Letter {

@@ -9,7 +9,7 @@ test "he names what was left out, and not what was put back" {
   visit = lean_visit(:mourners, "1: C4-D4 4: shade@D2 5: E1-E2 9: C4-D4 D4-E4 32:")
   expect company_letter(:mourners, visit).paragraphs[1..] == [
     "Every story was told. She has said her goodbye, and he has named the day.",
-    "I confess that I left out the shade at D2, the passage between E1 and E2, and the passage between D4 and E4.",
+    "I confess that I didn't put back the shade at D2, the passage between E1 and E2, and the passage between D4 and E4.",
   ]
 }
 
@@ -17,7 +17,7 @@ test "he says what was left out even if no story was told, and it may be himself
   visit = lean_visit(:legend, "host@A1").after(List.filled(36, :walk))
   paragraphs = company_letter(:legend, visit).paragraphs
   expect paragraphs[1].starts_with("Not every story was told.")
-  expect paragraphs[2] == "I confess that I left out myself at A1."
+  expect paragraphs[2] == "I confess that I didn't put back myself at A1."
 }
 
 test "each party's letter has lines of its own" {
@@ -39,6 +39,8 @@ test "his letter agrees with the referee, and repeats no sentence" (seed: u32) {
   rooms = referee.players_on(referee.maze).filter_map(it => referee.maze.room_of(it))
   left_out = rooms.map(it => Spot.room(it)) + referee.out_of_place(referee.maze)
   expect Set.of(referee.maze.spots().filter(it => names_spot(text, it))) == Set.of(left_out)
-  expect text.contains("Nothing was left out") == left_out.is_empty()
+  expect (text.contains("Everything is back"), text.contains("I didn't put back"))
+    == (left_out.is_empty(), not left_out.is_empty())
+  expect not text.contains("left out")
   expect repeats_in(text) == []
 }
