@@ -1,4 +1,4 @@
-import ./meddling { drawn_moves }
+import ./meddling { drawn_moves, tidying_moves, timed }
 import ./score { model_answer }
 
 fn GuestBook.play_all(edit self, moves: Str) {
@@ -67,6 +67,31 @@ test "a visit that was saved by an earlier version keeps its laurels" {
   expect book.best(party, :ordinary) == Score { laurels: 3, labours }
 }
 
+// The same for lean visits from before "Put everything back", with the laurels and the labours.
+const saved_lean_visits: List<(Text, Int, Int, Text)> = [
+  (
+    "coward",
+    4,
+    10,
+    "1: C3-C4 bones@C1 5: C3-C4 D2-D3 8: bones@off lion@D1 12: lion@off poet@A3 17: D2-D3 poet@off 18:",
+  ),
+  ("champion", 4, 6, "2: C1-C2 5: D1-E1 sphinx@D1 12: sphinx@off 13: C1-C2 D1-E1 14:"),
+  ("champion", 3, 3, "2: C1-C2 5: D1-E1 sphinx@D1 14:"),
+]
+
+test "a lean visit that was tidied by hand keeps its score, and is undone a change at a time" {
+  (name, laurels, labours, plan) = each(saved_lean_visits)
+  moves = timed(plan)
+  entry = `{"current": "` + moves + `", "best": "` + moves + `"}`
+  var book = json.decode<GuestBook>(`{"entries": {"` + name + `/lean": ` + entry + `}}`)
+  party = Party.from_name(name) else panic("a party's key has changed")
+  expect book.best(party, :lean) == Score { laurels, labours }
+  expect Score.of(book.visit(party, :lean)) == Score { laurels, labours }
+  for _ in 0..2 { book.undo(party, :lean) }
+  words = moves.words().list()
+  expect notation.write(book.moves(party, :lean)) == words[..words.size - 2].join(" ")
+}
+
 test "a lean visit opens with the ordinary visit's first laurel, and stays open" {
   var book = GuestBook()
   book.play_all("walk walk walk walk")
@@ -112,4 +137,18 @@ test "a forged lean save can't bring on a second player, or shift a third passag
   book = json.decode<GuestBook>(`{"entries": {"coward/lean": {"current": "` + moves + `"}}}`)
   visit = book.visit(:coward, :lean)
   expect (visit.maze.encounters.size, visit.out_of_place.size) == (1, 2)
+}
+
+test "undoing a press leaves the book as it was, and an idle press isn't written down" {
+  (party, seed) = (each(Party.all), u32(each(0..12)))
+  var book = GuestBook()
+  for move in tidying_moves(party, seed) {
+    earlier = json.encode(book)
+    maze = book.visit(party, :lean).maze
+    _ = book.play(party, :lean, move) catch _ {}
+    if move != :put_everything_back { continue }
+    var reloaded = json.decode<GuestBook>(json.encode(book))
+    if reloaded.visit(party, :lean).maze != maze { reloaded.undo(party, :lean) }
+    expect json.encode(reloaded) == earlier
+  }
 }

@@ -39,6 +39,17 @@ pub fn drawn_moves(party: Party, seed: u32, season: Season = :ordinary) -> List<
   moves
 }
 
+// A host who meddles with a lean visit, and now and then presses "Put everything back".
+pub fn tidying_moves(party: Party, seed: u32) -> List<Move> {
+  var rng = random.new(seed), moves = List<Move>()
+  for move in drawn_moves(party, seed, season: :lean) {
+    moves.push(move)
+    while rng.chance(0.15) { moves.push(:put_everything_back) }
+  }
+
+  moves
+}
+
 // A host who sets out the whole company at random, and then leaves the party to walk. That brings
 // far more encounters out of turn, or in the wrong company.
 pub fn careless_moves(party: Party, seed: u32) -> List<Move> {

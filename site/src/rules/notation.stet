@@ -2,7 +2,8 @@
 // from the start whenever it's needed, so a saved visit can't break the rules either.
 //
 // "C2-D2 lion@B4 walk lion@off" shifts the passage between C2 and D2, puts the lion in B4, lets the
-// party take a step, and sends the lion off.
+// party take a step, and sends the lion off. "back" is a press of "Put everything back", which is
+// one move however much it changes, so that one undo takes it back.
 import ./encounters { Encounter }
 import ./grid { Room }
 import ./visit { Move }
@@ -12,6 +13,7 @@ pub fn write(moves: [Move]) -> Text { moves.map(write_move).join(" ") }
 fn write_move(move: Move) -> Text {
   match move {
     :walk => "walk"
+    :put_everything_back => "back"
     :change(:shift(passage)) => "{passage.room.name()}-{passage.beyond().name()}"
     :change(:place(encounter, room)) => "{encounter.name}@{room.name()}"
     :change(:send_off(encounter)) => "{encounter.name}@off"
@@ -23,6 +25,7 @@ pub fn read(text: Str) -> List<Move> { text.words().list().filter_map(read_move)
 
 fn read_move(word: Str) -> Move? {
   if word == "walk" { return :walk }
+  if word == "back" { return :put_everything_back }
   if word.cut('@') is (name, some(place)) {
     encounter = try Encounter.from_name(name)
     return :change(
@@ -37,7 +40,7 @@ fn read_move(word: Str) -> Move? {
 }
 
 test "moves read back as they were written" {
-  text = "C2-D2 lion@B4 walk A1-A2 lion@off"
+  text = "C2-D2 lion@B4 walk A1-A2 lion@off back"
   expect read(text)[1] == :change(:place(:lion, Room { x: 1, y: 3 }))
   expect write(read(text)) == text
 }

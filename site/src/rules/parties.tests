@@ -1,6 +1,6 @@
 // Plays the six real parties beside the referee, with a host who meddles at random.
 import ./grid { Room, Spot }
-import ./meddling { drawn_ending, drawn_moves }
+import ./meddling { drawn_ending, drawn_moves, tidying_moves }
 import ./mind { Doubt }
 import ./notation
 import ./referee { Bar, Guest, Referee }
@@ -37,10 +37,10 @@ fn referee_for(party: Party, season: Season) -> Referee {
 pub fn refereed(party: Party, moves: [Move], season: Season = :ordinary) -> Referee {
   var referee = referee_for(party, season)
   for move in moves {
-    if move is :change(change) {
-      _ = referee.change(change)
-    } else if not referee.is_over() {
-      referee.walk()
+    match move {
+      :change(change) => _ = referee.change(change)
+      :put_everything_back => _ = referee.put_everything_back()
+      :walk => if not referee.is_over() { referee.walk() }
     }
   }
 
@@ -97,9 +97,7 @@ fn bar_to(edit visit: Visit, move: Move, referee: Referee) -> Bar? {
   none
 }
 
-test "every party's visit goes as the referee says" (seed: u32) {
-  (party, season) = (each(Party.all), each(Season.all))
-  moves = drawn_moves(party, seed, season: season)
+fn expect_as_refereed(party: Party, season: Season, moves: [Move]) {
   var visit = party.arrive(season: season), referee = referee_for(party, season)
   expect_same(visit, referee)
   for move in moves {
@@ -112,6 +110,9 @@ test "every party's visit goes as the referee says" (seed: u32) {
 
       // A change that nobody can see sways nobody.
       expect visit.choices() == intended
+    } else if move == :put_everything_back {
+      made = referee.put_everything_back()
+      expect is_accepted == not made.is_empty()
     } else {
       expect is_accepted == not was_over
       if is_accepted { referee.walk() }
@@ -122,6 +123,16 @@ test "every party's visit goes as the referee says" (seed: u32) {
 
   // A saved visit is replayed from its moves.
   expect_same(party.arrive(season: season).after(notation.read(notation.write(moves))), referee)
+}
+
+test "every party's visit goes as the referee says" (seed: u32) {
+  (party, season) = (each(Party.all), each(Season.all))
+  expect_as_refereed(party, season, drawn_moves(party, seed, season: season))
+}
+
+test "putting everything back goes as the referee says" (seed: u32) {
+  (party, season) = (each(Party.all), each(Season.all))
+  expect_as_refereed(party, season, tidying_moves(party, seed))
 }
 
 test "in every party, guests only doubt what the host has changed" (seed: u32) {

@@ -1,7 +1,7 @@
 // A slow, plain version of the rules, written from README.md for tests to compare with the real
 // ones. It's told where the labyrinth starts and who is in it, and works out the rest for itself.
 import ./encounters { Encounter }
-import ./grid { Direction, Room, Spot }
+import ./grid { Direction, Passage, Room, Spot }
 import ./heroes { Beat, Hero, cue_for }
 import ./maze { Look, Maze }
 import ./mind { Doubt }
@@ -162,6 +162,8 @@ pub data Referee {
   at_last_step: Maze,
   step: Int = 0,
   earlier_labours: Int = 0,
+  // The passages that are out of place, from the one that has been so the longest.
+  stones: List<Passage> = [],
 }
 
 pub fn Referee.is_over(self) -> Bool { @step == @oil or @guests.all(it => it.is_home) }
@@ -220,7 +222,28 @@ pub fn Referee.change(edit self, change: Change) -> Bar? {
   if @season == :lean and @out_of_place(maze).size > 2 { return :third_passage }
   if @labours_for(maze) > 2 { return :labours }
   @maze = maze
+  if change is :shift(passage) {
+    if @stones.has(passage) { @stones.retain(it => it != passage) } else { @stones.push(passage) }
+  }
+
   none
+}
+
+fn Referee.wins_a_labour(self, change: Change) -> Bool {
+  var trial = copy self
+  trial.change(change) is none and @labours_for(trial.maze) < @labours_for(@maze)
+}
+
+// Presses "Put everything back", and returns the changes that it made.
+pub fn Referee.put_everything_back(edit self) -> List<Change> {
+  if @season != :lean { return [] }
+  wanted = @players_on(@maze).map(it => Change.send_off(it)) + @stones.map(it => Change.shift(it))
+  var made = List<Change>()
+  for change in wanted.sorted_by(it => not @wins_a_labour(it)) {
+    if @change(change) is none { made.push(change) }
+  }
+
+  made
 }
 
 // Which way each guest will go next, as the page's help tells it.

@@ -11,7 +11,7 @@ import ./wayfinding { Choice, are_inside, choose_all }
 pub const labours_per_step = 2
 
 pub type Change = shift(Passage) | place(Encounter, Room) | send_off(Encounter)
-pub type Move = change(Change) | walk
+pub type Move = change(Change) | put_everything_back | walk
 
 pub type Refusal =
   | visit_over
@@ -22,6 +22,7 @@ pub type Refusal =
   | already_on(Encounter, Room)
   | no_stone_left(List<Passage>)
   | no_labour_left
+  | nothing_goes_back
 
 // Something that takes a labour to move.
 type Piece = wall(Passage) | player(Encounter)
@@ -263,6 +264,27 @@ fn spend(edit moved: Set<Piece>, piece: Piece, is_put_back: Bool) {
   moved.add(piece)
 }
 
+// Puts back all of a lean visit's player and passages that sight and the labours allow.
+fn Visit.put_everything_back(edit self) {
+  if @is_over() { fail Refusal.visit_over }
+  if not @needs_tidying() { fail Refusal.nothing_goes_back }
+
+  // A passage that was shifted since the last step wins its labour back, so it goes first. The
+  // player may win one too, and is in any case ahead of all that has to be paid for.
+  passages = @out_of_place.keys()
+  var changes = passages.filter(it => @moved.has(:wall(it))).map(it => Change.shift(it))
+  if @maze.player_on() is some((player, _)) { changes.push(:send_off(player)) }
+  changes.append(passages.filter(it => not @moved.has(:wall(it))).map(it => Change.shift(it)))
+
+  var has_changed = false
+  for change in changes {
+    @change(change) catch _ { continue }
+    has_changed = true
+  }
+
+  if not has_changed { fail Refusal.nothing_goes_back }
+}
+
 // What each visitor means to do next.
 pub fn Visit.choices(self) -> List<Choice> { choose_all(@maze, @visitors) }
 
@@ -433,6 +455,7 @@ pub fn Visit.play(edit self, move: Move) {
 
   match move {
     :change(change) => @change(change)
+    :put_everything_back => @put_everything_back()
     :walk => @walk()
   }
 }

@@ -22,6 +22,7 @@ pub fn excuse(refusal: Refusal, season: Season) -> Text {
       "Two labours a step is my limit. I should let them walk, or undo a change."
     :no_labour_left =>
       "Two labours a step is my limit. I should let them walk, or put something back."
+    :nothing_goes_back => "I can't put anything back just now."
   }
 }
 
