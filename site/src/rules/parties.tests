@@ -36,14 +36,7 @@ fn referee_for(party: Party, season: Season) -> Referee {
 // How the referee says that a visit stands after these moves.
 pub fn refereed(party: Party, moves: [Move], season: Season = :ordinary) -> Referee {
   var referee = referee_for(party, season)
-  for move in moves {
-    match move {
-      :change(change) => _ = referee.change(change)
-      :put_everything_back => _ = referee.put_everything_back()
-      :walk => if not referee.is_over() { referee.walk() }
-    }
-  }
-
+  for move in moves { referee.play(move) }
   referee
 }
 

@@ -7,7 +7,7 @@ import ./maze { Look, Maze }
 import ./mind { Doubt }
 import ./score { Laurel }
 import ./seasons { Season }
-import ./visit { Change }
+import ./visit { Change, Move }
 
 // The plain way to find what's lit is to walk down each corridor until a wall stops you.
 pub fn lit_by_walking(maze: Maze, from: Room) -> Set<Spot> {
@@ -295,6 +295,15 @@ pub fn Referee.walk(edit self) {
   @earlier_labours += @labours_for(@maze)
   @at_last_step = @maze
   @look_around()
+}
+
+// Makes the move if it's allowed.
+pub fn Referee.play(edit self, move: Move) {
+  match move {
+    :change(change) => _ = @change(change)
+    :put_everything_back => _ = @put_everything_back()
+    :walk => if not @is_over() { @walk() }
+  }
 }
 
 pub fn Referee.look_around(edit self) {

@@ -108,7 +108,7 @@ test "a press leaves the visit as its changes would one by one, labours and all"
       for change in referee.put_everything_back() { by_hand.change(change) }
     } else {
       by_hand.play(move)
-      if move is :change(change) { _ = referee.change(change) } else { referee.walk() }
+      referee.play(move)
     }
 
     expect visit == by_hand and standing(visit) == standing(by_hand)
