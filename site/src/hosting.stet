@@ -7,7 +7,8 @@ import ./rules/score { model_answer }
 import ./rules/seasons { Season }
 import ./rules/visit { Move }
 import ./saved
-import ./words/advice { advice, excuse }
+import ./words/advice { advice, excuse, with_warning }
+import ./words/tidying { account_of_press }
 
 // The doorway that would let the first guest out too soon.
 const first_doorway = Room { x: 2, y: 2 }.passage(:south)
@@ -19,6 +20,9 @@ pub helper hosting(party: Party, season: Season) {
   // The player that the host has picked up, and why his last click did nothing.
   pub var held: Encounter? = none
   pub var complaint: Text? = none
+
+  // What he said of his last press of "Put everything back", and the moves that it left.
+  var report: (Text, List<Move>)? = none
 
   pub var is_hurrying = false
 
@@ -39,6 +43,8 @@ pub helper hosting(party: Party, season: Season) {
   pub live forecast = Forecast.of(@visit)
   pub live events = events_of(@visit)
 
+  pub live can_put_back = @visit.needs_tidying() and not @visit.is_over() and not @is_rehearsing
+
   pub live nudge: Passage? = if party == :coward
       and season == :ordinary
       and @moves.is_empty()
@@ -52,7 +58,9 @@ pub helper hosting(party: Party, season: Season) {
   pub live remark: Text = if @is_rehearsing {
     "This is only a rehearsal. The real visit is just as I left it."
   } else {
-    @complaint else advice(@visit, @forecast, @held)
+    @complaint
+      else @report.map(it => with_warning(it.0, @visit, @forecast))
+      else advice(@visit, @forecast, @held)
   }
 
   // Another tab can move the visit on too.
@@ -61,6 +69,7 @@ pub helper hosting(party: Party, season: Season) {
 
     @held = none
     @complaint = none
+    if @report is some((_, left)) and left != @moves { @report = none }
   }
 
   task rehearse {
@@ -91,6 +100,7 @@ pub helper hosting(party: Party, season: Season) {
     @is_hurrying = false
     @held = none
     @complaint = none
+    @report = none
     @rehearsed = none
   }
 
@@ -101,6 +111,19 @@ pub helper hosting(party: Party, season: Season) {
       @complaint = excuse(refusal, season)
     } else {
       settle()
+    }
+  }
+
+  pub fn put_everything_back() {
+    if not @can_put_back { return }
+    settle()
+    before = copy @visit
+    refused = saved.play(party, season, :put_everything_back)
+    account = account_of_press(before, @visit)
+    if refused is some(refusal) {
+      @complaint = "{excuse(refusal, season)} {account}"
+    } else {
+      @report = (account, @moves)
     }
   }
 

@@ -3,7 +3,7 @@ import widgets/shortcuts { Command }
 import ../rules/encounters { Encounter }
 import ../rules/visit { Visit }
 
-pub type Order = walk | hurry | undo | pick(Encounter) | settle | help
+pub type Order = walk | hurry | undo | put_back | pick(Encounter) | settle | help
 
 pub fn commands_for(visit: Visit) -> List<Command<Order>> {
   var commands: List<Command<Order>> = [
@@ -11,6 +11,10 @@ pub fn commands_for(visit: Visit) -> List<Command<Order>> {
     Command { id: :hurry, label: "Walk on until something happens", keys: "f" },
     Command { id: :undo, label: "Undo", keys: "z" },
   ]
+
+  if visit.season == :lean {
+    commands.push(Command { id: :put_back, label: "Put everything back", keys: "b" })
+  }
 
   for i, player in visit.company {
     commands.push(Command { id: :pick(player), label: "Pick up {player.phrase}", keys: "{i + 1}" })

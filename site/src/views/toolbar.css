@@ -33,8 +33,8 @@
 .pip { width: 0.7rem; height: 0.7rem; border: 2px solid var(--gold); border-radius: 50%; background: var(--gold) }
 .pip.spent { border-color: #6b5535; background: none }
 
-.spares { display: flex; flex: 1 1 26rem; justify-content: center; gap: 0.3rem; margin: 0; font-size: 0.8rem }
-.spares div { display: flex; flex: 1; flex-wrap: wrap; justify-content: center; align-items: baseline; gap: 0 0.4rem; padding: 0.1rem 0.3rem; border: 1px dashed var(--lean); border-radius: var(--radius); color: var(--lean) }
+.spares { display: flex; flex: 1; justify-content: center; gap: 0.3rem; margin: 0; font-size: 0.8rem }
+.spares div { display: flex; flex: 1; flex-direction: column; justify-content: center; align-items: center; gap: 0; padding: 0.1rem 0.2rem; border: 1px dashed var(--lean); border-radius: var(--radius); color: var(--lean); line-height: 1.2 }
 .spares div:first-child { flex-grow: 1.3 }
 .spares .in-use { border-style: solid; background: var(--lean); color: var(--glaze) }
 .spares dt { color: inherit; font-size: 0.7rem; letter-spacing: 0.08em; text-transform: uppercase }
@@ -44,8 +44,6 @@
   .tray { flex-flow: row wrap; justify-content: center; align-items: center; gap: 0.3rem; width: auto; padding: 0 }
   .tray h2 { display: none }
   .player { --size: 2.1rem; min-width: 3.9rem; padding-inline: 0.15rem; font-size: 0.72rem }
-  .spares { flex-basis: 100% }
-  .spares div { flex-direction: column; align-items: center; line-height: 1.2 }
   .gauges { flex: 1 1 auto; justify-content: center }
   .gauges div { display: flex; align-items: center; gap: 0.4rem }
 }

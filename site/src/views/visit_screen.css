@@ -46,6 +46,8 @@ h1 { margin: 0; color: var(--terracotta); font-size: 1.05rem; line-height: 1.1 }
 /* The lean season's spares take the key's place, and the key goes in a row of its own. */
 .lean .controls { flex-wrap: wrap; justify-content: end; row-gap: 0.3rem }
 .lean .controls > :global(:first-child) { display: flex; flex-basis: 100%; flex-wrap: wrap; order: 1; justify-content: center }
+.tidying { display: flex; flex: 1 1 26rem; gap: 0.3rem }
+.tidying button { flex: 0 1 6.4rem; height: auto; min-height: 2.7rem; padding: 0 0.4rem; border: 1px solid var(--terracotta); background: var(--panel); color: var(--cream); font-size: 0.8rem; line-height: 1.15; white-space: normal }
 
 /* On a narrow screen the page scrolls, and the guests' cards go below the labyrinth. */
 @media (max-width: 62rem) {
@@ -56,6 +58,7 @@ h1 { margin: 0; color: var(--terracotta); font-size: 1.05rem; line-height: 1.1 }
   .labyrinth { display: flex; flex-direction: column-reverse; gap: 0 }
   .controls { flex-wrap: wrap; justify-content: space-between; gap: 0.5rem }
   .controls > :global(:first-child) { flex-basis: 100%; order: 1; justify-content: center }
+  .tidying { flex-basis: 100% }
   .buttons { flex: 1 1 16rem }
   .buttons .primary { flex: 1 }
 }

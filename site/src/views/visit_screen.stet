@@ -27,6 +27,7 @@ pub view VisitScreen(party: Party, season: Season) {
       :walk => @host.play(:walk)
       :hurry => @host.toggle_hurry()
       :undo => @host.undo()
+      :put_back => @host.put_everything_back()
       :pick(player) => @host.pick(player)
       :settle => @host.settle()
       :help => {
@@ -100,7 +101,14 @@ pub view VisitScreen(party: Party, season: Season) {
       </div>
       <div class="controls">
         <Legend season={season}/>
-        if season == :lean { <Spares visit={@host.visit}/> }
+        if season == :lean {
+          <div class="tidying">
+            <Spares visit={@host.visit}/>
+            <button disabled={not @host.can_put_back} on.click={obey(:put_back)}>
+              "Put everything back"
+            </button>
+          </div>
+        }
         <Gauges visit={@host.visit}/>
         <div class="buttons">
           <Tool label="Undo" icon={icons.undo_2} disabled={not @can_undo} on.click={obey(:undo)}/>

@@ -335,13 +335,16 @@ test "at any size, a lean visit's season and spares are clear of everything else
         css(".stage button, header button, .board, #season, .spares div, .gauges, .legend, aside")
       )
       clashes = boxes.count(box => boxes.count(other => other.overlaps(box)) > 1)
-      expect (width, height, boxes.size, clashes) == (width, height, 20, 0)
+      expect (width, height, boxes.size, clashes) == (width, height, 21, 0)
       expect not tab.overflows_horizontally(css("html"))
+      (button, stage) = (tab.bounding_box("Put everything back"), tab.bounding_box(css(".stage")))
+      expect button.width >= 40.0 and button.height >= 40.0
+      expect tab.bounding_boxes(css(".spares div")).all(box => box.x >= stage.x)
     }
   }
 
   // On a phone, they're in view along with the labyrinth and its buttons.
   tab.resize(390, 800)
-  boxes = tab.bounding_boxes(css("#season, .spares div, .buttons"))
+  boxes = tab.bounding_boxes(css("#season, .spares div, .tidying button, .buttons"))
   expect boxes.all(box => box.y >= 0.0 and box.y + box.height <= 800.0)
 }

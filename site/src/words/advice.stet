@@ -52,6 +52,12 @@ pub fn advice(visit: Visit, forecast: Forecast, held: Encounter?) -> Text {
     else "It's all going nicely. Let them take a step."
 }
 
+// A remark that takes the place of his advice mustn't hide a warning.
+pub fn with_warning(remark: Str, visit: Visit, forecast: Forecast) -> Text {
+  text = warning(visit, forecast) else lamp_warning(visit, forecast) else return remark
+  "{remark} {text}"
+}
+
 fn last_jobs(visit: Visit) -> Text {
   if not visit.needs_tidying() { return "Every story is told. Now to see them out." }
   "Every story is told. Still to put back: {name_leftovers(visit)}."

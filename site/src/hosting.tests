@@ -1,0 +1,181 @@
+// "Put everything back", as it's pressed on the page.
+import json
+import test_tabs { BrowserTab, css, open_tab, wait }
+import ./helpers { has_label, open_lean, perform, text_of }
+import ./rules/guest_book { GuestBook }
+import ./rules/meddling { timed }
+
+with test_tabs
+
+const button = "Put everything back"
+
+// A lean visit, played by clicks as far as this timed plan goes.
+fn open_at(party: Party, plan: Str) -> BrowserTab {
+  tab = open_lean(party)
+  perform(tab, timed(plan))
+  tab
+}
+
+// Where the actor and the two stones are in use, the labours that are left, and the oil.
+fn gauges(tab: BrowserTab) -> Text { text_of(tab, ".spares dd, #labours, #oil") }
+
+fn saved_text(tab: BrowserTab) -> Text? { tab.stored(:local, "guest-book") }
+
+fn expect_four_laurels(tab: BrowserTab, labours: Int) {
+  tab.click("Read the letters")
+  expect tab.count(css("li.earned")) == 4
+  expect text_of(tab, "#effort").starts_with("You used {labours} labours.")
+  expect text_of(tab, ".to-company").contains("Everything is back")
+}
+
+test "one press puts back a player and a passage, and one undo brings both out again" {
+  tab = open_at(
+    :coward,
+    "1: C3-C4 bones@C1 5: C3-C4 D2-D3 8: bones@off lion@D1 12: lion@off poet@A3 17:",
+  )
+  tab.click(button)
+  expect gauges(tab) == "free | free | free | 0 left | 3 steps"
+  expect text_of(tab, "#advice")
+    == "I sent off the poet at A3, and put back the passage between D2 and D3. Everything is back."
+  tab.click("Undo")
+  expect gauges(tab) == "Poet in A3 | D2-D3 | free | 2 left | 3 steps"
+  expect text_of(tab, "#advice").starts_with("Every story is told. Still to put back")
+  tab.press("b")
+  perform(tab, "walk")
+  expect_four_laurels(tab, 10)
+}
+
+test "what there's no labour for stays out, and a press that changes nothing isn't undone" {
+  tab = open_at(:champion, "2: C1-C2 5: D1-E1 sphinx@D1 12:")
+  still_out = "Still out, as I have no labour left: the passage between D1 and E1."
+  tab.click(button)
+  expect gauges(tab) == "free | D1-E1 | free | 0 left | 14 steps"
+  expect text_of(tab, "#advice")
+    == "I sent off the sphinx at D1, and put back the passage between C1 and C2. {still_out}"
+  pressed_once = saved_text(tab)
+  tab.click(button)
+  expect saved_text(tab) == pressed_once
+  expect text_of(tab, "#advice.complaint") == "I can't put anything back just now. {still_out}"
+  tab.click("Undo")
+  expect gauges(tab) == "Sphinx in D1 | C1-C2 | D1-E1 | 2 left | 14 steps"
+
+  tab.click(button)
+  perform(tab, "walk")
+  tab.click(button)
+  expect gauges(tab) == "free | free | free | 1 left | 13 steps"
+  perform(tab, "walk")
+  expect_four_laurels(tab, 6)
+}
+
+test "a press wins back this step's labours, and is one undo after a reload too" {
+  tab = open_lean(:mourners)
+  expect tab.is_disabled(button)
+  perform(tab, "C4-D4 D4-E4")
+  expect gauges(tab) == "free | C4-D4 | D4-E4 | 0 left | 32 steps"
+  tab.click(button)
+  expect gauges(tab) == "free | free | free | 2 left | 32 steps" and tab.is_disabled(button)
+  tab.reload()
+  tab.click("Undo")
+  expect gauges(tab) == "free | C4-D4 | D4-E4 | 0 left | 32 steps"
+  tab.click("Undo")
+  expect gauges(tab) == "free | C4-D4 | free | 1 left | 32 steps"
+}
+
+test "a labour that's won back pays for a third thing, and whoever is in hand is put down" {
+  tab = open_at(:mourners, "shade@D2 C4-D4 1: E1-E2")
+  tab.click("Shade")
+  tab.click(button)
+  expect gauges(tab) == "free | free | free | 0 left | 31 steps"
+  expect tab.count(css(".placing")) == 0 and tab.attribute("Shade", "aria-pressed") == "false"
+  book = json.decode<GuestBook>(saved_text(tab) else "")
+  expect book.visit(:mourners, :lean).labours_spent() == 4
+}
+
+test "what a press puts back can be noticed, and the minotaur warns of it" {
+  tab = open_at(:mourners, "1: C4-D4 4: shade@D2 5: E1-E2 9: E1-E2 10:")
+  tab.click(button)
+  expect has_label(tab, "Room D2") and has_label(tab, "Wall between C4 and D4")
+  expect text_of(tab, "#advice").ends_with(
+    "Everything is back. Careful! In 1 step, Myrrine will notice a change between C4 and D4."
+  )
+  expect text_of(tab, ".suspicion") == "Suspects nothing | Suspects nothing"
+  perform(tab, "walk")
+  tab.click("Diary")
+  doubt = "frowns: the map shows a doorway between C4 and D4, where there's now a wall."
+  expect text_of(tab, ".doubt") == "Step 11. Myrrine {doubt} | Step 11. Nikias {doubt}"
+}
+
+test "once the visit is over nothing goes back, and his letter owns up to it" {
+  tab = open_at(:champion, "2: C1-C2 5: D1-E1 sphinx@D1 14:")
+  screen = tab.screen()
+  tab.press("b")
+  expect tab.is_disabled(button) and tab.screen() == screen
+  tab.click("Read the letters")
+  letter = text_of(tab, ".to-company")
+  expect not letter.contains("left out")
+    and letter.contains(
+      "I didn't put back the sphinx at D1, the passage between C1 and C2, and the passage between D1 and E1."
+    )
+}
+
+test "nothing goes back during a rehearsal" {
+  tab = open_at(:mourners, "C4-D4")
+  as_left = saved_text(tab)
+  tab.click("Watch a solution")
+  for _ in 0..35 {
+    tab.press("b")
+    expect tab.is_disabled(button) and tab.is_visible("Stop watching")
+    wait(900ms)
+  }
+
+  tab.click("Stop watching")
+  expect gauges(tab) == "free | C4-D4 | free | 1 left | 32 steps" and saved_text(tab) == as_left
+}
+
+test "an ordinary visit has neither the button nor the key" {
+  tab = open_tab("/?party=mourners")
+  perform(tab, "C4-D4")
+  screen = tab.screen()
+  tab.press("b")
+  expect not screen.contains(button) and tab.screen() == screen
+  expect has_label(tab, "Doorway between C4 and D4")
+}
+
+test "a press stops walking on, and B doesn't while nothing is out" {
+  (plan, oil) = each(("E1-E2", "31 steps"), ("", "30 steps"))
+  tab = open_at(:mourners, plan)
+  tab.press("f")
+  tab.press("b")
+  wait(500ms)
+  expect text_of(tab, "#oil") == oil
+}
+
+test "a press that can put nothing back still puts a player down" {
+  tab = open_at(:champion, "2: C1-C2 5: D1-E1 sphinx@D1 8:")
+  tab.click("Sphinx")
+  tab.press("b")
+  expect gauges(tab) == "Sphinx in D1 | C1-C2 | D1-E1 | 2 left | 18 steps"
+  expect tab.count(css(".placing")) == 0
+  expect text_of(tab, "#advice").contains("Still out, in sight of Kallisto: the sphinx at D1, ")
+}
+
+test "he stops speaking of a press once this tab or another moves the visit on" {
+  tab = open_at(:mourners, "C4-D4")
+  other = open_tab("/?party=mourners&season=lean")
+  tab.click(button)
+  wait(10s)
+  expect text_of(tab, "#advice").starts_with("I put back the passage between C4 and D4.")
+  expect gauges(other) == gauges(tab)
+  key = each("w", "z")
+  if each(true, false) { tab.press(key) } else { other.press(key) }
+  expect text_of(tab, "#advice") == text_of(other, "#advice")
+}
+
+test "in a browser, the keys still work after a click has disabled the button" {
+  tab = open_at(:mourners, "C4-D4")
+  tab.resize(390, 800)
+  tab.click(button)
+  expect tab.is_disabled(button) and not tab.overflows_horizontally(css("html"))
+  tab.press("z")
+  expect gauges(tab) == "free | C4-D4 | free | 1 left | 32 steps"
+}
