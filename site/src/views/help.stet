@@ -79,6 +79,12 @@ view LeanSeason() {
         "Putting it back frees the stone, but is a change like any other: it takes a labour, can't be done in sight, and may be noticed."
       </li>
       <li>
+        <b>"Put everything back. "</b>
+        "This button, or B, sends off the player and puts back the passages, each for its usual labour. "
+        "Whatever wins a labour back goes first, then the player, then the stones in order. "
+        "What's in sight stays out, as does the rest when labours run out. One Undo takes back the whole press."
+      </li>
+      <li>
         <b>"A fourth laurel. "</b>
         "Tell every story, and end the visit with no player on and no passage out of place. "
         "While that's all that remains to do, walking on stops short of the last step."

@@ -94,9 +94,21 @@ test "the help explains the lean season" {
   tab = open_lean(:coward)
   tab.press("?")
   expect text_of(tab, ".help .lean h3, .help .lean b")
-    == "The lean season | One player. | Two passages. | A fourth laurel."
+    == "The lean season | One player. | Two passages. | Put everything back. | A fourth laurel."
   expect text_of(tab, ".help .lean p")
     .ends_with("2 spare stones, and the lamps last 4 steps longer.")
+}
+
+test "the help lists B in a lean visit alone, and B does nothing while it's open" {
+  tab = open_lean(:mourners)
+  perform(tab, "C4-D4")
+  press_all(tab, "? b")
+  expect tab.texts(css(".help dt, .help dd")).has("Put everything back")
+  tab.click("Back to my guests")
+  expect has_label(tab, "Doorway between C4 and D4")
+  tab.visit("/?party=mourners")
+  tab.press("?")
+  expect not tab.texts(css(".help dt, .help dd")).has("Put everything back")
 }
 
 test "walking on stops at the first thing that happens" {
