@@ -61,6 +61,7 @@ pub fn GuestBook.first_waiting(self, season: Season) -> Party? {
 // Fails with the rules' refusal, and then writes nothing.
 pub fn GuestBook.play(edit self, party: Party, season: Season, move: Move) {
   claim @keeps_others(old self, party, season)
+  claim if fails { identical(self, old self) }
 
   var visit = @visit(party, season)
   visit.play(move)

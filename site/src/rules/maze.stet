@@ -47,6 +47,9 @@ pub fn Maze.look(self, spot: Spot) -> Look {
 
 pub fn Maze.room_of(self, encounter: Encounter) -> Room? {
   claim if result is some(room) { @encounters.get(room) == encounter }
+  claim if result is none {
+    every _, other in @encounters { other != encounter }
+  }
 
   for room, other in @encounters {
     if other == encounter { return room }
