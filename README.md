@@ -28,13 +28,13 @@ Each party can be received a second way, while the company is on tour and has le
 - A fourth laurel, "Not a stone out of place", is earned if every story is told, and the visit ends with no player on and no passage out of place.
 - When a story needs another player, the minotaur says who has to go off first. Once every story is told, he names all that's still to be put back, unless he has a warning to give. While there's any such thing, walking on stops short of a step that would end the visit, unless that's its first.
 - "Put everything back", or B, sends off the player who's on and puts back each passage that's out of place, whether or not the stories are told. Each costs what it would by hand. Whatever wins a labour back goes first, then the player, and then the passages in the order of the stone gauges. What's in sight stays out and costs nothing, and so does whatever there's no labour left for.
-- A press puts down whoever is in hand, stops walking on, and takes no step. The minotaur says what he put back, what's still out and why, and then any warning that he has. One Undo takes back the whole press, and a press that changes nothing leaves nothing to undo. The button is disabled, and B does nothing, when nothing is out, once the visit is over, and in a rehearsal.
+- A press puts down whoever is in hand, stops walking on, and takes no step. The minotaur says what he put back, and what's still out and why. If anything went back, he adds any warning that he has. One Undo takes back the whole press, and a press that changes nothing leaves nothing to undo. The button is disabled, and B does nothing, when nothing is out, once the visit is over, and in a rehearsal.
 - After the guests' letters comes the minotaur's, to his company. It says whether every story was told, and either names what he didn't put back or says that everything is back.
 - Once every ordinary visit has a laurel, the cover offers the first lean visit that has none. "Next" after a lean visit offers the next party's lean visit, if that's open.
 
 ## Limits
 
-- Laurels aren't saved, but are worked out from the saved moves. So the six labyrinths and the way that guests walk have to stay as they are.
+- Laurels aren't saved, but are worked out from the saved moves. So the six labyrinths, the way that guests walk and the order in which a press puts things back have to stay as they are.
 - A browser's crash may lose the last minute of progress.
 
 ## The rules, and how they're kept
@@ -73,6 +73,11 @@ What's proved of a visit holds in both seasons, unless it names one.
 - Checked as each lean visit begins: that no player is on.
 - Only tested: which encounters are landmarks, the extra oil, which reason a refusal gives and what it names, the marks and the gauges, what the minotaur advises, and where walking on stops.
 
+**"Put everything back" costs just the labours that its changes would cost one by one, and one Undo leaves the visit exactly as it was before the press.**
+
+- Proved: in a lean visit, a step's labours are for just the passages and players that differ from the last step, whether they were moved by hand or by a press, and earlier steps' labours stay as they were. A press only puts passages back and sends a player off. It takes no step, and does nothing to the guests. Whatever it leaves out is in sight, or would take a labour when none is left. It's refused exactly when it changes nothing, which is always so in an ordinary visit or one that's over. A refused move leaves the guest book as it was.
+- Only tested: which things go first when the labours are short, that a press is saved and undone as one move, that lean visits which were saved before there was a button keep their laurels and labours, what the minotaur says, and all that the button and B do on the screen.
+
 **Playing one season never changes the other's saved visits or laurels.** Ordinary visits are saved just as they were before there were seasons.
 
 - Proved: a move, an undo or a fresh start leaves the current and best moves of every other party and season as they were.
@@ -90,7 +95,7 @@ What's proved of a visit holds in both seasons, unless it names one.
 
 The other proofs are about the rules' functions, and say nothing of a call that panics, as on a number that overflows. What feeds them and shows their answers is only tested: reading the labyrinths' drawings, saving and replaying moves, the cost in labours, the forecast, the minotaur's advice, the diary's words, and all that's drawn.
 
-For those tests, a host meddles at random with all six parties in both seasons (rules/meddling.tests), and each move is compared with a plain second version of the rules (rules/referee.tests). The referee chooses each guest's turns too, and says why a beat didn't play. It takes the labyrinths and the heroes' traits and needs from the real code. Each party is also played by clicks to three laurels, and to four in the lean season. Par is the fewest labours that a search found, and may be beatable.
+For those tests, a host meddles at random with all six parties in both seasons (rules/meddling.tests), and each move is compared with a plain second version of the rules (rules/referee.tests). The referee chooses each guest's turns too, says why a beat didn't play, and puts everything back one change at a time. It takes the labyrinths and the heroes' traits and needs from the real code. Each party is also played by clicks to three laurels, and to four in the lean season. Par is the fewest labours that a search found, and may be beatable.
 
 ## The code
 
@@ -100,7 +105,7 @@ It's all in site/src.
 - words/ has what the minotaur says and what the guests write, and art/ has the pictures.
 - saved.stet and hosting.stet have the state, and views/ has the screens.
 
-A visit is saved as its list of moves, and is replayed through the rules whenever it's shown. So changing a labyrinth or the way that guests walk also changes the visits that people have saved. rules/guest_book.tests keeps a saved perfect visit for each party, and fails if one of those loses a laurel.
+A visit is saved as its list of moves, and is replayed through the rules whenever it's shown. A press of "Put everything back" is one move. So changing a labyrinth or the way that guests walk also changes the visits that people have saved. rules/guest_book.tests keeps a saved perfect visit for each party, and fails if one of those loses a laurel.
 
 The page uses Stet's look, icons, dialog, tabs, tooltips and shortcuts. It leaves these parts:
 

@@ -87,6 +87,7 @@ fn events_for(visitor: Visitor) -> List<Event> {
 
   var events = List<Event>()
   for step, scene in visitor.story.scenes {
+    // Both claims hold of the steps so far.
     invariant accounts_for(events, visitor.story, step)
     invariant every event in events { is_true_of(event, visitor.story) }
 
