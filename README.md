@@ -39,7 +39,7 @@ Each party can be received a second way, while the company is on tour and has le
 
 ## The rules, and how they're kept
 
-What's proved of a visit holds in both seasons, unless it names one.
+What's proved of a visit holds in both seasons, unless it names one. The proofs cover the game's rules, and say nothing of a call that panics, as on a number that overflows. What feeds the rules and shows their answers is only tested: reading the labyrinths' drawings, saving and replaying moves, adding up a visit's labours, the forecast, the minotaur's advice, the diary's words, and all that's drawn.
 
 **You can never change a passage while someone can see it.** A guest sees down every straight corridor, and sees all four sides of each room there.
 
@@ -58,8 +58,8 @@ What's proved of a visit holds in both seasons, unless it names one.
 
 **When a guest arrives at the encounter for a beat that they haven't played, either it plays or the diary says why not.** It's too soon if an earlier beat is still to come, whatever the company. Otherwise it's the wrong company, and the friend who had to be there, or away, is named. Either is marked × in the forecast, told by the minotaur, written down once for each arrival, and stops walking on. Encounters that aren't in a guest's own story go unmentioned.
 
-- Proved: the list of events that the diary is written from has an entry for each such arrival. One that says a beat played is true. One that gives a reason is for such an arrival, at which the beat didn't play, and has the right reason and friend.
-- Only tested: that no arrival has two entries, the words for each entry, and what the forecast, the minotaur and walking on do with it.
+- Proved, given the step at which each beat played: the list of events that the diary is written from has an entry for each such arrival. An entry says that a beat played only at that step. An entry that says why it didn't is for an arrival at which it didn't, and has the right reason and friend.
+- Only tested: looking up the step at which each beat played, that no arrival has two entries, the words for each entry, and what the forecast, the minotaur and walking on do with it.
 
 **Guests walk by the doorways.** A player in a room that they've walked draws nobody back. Whoever steps into the exit goes home, even on the way to something else. Guests who pass in a doorway don't meet.
 
@@ -69,19 +69,20 @@ What's proved of a visit holds in both seasons, unless it names one.
 
 **A lean visit never has more than one player on, or more than two passages out of place.**
 
-- Proved: just that, after any moves, including those of a forged save. A passage counts as out of place exactly when it differs from how it was at the start. A refused change alters nothing. Neither limit ever bars sending a player off, putting a passage back, or anything in an ordinary visit.
+- Proved: both limits hold after any moves, including those of a forged save. A passage counts as out of place exactly when it differs from how it was at the start. A refused change alters nothing. Neither limit ever bars sending a player off, putting a passage back, or anything in an ordinary visit.
 - Checked as each lean visit begins: that no player is on.
 - Only tested: which encounters are landmarks, the extra oil, which reason a refusal gives and what it names, the marks and the gauges, what the minotaur advises, and where walking on stops.
 
 **"Put everything back" costs just the labours that its changes would cost one by one, and one Undo leaves the visit exactly as it was before the press.**
 
-- Proved: in a lean visit, a step's labours are for just the passages and players that differ from the last step, whether they were moved by hand or by a press, and earlier steps' labours stay as they were. A press only puts passages back and sends a player off. It takes no step, and does nothing to the guests. Whatever it leaves out is in sight, or would take a labour when none is left. It's refused exactly when it changes nothing, which is always so in an ordinary visit or one that's over. A refused move leaves the guest book as it was.
+- Proved: in a lean visit, the labours used since the last step are one for each passage or player that differs from then, whether it was moved by hand or by a press of this button. Neither way alters what earlier steps cost. A press only puts passages back and sends a player off. It takes no step, and does nothing to the guests. Whatever it leaves out is in sight, or would take a labour when none is left. It's refused exactly when it changes nothing, which is always so in an ordinary visit or one that's over. A refused move leaves the guest book as it was.
 - Only tested: which things go first when the labours are short, that a press is saved and undone as one move, that lean visits which were saved before there was a button keep their laurels and labours, what the minotaur says, and all that the button and B do on the screen.
 
 **Playing one season never changes the other's saved visits or laurels.** Ordinary visits are saved just as they were before there were seasons.
 
-- Proved: a move, an undo or a fresh start leaves the current and best moves of every other party and season as they were.
-- Only tested: that each screen plays the season that it shows, that earlier saves still open, when a lean visit opens, and what the cover and "Next" offer.
+- Proved: within one tab, a move, an undo or a fresh start leaves the current and best moves of every other party and season as they were.
+- Not kept between tabs: if two tabs save within a few milliseconds of each other, one of their moves can be lost (REVIEWS.md).
+- Only tested: that each screen reads and plays the season that it shows, that earlier saves still open, when a lean visit opens, and what the cover and "Next" offer.
 
 **Laurels and letters tell the truth.** If a guest met a beat's encounter and it never played, their letter gives it one sentence. That tells of the wrong company if that ever happened, and else that it came too soon. A guest who had their test and no witness says what was missing. A postscript tells of their first two doubts, and no letter repeats a sentence.
 
@@ -93,9 +94,7 @@ What's proved of a visit holds in both seasons, unless it names one.
 - Proved: no screen calls the function that starts a visit again until the player has said yes to a question.
 - Only tested: that nothing else erases a visit, what the question says, and what each answer leaves on the screen and in the guest book.
 
-The other proofs are about the rules' functions, and say nothing of a call that panics, as on a number that overflows. What feeds them and shows their answers is only tested: reading the labyrinths' drawings, saving and replaying moves, the cost in labours, the forecast, the minotaur's advice, the diary's words, and all that's drawn.
-
-For those tests, a host meddles at random with all six parties in both seasons (rules/meddling.tests), and each move is compared with a plain second version of the rules (rules/referee.tests). The referee chooses each guest's turns too, says why a beat didn't play, and puts everything back one change at a time. It takes the labyrinths and the heroes' traits and needs from the real code. Each party is also played by clicks to three laurels, and to four in the lean season. Par is the fewest labours that a search found, and may be beatable.
+In the tests, a host meddles at random with all six parties in both seasons (rules/meddling.tests), and each move is compared with a plain second version of the rules (rules/referee.tests). The referee chooses each guest's turns too, says why a beat didn't play, and puts everything back one change at a time. It takes the labyrinths and the heroes' traits and needs from the real code. Each party is also played by clicks to three laurels, and to four in the lean season. Par is the fewest labours that a search found, and may be beatable.
 
 ## The code
 
