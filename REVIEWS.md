@@ -32,3 +32,28 @@ I found no bug in the three rules of SPEC.md, or in "Put everything back". I fou
 - **Holding Z erases a whole visit without asking,** and there's no redo, though "Start over" asks first. The best visit is kept.
 - **A damaged save shows an empty guest book, and the player isn't told.** With its last five characters cut off, all six wins were gone. The old text stays in the browser's storage, but the page offers no way back to it.
 - **The ordinary season's tip on labours says "Putting one back is free."** That holds only until the next step: in ordinary I, 0: D1-E1, 1: D1-E1 costs a labour each time. The lean season's tip says so, which makes the seasons seem to differ.
+
+## 2027-01-09, at a0e701e
+
+I looked where the review above didn't, in the release build in Chromium. I didn't try its findings again, and the code hasn't changed since.
+
+- The minotaur's advice, and the wording of the letters and the diary, read against the rules.
+- What the labyrinth shows, in 67 random visits with undos and rehearsals. The screen was always the same after a reload. About 4,300 rooms and passages had the colour, countdown and red outline that a second version of the rules gave them.
+- All twelve solutions by clicks or taps, at three sizes of screen, watching for controls that move as the minotaur's words grow.
+- Going Back to a cached page after playing in another tab, Back from "Try again", a site served from a subfolder, and blocked storage.
+- Tips while the visit moves on, the focus when a button goes away, Caps Lock, a double click on "Stop watching", and high contrast.
+- A search that improved on the solutions a change at a time, through about two million visits. None was under par.
+
+I found no bug in the three rules of SPEC.md, and one in the advice.
+
+### Bugs
+
+**1. Once Theseus has gone home, the minotaur still says that shifting a wall might bring Phoebe to him.**
+
+- Input: ordinary VI. 0: bones B4, lamb F3. 1: minotaur C2, E1-F1. 4: poet E4. 6: sphinx D5. Walk to step 20, where Theseus goes home with his story told. Drakon's is told too, and Phoebe lacks only her witness, who has to be Theseus.
+- Right: he says that her story can't be finished without undoing, as he does when a guest goes home without a story. README.md says that someone who went home at an earlier step isn't company, so no wall can help, and the visit can't earn a laurel.
+- Seen: at each of steps 20 to 31, "Phoebe has yet to meet Theseus again. A shifted wall or two might help." That's word for word what he says from step 9, when it's still true. He gives no warning as Theseus nears the exit, either. The lamps run dry at step 32, with no laurels. It happens in lean VI too.
+
+### For the owner to decide
+
+- **The warning that nothing is being saved is easy to dismiss by accident, and doesn't come back.** With site data blocked, in a window of 1280 by 800, click "Let them walk" twice in ordinary I. The first click brings up "Your changes couldn't be saved on this device", over the walking buttons. Its "Dismiss" is under the pointer, so the second click removes it and takes no step. I went on to win with no more warnings. The guest book showed three laurels, and none after a reload.
