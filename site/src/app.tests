@@ -1,5 +1,6 @@
 import test_tabs { BrowserTab, css, open_tab, role }
 import ./helpers { click_room, has_label, open_lean, perform, text_of }
+import ./rules/meddling { timed }
 
 with test_tabs
 
@@ -261,4 +262,19 @@ test "in the ordinary season, three passages can be out of place, and none is ma
 
   expect text_of(tab, "#season") == "Ordinary season"
   expect tab.count(css(".spare-stone, .spares")) == 0
+}
+
+test "undoing brings back the warning that Theseus is leaving, in time to keep him" {
+  tab = open_tab("/?party=legend")
+  perform(tab, timed("bones@B4 lamb@F3 1: host@C2 E1-F1 4: poet@E4 6: sphinx@D5 20:"))
+  expect text_of(tab, "#advice").starts_with("Phoebe's story can't be finished")
+  for _ in 0..4 { tab.click("Undo") }
+  expect text_of(tab, "#advice") == "In 4 steps, Theseus will leave while Phoebe still needs him."
+  perform(tab, "bones@D4")
+  expect not text_of(tab, "#advice").contains("will leave")
+  while tab.is_visible("Let them walk") { perform(tab, "walk") }
+  tab.click("Diary")
+  expect text_of(tab, ".diary li").contains("Step 30. Phoebe tells the story")
+  tab.click("Read the letters")
+  expect tab.count(css("li.earned")) == 2
 }

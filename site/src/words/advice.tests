@@ -1,7 +1,7 @@
 import ../helpers { names_spot }
 import ../rules/events { foresight }
 import ../rules/grid { Spot }
-import ../rules/meddling { drawn_moves, lean_visit }
+import ../rules/meddling { drawn_moves, lean_visit, timed }
 import ../rules/notation
 import ../rules/parties { Party, refereed }
 import ../rules/visit { Move }
@@ -122,4 +122,31 @@ test "in a lean visit, he names just what the referee says is on or out of place
   }
 
   expect swaps > 0 and lists > 0
+}
+
+// Theseus has his story and goes home at step 20. The poet and the sphinx leave Phoebe lacking only
+// her witness.
+const theseus_alone = "bones@B4 lamb@F3 1: host@C2 E1-F1"
+const all_but_phoebes_witness = "{theseus_alone} 4: poet@E4 6: sphinx@D5"
+
+const too_late_for_phoebe =
+  "Phoebe's story can't be finished now that Theseus has gone home. I could undo a few steps."
+
+test "he warns that Theseus is leaving while Phoebe needs him, and then gives up on her story" {
+  step = each(15..=31)
+  expect advice_after(:legend, timed("{all_but_phoebes_witness} {step}:")) == match step {
+    15 => "Phoebe has yet to meet Theseus again. A shifted wall or two might help."
+    16..=18 => "In {20 - step} steps, Theseus will leave while Phoebe still needs him."
+    19 => "In 1 step, Theseus will leave while Phoebe still needs him."
+    else => too_late_for_phoebe
+  }
+}
+
+test "he doesn't ask for the poet once it's a later beat that can't be played" {
+  expect advice_after(:legend, timed("{theseus_alone} 20:")) == too_late_for_phoebe
+}
+
+test "if whoever is needed has left with no story, he says that" {
+  expect lean_advice(:legend, "bones@B4 1: E1-F1 4: bones@off host@C2 20:")
+    == "Theseus has gone home without a story. I could undo a few steps."
 }
