@@ -1,7 +1,7 @@
 // What the minotaur mutters to himself about what to do next.
 import ../rules/encounters { Encounter }
 import ../rules/events { Event, Forecast }
-import ../rules/heroes { Beat, Cue, cue_for }
+import ../rules/heroes { Beat, Cue, Hero, cue_for }
 import ../rules/seasons { Season }
 import ../rules/visit { Refusal, Visit }
 import ../rules/visitor { Visitor }
@@ -26,7 +26,28 @@ pub fn excuse(refusal: Refusal, season: Season) -> Text {
   }
 }
 
+// Whether someone has a beat still to play that calls for this friend.
+spec fn is_needed(friend: Hero, visit: Visit) -> Bool {
+  any visitor in visit.visitors {
+    any beat: Beat {
+      visitor.story.step_of(beat) is none
+        and cue_for(visitor.story.hero, beat).company == :beside(friend)
+    }
+  }
+}
+
+spec fn needs_absent_guest(visit: Visit) -> Bool {
+  any friend in visit.visitors { friend.is_home and is_needed(friend.story.hero, visit) }
+}
+
+spec fn gives_up(text: Str) -> Bool {
+  text.contains(" has gone home") and text.ends_with("I could undo a few steps.")
+}
+
 pub fn advice(visit: Visit, forecast: Forecast, held: Encounter?) -> Text {
+  // He never offers hope for a story that needs a guest who has gone home.
+  claim if needs_absent_guest(visit) and not visit.is_over() and held is none { gives_up(result) }
+
   if visit.is_everyone_home() { return "They've gone. The post should be here any day." }
   if visit.is_over() {
     return "The lamps have gone out. I had better fetch them myself."
