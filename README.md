@@ -5,6 +5,7 @@ A puzzle game in a web page. You're a retired minotaur, and six parties are comi
 - Click a wall to open it, or a doorway to wall it up. Pick one of your company, and click a room to put them there. You have two labours for each step that the guests take.
 - The dots foretell their next eight steps. They choose their own turns: toward a lost friend, then anything that they see in a room they haven't walked, then the exit, and otherwise the nearest room they haven't walked. Whoever steps into the exit goes home.
 - A visit earns a laurel if every story is told, and then one if nobody suspected, and one if everyone left before the lamps ran dry.
+- The minotaur warns if, within four steps, a guest will leave with no story, or while another's unplayed beat needs them. Once they've gone, he suggests undoing. He gives the soonest warning, and in a tie the one about the first guest on the list.
 - Walking on takes up to eight steps. It stops at any news, at a click on the labyrinth, and when you leave the screen.
 - The key below the labyrinth shows the colour of a floor and a wall that's in sight, glimpsed or unknown, and of a wall that's on a map.
 - Undo is free, the light bulb plays a solution, and `?` shows the rules and the keys. Progress is kept in your browser.
@@ -39,7 +40,7 @@ Each party can be received a second way, while the company is on tour and has le
 
 ## The rules, and how they're kept
 
-What's proved of a visit holds in both seasons, unless it names one. The proofs cover the game's rules, and say nothing of a call that panics, as on a number that overflows. What feeds the rules and shows their answers is only tested: reading the labyrinths' drawings, saving and replaying moves, adding up a visit's labours, the forecast, the minotaur's advice, the diary's words, and all that's drawn.
+What's proved of a visit holds in both seasons, unless it names one. The proofs cover the game's rules, and say nothing of a call that panics, as on a number that overflows. What feeds the rules and shows their answers is only tested: reading the labyrinths' drawings, saving and replaying moves, adding up a visit's labours, the forecast, most of the minotaur's advice, the diary's words, and all that's drawn.
 
 **You can never change a passage while someone can see it.** A guest sees down every straight corridor, and sees all four sides of each room there.
 
@@ -60,6 +61,11 @@ What's proved of a visit holds in both seasons, unless it names one. The proofs 
 
 - Proved, given the step at which each beat played: the list of events that the diary is written from has an entry for each such arrival. An entry says that a beat played only at that step. An entry that says why it didn't is for an arrival at which it didn't, and has the right reason and friend.
 - Only tested: looking up the step at which each beat played, that no arrival has two entries, the words for each entry, and what the forecast, the minotaur and walking on do with it.
+
+**The minotaur never offers hope for a story that needs a guest who has gone home.**
+
+- Proved: while any unplayed beat calls for such a guest, his advice says that someone has gone home, and ends by suggesting an undo, unless the visit is over or he has a player in hand. So does the warning that he adds to a press of "Put everything back".
+- Only tested: whom he names, that he never gives up too soon, and the warning before the guest leaves, with its count of steps.
 
 **Guests walk by the doorways.** A player in a room that they've walked draws nobody back. Whoever steps into the exit goes home, even on the way to something else. Guests who pass in a doorway don't meet.
 

@@ -75,6 +75,8 @@ pub fn advice(visit: Visit, forecast: Forecast, held: Encounter?) -> Text {
 
 // A remark that takes the place of his advice mustn't hide a warning.
 pub fn with_warning(remark: Str, visit: Visit, forecast: Forecast) -> Text {
+  claim if needs_absent_guest(visit) { gives_up(result) }
+
   text = warning(visit, forecast) else lamp_warning(visit, forecast) else return remark
   "{remark} {text}"
 }
@@ -97,8 +99,16 @@ fn regret(visit: Visit) -> Text? {
 }
 
 fn warning(visit: Visit, forecast: Forecast) -> Text? {
+  claim if needs_absent_guest(visit) { result is some(text) and gives_up(text) }
+
   if visit.visitors.first_where(it => it.is_home and not it.story.has_turned()) is some(visitor) {
     return "{visitor.hero().title} has gone home without a story. I could undo a few steps."
+  }
+
+  for friend in visit.visitors {
+    if friend.is_home and who_needs(friend.hero(), visit, []) is some(hero) {
+      return "{hero.title}'s story can't be finished now that {friend.hero().title} has gone home. I could undo a few steps."
+    }
   }
 
   for event in forecast.events {
@@ -107,15 +117,40 @@ fn warning(visit: Visit, forecast: Forecast) -> Text? {
       return "Careful! In {soon}, {event.hero.title} will notice a change {whereabouts(doubt.spot)}."
     }
 
-    if event.happening == :got_home
-        and not will_have_turned(visit, forecast, event)
-        and event.step - visit.step <= 4 {
+    if event.happening != :got_home or event.step - visit.step > 4 { continue }
+    if not will_have_turned(visit, forecast, event) {
       return "In {soon}, {event.hero.title} will reach the exit with no story. "
         + "A click on a dark doorway would wall it up."
+    }
+
+    if who_needs(event.hero, visit, forecast.events) is some(hero) {
+      return "In {soon}, {event.hero.title} will leave while {hero.title} still needs {him_or_her(event.hero)}."
     }
   }
 
   none
+}
+
+table him_or_her(hero: Hero) -> Str {
+  :philon or :kreon or :nikias or :drakon or :theseus               => "him"
+  :kallisto or :ianthe or :melitta or :chloe or :myrrine or :phoebe => "her"
+}
+
+// Someone who will still have a beat to play beside this friend, once the `coming` events are over.
+fn who_needs(friend: Hero, visit: Visit, coming: [Event]) -> Hero? {
+  claim if coming.is_empty() { (result is not none) == is_needed(friend, visit) }
+
+  visit.visitors
+    .first_where(visitor => Beat.all.any(beat => {
+      cue_for(visitor.hero(), beat).company == :beside(friend) and is_to_play(visitor, beat, coming)
+    }))
+    ?.hero()
+}
+
+// Whether a beat hasn't played, and won't in the `coming` events.
+fn is_to_play(visitor: Visitor, beat: Beat, coming: [Event]) -> Bool {
+  visitor.story.step_of(beat) is none
+    and not coming.any(it => it.hero == visitor.hero() and it.happening == :played(beat))
 }
 
 fn will_have_turned(visit: Visit, forecast: Forecast, event: Event) -> Bool {
@@ -125,13 +160,8 @@ fn will_have_turned(visit: Visit, forecast: Forecast, event: Event) -> Bool {
 
 // The cue for the first of a visitor's beats that has neither played nor been foreseen.
 fn next_cue(visitor: Visitor, forecast: Forecast) -> Cue? {
-  hero = visitor.hero()
-  beat = try Beat.all.first_where(beat => {
-    visitor.story.step_of(beat) is none
-      and not forecast.events.any(it => it.hero == hero and it.happening == :played(beat))
-  })
-
-  cue_for(hero, beat)
+  beat = try Beat.all.first_where(it => is_to_play(visitor, it, forecast.events))
+  cue_for(visitor.hero(), beat)
 }
 
 // Who has to go off in the lean season, if this visitor's story needs another player.

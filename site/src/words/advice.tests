@@ -107,7 +107,7 @@ test "in a lean visit, he names just what the referee says is on or out of place
         referee = refereed(party, moves[..at + 1], season: :lean)
         rooms = referee.players_on(referee.maze).filter_map(it => referee.maze.room_of(it))
         named = Set.of(visit.maze.spots().filter(it => names_spot(text, it)))
-        if text.contains(" needs ") {
+        if text.contains(" needs the ") {
           swaps += rooms.size
           expect named == Set.of(rooms.map(it => Spot.room(it)))
         }
@@ -149,6 +149,11 @@ test "he doesn't ask for the poet once it's a later beat that can't be played" {
 test "if whoever is needed has left with no story, he says that" {
   expect lean_advice(:legend, "bones@B4 1: E1-F1 4: bones@off host@C2 20:")
     == "Theseus has gone home without a story. I could undo a few steps."
+}
+
+test "of two guests who will leave together, he speaks of the first on the list" {
+  expect advice_after(:mourners, timed("1: C4-D4 3: shade@D2 E1-E2 11:"))
+    == "In 4 steps, Myrrine will leave while Nikias still needs her."
 }
 
 // Each guest who has a beat to play beside a friend who has gone home, with that friend.
