@@ -1,6 +1,6 @@
 // Saving, when the storage is full.
-import test_tabs { BrowserTab, css, open_tab, role }
-import ./helpers { perform, text_of }
+import test_tabs { BrowserTab, css, open_tab, role, wait }
+import ./helpers { open_lean, perform, text_of }
 import ./rules/meddling { timed }
 
 with test_tabs
@@ -42,4 +42,90 @@ test "with storage full the game goes on, each screen warns, and the next save k
   expect text_of(tab, "#oil") == "21 steps"
   tab.click("Guest book")
   expect tab.count(css("[data-party=coward] .earned")) == 3 and not is_warning(tab)
+}
+
+const controls = "button, a[href], [tabindex='0'], .board"
+
+// The warning is on the page once, has nothing to press, and is clear of all that has.
+fn expect_clear_warning(tab: BrowserTab) {
+  warnings = tab.bounding_boxes(role(:alert))
+  expect warnings.size == 1 and is_warning(tab)
+  expect tab.count(css("[role=alert] :is({controls})")) == 0
+  expect not tab.bounding_boxes(css(controls)).any(it => it.overlaps(warnings[0]))
+  expect not tab.overflows_horizontally(css("html"))
+}
+
+const sizes: List<(Int, Int)> = [
+  (320, 568), (390, 800), (800, 390), (768, 1024), (1000, 650), (1280, 800), (1920, 1080),
+]
+
+test "at any size, the warning neither covers nor moves the labyrinth or a control" {
+  set_time_limit(120s)
+  tab = open_lean(:legend)
+  tab.visit("/?party={each("coward", "legend&season=lean")}")
+  perform(tab, "walk")
+  stage = css("header button, .stage button, .board")
+  for (width, height) in sizes {
+    tab.resize(width, height)
+    places = tab.bounding_boxes(stage)
+    tab.set_storage_full(true)
+    tab.press("w")
+    expect_clear_warning(tab)
+
+    // It's in view wherever the walking buttons are, give or take a line.
+    expect tab.bounding_box(role(:alert)).y <= tab.bounding_box("Let them walk").y + 60.0
+    unsaved_places = tab.bounding_boxes(stage)
+    tab.set_storage_full(false)
+    tab.press("z")
+    expect not is_warning(tab) and tab.bounding_boxes(stage) == places
+    tab.press("w")
+    expect tab.bounding_boxes(stage) == unsaved_places
+    tab.press("z")
+  }
+}
+
+test "at any size, the letters and the guest book open with the warning in view" {
+  set_time_limit(120s)
+  tab = open_tab("/?party=coward")
+  tab.set_storage_full(true)
+  perform(tab, "walk walk walk walk")
+  for link in ["Read the letters", "Guest book"] {
+    tab.click(link)
+    for (width, height) in sizes {
+      tab.resize(width, height)
+      expect_clear_warning(tab)
+      warning = tab.bounding_box(role(:alert))
+      expect 0.0 <= warning.y and warning.y + warning.height <= F64(height)
+    }
+  }
+}
+
+test "whatever couldn't be saved, the warning lasts until a save works" {
+  tab = open_tab("/?party=coward")
+  perform(tab, "walk walk")
+  tab.set_storage_full(true)
+  match each("walk", "D1-E1", "lion@E1", "Undo", "Start over") {
+    "Undo" => tab.click("Undo")
+    "Start over" => {
+      tab.click("Start over")
+      tab.click("Start again")
+    }
+    move => perform(tab, move)
+  }
+
+  screen = text_of(tab, ".stage dd, .tray")
+  tab.set_storage_full(false)
+
+  // None of these is a move: the last is refused, as it's in sight.
+  tab.press("escape")
+  wait(10m)
+  tab.click("Guest book")
+  tab.click(css("[data-party=champion]"))
+  perform(tab, "A3-B3")
+  expect is_warning(tab)
+
+  perform(tab, "walk")
+  expect not is_warning(tab)
+  tab.visit("/?party=coward")
+  expect text_of(tab, ".stage dd, .tray") == screen
 }
