@@ -9,6 +9,7 @@ A puzzle game in a web page. You're a retired minotaur, and six parties are comi
 - Walking on takes up to eight steps. It stops at any news, at a click on the labyrinth, and when you leave the screen.
 - The key below the labyrinth shows the colour of a floor and a wall that's in sight, glimpsed or unknown, and of a wall that's on a map.
 - Undo is free, the light bulb plays a solution, and `?` shows the rules and the keys. Progress is kept in your browser.
+- If its storage is full or blocked, the game goes on, and every screen warns that progress isn't saved. The warning can't be dismissed. The next save that works keeps all that was unsaved, and the warning goes.
 
 It's written in Stet, whose pages are experimental, and has been tried only in Chromium.
 
@@ -115,6 +116,6 @@ A visit is saved as its list of moves, and is replayed through the rules wheneve
 The page uses Stet's look, icons, dialog, tabs, tooltips and shortcuts. It leaves these parts:
 
 - extra/undo, since the saved moves are already a history, and one that outlasts a reload.
-- widgets/toasts, since the minotaur says why a move was refused, right above the labyrinth.
+- widgets/toasts, since the minotaur says why a move was refused, right above the labyrinth, and the warning of unsaved progress has to stay and cover nothing. The page draws that itself, in place of Stet's notice.
 - extra/zoomable, since the whole labyrinth has to be in view, and it uses the arrow keys itself.
 - widgets/list_keys, which moves along a list, while the cursor here moves in two dimensions.

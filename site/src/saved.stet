@@ -5,8 +5,9 @@ import ./rules/parties { Party }
 import ./rules/seasons { Season }
 import ./rules/visit { Move, Refusal }
 
-live slot = storage.slot("guest-book", GuestBook())
+live slot = storage.slot("guest-book", GuestBook(), shows_notice: false)
 pub live book = @slot.value
+pub live has_unsaved_progress = @slot.has_failed
 
 // Returns the reason if the rules refuse the move.
 pub fn play(party: Party, season: Season, move: Move) -> Refusal? {

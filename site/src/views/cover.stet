@@ -9,12 +9,14 @@ import ../rules/seasons { Season }
 import ../saved
 import ../words/tales { billing_of }
 import ./links { visit_link }
+import ./save_warning { SaveWarning }
 
 pub view Cover() {
   live next = saved.book.first_waiting(:ordinary)
 
   <main class="cover">
     <title>"The Minotaur Entertains"</title>
+    <SaveWarning/>
     <header>
       <Tondo/>
       <div>

@@ -13,6 +13,7 @@ import ../words/letters { letter_from }
 import ../words/tales { billing_of }
 import ./links { cover_link, visit_link }
 import ./questions { confirm_starting_over }
+import ./save_warning { SaveWarning }
 import ./sketch_map { SketchMap }
 
 pub view LettersScreen(party: Party, visit: Visit) {
@@ -28,6 +29,7 @@ pub view LettersScreen(party: Party, visit: Visit) {
 
   <main class="post">
     <title>"Letters home · The Minotaur Entertains"</title>
+    <SaveWarning/>
     <header>
       <p>"{billing_of(party).numeral}. {billing_of(party).title} · {visit.season.title}"</p>
       <h1>"Letters home"</h1>

@@ -1,7 +1,7 @@
 .visit {
   display: grid;
-  grid-template: "stage header" auto "stage side" minmax(0, 1fr) / minmax(0, 1fr) 22rem;
-  gap: 0.4rem 1.25rem;
+  grid-template: "stage header" auto "stage warning" auto "stage side" minmax(0, 1fr) / minmax(0, 1fr) 22rem;
+  gap: 0 1.25rem;
   height: 100dvh;
   min-height: 36rem;
   max-width: 96rem;
@@ -9,7 +9,7 @@
   padding: 0.75rem 1.25rem;
 }
 
-header { display: flex; grid-area: header; align-items: center; gap: 0.1rem }
+header { display: flex; grid-area: header; align-items: center; gap: 0.1rem; margin-bottom: 0.4rem }
 hgroup { flex: 1; margin: 0 }
 h1 { margin: 0; color: var(--terracotta); font-size: 1.05rem; line-height: 1.1 }
 #season { margin: 0; color: var(--faded); font-size: 0.7rem; letter-spacing: 0.08em; line-height: 1.3; text-transform: uppercase }
@@ -49,10 +49,15 @@ h1 { margin: 0; color: var(--terracotta); font-size: 1.05rem; line-height: 1.1 }
 .tidying { display: flex; flex: 1 1 26rem; gap: 0.3rem }
 .tidying button { flex: 0 1 6.4rem; height: auto; min-height: 2.7rem; padding: 0 0.4rem; border: 1px solid var(--terracotta); background: var(--panel); color: var(--cream); font-size: 0.8rem; line-height: 1.15; white-space: normal }
 
+/* The warning of unsaved progress comes up between two clicks, so it goes where it moves neither the
+   labyrinth nor its buttons: beside them, or on a narrow screen just below. */
+.warning-beside { grid-area: warning }
+.warning-below { display: none }
+
 /* On a narrow screen the page scrolls, and the guests' cards go below the labyrinth. */
 @media (max-width: 62rem) {
   .visit { grid-template: "header" "stage" "side" / minmax(0, 1fr); height: auto; max-width: 46rem; padding: 0.4rem 0.6rem 1.5rem }
-  .stage { grid-template-rows: none; margin-bottom: 0.5rem }
+  .stage { grid-template-rows: none; margin-bottom: 0.9rem }
   .host { --size: 2.5rem; gap: 0.6rem; min-height: 7.4rem; padding: 0.4rem 0.6rem; font-size: 0.88rem }
   #advice { font-size: 0.85rem }
   .labyrinth { display: flex; flex-direction: column-reverse; gap: 0 }
@@ -61,4 +66,6 @@ h1 { margin: 0; color: var(--terracotta); font-size: 1.05rem; line-height: 1.1 }
   .tidying { flex-basis: 100% }
   .buttons { flex: 1 1 16rem }
   .buttons .primary { flex: 1 }
+  .warning-beside { display: none }
+  .warning-below:has(:global(p)) { display: block; flex-basis: 100% }
 }

@@ -11,6 +11,7 @@ import ./commands { Order, commands_for }
 import ./help { Help }
 import ./links { cover_link, letters_link }
 import ./questions { confirm_starting_over }
+import ./save_warning { SaveWarning }
 import ./sidebar { Sidebar }
 import ./toolbar { Gauges, Spares, Tray }
 
@@ -131,8 +132,10 @@ pub view VisitScreen(party: Party, season: Season) {
             </button>
           }
         </div>
+        <div class="warning-below"><SaveWarning/></div>
       </div>
     </section>
+    <div class="warning-beside"><SaveWarning/></div>
     <Sidebar visit={@host.visit} events={@host.events}/>
     if @is_reading_help {
       <Help commands={@commands} on.close={@is_reading_help = false}/>
