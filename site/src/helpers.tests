@@ -19,6 +19,11 @@ pub fn save_wins(tab: BrowserTab, wins: [(Party, Season)]) {
   tab.store(:local, "guest-book", json.encode(book))
 }
 
+// All that the browser has stored, by key.
+pub fn all_stored(tab: BrowserTab) -> Map<Text, Text?> {
+  Map.of(tab.stored_keys(:local), key => (key, tab.stored(:local, key)))
+}
+
 // A party's lean visit, in a browser where only its ordinary visit has been won.
 pub fn open_lean(party: Party) -> BrowserTab {
   tab = open_tab("/")

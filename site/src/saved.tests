@@ -1,6 +1,6 @@
-// Saving, when the storage is full.
-import test_tabs { BrowserTab, css, open_tab, role, wait }
-import ./helpers { open_lean, perform, text_of }
+// Saving, when the storage is full, and when two tabs do it at once.
+import test_tabs { BrowserTab, css, open_blank_tab, open_tab, role, wait }
+import ./helpers { all_stored, open_lean, perform, text_of }
 import ./rules/meddling { timed }
 
 with test_tabs
@@ -128,4 +128,58 @@ test "whatever couldn't be saved, the warning lasts until a save works" {
   expect not is_warning(tab)
   tab.visit("/?party=coward")
   expect text_of(tab, ".stage dd, .tray") == screen
+}
+
+// Each of two tabs is given a browser of its own, so that it can't hear of the other's moves. The
+// storage that they'd really share then gets the first one's writes, and the second's after them.
+fn at_once(first: BrowserTab, second: BrowserTab, steps: fn()) {
+  before = all_stored(first)
+  expect all_stored(second) == before
+  steps()
+  for written in [all_stored(first), all_stored(second)] {
+    for key, text in written {
+      if before.get(key) == some(text) { continue }
+      for tab in [first, second] { tab.store(:local, key, text) }
+    }
+  }
+}
+
+fn open_apart(browser: Str, old_save: Str, address: Str) -> BrowserTab {
+  tab = open_blank_tab(browser: browser)
+  tab.store(:local, "guest-book", old_save)
+  tab.visit(address)
+  tab
+}
+
+// Ordinary and lean VI, from a guest book that was saved as one text. It has ordinary VI won and
+// started over.
+fn open_both_seasons() -> (BrowserTab, BrowserTab) {
+  won = timed("3: bones@D4 4: host@E4 5: lamb@F3 6: sphinx@F1 7: poet@F2 20:")
+  old_save = `{"entries":{"legend":{"current":"","best":"` + won + `"}}}`
+  (
+    open_apart("first", old_save, "/?party=legend"),
+    open_apart("second", old_save, "/?party=legend&season=lean"),
+  )
+}
+
+test "a step in one season and a shift in the other, at the same moment, are both kept" {
+  (ordinary, lean) = open_both_seasons()
+  at_once(ordinary, lean, () => {
+    perform(ordinary, "walk")
+    perform(lean, "E1-F1")
+  })
+
+  for tab in [ordinary, lean] { tab.reload() }
+  expect text_of(ordinary, "#oil") == "{32 - 1} steps"
+  expect text_of(lean, ".spares dd, #oil") == "free | E1-F1 | free | 36 steps"
+  ordinary.click("Guest book")
+  expect ordinary.count(css("[data-party=legend] .earned")) == 3
+}
+
+test "walking on in both seasons at once takes eight steps in each" {
+  (ordinary, lean) = open_both_seasons()
+  at_once(ordinary, lean, () => for tab in [ordinary, lean] { tab.press("f") })
+  for _ in 0..10 { at_once(ordinary, lean, () => wait(400ms)) }
+  for tab in [ordinary, lean] { tab.reload() }
+  expect text_of(ordinary, "#oil") == "{32 - 8} steps" and text_of(lean, "#oil") == "{36 - 8} steps"
 }
