@@ -2,6 +2,8 @@
 import test_tabs { BrowserTab, css, open_blank_tab, open_tab, role, wait }
 import ./helpers { all_stored, open_lean, perform, text_of }
 import ./rules/meddling { timed }
+import ./rules/notation
+import ./rules/score { model_answer }
 
 with test_tabs
 
@@ -182,4 +184,55 @@ test "walking on in both seasons at once takes eight steps in each" {
   for _ in 0..10 { at_once(ordinary, lean, () => wait(400ms)) }
   for tab in [ordinary, lean] { tab.reload() }
   expect text_of(ordinary, "#oil") == "{32 - 8} steps" and text_of(lean, "#oil") == "{36 - 8} steps"
+}
+
+// A guest book that was saved as one text, with each visit a step short of a win. The ordinary ones
+// have been won before.
+fn nearly_won() -> Text {
+  var entries = List<Text>()
+  for party in Party.all {
+    for (season, suffix) in [(Season.ordinary, ""), (:lean, "/lean")] {
+      moves = model_answer(party, season: season)
+      best = notation.write(if season == :ordinary { moves } else { [] })
+      current = notation.write(moves[..moves.size - 1])
+      entries.push(
+        `"` + "{party.name}{suffix}" + `":{"current":"` + current + `","best":"` + best + `"}`
+      )
+    }
+  }
+
+  `{"entries":{` + entries.join(",") + "}}"
+}
+
+test "whatever two tabs do at once in different visits, each keeps its moves and its laurels" {
+  set_time_limit(120s)
+  visits = Party.all.flat_map(party => Season.all.map(season => (party, season)))
+  (one, other) = (each(0..12), each(0..12))
+  if one == other { return }
+  tabs = [("first", visits[one]), ("second", visits[other])].map(((browser, (party, season))) => {
+    open_apart(browser, nearly_won(), "/?party={party.name}&season={season.name}")
+  })
+
+  // Each kind of move meets each other kind, in some of the pairs.
+  buttons =
+    [one + other, one / 2 + other].map(it => ["Let them walk", "Undo", "Start over"][it % 3])
+  var screens = List<Text>()
+  at_once(
+    tabs[0],
+    tabs[1],
+    () => for i, tab in tabs {
+      tab.click(buttons[i])
+      if buttons[i] == "Start over" { tab.click("Start again") }
+      screens.push(text_of(tab, ".stage"))
+    },
+  )
+
+  expect tabs.map(tab => text_of(tab, ".stage")) == screens
+  for tab in tabs { tab.reload() }
+  expect tabs.map(tab => text_of(tab, ".stage")) == screens
+  lean_wins = [(one, buttons[0]), (other, buttons[1])].count(
+    ((at, button)) => visits[at].1 == :lean and button == "Let them walk"
+  )
+  tabs[0].click("Guest book")
+  expect tabs[0].count(css(".earned")) == 6 * 3 + lean_wins * 4
 }
