@@ -38,6 +38,10 @@ Each party can be received a second way, while the company is on tour and has le
 
 - Laurels aren't saved, but are worked out from the saved moves. So the six labyrinths, the way that guests walk and the order in which a press puts things back have to stay as they are.
 - A browser's crash may lose the last minute of progress.
+- If two tabs move the very same visit at once, either move may win. If one of them couldn't save its moves, the other's win, and the better of their laurels are kept.
+- A tab that's still running a version from before visits had their own keys doesn't see newer moves, and its own only count in visits that haven't been moved since.
+- There's no redo.
+- A damaged save is treated as empty.
 
 ## The rules, and how they're kept
 
@@ -85,11 +89,11 @@ What's proved of a visit holds in both seasons, unless it names one. The proofs 
 - Proved: in a lean visit, the labours used since the last step are one for each passage or player that differs from then, whether it was moved by hand or by a press of this button. Neither way alters what earlier steps cost. A press only puts passages back and sends a player off. It takes no step, and does nothing to the guests. Whatever it leaves out is in sight, or would take a labour when none is left. It's refused exactly when it changes nothing, which is always so in an ordinary visit or one that's over. A refused move leaves the guest book as it was.
 - Only tested: which things go first when the labours are short, that a press is saved and undone as one move, that lean visits which were saved before there was a button keep their laurels and labours, what the minotaur says, and all that the button and B do on the screen.
 
-**Playing one season never changes the other's saved visits or laurels.** Ordinary visits are saved just as they were before there were seasons.
+**Playing one visit never alters another party's or season's moves or laurels, in this tab or any other.** Each visit is saved under its own key, and a tab only writes those that it has changed. A guest book that an earlier version saved opens as it was.
 
 - Proved: within one tab, a move, an undo or a fresh start leaves the current and best moves of every other party and season as they were.
-- Not kept between tabs: if two tabs save within a few milliseconds of each other, one of their moves can be lost (REVIEWS.md).
-- Only tested: that each screen reads and plays the season that it shows, that earlier saves still open, when a lean visit opens, and what the cover and "Next" offer.
+- Proved of taking in another tab's save of a visit: it alters no other visit, and keeps the moves that the other tab made. If this tab had nothing unsaved there, it has the visit just as it was saved. If the other tab hadn't changed the visit, all that's unsaved there stays.
+- Only tested: reading and writing the browser's storage, and so that moves made at once in two tabs are all kept. That an unsaved win outlasts another tab's save, the warning of unsaved progress, that each screen reads and plays the season that it shows, that earlier saves still open, when a lean visit opens, and what the cover and "Next" offer.
 
 **Laurels and letters tell the truth.** If a guest met a beat's encounter and it never played, their letter gives it one sentence. That tells of the wrong company if that ever happened, and else that it came too soon. A guest who had their test and no witness says what was missing. A postscript tells of their first two doubts, and no letter repeats a sentence.
 
@@ -111,10 +115,11 @@ It's all in site/src.
 - words/ has what the minotaur says and what the guests write, and art/ has the pictures.
 - saved.stet and hosting.stet have the state, and views/ has the screens.
 
-A visit is saved as its list of moves, and is replayed through the rules whenever it's shown. A press of "Put everything back" is one move. So changing a labyrinth or the way that guests walk also changes the visits that people have saved. rules/guest_book.tests keeps a saved perfect visit for each party, and fails if one of those loses a laurel.
+A visit is saved as its list of moves, under a key such as `guest-book/coward/lean`, and is replayed through the rules whenever it's shown. A press of "Put everything back" is one move. So changing a labyrinth or the way that guests walk also changes the visits that people have saved. rules/guest_book.tests keeps a saved perfect visit for each party, and fails if one of those loses a laurel.
 
 The page uses Stet's look, icons, dialog, tabs, tooltips and shortcuts. It leaves these parts:
 
+- storage.slot, except to read an earlier version's guest book, since two tabs that save one slot at once lose a move. storage.records would keep both, but it loads and saves a moment late, where the page shows a visit at once.
 - extra/undo, since the saved moves are already a history, and one that outlasts a reload.
 - widgets/toasts, since the minotaur says why a move was refused, right above the labyrinth, and the warning of unsaved progress has to stay and cover nothing. The page draws that itself, in place of Stet's notice.
 - extra/zoomable, since the whole labyrinth has to be in view, and it uses the arrow keys itself.

@@ -1,8 +1,8 @@
 // "Put everything back", as it's pressed on the page.
 import json
 import test_tabs { BrowserTab, css, open_tab, wait }
-import ./helpers { has_label, open_lean, perform, text_of }
-import ./rules/guest_book { GuestBook }
+import ./helpers { all_stored, has_label, open_lean, perform, text_of }
+import ./rules/guest_book { Entry, GuestBook }
 import ./rules/meddling { timed }
 
 with test_tabs
@@ -18,8 +18,6 @@ fn open_at(party: Party, plan: Str) -> BrowserTab {
 
 // Where the actor and the two stones are in use, the labours that are left, and the oil.
 fn gauges(tab: BrowserTab) -> Text { text_of(tab, ".spares dd, #labours, #oil") }
-
-fn saved_text(tab: BrowserTab) -> Text? { tab.stored(:local, "guest-book") }
 
 fn expect_four_laurels(tab: BrowserTab, labours: Int) {
   tab.click("Read the letters")
@@ -52,9 +50,9 @@ test "what there's no labour for stays out, and a press that changes nothing isn
   expect gauges(tab) == "free | D1-E1 | free | 0 left | 14 steps"
   expect text_of(tab, "#advice")
     == "I sent off the sphinx at D1, and put back the passage between C1 and C2. {still_out}"
-  pressed_once = saved_text(tab)
+  pressed_once = all_stored(tab)
   tab.click(button)
-  expect saved_text(tab) == pressed_once
+  expect all_stored(tab) == pressed_once
   expect text_of(tab, "#advice.complaint") == "I can't put anything back just now. {still_out}"
   tab.click("Undo")
   expect gauges(tab) == "Sphinx in D1 | C1-C2 | D1-E1 | 2 left | 14 steps"
@@ -87,7 +85,9 @@ test "a labour that's won back pays for a third thing, and whoever is in hand is
   tab.click(button)
   expect gauges(tab) == "free | free | free | 0 left | 31 steps"
   expect tab.count(css(".placing")) == 0 and tab.attribute("Shade", "aria-pressed") == "false"
-  book = json.decode<GuestBook>(saved_text(tab) else "")
+  var book = GuestBook()
+  entry = json.decode<Entry>(tab.stored(:local, "guest-book/mourners/lean") else "")
+  book.set_entry(:mourners, :lean, entry)
   expect book.visit(:mourners, :lean).labours_spent() == 4
 }
 
@@ -120,7 +120,7 @@ test "once the visit is over nothing goes back, and his letter owns up to it" {
 
 test "nothing goes back during a rehearsal" {
   tab = open_at(:mourners, "C4-D4")
-  as_left = saved_text(tab)
+  as_left = all_stored(tab)
   tab.click("Watch a solution")
   for _ in 0..35 {
     tab.press("b")
@@ -129,7 +129,7 @@ test "nothing goes back during a rehearsal" {
   }
 
   tab.click("Stop watching")
-  expect gauges(tab) == "free | C4-D4 | free | 1 left | 32 steps" and saved_text(tab) == as_left
+  expect gauges(tab) == "free | C4-D4 | free | 1 left | 32 steps" and all_stored(tab) == as_left
 }
 
 test "an ordinary visit has neither the button nor the key" {

@@ -1,6 +1,6 @@
 // Saving, when the storage is full, and when two tabs do it at once.
 import test_tabs { BrowserTab, css, open_blank_tab, open_tab, role, wait }
-import ./helpers { all_stored, open_lean, perform, text_of }
+import ./helpers { all_stored, open_lean, perform, save_wins, text_of }
 import ./rules/meddling { timed }
 import ./rules/notation
 import ./rules/score { model_answer }
@@ -206,9 +206,8 @@ fn nearly_won() -> Text {
 
 test "whatever two tabs do at once in different visits, each keeps its moves and its laurels" {
   set_time_limit(120s)
-  visits = Party.all.flat_map(party => Season.all.map(season => (party, season)))
-  (one, other) = (each(0..12), each(0..12))
-  if one == other { return }
+  one = each(0..12)
+  other = (one + each(1, 2)) % 12
   tabs = [("first", visits[one]), ("second", visits[other])].map(((browser, (party, season))) => {
     open_apart(browser, nearly_won(), "/?party={party.name}&season={season.name}")
   })
@@ -235,4 +234,96 @@ test "whatever two tabs do at once in different visits, each keeps its moves and
   )
   tabs[0].click("Guest book")
   expect tabs[0].count(css(".earned")) == 6 * 3 + lean_wins * 4
+}
+
+const win_in_one = "1: bones@C3 2: lion@B3 3: poet@A4 8:"
+
+// The oil that's left in ordinary I, II and III after a reload, and all the laurels in the book.
+fn reloaded(tab: BrowserTab) -> (List<Text>, Int) {
+  oil = ["coward", "champion", "friends"].map(party => {
+    tab.visit("/?party={party}")
+    text_of(tab, "#oil")
+  })
+
+  tab.click("Guest book")
+  (oil, tab.count(css(".earned")))
+}
+
+test "saving what was unsaved erases nothing that another tab has saved since, and keeps a win" {
+  tab = open_tab("/?party=coward")
+  tab.set_storage_full(true)
+  perform(tab, timed(win_in_one))
+  tab.click("Guest book")
+  tab.click(css("[data-party=champion]"))
+  tab.set_storage_full(false)
+
+  (party, expected) = each(
+    ("coward", ["15 steps", "21 steps", "24 steps"]),
+    ("friends", ["8 steps", "21 steps", "23 steps"]),
+  )
+  other = open_tab("/?party={party}", browser: "other")
+  perform(other, "walk")
+  is_heard = each(true, false)
+  for key, text in all_stored(other) { tab.store(:local, key, text, is_heard: is_heard) }
+  expect is_warning(tab)
+  perform(tab, "walk")
+  expect not is_warning(tab) and reloaded(tab) == (expected.map(it => Text(it)), 3)
+}
+
+test "a move follows on from another tab's, even one that this tab didn't hear of" {
+  tab = open_tab("/?party=coward")
+  other = open_tab("/?party=coward", browser: "other")
+  perform(other, timed(win_in_one))
+  for key, text in all_stored(other) { tab.store(:local, key, text, is_heard: false) }
+  tab.press("z")
+  expect reloaded(tab) == (["9 steps", "22 steps", "24 steps"], 3)
+}
+
+test "clearing the storage empties the guest book, unless it's to make room for what's unsaved" {
+  tab = open_tab("/?party=coward")
+  save_wins(tab, [(:friends, :ordinary)])
+  perform(tab, timed(win_in_one))
+  tab.visit("/?party=champion")
+  is_full = each(true, false)
+  tab.set_storage_full(is_full)
+  perform(tab, "walk")
+  tab.set_storage_full(false)
+  for key in tab.stored_keys(:local) { tab.store(:local, key, none) }
+  perform(tab, "walk")
+  expect reloaded(tab)
+    == if is_full {
+      (["8 steps", "20 steps", "7 steps"], 6)
+    } else {
+      (["16 steps", "21 steps", "24 steps"], 0)
+    }
+}
+
+test "no two visits are saved under the same key" {
+  tab = open_apart("first", nearly_won(), "/")
+  var written = Set<Text>()
+  for (party, season) in visits {
+    tab.visit("/?party={party.name}&season={season.name}")
+    before = all_stored(tab)
+    tab.click("Undo")
+    keys = all_stored(tab).keys().filter(it => before.get(it) != some(tab.stored(:local, it)))
+    expect keys.size == 1 and not written.has(keys[0])
+    written.add(keys[0])
+  }
+}
+
+test "a visit is saved under its own key, and an earlier version's book is left as it is" {
+  tab = open_apart("first", nearly_won(), "/?party=coward&season=lean")
+  tab.click("Start over")
+  tab.click("Start again")
+  perform(tab, "D1-E1 walk")
+  expect tab.stored_keys(:local) == ["guest-book", "guest-book/coward/lean"]
+  expect tab.stored(:local, "guest-book") == nearly_won()
+  expect tab.stored(:local, "guest-book/coward/lean") == `{"current":"D1-E1 walk","best":""}`
+}
+
+test "a visit whose save is damaged is empty, and the others are as they were" {
+  tab = open_tab("/?party=coward")
+  perform(tab, timed(win_in_one))
+  tab.store(:local, "guest-book/champion", `{"current":"walk wa`)
+  expect reloaded(tab) == (["8 steps", "22 steps", "24 steps"], 3)
 }

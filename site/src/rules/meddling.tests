@@ -83,7 +83,10 @@ pub fn one_sided_visit(party: Party, season: Season, favourite: Hero, seed: u32)
 
   var visit = Visit(usual.maze, visitors, usual.company, usual.oil, season: season)
   while not visit.is_over() {
-    if rng.chance(0.3) { visit = visit.after([:change(drawn_change(edit rng, visit))]) }
+    if rng.chance(0.3) {
+      visit = visit.after([:change(drawn_change(edit rng, visit))])
+    }
+
     visit = visit.after(cue_next_player(visit, favourite))
     steps.push(visit)
     visit.walk()

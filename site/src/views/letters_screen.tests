@@ -1,5 +1,5 @@
 import test_tabs { css, open_tab }
-import ../helpers { has_label, open_lean, perform, save_wins, text_of }
+import ../helpers { all_stored, has_label, open_lean, perform, save_wins, text_of }
 import ../rules/meddling { timed }
 import ../rules/notation
 import ../rules/score { model_answer }
@@ -81,11 +81,11 @@ test "trying again asks first, and declining changes nothing" {
   tab = open_tab("/?party=coward")
   perform(tab, two_like_doubts)
   tab.click("Read the letters")
-  (letters, as_saved) = (text_of(tab, ".letter"), tab.stored(:local, "guest-book"))
+  (letters, as_saved) = (text_of(tab, ".letter"), all_stored(tab))
   tab.click("Try again")
   expect tab.is_visible("Start this visit again?")
   if each(true, false) { tab.click("Cancel") } else { tab.press("escape") }
-  expect text_of(tab, ".letter") == letters and tab.stored(:local, "guest-book") == as_saved
+  expect text_of(tab, ".letter") == letters and all_stored(tab) == as_saved
   tab.reload()
   expect text_of(tab, ".letter") == letters
 

@@ -1,5 +1,5 @@
 import test_tabs { BrowserTab, css, open_tab, wait }
-import ../helpers { click_room, has_label, open_lean, perform, text_of }
+import ../helpers { all_stored, click_room, has_label, open_lean, perform, text_of }
 import ../rules/meddling { timed }
 
 with test_tabs
@@ -205,11 +205,11 @@ test "however the visit moves on, the minotaur speaks of it as it now is" {
 
   // An empty room, a landmark, a passage in sight and a player to pick up.
   tab.click(css(each("#room-5-2", "#room-2-0", "#passage-0-2-east", ".player")))
-  (mood, as_clicked) = (mood_of(tab), tab.stored(:local, "guest-book"))
+  (mood, as_clicked) = (mood_of(tab), all_stored(tab))
   expect mood != mood_of(other)
   if mover != "hurry" { other.press(mover) }
   wait(10s)
-  has_moved_on = tab.stored(:local, "guest-book") != as_clicked
+  has_moved_on = all_stored(tab) != as_clicked
   expect mood_of(tab) == if has_moved_on { mood_of(other) } else { mood }
 }
 
@@ -241,12 +241,12 @@ test "whatever the host did last, a visit stays as he left it" {
   tab.click(css("[data-party=champion]"))
   tab.press("w")
   if order.has(' ') { tab.click(order) } else { tab.press(order) }
-  as_left = tab.stored(:local, "guest-book")
+  as_left = all_stored(tab)
   tab.back()
   is_returning = each(true, false)
   if is_returning { tab.forward() }
   wait(1m)
-  expect as_left is not none and tab.stored(:local, "guest-book") == as_left
+  expect not as_left.is_empty() and all_stored(tab) == as_left
 }
 
 test "a rehearsal plays a solution, and neither touches the real visit nor earns laurels" {
