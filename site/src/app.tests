@@ -278,3 +278,25 @@ test "undoing brings back the warning that Theseus is leaving, in time to keep h
   tab.click("Read the letters")
   expect tab.count(css("li.earned")) == 2
 }
+
+test "he only suggests walling up the exit when he has a stone for it" {
+  tab = open_lean(:coward)
+  stones = "I would wall up a doorway, but both my stones are in use."
+  perform(tab, "walk A1-B1 D1-E1")
+  expect text_of(tab, "#advice") == "In 3 steps, Philon will reach the exit with no story. {stones}"
+  perform(tab, "walk")
+  warning = "In 2 steps, Philon will reach the exit with no story."
+  expect text_of(tab, "#advice") == "{warning} {stones}"
+  perform(tab, "D1-E1")
+  expect text_of(tab, "#advice") == "{warning} A click on a dark doorway would wall it up."
+}
+
+test "he only suggests walling up the exit when he has a labour for it" {
+  tab = open_tab("/?party=coward")
+  warning = "In 3 steps, Philon will reach the exit with no story."
+  perform(tab, "walk A1-B1 D1-E1")
+  expect text_of(tab, "#advice")
+    == "{warning} I would wall up a doorway, but I have no labour left."
+  tab.click("Undo")
+  expect text_of(tab, "#advice") == "{warning} A click on a dark doorway would wall it up."
+}
