@@ -4,7 +4,8 @@ import ../rules/grid { Spot }
 import ../rules/meddling { drawn_moves, lean_visit, one_sided_visit, timed }
 import ../rules/notation
 import ../rules/parties { Party, heroes_of, refereed }
-import ../rules/visit { Move }
+import ../rules/referee { Referee }
+import ../rules/visit { Change, Move }
 
 fn advice_after(party: Party, moves: Str) -> Text {
   visit = party.arrive().after(notation.read(moves.replace(".", "walk")))
@@ -228,4 +229,64 @@ test "he warns of a guest's leaving, and then gives up, just when another still 
   }
 
   expect Season.all.all(it => warned.has((:legend, it)) and given_up.has((:legend, it)))
+}
+
+// Whether the referee allows any of these changes.
+fn allows_any(referee: Referee, changes: [Change]) -> Bool {
+  changes.any(change => {
+    var trial = copy referee
+    trial.change(change) is none
+  })
+}
+
+fn placings(player: Encounter, referee: Referee) -> List<Change> {
+  referee.maze.spots().filter_map(spot => {
+    :room(room) = spot else return none
+    if referee.maze.room_of(player) == room { none } else { Change.place(player, room) }
+  })
+}
+
+fn wallings(referee: Referee) -> List<Change> {
+  referee.maze.spots().filter_map(spot => {
+    :passage(passage) = spot else return none
+    if referee.maze.look(spot) == :doorway { Change.shift(passage) } else { none }
+  })
+}
+
+test "when he suggests a click, the referee allows one, and otherwise he says what he lacks" {
+  set_time_limit(120s)
+  season = each(Season.all)
+  var clicks = 0, stones = 0, labours = 0
+  for party in Party.all {
+    for seed in 0..8 {
+      var visit = party.arrive(season: season), referee = refereed(party, [], season: season)
+      for move in drawn_moves(party, u32(seed), season: season) {
+        visit.play(move) catch _ { continue }
+        referee.play(move)
+        if visit.is_over() { break }
+        forecast = Forecast.of(visit)
+        text = advice(visit, forecast, none)
+        if text.contains("A click") { expect allows_any(referee, wallings(referee)) }
+        for player in visit.company {
+          can_place = allows_any(referee, placings(player, referee))
+          if text.contains("needs {player.phrase}. I can pick") { expect can_place }
+          expect advice(visit, forecast, player).contains("choose a dark room") == can_place
+        }
+
+        if not text.contains("reach the exit") { continue }
+        if season == :lean and referee.out_of_place(referee.maze).size == 2 {
+          stones += 1
+          expect text.ends_with("both my stones are in use.") and not text.contains("click")
+        } else if referee.labours_for(referee.maze) == 2 {
+          labours += 1
+          expect text.ends_with("no labour left.") and not text.contains("click")
+        } else {
+          clicks += 1
+          expect text.ends_with("A click on a dark doorway would wall it up.")
+        }
+      }
+    }
+  }
+
+  expect clicks > 0 and labours > 0 and (stones > 0) == (season == :lean)
 }
