@@ -6,6 +6,7 @@ A puzzle game in a web page. You're a retired minotaur, and six parties are comi
 - The dots foretell their next eight steps. They choose their own turns: toward a lost friend, then anything that they see in a room they haven't walked, then the exit, and otherwise the nearest room they haven't walked. Whoever steps into the exit goes home.
 - A visit earns a laurel if every story is told, and then one if nobody suspected, and one if everyone left before the lamps ran dry.
 - The minotaur warns if, within four steps, a guest will leave with no story, or while another's unplayed beat needs them. Once they've gone, he suggests undoing. He gives the soonest warning, and in a tie the one about the first guest on the list.
+- He only suggests walling up a doorway when he has a labour and, in the lean season, a free stone. Otherwise he says what he lacks, and if that's both, he speaks of the stones. With a player in hand who is in sight, or whom he has no labour to move, he says so in place of asking for a room.
 - Walking on takes up to eight steps. It stops at any news, at a click on the labyrinth, and when you leave the screen.
 - The key below the labyrinth shows the colour of a floor and a wall that's in sight, glimpsed or unknown, and of a wall that's on a map.
 - Undo is free, the light bulb plays a solution, and `?` shows the rules and the keys. Progress is kept in your browser.
@@ -70,7 +71,7 @@ What's proved of a visit holds in both seasons, unless it names one. The proofs 
 **The minotaur never offers hope for a story that needs a guest who has gone home.**
 
 - Proved: while any unplayed beat calls for such a guest, his advice says that someone has gone home, and ends by suggesting an undo, unless the visit is over or he has a player in hand. So does the warning that he adds to a press of "Put everything back".
-- Only tested: whom he names, that he never gives up too soon, and the warning before the guest leaves, with its count of steps.
+- Only tested: whom he names, that he never gives up too soon, and the warning before the guest leaves, with its count of steps. Also only tested: that when he suggests a click on a doorway or a room, the rules allow one.
 
 **Guests walk by the doorways.** A player in a room that they've walked draws nobody back. Whoever steps into the exit goes home, even on the way to something else. Guests who pass in a doorway don't meet.
 

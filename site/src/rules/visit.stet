@@ -111,6 +111,16 @@ pub fn Visit.is_over(self) -> Bool {
 
 pub fn Visit.labours_left(self) -> Int { labours_per_step - @moved.size }
 
+// A player who has been moved since the last step can be moved again for nothing.
+pub fn Visit.has_labour_for(self, player: Encounter) -> Bool {
+  @labours_left() > 0 or @moved.has(:player(player))
+}
+
+// Whether the season has a stone for one more passage to be out of place.
+pub fn Visit.has_free_stone(self) -> Bool {
+  @season == :ordinary or @out_of_place.size < spare_stones
+}
+
 pub fn Visit.labours_spent(self) -> Int { @earlier_labours + @moved.size }
 
 pub fn Visit.is_every_story_told(self) -> Bool { @visitors.all(it => it.story.has_turned()) }
@@ -236,9 +246,7 @@ fn Visit.shift(edit self, passage: Passage) {
   if not @maze.has_passage(passage) { fail Refusal.out_of_bounds }
   @check_unseen(:passage(passage))
   takes_stone = not @out_of_place.has(passage)
-  if @season == :lean and takes_stone and @out_of_place.size >= spare_stones {
-    fail Refusal.no_stone_left(@out_of_place.keys())
-  }
+  if takes_stone and not @has_free_stone() { fail Refusal.no_stone_left(@out_of_place.keys()) }
 
   is_wall = not @maze.walls.has(passage)
   spend(edit @moved, :wall(passage), is_wall == @last_seen.walls.has(passage))

@@ -53,12 +53,7 @@ pub fn advice(visit: Visit, forecast: Forecast, held: Encounter?) -> Text {
     return "The lamps have gone out. I had better fetch them myself."
   }
 
-  if held is some(encounter) {
-    (other, room) =
-      visit.in_the_way_of(encounter) else return "Now to choose a dark room for {encounter.phrase}."
-    return "To bring on {encounter.phrase}, I must first send off {name_player(other, room)}."
-  }
-
+  if held is some(player) { return way_to_place(player, visit) }
   if warning(visit, forecast) is some(text) { return text }
   if visit.is_every_story_told() { return lamp_warning(visit, forecast) else last_jobs(visit) }
 
@@ -79,6 +74,19 @@ pub fn with_warning(remark: Str, visit: Visit, forecast: Forecast) -> Text {
 
   text = warning(visit, forecast) else lamp_warning(visit, forecast) else return remark
   "{remark} {text}"
+}
+
+fn way_to_place(player: Encounter, visit: Visit) -> Text {
+  if visit.in_the_way_of(player) is some((other, room)) {
+    return "To bring on {player.phrase}, I must first send off {name_player(other, room)}."
+  }
+
+  if visit.maze.room_of(player) is some(room) and visit.watcher(:room(room)) is some(hero) {
+    return excuse(:seen_by(hero, :room(room)), visit.season)
+  }
+
+  if not visit.has_labour_for(player) { return excuse(:no_labour_left, visit.season) }
+  "Now to choose a dark room for {player.phrase}."
 }
 
 fn last_jobs(visit: Visit) -> Text {
@@ -119,8 +127,7 @@ fn warning(visit: Visit, forecast: Forecast) -> Text? {
 
     if event.happening != :got_home or event.step - visit.step > 4 { continue }
     if not will_have_turned(visit, forecast, event) {
-      return "In {soon}, {event.hero.title} will reach the exit with no story. "
-        + "A click on a dark doorway would wall it up."
+      return "In {soon}, {event.hero.title} will reach the exit with no story. {way_to_stop_them(visit)}"
     }
 
     if who_needs(event.hero, visit, forecast.events) is some(hero) {
@@ -129,6 +136,16 @@ fn warning(visit: Visit, forecast: Forecast) -> Text? {
   }
 
   none
+}
+
+fn way_to_stop_them(visit: Visit) -> Str {
+  if not visit.has_free_stone() {
+    "I would wall up a doorway, but both my stones are in use."
+  } else if visit.labours_left() == 0 {
+    "I would wall up a doorway, but I have no labour left."
+  } else {
+    "A click on a dark doorway would wall it up."
+  }
 }
 
 table him_or_her(hero: Hero) -> Str {

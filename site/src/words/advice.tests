@@ -290,3 +290,11 @@ test "when he suggests a click, the referee allows one, and otherwise he says wh
 
   expect clicks > 0 and labours > 0 and (stones > 0) == (season == :lean)
 }
+
+test "with a player in hand whom he can't move, he says why in place of asking for a room" {
+  expect lean_advice(:coward, "1: A1-B1 D1-E1", held: :lion)
+    == "Two labours a step is my limit. I should let them walk, or undo a change."
+  expect lean_advice(:coward, "bones@C3 2:", held: :bones) == "Not while Philon can see into C3."
+  expect lean_advice(:coward, "bones@C3 D1-E1", held: :bones)
+    == "Now to choose a dark room for the old bones."
+}
