@@ -56,12 +56,27 @@ test "in the labyrinth, a chord does nothing, and a held key chooses only once" 
   })
 }
 
-test "the keyboard can find out that putting something back is free" {
+const tip_on_labours = "You can move two things between steps. "
+  + "Putting one back is free only if it was moved since the last step."
+
+test "the keyboard can find out when putting something back is free" {
   tab = open_tab("/?party=coward")
   tab.focus("Room A2")
   tab.press("tab")
   wait(1s)
-  expect text_of(tab, ".tip") == "You can move two things between steps. Putting one back is free."
+  expect text_of(tab, ".tip") == tip_on_labours
+}
+
+fn labours_tip(tab: BrowserTab) -> Text {
+  tab.attribute(css("[data-tip]:has(#labours)"), "data-tip") else ""
+}
+
+test "putting a wall back is free before a step and takes a labour after it, as the tip says" {
+  tab = open_tab("/?party=coward")
+  perform(tab, "D1-E1 D1-E1")
+  expect text_of(tab, "#labours") == "2 left"
+  perform(tab, "D1-E1 walk D1-E1")
+  expect text_of(tab, "#labours") == "1 left" and labours_tip(tab) == tip_on_labours
 }
 
 test "every tip is on something that takes the focus" {
