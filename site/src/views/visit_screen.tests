@@ -79,6 +79,15 @@ test "putting a wall back is free before a step and takes a labour after it, as 
   expect text_of(tab, "#labours") == "1 left" and labours_tip(tab) == tip_on_labours
 }
 
+test "in either season, putting back a wall or a player costs what the tip leads one to expect" {
+  tab = if each(true, false) { open_lean(:coward) } else { open_tab("/?party=coward") }
+  (out, back) = each(("D1-E1", "D1-E1"), ("lion@E1", "lion@off"))
+  steps = each(0, 1, 2)
+  perform(tab, "{out}{" walk".repeat(steps)} {back}")
+  is_said_to_be_free = steps == 0 or not labours_tip(tab).contains("moved since the last step")
+  expect text_of(tab, "#labours") == if is_said_to_be_free { "2 left" } else { "1 left" }
+}
+
 test "every tip is on something that takes the focus" {
   tab = open_tab("/?party={each(Party.all).name}")
   expect tab.count(css("[data-tip]")) > 0
