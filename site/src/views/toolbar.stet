@@ -60,15 +60,11 @@ view Spare(name: Str, use: Text?) {
 }
 
 pub view Gauges(visit: Visit) {
-  // In the lean season, "putting back" is what frees a stone, and that can take a labour.
-  live refund = if visit.season == :lean {
-    "Putting one back takes a labour too, unless it was moved since the last step."
-  } else {
-    "Putting one back is free."
-  }
-
   <dl class="gauges">
-    <div tabindex="0" data-tip="You can move two things between steps. {@refund}">
+    <div
+      tabindex="0"
+      data-tip="You can move two things between steps. Putting one back is free only if it was moved since the last step."
+    >
       <dt>"Labours"</dt>
       <dd id="labours">
         for i in 0..labours_per_step {
