@@ -17,10 +17,10 @@ live other_tabs = storage.watch(prefix, on.outside_change: catch_up())
 
 // What the storage held when this tab last looked, and the same with what it has yet to save.
 var stored = read_book()
-pub var book = read_book()
+pub var book = @stored
 
 live unsaved =
-  visits.filter(((party, season)) => { @book.entry(party, season) != @stored.entry(party, season) })
+  visits.filter(((party, season)) => @book.entry(party, season) != @stored.entry(party, season))
 
 pub live has_unsaved_progress = not @unsaved.is_empty()
 
