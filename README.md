@@ -10,7 +10,7 @@ A puzzle game in a web page. You're a retired minotaur, and six parties are comi
 - Walking on takes up to eight steps. It stops at any news, at a click on the labyrinth, and when you leave the screen.
 - The key below the labyrinth shows the colour of a floor and a wall that's in sight, glimpsed or unknown, and of a wall that's on a map.
 - Undo is free, the light bulb plays a solution, and `?` shows the rules and the keys. Progress is kept in your browser.
-- If its storage is full or blocked, the game goes on, and every screen warns that progress isn't saved. The warning can't be dismissed. The next save that works keeps all that was unsaved, and the warning goes.
+- If the browser's storage is full or blocked, the game goes on, and every screen warns that progress isn't saved. The warning can't be dismissed. It goes once nothing is unsaved. The next save that works keeps all that was, and if the storage was cleared to make room, the rest of the tab's guest book too.
 
 It's written in Stet, whose pages are experimental, and has been tried only in Chromium.
 
@@ -71,7 +71,9 @@ What's proved of a visit holds in both seasons, unless it names one. The proofs 
 **The minotaur never offers hope for a story that needs a guest who has gone home.**
 
 - Proved: while any unplayed beat calls for such a guest, his advice says that someone has gone home, and ends by suggesting an undo, unless the visit is over or he has a player in hand. So does the warning that he adds to a press of "Put everything back".
-- Only tested: whom he names, that he never gives up too soon, and the warning before the guest leaves, with its count of steps. Also only tested: that when he suggests a click on a doorway or a room, the rules allow one.
+- Only tested: whom he names, that he never gives up too soon, and the warning before the guest leaves, with its count of steps.
+
+**When he suggests a click on a doorway or a room, the rules allow one.** This is only tested, against the referee.
 
 **Guests walk by the doorways.** A player in a room that they've walked draws nobody back. Whoever steps into the exit goes home, even on the way to something else. Guests who pass in a doorway don't meet.
 
