@@ -300,3 +300,40 @@ test "he only suggests walling up the exit when he has a labour for it" {
   tab.click("Undo")
   expect text_of(tab, "#advice") == "{warning} A click on a dark doorway would wall it up."
 }
+
+// README.md tells a newcomer to click just this.
+test "in an empty browser, the first visit is won with three labours" {
+  tab = open_tab("/")
+  tab.click("Receive your first guest")
+  perform(tab, timed("1: bones@C3 2: lion@B3 3: poet@A4 8:"))
+  expect text_of(tab, "#news") == "Philon steps out into the daylight."
+  tab.click("Read the letters")
+  expect tab.count(css("li.earned")) == 3
+  expect text_of(tab, "#effort") == "You used 3 labours. A perfect visit can be had with 3."
+  expect text_of(tab, ".signature") == "Philon, who stood his ground"
+}
+
+test "an unknown season is the ordinary one, and the title says which screen is open" {
+  tab = open_tab("/?party=coward&season=winter")
+  expect text_of(tab, "#oil") == "16 steps"
+  expect tab.title() == "One Brave Moment · Ordinary season · The Minotaur Entertains"
+  perform(tab, timed("1: bones@C3 2: lion@B3 3: poet@A4 8:"))
+  tab.click("Read the letters")
+  expect tab.title() == "Letters home · The Minotaur Entertains"
+  tab.visit("/?party=coward&season=lean")
+  expect tab.title() == "One Brave Moment · Lean season · The Minotaur Entertains"
+}
+
+test "the links lead to the addresses that people may have bookmarked" {
+  (link, address) = each(
+    ("[data-party=coward]", "/?party=coward"),
+    ("[data-lean=coward]", "/?party=coward&season=lean"),
+  )
+  tab = open_lean(:coward)
+  tab.click("Guest book")
+  tab.click(css(link))
+  expect tab.address() == address
+  while tab.is_visible("Let them walk") { perform(tab, "walk") }
+  tab.click("Read the letters")
+  expect tab.address() == "{address}&letters=open"
+}

@@ -1,7 +1,7 @@
 // "Put everything back", as it's pressed on the page.
 import json
 import test_tabs { BrowserTab, css, open_tab, wait }
-import ./helpers { all_stored, has_label, open_lean, perform, text_of }
+import ./helpers { all_stored, click_room, has_label, open_lean, perform, text_of }
 import ./rules/guest_book { Entry, GuestBook }
 import ./rules/meddling { timed }
 
@@ -178,4 +178,40 @@ test "in a browser, the keys still work after a click has disabled the button" {
   expect tab.is_disabled(button) and not tab.overflows_horizontally(css("html"))
   tab.press("z")
   expect gauges(tab) == "free | C4-D4 | free | 1 left | 32 steps"
+}
+
+test "a landmark stays put, and a player can't be put in its room or the exit" {
+  tab = open_tab("/?party=champion")
+  click_room(tab, "C1")
+  expect text_of(tab, "#advice")
+    == "That's a landmark, and it stays put. I'll have to bring the guests to it."
+  tab.click("Sphinx")
+  for room in ["C1", "F4"] {
+    click_room(tab, room)
+    expect text_of(tab, "#advice, #labours") == "That room is spoken for. | 2 left"
+    expect tab.attribute("Sphinx", "aria-pressed") == "true"
+  }
+
+  click_room(tab, "E1")
+  expect has_label(tab, "Room E1, the sphinx") and text_of(tab, "#labours") == "1 left"
+}
+
+test "once the visit is over a click only brings an excuse, and one undo takes back the last step" {
+  tab = open_tab("/?party=coward")
+  perform(tab, timed("4:"))
+  if each(true, false) { perform(tab, "A1-B1") } else { click_room(tab, "E1") }
+  expect text_of(tab, "#advice") == "The visit is over. I could undo a step, or start again."
+  tab.click("Undo")
+  expect has_label(tab, "Philon in C3") and text_of(tab, "#oil") == "13 steps"
+}
+
+test "with no labour left a third shift is refused, and a number still picks up or puts down" {
+  tab = open_tab("/?party=coward")
+  perform(tab, "C3-C4 D1-E1 E3-E4")
+  expect text_of(tab, "#advice")
+    == "Two labours a step is my limit. I should let them walk, or put something back."
+  for (key, held) in [("3", "Poet"), ("3", ""), ("4", "")] {
+    tab.press(key)
+    expect text_of(tab, ".player[aria-pressed=true]") == held
+  }
 }

@@ -327,3 +327,28 @@ test "a visit whose save is damaged is empty, and the others are as they were" {
   tab.store(:local, "guest-book/champion", `{"current":"walk wa`)
   expect reloaded(tab) == (["8 steps", "22 steps", "24 steps"], 3)
 }
+
+test "a damaged save hides the earlier version's save of that visit, and of no other" {
+  won = timed(win_in_one)
+  old_save = `{"entries":{"coward":{"current":"`
+    + won
+    + `","best":"`
+    + won
+    + `"},`
+    + `"coward/lean":{"current":"walk C3-C4 bones@C1 back","best":""}}}`
+  tab = open_apart("first", old_save, "/")
+  expect tab.count(css(".wreath.earned")) == 3
+  tab.store(:local, "guest-book/coward", `{"current":"walk bones@C3 wa`)
+  tab.reload()
+  expect (tab.count(css(".wreath.earned")), tab.count(css(".shut[data-lean=coward]"))) == (0, 1)
+  tab.click("Receive your first guest")
+  expect text_of(tab, "#oil") == "16 steps"
+
+  perform(tab, won)
+  tab.click("Guest book")
+  tab.click(css("[data-lean=coward]"))
+  gauges = ".spares dd, #labours, #oil"
+  expect text_of(tab, gauges) == "free | free | free | 2 left | 19 steps"
+  tab.click("Undo")
+  expect text_of(tab, gauges) == "Bones in C1 | C3-C4 | free | 0 left | 19 steps"
+}

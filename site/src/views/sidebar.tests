@@ -1,5 +1,6 @@
 import test_tabs { css, open_tab, wait }
 import ../helpers { has_label, perform, text_of }
+import ../rules/meddling { timed }
 
 with test_tabs
 
@@ -81,4 +82,29 @@ test "an encounter in the wrong company is foreseen, stops the walk, and is told
       + "I found the sphinx, but Grandfather was with me, and nothing came of it. |"
   )
   expect tab.count(css("li.earned")) == 0
+}
+
+test "each card says why its guest is going where they are" {
+  tab = open_tab("/?party=legend")
+  (step, reasons) = each(
+    (11, "Waiting for Theseus. | Following Drakon. | Hurrying to Drakon."),
+    (12, "Waiting for Theseus. | Following Drakon. | Hurrying to Drakon."),
+    (19, "Making for the daylight. |"),
+  )
+  perform(tab, timed("3: bones@D4 4: host@E4 5: lamb@F3 6: sphinx@F1 7: poet@F2 {step}:"))
+  expect text_of(tab, ".traits b").starts_with(reasons)
+}
+
+test "a card says that its guest has gone home, while the others are still inside" {
+  tab = open_tab("/?party=legend")
+  perform(tab, timed("bones@B4 lamb@F3 1: host@C2 E1-F1 20:"))
+  expect text_of(tab, "[data-guest=theseus] .traits b") == "Gone home."
+}
+
+test "two doubts in one step take a guest from suspecting nothing to knowing" {
+  tab = open_tab("/?party=coward")
+  perform(tab, timed("bones@C3 lion@B3 1: poet@A4 6: C3-D3 C2-D2 7:"))
+  expect text_of(tab, ".suspicion") == "Suspects nothing"
+  perform(tab, "walk")
+  expect text_of(tab, ".suspicion") == "Knows it's arranged"
 }
