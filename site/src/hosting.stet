@@ -43,7 +43,8 @@ pub helper hosting(party: Party, season: Season) {
   pub live forecast = Forecast.of(@visit)
   pub live events = events_of(@visit)
 
-  pub live can_put_back = @visit.needs_tidying() and not @visit.is_over() and not @is_rehearsing
+  pub live can_put_everything_back =
+    @visit.needs_tidying() and not @visit.is_over() and not @is_rehearsing
 
   pub live nudge: Passage? = if party == :coward
       and season == :ordinary
@@ -115,7 +116,7 @@ pub helper hosting(party: Party, season: Season) {
   }
 
   pub fn put_everything_back() {
-    if not @can_put_back { return }
+    if not @can_put_everything_back { return }
     settle()
     before = copy @visit
     refused = saved.play(party, season, :put_everything_back)

@@ -41,11 +41,7 @@ pub type Visit {
   earlier_labours: Int = 0,
 }
   // Whatever was in someone's sight after the last step still looks the same.
-  claim every visitor in @visitors {
-    every spot: Spot {
-      if visitor.sees(@last_seen, spot) { @maze.look(spot) == @last_seen.look(spot) }
-    }
-  }
+  claim keeps_all_in_sight(@visitors, @last_seen, @maze)
   claim every visitor in @visitors {
     every spot: Spot { visitor.sees(@maze, spot) == visitor.sees(@last_seen, spot) }
   }
@@ -110,23 +106,11 @@ pub fn Visit.is_every_story_told(self) -> Bool { @visitors.all(it => it.story.ha
 
 pub fn Visit.play(edit self, move: Move) {
   // The page makes every move through here, so these cover any kind of move that's added later.
-  claim every visitor in old @visitors {
-    every spot: Spot {
-      if visitor.sees(old @maze, spot) { @maze.look(spot) == (old @maze).look(spot) }
-    }
-  }
-
+  claim keeps_all_in_sight(old @visitors, old @maze, @maze)
+  claim keeps_to_doorways(old @visitors, @visitors, @maze)
   claim identical(@visitors, old @visitors) or has_taken_in(old @visitors, @visitors, @maze, @step)
   claim @season == old @season and identical(@first_walls, old @first_walls)
   claim if fails { identical(self, old self) }
-
-  // Nobody goes more than one room, or through a wall.
-  claim every i, visitor in @visitors {
-    from = (old @visitors)[i].room
-    visitor.room == from
-      or (from.adjoins(visitor.facing, visitor.room)
-        and not @maze.walls.has(from.passage(visitor.facing)))
-  }
 
   // A step is taken just when it's asked for, and a change does nothing to the guests.
   claim if move == :walk {

@@ -3,7 +3,7 @@ import widgets/shortcuts { Command }
 import ../rules/encounters { Encounter }
 import ../rules/visit { Visit }
 
-pub type Order = walk | hurry | undo | put_back | pick(Encounter) | settle | help
+pub type Order = walk | hurry | undo | put_everything_back | pick(Encounter) | settle | help
 
 pub fn commands_for(visit: Visit) -> List<Command<Order>> {
   var commands: List<Command<Order>> = [
@@ -13,7 +13,7 @@ pub fn commands_for(visit: Visit) -> List<Command<Order>> {
   ]
 
   if visit.season == :lean {
-    commands.push(Command { id: :put_back, label: "Put everything back", keys: "b" })
+    commands.push(Command { id: :put_everything_back, label: "Put everything back", keys: "b" })
   }
 
   for i, player in visit.company {

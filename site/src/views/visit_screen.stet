@@ -28,7 +28,7 @@ pub view VisitScreen(party: Party, season: Season) {
       :walk => @host.play(:walk)
       :hurry => @host.toggle_hurry()
       :undo => @host.undo()
-      :put_back => @host.put_everything_back()
+      :put_everything_back => @host.put_everything_back()
       :pick(player) => @host.pick(player)
       :settle => @host.settle()
       :help => {
@@ -105,7 +105,10 @@ pub view VisitScreen(party: Party, season: Season) {
         if season == :lean {
           <div class="tidying">
             <Spares visit={@host.visit}/>
-            <button disabled={not @host.can_put_back} on.click={obey(:put_back)}>
+            <button
+              disabled={not @host.can_put_everything_back}
+              on.click={obey(:put_everything_back)}
+            >
               "Put everything back"
             </button>
           </div>

@@ -9,11 +9,7 @@ type Piece = wall(Passage) | player(Encounter)
 
 pub fn Visit.change(edit self, change: Change) {
   // No passage or room changes while someone can see it.
-  claim every visitor in @visitors {
-    every spot: Spot {
-      if visitor.sees(old @maze, spot) { @maze.look(spot) == (old @maze).look(spot) }
-    }
-  }
+  claim keeps_all_in_sight(@visitors, old @maze, @maze)
 
   // The same from a guest's side, without `sees` or `look`: however far down a corridor a room is,
   // nothing comes or goes there, and none of its four sides opens or shuts.

@@ -24,7 +24,7 @@ fn Visit.put_everything_back(edit self) {
       not @out_of_place.has(it) or not @moved.has(:wall(it)) or is_watched(self, :passage(it))
     }
 
-    if @moved.has(:wall(passage)) and @put_back(passage) { has_changed = true }
+    if @moved.has(:wall(passage)) and @put_passage_back(passage) { has_changed = true }
   }
 
   // The player may win one too, and is in any case ahead of all that has to be paid for.
@@ -46,14 +46,14 @@ fn Visit.put_everything_back(edit self) {
 
     invariant player_must_wait(self)
 
-    if @put_back(passage) { has_changed = true }
+    if @put_passage_back(passage) { has_changed = true }
   }
 
   if not has_changed { fail Refusal.nothing_goes_back }
 }
 
 // Returns false if the rules refuse it.
-fn Visit.put_back(edit self, passage: Passage) -> Bool {
+fn Visit.put_passage_back(edit self, passage: Passage) -> Bool {
   proved require @out_of_place.has(passage)
   claim result == not must_wait(old self, :passage(passage), :wall(passage))
   claim result or identical(self, old self)

@@ -13,14 +13,7 @@ pub fn Visit.walk(edit self) {
   claim if succeeds { @step == old @step + 1 and @oil == old @oil }
   claim if succeeds { @labours_left() == labours_per_step }
   claim if succeeds { has_taken_in(old @visitors, @visitors, @maze, @step) }
-
-  // Nobody goes more than one room, or through a wall.
-  claim every i, visitor in @visitors {
-    from = (old @visitors)[i].room
-    visitor.room == from
-      or (from.adjoins(visitor.facing, visitor.room)
-        and not @maze.walls.has(from.passage(visitor.facing)))
-  }
+  claim keeps_to_doorways(old @visitors, @visitors, @maze)
 
   // Each goes the way that the page says they mean to.
   claim if succeeds {
@@ -86,6 +79,16 @@ fn companions_of(visitor: Visitor, party: [Visitor]) -> List<Hero> {
   }
 
   companions
+}
+
+// Whether nobody has gone more than one room, or through a wall.
+spec fn keeps_to_doorways(before: [Visitor], after: [Visitor], maze: Maze) -> Bool {
+  after.size == before.size and every i, visitor in after {
+    from = before[i].room
+    visitor.room == from
+      or (from.adjoins(visitor.facing, visitor.room)
+        and not maze.walls.has(from.passage(visitor.facing)))
+  }
 }
 
 // Whether everyone who was in the labyrinth `before` has taken in the room where they are `after`.
