@@ -3,6 +3,7 @@ import router
 import site
 import widgets/dialog
 import widgets/tooltips
+import ./rules/booking { Booking }
 import ./rules/guest_book { GuestBook }
 import ./rules/parties { Party }
 import ./rules/seasons { Season }
@@ -14,17 +15,18 @@ import ./views/visit_screen { VisitScreen }
 const config = site.Config { base: "./" }
 
 // On any screen, a visit is only started again once the player has said yes.
-claim before GuestBook.start_over(_, _, _) { dialog.confirm returned true }
+claim before GuestBook.start_over(_, _) { dialog.confirm returned true }
 
 view Page() {
-  live party = Party.from_name(router.query("party") else "")
   live season = Season.from_name(router.query("season") else "") else :ordinary
+  live booking =
+    Party.from_name(router.query("party") else "").map(party => Booking { party, season: @season })
 
-  if @party is some(party) and saved.book.is_open(party, @season) {
-    if router.query("letters") is not none and saved.book.visit(party, @season).is_over() {
-      <LettersScreen party={party} visit={saved.book.visit(party, @season)} key={(party, @season)}/>
+  if @booking is some(booking) and saved.book.is_open(booking) {
+    if router.query("letters") is not none and saved.book.visit(booking).is_over() {
+      <LettersScreen booking={booking} visit={saved.book.visit(booking)} key={booking}/>
     } else {
-      <VisitScreen party={party} season={@season} key={(party, @season)}/>
+      <VisitScreen booking={booking} key={booking}/>
     }
   } else {
     <Cover/>

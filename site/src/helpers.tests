@@ -1,5 +1,6 @@
 import json
 import test_tabs { BrowserTab, css, open_tab }
+import ./rules/booking { Booking }
 import ./rules/encounters { Encounter }
 import ./rules/grid { Spot }
 import ./rules/guest_book { GuestBook }
@@ -12,7 +13,7 @@ pub fn save_wins(tab: BrowserTab, wins: [(Party, Season)]) {
   var book = GuestBook()
   for (party, season) in wins {
     for move in model_answer(party, season: season) {
-      book.play(party, season, move) catch _ { panic("the model answer was refused") }
+      book.play(Booking { party, season }, move) catch _ { panic("the model answer was refused") }
     }
   }
 

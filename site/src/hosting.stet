@@ -1,22 +1,22 @@
 // The state of the visit that's on the screen, and what the host's clicks and keys do to it.
+import ./rules/booking { Booking }
 import ./rules/encounters { Encounter }
 import ./rules/events { Forecast, events_of, foresight, is_last_chance_to_tidy }
 import ./rules/grid { Passage, Room, Spot }
-import ./rules/parties { Party }
 import ./rules/score { model_answer }
-import ./rules/seasons { Season }
 import ./rules/visit { Move }
 import ./saved
 import ./words/advice { advice, excuse, with_warning }
 import ./words/tidying { account_of_press }
 
-// The doorway that would let the first guest out too soon.
+// A beginner is shown the doorway that would let the first guest out too soon.
+const first_booking = Booking { party: :coward, season: :ordinary }
 const first_doorway = Room { x: 2, y: 2 }.passage(:south)
 
 const hurried_step = 400ms
 const rehearsed_move = 900ms
 
-pub helper hosting(party: Party, season: Season) {
+pub helper hosting(booking: Booking) {
   // The player that the host has picked up, and why his last click did nothing.
   pub var held: Encounter? = none
   pub var complaint: Text? = none
@@ -26,7 +26,7 @@ pub helper hosting(party: Party, season: Season) {
 
   pub var is_hurrying = false
 
-  live answer = model_answer(party, season: season)
+  live answer = model_answer(booking.party, season: booking.season)
 
   // A rehearsal shows this many moves of the model answer in place of the host's own, which it
   // leaves as they were.
@@ -36,18 +36,17 @@ pub helper hosting(party: Party, season: Season) {
   pub live moves: List<Move> = if @rehearsed is some(count) {
     @answer[..count]
   } else {
-    saved.book.moves(party, season)
+    saved.book.moves(booking)
   }
 
-  pub live visit = party.arrive(season: season).after(@moves)
+  pub live visit = booking.arrive().after(@moves)
   pub live forecast = Forecast.of(@visit)
   pub live events = events_of(@visit)
 
   pub live can_put_everything_back =
     @visit.needs_tidying() and not @visit.is_over() and not @is_rehearsing
 
-  pub live nudge: Passage? = if party == :coward
-      and season == :ordinary
+  pub live nudge: Passage? = if booking == first_booking
       and @moves.is_empty()
       and @held is none
       and not @is_rehearsing {
@@ -89,7 +88,7 @@ pub helper hosting(party: Party, season: Season) {
     known = @events.size
     for taken in 0..foresight {
       if taken > 0 and is_last_chance_to_tidy(@visit) { break }
-      if saved.play(party, season, :walk) is not none or @events.size != known { break }
+      if saved.play(booking, :walk) is not none or @events.size != known { break }
       await sleep(hurried_step)
     }
 
@@ -108,8 +107,8 @@ pub helper hosting(party: Party, season: Season) {
   pub fn play(move: Move) {
     if @is_rehearsing { return }
     @is_hurrying = false
-    if saved.play(party, season, move) is some(refusal) {
-      @complaint = excuse(refusal, season)
+    if saved.play(booking, move) is some(refusal) {
+      @complaint = excuse(refusal, booking.season)
     } else {
       settle()
     }
@@ -119,10 +118,10 @@ pub helper hosting(party: Party, season: Season) {
     if not @can_put_everything_back { return }
     settle()
     before = copy @visit
-    refused = saved.play(party, season, :put_everything_back)
+    refused = saved.play(booking, :put_everything_back)
     account = account_of_press(before, @visit)
     if refused is some(refusal) {
-      @complaint = "{excuse(refusal, season)} {account}"
+      @complaint = "{excuse(refusal, booking.season)} {account}"
     } else {
       @report = (account, @moves)
     }
@@ -147,12 +146,12 @@ pub helper hosting(party: Party, season: Season) {
   fn choose_room(room: Room) {
     found = @visit.maze.encounters.get(room)
     if @visit.is_over() {
-      @complaint = excuse(:visit_over, season)
+      @complaint = excuse(:visit_over, booking.season)
     } else if @held is some(player) and found != player {
       play(:change(:place(player, room)))
     } else if found is some(encounter) {
       if encounter.is_landmark {
-        @complaint = excuse(:not_movable, season)
+        @complaint = excuse(:not_movable, booking.season)
       } else {
         pick(encounter)
       }
@@ -177,11 +176,11 @@ pub helper hosting(party: Party, season: Season) {
   pub fn undo() {
     if @is_rehearsing { return }
     settle()
-    saved.undo(party, season)
+    saved.undo(booking)
   }
 
   pub fn start_over() {
     settle()
-    saved.start_over(party, season)
+    saved.start_over(booking)
   }
 }

@@ -4,6 +4,7 @@ import test_tabs { BrowserTab, css, open_tab, wait }
 import ./helpers { all_stored, click_room, has_label, open_lean, perform, text_of }
 import ./rules/guest_book { Entry, GuestBook }
 import ./rules/meddling { timed }
+import ./rules/parties { Party }
 
 with test_tabs
 
@@ -87,8 +88,9 @@ test "a labour that's won back pays for a third thing, and whoever is in hand is
   expect tab.count(css(".placing")) == 0 and tab.attribute("Shade", "aria-pressed") == "false"
   var book = GuestBook()
   entry = json.decode<Entry>(tab.stored(:local, "guest-book/mourners/lean") else "")
-  book.set_entry(:mourners, :lean, entry)
-  expect book.visit(:mourners, :lean).labours_spent() == 4
+  booking = Booking { party: :mourners, season: :lean }
+  book.set_entry(booking, entry)
+  expect book.visit(booking).labours_spent() == 4
 }
 
 test "what a press puts back can be noticed, and the minotaur warns of it" {

@@ -2,13 +2,11 @@
 // each visit has a key of its own, and a tab only writes the visits that it has changed.
 import json
 import storage
-import ./rules/guest_book { Entry, GuestBook, key_for }
-import ./rules/parties { Party }
-import ./rules/seasons { Season }
+import ./rules/booking { Booking, all_bookings }
+import ./rules/guest_book { Entry, GuestBook }
 import ./rules/visit { Move, Refusal }
 
 const prefix = "guest-book/"
-const visits = Party.all.flat_map(party => Season.all.map(season => (party, season)))
 
 // Earlier versions saved the whole book as one text. That's never written now, and stands in for
 // each visit until it has its own key.
@@ -19,16 +17,15 @@ live other_tabs = storage.watch(prefix, on.outside_change: catch_up())
 var stored = read_book()
 pub var book = @stored
 
-live unsaved =
-  visits.filter(((party, season)) => @book.entry(party, season) != @stored.entry(party, season))
+live unsaved = all_bookings.filter(it => @book.entry(it) != @stored.entry(it))
 
 pub live has_unsaved_progress = not @unsaved.is_empty()
 
 fn read_book() -> GuestBook {
   var found = @old_book.value
-  for (party, season) in visits {
-    text = Storage.get(:local, prefix + key_for(party, season)) else continue
-    found.set_entry(party, season, json.try_decode<Entry>(text) else Entry {})
+  for booking in all_bookings {
+    text = Storage.get(:local, prefix + booking.key()) else continue
+    found.set_entry(booking, json.try_decode<Entry>(text) else Entry {})
   }
 
   found
@@ -37,40 +34,40 @@ fn read_book() -> GuestBook {
 fn catch_up() {
   newest = read_book()
   was_unsaved = @has_unsaved_progress
-  for (party, season) in visits {
+  for booking in all_bookings {
     // Someone who clears the storage to make room doesn't mean to lose what this tab still has.
-    if was_unsaved and not newest.has_entry(party, season) { continue }
-    @book.catch_up(party, season, @stored, newest)
+    if was_unsaved and not newest.has_entry(booking) { continue }
+    @book.catch_up(booking, @stored, newest)
   }
 
   @stored = newest
 }
 
 fn save() {
-  for (party, season) in copy @unsaved {
-    entry = @book.entry(party, season)
-    if Storage.set(:local, prefix + key_for(party, season), json.encode(entry)) {
-      @stored.set_entry(party, season, entry)
+  for booking in copy @unsaved {
+    entry = @book.entry(booking)
+    if Storage.set(:local, prefix + booking.key(), json.encode(entry)) {
+      @stored.set_entry(booking, entry)
     }
   }
 }
 
 // Returns the reason if the rules refuse the move.
-pub fn play(party: Party, season: Season, move: Move) -> Refusal? {
+pub fn play(booking: Booking, move: Move) -> Refusal? {
   catch_up()
-  @book.play(party, season, move) catch refusal { return refusal }
+  @book.play(booking, move) catch refusal { return refusal }
   save()
   none
 }
 
-pub fn undo(party: Party, season: Season) {
+pub fn undo(booking: Booking) {
   catch_up()
-  @book.undo(party, season)
+  @book.undo(booking)
   save()
 }
 
-pub fn start_over(party: Party, season: Season) {
+pub fn start_over(booking: Booking) {
   catch_up()
-  @book.start_over(party, season)
+  @book.start_over(booking)
   save()
 }

@@ -3,7 +3,9 @@ import test_tabs { BrowserTab, css, open_blank_tab, open_tab, role, wait }
 import ./helpers { all_stored, open_lean, perform, save_wins, text_of }
 import ./rules/meddling { timed }
 import ./rules/notation
+import ./rules/parties { Party }
 import ./rules/score { model_answer }
+import ./rules/seasons { Season }
 
 with test_tabs
 
@@ -146,6 +148,10 @@ fn at_once(first: BrowserTab, second: BrowserTab, steps: fn()) {
   }
 }
 
+fn address_of(booking: Booking) -> Text {
+  "/?party={booking.party.name}&season={booking.season.name}"
+}
+
 fn open_apart(browser: Str, old_save: Str, address: Str) -> BrowserTab {
   tab = open_blank_tab(browser: browser)
   tab.store(:local, "guest-book", old_save)
@@ -208,9 +214,9 @@ test "whatever two tabs do at once in different visits, each keeps its moves and
   set_time_limit(120s)
   one = each(0..12)
   other = (one + each(1, 2)) % 12
-  tabs = [("first", visits[one]), ("second", visits[other])].map(((browser, (party, season))) => {
-    open_apart(browser, nearly_won(), "/?party={party.name}&season={season.name}")
-  })
+  tabs = [("first", one), ("second", other)].map(
+    ((browser, at)) => open_apart(browser, nearly_won(), address_of(all_bookings[at]))
+  )
 
   // Each kind of move meets each other kind, in some of the pairs.
   buttons =
@@ -230,7 +236,7 @@ test "whatever two tabs do at once in different visits, each keeps its moves and
   for tab in tabs { tab.reload() }
   expect tabs.map(tab => text_of(tab, ".stage")) == screens
   lean_wins = [(one, buttons[0]), (other, buttons[1])].count(
-    ((at, button)) => visits[at].1 == :lean and button == "Let them walk"
+    ((at, button)) => all_bookings[at].season == :lean and button == "Let them walk"
   )
   tabs[0].click("Guest book")
   expect tabs[0].count(css(".earned")) == 6 * 3 + lean_wins * 4
@@ -301,8 +307,8 @@ test "clearing the storage empties the guest book, unless it's to make room for 
 test "no two visits are saved under the same key" {
   tab = open_apart("first", nearly_won(), "/")
   var written = Set<Text>()
-  for (party, season) in visits {
-    tab.visit("/?party={party.name}&season={season.name}")
+  for booking in all_bookings {
+    tab.visit(address_of(booking))
     before = all_stored(tab)
     tab.click("Undo")
     keys = all_stored(tab).keys().filter(it => before.get(it) != some(tab.stored(:local, it)))

@@ -1,4 +1,5 @@
 // How well a visit went, and how well it could have gone.
+import ./booking { Booking }
 import ./notation
 import ./parties { Party }
 import ./seasons { Season }
@@ -76,8 +77,8 @@ pub fn model_answer(party: Party, season: Season = :ordinary) -> List<Move> {
 }
 
 // The number of labours in the model answer.
-pub fn par(party: Party, season: Season) -> Int {
-  model_answer(party, season: season).count(move => move is :change(_))
+pub fn par(booking: Booking) -> Int {
+  model_answer(booking.party, season: booking.season).count(move => move is :change(_))
 }
 
 // Each dot is a step.

@@ -16,7 +16,7 @@ test "every party can be given a perfect visit" {
   party = each(Party.all)
   var visit = party.arrive()
   for move in model_answer(party) { visit.play(move) }
-  expect Score.of(visit) == Score { laurels: 3, labours: par(party, :ordinary) }
+  expect Score.of(visit) == Score { laurels: 3, labours: par(Booking { party, season: :ordinary }) }
 }
 
 test "a party that's left alone gets no story, and suspects nothing" {
@@ -100,7 +100,7 @@ test "every party can be given a perfect lean visit, in par" {
   party = each(Party.all)
   var visit = party.arrive(season: :lean)
   for move in model_answer(party, season: :lean) { visit.play(move) }
-  expect Score.of(visit) == Score { laurels: 4, labours: par(party, :lean) }
+  expect Score.of(visit) == Score { laurels: 4, labours: par(Booking { party, season: :lean }) }
 }
 
 // Each has its labours, and ends with the step at which everyone is home.
@@ -131,7 +131,7 @@ test "these lean visits earn four laurels, and par is no higher" {
   (party, labours, plan) = each(perfect_lean_visits)
   visit = lean_visit(party, plan)
   expect visit.is_everyone_home() and Score.of(visit) == Score { laurels: 4, labours }
-  expect par(party, :lean) <= labours
+  expect par(Booking { party, season: :lean }) <= labours
 }
 
 test "a player or a passage that's left out costs the fourth laurel alone" {

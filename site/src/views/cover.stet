@@ -3,9 +3,9 @@ import icons { Icon }
 import ../art/laurel { Wreath }
 import ../art/portraits { PortraitIcon }
 import ../art/tondo { Tondo }
+import ../rules/booking { Booking }
 import ../rules/parties { Party, heroes_of }
 import ../rules/score { laurels_of, par }
-import ../rules/seasons { Season }
 import ../saved
 import ../words/tales { billing_of }
 import ./links { visit_link }
@@ -26,13 +26,13 @@ pub view Cover() {
           "shifting walls and cueing lions, so that each of them has just the adventure they need."
         </p>
         <p>"They must never know."</p>
-        if @next is some(party) {
-          <a class="button primary" href={visit_link(party, :ordinary)}>
-            if Int(party) == 0 { "Receive your first guest" } else { "Receive the next party" }
+        if @next is some(next) {
+          <a class="button primary" href={visit_link(next)}>
+            if Int(next.party) == 0 { "Receive your first guest" } else { "Receive the next party" }
           </a>
-        } else if saved.book.first_waiting(:lean) is some(party) {
-          <a class="button primary" href={visit_link(party, :lean)}>
-            "Lean season: {billing_of(party).title}"
+        } else if saved.book.first_waiting(:lean) is some(lean) {
+          <a class="button primary" href={visit_link(lean)}>
+            "Lean season: {billing_of(lean.party).title}"
           </a>
         } else {
           <p class="farewell">"Everyone has had their story. Put your hooves up."</p>
@@ -41,26 +41,29 @@ pub view Cover() {
     </header>
     <h2>"The guest book"</h2>
     <ol>
-      for party in Party.all { <li><Booking party={party}/></li> }
+      for party in Party.all { <li><Listing party={party}/></li> }
     </ol>
   </main>
 }
 
-view Booking(party: Party) {
+// A party's place in the guest book, with both of its bookings.
+view Listing(party: Party) {
   live billing = billing_of(party)
+  live ordinary = Booking { party, season: :ordinary }
+  live lean = Booking { party, season: :lean }
 
-  <a class="booking" data-party={party.name} href={visit_link(party, :ordinary)}>
+  <a class="booking" data-party={party.name} href={visit_link(@ordinary)}>
     <span class="faces">
       for hero in heroes_of(party) { <PortraitIcon hero={hero}/> }
     </span>
     <h3>"{@billing.numeral}. {@billing.title}"</h3>
     <p>{@billing.blurb}</p>
-    <Record party={party} season={:ordinary}/>
+    <Record booking={@ordinary}/>
   </a>
-  if saved.book.is_open(party, :lean) {
-    <a class="lean" data-lean={party.name} href={visit_link(party, :lean)}>
+  if saved.book.is_open(@lean) {
+    <a class="lean" data-lean={party.name} href={visit_link(@lean)}>
       <span class="sr-only">"{@billing.title}: "</span>
-      <Record party={party} season={:lean}/>
+      <Record booking={@lean}/>
     </a>
   } else {
     <p class="lean shut" data-lean={party.name}>
@@ -70,18 +73,18 @@ view Booking(party: Party) {
 }
 
 // The best that a party has had in one season.
-view Record(party: Party, season: Season) {
-  live best = saved.book.best(party, season)
+view Record(booking: Booking) {
+  live best = saved.book.best(booking)
   live laurels = @best?.laurels else 0
-  live most = laurels_of(season).size
+  live most = laurels_of(booking.season).size
 
   <footer>
-    <span class="season">{season.title}</span>
+    <span class="season">{booking.season.title}</span>
     <span class="wreaths" role="img" aria-label="{@laurels} of {@most} laurels">
       for i in 0..@most { <Wreath is_earned={i < @laurels}/> }
     </span>
     if @best is some(score) and score.laurels == @most {
-      <small>"{score.labours} labours, par {par(party, season)}"</small>
+      <small>"{score.labours} labours, par {par(booking)}"</small>
     }
   </footer>
 }

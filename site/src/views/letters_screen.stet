@@ -3,6 +3,7 @@ import router
 import ../art/emblems { EmblemIcon }
 import ../art/laurel { Wreath }
 import ../art/portraits { PortraitIcon }
+import ../rules/booking { Booking }
 import ../rules/parties { Party }
 import ../rules/score { has_earned, laurels_of, par }
 import ../rules/visit { Visit }
@@ -16,22 +17,24 @@ import ./questions { confirm_starting_over }
 import ./save_warning { SaveWarning }
 import ./sketch_map { SketchMap }
 
-pub view LettersScreen(party: Party, visit: Visit) {
+pub view LettersScreen(booking: Booking, visit: Visit) {
+  live billing = billing_of(booking.party)
+  live next = Party.all.get(Int(booking.party) + 1).map(party => Booking { ..booking, party })
   live is_told = has_earned(visit, :told)
 
   action try_again() {
     skip if running
 
     if not await confirm_starting_over() { return }
-    router.push(visit_link(party, visit.season))
-    saved.start_over(party, visit.season)
+    router.push(visit_link(booking))
+    saved.start_over(booking)
   }
 
   <main class="post">
     <title>"Letters home · The Minotaur Entertains"</title>
     <SaveWarning/>
     <header>
-      <p>"{billing_of(party).numeral}. {billing_of(party).title} · {visit.season.title}"</p>
+      <p>"{@billing.numeral}. {@billing.title} · {visit.season.title}"</p>
       <h1>"Letters home"</h1>
     </header>
     <ul class="laurels">
@@ -46,7 +49,7 @@ pub view LettersScreen(party: Party, visit: Visit) {
     </ul>
     <p id="effort">
       if @is_told {
-        "You used {visit.labours_spent().with_noun("labour", "labours")}. A perfect visit can be had with {par(party, visit.season)}."
+        "You used {visit.labours_spent().with_noun("labour", "labours")}. A perfect visit can be had with {par(booking)}."
       } else {
         "There are no laurels until every guest has had their turning point."
       }
@@ -55,15 +58,15 @@ pub view LettersScreen(party: Party, visit: Visit) {
       for visitor in visit.visitors key visitor.hero() {
         <LetterSheet visitor={visitor} visit={visit}/>
       }
-      if visit.season == :lean { <CompanySheet party={party} visit={visit}/> }
+      if visit.season == :lean { <CompanySheet party={booking.party} visit={visit}/> }
     </div>
     <nav>
       <a class="button" href={cover_link()}>"Guest book"</a>
-      <a class="button" href={visit_link(party, visit.season)}>"Back to the labyrinth"</a>
+      <a class="button" href={visit_link(booking)}>"Back to the labyrinth"</a>
       <button class.primary={not @is_told} on.click={try_again()}>"Try again"</button>
-      if Party.all.get(Int(party) + 1) is some(next) and saved.book.is_open(next, visit.season) {
-        <a class="button" class.primary={@is_told} href={visit_link(next, visit.season)}>
-          "Next: {billing_of(next).title}"
+      if @next is some(next) and saved.book.is_open(next) {
+        <a class="button" class.primary={@is_told} href={visit_link(next)}>
+          "Next: {billing_of(next.party).title}"
         </a>
       }
     </nav>

@@ -3,8 +3,7 @@ import icons { Icon }
 import widgets/shortcuts
 import ../art/emblems { EmblemIcon }
 import ../hosting { hosting }
-import ../rules/parties { Party }
-import ../rules/seasons { Season }
+import ../rules/booking { Booking }
 import ../words/tales { billing_of, news }
 import ./board { Board, Legend }
 import ./commands { Order, commands_for }
@@ -15,10 +14,10 @@ import ./save_warning { SaveWarning }
 import ./sidebar { Sidebar }
 import ./toolbar { Gauges, Spares, Tray }
 
-pub view VisitScreen(party: Party, season: Season) {
-  live host = hosting(party, season)
+pub view VisitScreen(booking: Booking) {
+  live host = hosting(booking)
   live commands = commands_for(@host.visit)
-  live billing = billing_of(party)
+  live billing = billing_of(booking.party)
   live can_undo = not @host.is_rehearsing and not @host.moves.is_empty()
   var listener = shortcuts.Listener()
   var is_reading_help = false
@@ -47,10 +46,10 @@ pub view VisitScreen(party: Party, season: Season) {
 
   <main
     class="visit"
-    class.lean={season == :lean}
+    class.lean={booking.season == :lean}
     on.keydown={if @listener.press(event, @commands) is some(order) { obey(order) }}
   >
-    <title>"{@billing.title} · {season.title} · The Minotaur Entertains"</title>
+    <title>"{@billing.title} · {booking.season.title} · The Minotaur Entertains"</title>
     <header>
       <a
         class="button ghost icon"
@@ -62,7 +61,7 @@ pub view VisitScreen(party: Party, season: Season) {
       </a>
       <hgroup>
         <h1>"{@billing.numeral}. {@billing.title}"</h1>
-        <p id="season">{season.title}</p>
+        <p id="season">{booking.season.title}</p>
       </hgroup>
       <Tool
         label="Start over"
@@ -80,7 +79,7 @@ pub view VisitScreen(party: Party, season: Season) {
     </header>
     <section class="stage">
       <Speech
-        news={news(party, @host.events)}
+        news={news(booking.party, @host.events)}
         remark={@host.remark}
         is_complaint={@host.complaint is not none}
       />
@@ -101,8 +100,8 @@ pub view VisitScreen(party: Party, season: Season) {
         />
       </div>
       <div class="controls">
-        <Legend season={season}/>
-        if season == :lean {
+        <Legend season={booking.season}/>
+        if booking.season == :lean {
           <div class="tidying">
             <Spares visit={@host.visit}/>
             <button
@@ -126,7 +125,7 @@ pub view VisitScreen(party: Party, season: Season) {
           if @host.is_rehearsing {
             <button class="primary" on.click={obey(:settle)}>"Stop watching"</button>
           } else if @host.visit.is_over() {
-            <a class="button primary" href={letters_link(party, season)}>
+            <a class="button primary" href={letters_link(booking)}>
               <Icon name={icons.mail}/>"Read the letters"
             </a>
           } else {

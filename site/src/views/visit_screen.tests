@@ -1,6 +1,7 @@
 import test_tabs { BrowserTab, css, open_tab, wait }
 import ../helpers { all_stored, click_room, has_label, open_lean, perform, text_of }
 import ../rules/meddling { timed }
+import ../rules/parties { Party }
 
 with test_tabs
 
