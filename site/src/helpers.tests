@@ -6,18 +6,24 @@ import ./rules/grid { Spot }
 import ./rules/guest_book { GuestBook }
 import ./rules/parties { Party }
 import ./rules/score { model_answer }
-import ./rules/seasons { Season }
 
-// Saves a guest book in which these visits have been won, and no others.
-pub fn save_wins(tab: BrowserTab, wins: [(Party, Season)]) {
+// Today each visit has its own key, where earlier versions saved the whole book as one text.
+pub type SaveForm = own_keys | one_text
+
+// Saves each of these visits as won, as another tab would.
+pub fn save_wins(tab: BrowserTab, wins: [Booking], form: SaveForm = :own_keys) {
   var book = GuestBook()
-  for (party, season) in wins {
-    for move in model_answer(party, season: season) {
-      book.play(Booking { party, season }, move) catch _ { panic("the model answer was refused") }
-    }
+  for booking in wins {
+    for move in model_answer(booking.party, season: booking.season) { book.play(booking, move) }
   }
 
-  tab.store(:local, "guest-book", json.encode(book))
+  entries = Map.of(wins, it => (it.key(), book.entry(it)))
+  match form {
+    :own_keys => for key, entry in entries {
+      tab.store(:local, "guest-book/{key}", json.encode(entry))
+    }
+    :one_text => tab.store(:local, "guest-book", `{"entries":` + json.encode(entries) + "}")
+  }
 }
 
 // All that the browser has stored, by key.
@@ -28,7 +34,7 @@ pub fn all_stored(tab: BrowserTab) -> Map<Text, Text?> {
 // A party's lean visit, in a browser where only its ordinary visit has been won.
 pub fn open_lean(party: Party) -> BrowserTab {
   tab = open_tab("/")
-  save_wins(tab, [(party, :ordinary)])
+  save_wins(tab, [Booking { party, season: :ordinary }])
   tab.visit("/?party={party.name}&season=lean")
   tab
 }

@@ -4,13 +4,13 @@ import json
 import storage
 import ./rules/booking { Booking, all_bookings }
 import ./rules/guest_book { Entry, GuestBook }
+import ./rules/old_book { OldBook }
 import ./rules/visit { Move, Refusal }
 
 const prefix = "guest-book/"
 
-// Earlier versions saved the whole book as one text. That's never written now, and stands in for
-// each visit until it has its own key.
-live old_book = storage.slot("guest-book", GuestBook(), on.outside_change: catch_up())
+// What an earlier version saved stands in for each visit, until that has its own key.
+live old_book = storage.slot("guest-book", OldBook(), on.outside_change: catch_up())
 live other_tabs = storage.watch(prefix, on.outside_change: catch_up())
 
 // What the storage held when this tab last looked, and the same with what it has yet to save.
@@ -22,7 +22,7 @@ live unsaved = all_bookings.filter(it => @book.entry(it) != @stored.entry(it))
 pub live has_unsaved_progress = not @unsaved.is_empty()
 
 fn read_book() -> GuestBook {
-  var found = @old_book.value
+  var found = @old_book.value.to_guest_book()
   for booking in all_bookings {
     text = Storage.get(:local, prefix + booking.key()) else continue
     found.set_entry(booking, json.try_decode<Entry>(text) else Entry {})
@@ -31,13 +31,14 @@ fn read_book() -> GuestBook {
   found
 }
 
+// Takes in whatever other tabs have saved since this one last looked.
 fn catch_up() {
   newest = read_book()
   was_unsaved = @has_unsaved_progress
   for booking in all_bookings {
     // Someone who clears the storage to make room doesn't mean to lose what this tab still has.
     if was_unsaved and not newest.has_entry(booking) { continue }
-    @book.catch_up(booking, @stored, newest)
+    @book.merge(booking, @stored.entry(booking), newest.entry(booking))
   }
 
   @stored = newest

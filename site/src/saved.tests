@@ -1,6 +1,6 @@
 // Saving, when the storage is full, and when two tabs do it at once.
 import test_tabs { BrowserTab, css, open_blank_tab, open_tab, role, wait }
-import ./helpers { all_stored, open_lean, perform, save_wins, text_of }
+import ./helpers { SaveForm, all_stored, open_lean, perform, save_wins, text_of }
 import ./rules/meddling { timed }
 import ./rules/notation
 import ./rules/parties { Party }
@@ -287,7 +287,7 @@ test "a move follows on from another tab's, even one that this tab didn't hear o
 
 test "clearing the storage empties the guest book, unless it's to make room for what's unsaved" {
   tab = open_tab("/?party=coward")
-  save_wins(tab, [(:friends, :ordinary)])
+  save_wins(tab, [Booking { party: :friends, season: :ordinary }], form: each(SaveForm.all))
   perform(tab, timed(win_in_one))
   tab.visit("/?party=champion")
   is_full = each(true, false)

@@ -15,3 +15,14 @@ pub fn Booking.arrive(self) -> Visit { @party.arrive(season: @season) }
 pub fn Booking.key(self) -> Text {
   if @season == :lean { "{@party.name}/lean" } else { @party.name }
 }
+
+// No visit can be saved over another.
+claim every one: Booking {
+  every other: Booking { one == other or one.key() != other.key() }
+}
+
+test "the keys are those that people's visits are saved under" {
+  expect all_bookings.map(it => it.key()).join(" ")
+    == "coward coward/lean champion champion/lean friends friends/lean "
+      + "miser miser/lean mourners mourners/lean legend legend/lean"
+}

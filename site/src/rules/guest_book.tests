@@ -1,9 +1,16 @@
 import ./meddling { drawn_moves, tidying_moves, timed }
+import ./old_book { OldBook }
 import ./parties { Party }
 import ./score { model_answer }
 
 const coward = Booking { party: :coward, season: :ordinary }
 const lean_coward = Booking { party: :coward, season: :lean }
+
+// A book that an earlier version saved, with just one entry, which has these moves in each field.
+fn old_book_with(key: Str, fields: [Str], moves: Str) -> GuestBook {
+  entry = fields.map(field => `"` + field + `": "` + moves + `"`).join(", ")
+  json.decode<OldBook>(`{"entries": {"` + key + `": {` + entry + `}}}`).to_guest_book()
+}
 
 fn GuestBook.play_all(edit self, moves: Str) {
   for move in notation.read(moves) { @play(coward, move) }
@@ -44,7 +51,8 @@ test "a refused move isn't written down" {
 }
 
 test "a forged save can't change what's in sight" {
-  book = json.decode<GuestBook>(`{"entries": {"coward": {"current": "A2-B2 lion@B2 Z9-Z8"}}}`)
+  book = old_book_with("coward", ["current"], "A2-B2 lion@B2 Z9-Z8")
+  expect book.moves(coward).size == 3
   expect book.visit(coward).maze == Party.coward.arrive().maze
 }
 
@@ -66,7 +74,7 @@ const saved_visits: List<(Text, Int, Text)> = [
 test "a visit that was saved by an earlier version keeps its laurels" {
   (name, labours, steps) = each(saved_visits)
   moves = steps.replace(".", "walk")
-  book = json.decode<GuestBook>(`{"entries": {"` + name + `": {"best": "` + moves + `"}}}`)
+  book = old_book_with(name, ["best"], moves)
   party = Party.from_name(name) else panic("a party's key has changed")
   expect book.best(Booking { party, season: :ordinary }) == Score { laurels: 3, labours }
 }
@@ -86,8 +94,7 @@ const saved_lean_visits: List<(Text, Int, Int, Text)> = [
 test "a lean visit that was tidied by hand keeps its score, and is undone a change at a time" {
   (name, laurels, labours, plan) = each(saved_lean_visits)
   moves = timed(plan)
-  entry = `{"current": "` + moves + `", "best": "` + moves + `"}`
-  var book = json.decode<GuestBook>(`{"entries": {"` + name + `/lean": ` + entry + `}}`)
+  var book = old_book_with("{name}/lean", ["current", "best"], moves)
   party = Party.from_name(name) else panic("a party's key has changed")
   booking = Booking { party, season: :lean }
   expect book.best(booking) == Score { laurels, labours }
@@ -129,17 +136,9 @@ test "playing one season leaves the other's visit and laurels as they were" {
   expect (book.moves(other), book.best(other)) == kept
 }
 
-test "each season is saved under its own key, and an earlier version's entry is left as it is" {
-  earlier = `"coward":{"current":"D1-E1 walk","best":"walk walk walk walk"}`
-  var book = json.decode<GuestBook>(`{"entries":{` + earlier + `}}`)
-  book.play(lean_coward, :walk)
-  expect json.encode(book)
-    == `{"entries":{` + earlier + `,"coward/lean":{"current":"walk","best":""}}}`
-}
-
 test "a forged lean save can't bring on a second player, or shift a third passage" {
   moves = "bones@C3 walk lion@B3 walk D1-E1 E1-E2 walk E3-E4"
-  book = json.decode<GuestBook>(`{"entries": {"coward/lean": {"current": "` + moves + `"}}}`)
+  book = old_book_with("coward/lean", ["current"], moves)
   visit = book.visit(lean_coward)
   expect (visit.maze.encounters.size, visit.out_of_place.size) == (1, 2)
 }
@@ -148,12 +147,16 @@ test "undoing a press leaves the book as it was, and an idle press isn't written
   (booking, seed) = (Booking { party: each(Party.all), season: :lean }, u32(each(0..12)))
   var book = GuestBook()
   for move in tidying_moves(booking.party, seed) {
-    earlier = json.encode(book)
-    maze = book.visit(booking).maze
+    earlier = copy book
     _ = book.play(booking, move) catch _ {}
     if move != :put_everything_back { continue }
-    var reloaded = json.decode<GuestBook>(json.encode(book))
-    if reloaded.visit(booking).maze != maze { reloaded.undo(booking) }
-    expect json.encode(reloaded) == earlier
+    if book.visit(booking).maze == earlier.visit(booking).maze {
+      expect book == earlier
+    } else {
+      var reloaded = GuestBook()
+      reloaded.set_entry(booking, json.decode<Entry>(json.encode(book.entry(booking))))
+      reloaded.undo(booking)
+      expect reloaded == earlier
+    }
   }
 }

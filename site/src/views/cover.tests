@@ -1,5 +1,5 @@
 import test_tabs { css, open_tab }
-import ../helpers { has_label, perform, save_wins, text_of }
+import ../helpers { SaveForm, has_label, perform, save_wins, text_of }
 import ../rules/seasons { Season }
 
 with test_tabs
@@ -62,23 +62,24 @@ test "a lean visit is shut until its party has a laurel, and then keeps its own 
   expect text_of(tab, "#oil") == "15 steps" and has_label(tab, "Philon in B2")
 }
 
-fn wins_in(season: Season, parties: [Party]) -> List<(Party, Season)> {
-  parties.map(it => (it, season))
+fn wins_in(season: Season, parties: [Party]) -> List<Booking> {
+  parties.map(party => Booking { party, season })
 }
 
 test "the cover offers a lean visit only once every ordinary visit has a laurel" {
+  form = each(SaveForm.all)
   tab = open_tab("/")
-  save_wins(tab, wins_in(:ordinary, Party.all[..5]))
+  save_wins(tab, wins_in(:ordinary, Party.all[..5]), form: form)
   expect text_of(tab, "header .button") == "Receive the next party"
 
-  save_wins(tab, wins_in(:ordinary, Party.all) + wins_in(:lean, [:coward, :friends]))
+  save_wins(tab, wins_in(:ordinary, Party.all) + wins_in(:lean, [:coward, :friends]), form: form)
   expect text_of(tab, ".lean small") == "10 labours, par 10 | 4 labours, par 4"
   tab.click("Lean season: The Undefeated")
   expect text_of(tab, "#oil") == "26 steps"
   tab.back()
   expect tab.count(css(".farewell")) == 0
 
-  save_wins(tab, wins_in(:ordinary, Party.all) + wins_in(:lean, Party.all))
+  save_wins(tab, wins_in(:ordinary, Party.all) + wins_in(:lean, Party.all), form: form)
   expect (tab.count(css(".farewell")), tab.count(css("header .button"))) == (1, 0)
   expect tab.count(css(".wreath.earned")) == 6 * (3 + 4)
 }

@@ -1,5 +1,5 @@
 import test_tabs { css, open_tab }
-import ../helpers { all_stored, has_label, open_lean, perform, save_wins, text_of }
+import ../helpers { SaveForm, all_stored, has_label, open_lean, perform, save_wins, text_of }
 import ../rules/meddling { timed }
 import ../rules/notation
 import ../rules/score { model_answer }
@@ -126,9 +126,9 @@ test "every party can be played by clicks to four laurels in the lean season" {
 test "after a lean visit, the buttons keep to the lean season, and Next needs it to be open" {
   tab = open_tab("/")
   is_next_open = each(true, false)
-  var wins: List<(Party, Season)> = [(:coward, :ordinary), (:coward, :lean)]
-  if is_next_open { wins.push((:champion, :ordinary)) }
-  save_wins(tab, wins)
+  var wins = Season.all.map(season => Booking { party: :coward, season })
+  if is_next_open { wins.push(Booking { party: :champion, season: :ordinary }) }
+  save_wins(tab, wins, form: each(SaveForm.all))
   tab.visit("/?party=coward&season=lean&letters=open")
   expect tab.is_visible("Next: The Undefeated") == is_next_open
   if is_next_open {
