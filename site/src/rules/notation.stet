@@ -14,7 +14,7 @@ fn write_move(move: Move) -> Text {
   match move {
     :walk => "walk"
     :put_everything_back => "back"
-    :change(:shift(passage)) => "{passage.room.name()}-{passage.beyond().name()}"
+    :change(:shift(passage)) => passage.name()
     :change(:place(encounter, room)) => "{encounter.name}@{room.name()}"
     :change(:send_off(encounter)) => "{encounter.name}@off"
   }
@@ -23,7 +23,7 @@ fn write_move(move: Move) -> Text {
 // Leaves out any word that isn't a move.
 pub fn read(text: Str) -> List<Move> { text.words().list().filter_map(read_move) }
 
-fn read_move(word: Str) -> Move? {
+pub fn read_move(word: Str) -> Move? {
   if word == "walk" { return :walk }
   if word == "back" { return :put_everything_back }
   if word.cut('@') is (name, some(place)) {
@@ -46,7 +46,7 @@ test "moves read back as they were written" {
 }
 
 test "a word that isn't a move is left out" {
-  expect read("A1-C1 A1-A1 A1- dragon@A1 lion@ lion@A0 lion@é1 walk") == [:walk]
+  expect read("A1-C1 A1-A1 A1- dragon@A1 lion@ lion@A0 lion@é1 3: walk") == [:walk]
 }
 
 test "any text can be read" (text: Text) { expect read(write(read(text))) == read(text) }

@@ -1,7 +1,7 @@
 // How well a visit went, and how well it could have gone.
 import ./booking { Booking }
-import ./notation
 import ./parties { Party }
+import ./schedule
 import ./seasons { Season }
 import ./visit { Move, Visit, is_as_found }
 
@@ -72,8 +72,7 @@ pub fn Score.beats(self, other: Score) -> Bool {
 
 // A way to earn every laurel, with the fewest labours that a long search could find.
 pub fn model_answer(party: Party, season: Season = :ordinary) -> List<Move> {
-  written = if season == :lean { lean_answer(party) } else { written_answer(party) }
-  notation.read(written.replace(".", "walk"))
+  schedule.read(answer_schedule(party, season))
 }
 
 // The number of labours in the model answer.
@@ -81,39 +80,27 @@ pub fn par(booking: Booking) -> Int {
   model_answer(booking.party, season: booking.season).count(move => move is :change(_))
 }
 
-// Each dot is a step.
-table written_answer(party: Party) -> Str {
-  :coward   => ". bones@C3 . lion@B3 . poet@A4 . . . . ."
-  :champion => ". . C1-C2 . . . D1-E1 sphinx@E1 . . . . . . . . ."
-  :friends  => ". . supper@C1 . apple@F2 . . . . . E4-E5 . . . . . . . . ."
-  :miser    => ". . . . lamb@C4 . hoard@E3 . . E2-E3 . . . . . . . . . . . . . . ."
-  :mourners => ". C4-D4 . . shade@D2 E1-E2 . D4-E4 . . . . . . . . . . . . . . ."
-  :legend   => ". . . bones@D4 . host@E4 . lamb@F3 . sphinx@F1 . poet@F2 . . . . . . . . . . . . ."
-}
-
-fn lean_answer(party: Party) -> Str {
-  match party {
-    :coward => """
-      . C3-C4 bones@C1 . . . . C3-C4 D2-D3 . . . bones@off lion@D1 . . . . lion@off poet@A3 .
-      . . . . D2-D3 poet@off .
+fn answer_schedule(party: Party, season: Season) -> Str {
+  match (season, party) {
+    (:ordinary, :coward) => "1: bones@C3 2: lion@B3 3: poet@A4 8:"
+    (:ordinary, :champion) => "2: C1-C2 5: D1-E1 sphinx@E1 14:"
+    (:ordinary, :friends) => "2: supper@C1 3: apple@F2 8: E4-E5 17:"
+    (:ordinary, :miser) => "4: lamb@C4 5: hoard@E3 7: E2-E3 22:"
+    (:ordinary, :mourners) => "1: C4-D4 3: shade@D2 E1-E2 4: D4-E4 19:"
+    (:ordinary, :legend) => "3: bones@D4 4: host@E4 5: lamb@F3 6: sphinx@F1 7: poet@F2 20:"
+    (:lean, :coward) => """
+      1: C3-C4 bones@C1 5: C3-C4 D2-D3 8: bones@off lion@D1 12: lion@off poet@A3
+      17: D2-D3 poet@off 18:
       """
-    :champion => ". . C1-C2 . . . D1-E1 sphinx@D1 . . . . . . . sphinx@off . C1-C2 D1-E1 ."
-    :friends => """
-      . supper@C2 . . . . . supper@off apple@F2 . . . . . . . apple@off . . . . . . . . . . .
-      . . .
+    (:lean, :champion) => "2: C1-C2 5: D1-E1 sphinx@D1 12: sphinx@off 13: C1-C2 D1-E1 14:"
+    (:lean, :friends) => "1: supper@C2 6: supper@off apple@F2 13: apple@off 27:"
+    (:lean, :miser) => "7: E2-E3 hoard@E4 13: hoard@off lamb@C4 19: lamb@off 23: E2-E3 24:"
+    (:lean, :mourners) => """
+      1: C4-D4 4: shade@D2 5: E1-E2 9: E1-E2 D4-E4 17: shade@off 18: C4-D4 D4-E4 19:
       """
-    :miser => """
-      . . . . . . . E2-E3 hoard@E4 . . . . . . hoard@off lamb@C4 . . . . . . lamb@off . . . .
-      E2-E3 .
-      """
-    :mourners => """
-      . C4-D4 . . . shade@D2 . E1-E2 . . . . E1-E2 D4-E4 . . . . . . . . shade@off . C4-D4
-      D4-E4 .
-      """
-    :legend => """
-      bones@B4 . . A2-A3 . . . . E1-F1 . . bones@off lamb@F2 . . . . lamb@off poet@D4 . . . .
-      poet@off . . sphinx@B4 . . . . . . . . sphinx@off host@F2 . . . . . . host@off . A2-A3
-      E1-F1 .
+    (:lean, :legend) => """
+      bones@B4 2: A2-A3 6: E1-F1 8: bones@off lamb@F2 12: lamb@off poet@D4 16: poet@off
+      18: sphinx@B4 26: sphinx@off host@F2 32: host@off 33: A2-A3 E1-F1 34:
       """
   }
 }

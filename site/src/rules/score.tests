@@ -3,6 +3,7 @@ import ./heroes { Beat, Hero, cue_for }
 import ./maze { Maze }
 import ./meddling { lean_visit }
 import ./mind { Doubt, Sighting }
+import ./notation
 import ./story { Scene }
 import ./visitor { Visitor }
 
