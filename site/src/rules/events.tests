@@ -1,9 +1,7 @@
 import ./grid { Direction }
 import ./meddling { drawn_ending }
-import ./notation
 import ./parties { Party }
-
-fn coward_after(moves: Str) -> Visit { Party.coward.arrive().after(notation.read(moves)) }
+import ./staging { visit_after }
 
 fn route(visit: Visit) -> Text {
   Forecast.of(visit).trails.flat_map(it => it.rooms).map(it => it.name()).join(" ")
@@ -14,9 +12,9 @@ fn outline(events: [Event]) -> List<(Int, Text, Happening)> {
 }
 
 test "the forecast follows the party from where it stands, and answers to a shifted wall" {
-  expect route(coward_after("")) == "A2 B2 C2 C3 C4"
-  expect route(coward_after("C3-C4 walk")) == "B2 C2 C3 B3 A3 A4 B4 C4"
-  expect route(coward_after("walk walk walk walk")) == ""
+  expect route(visit_after(:coward, :ordinary, "")) == "A2 B2 C2 C3 C4"
+  expect route(visit_after(:coward, :ordinary, "C3-C4 1:")) == "B2 C2 C3 B3 A3 A4 B4 C4"
+  expect route(visit_after(:coward, :ordinary, "4:")) == ""
 }
 
 test "the forecast stops after eight steps" {
@@ -24,14 +22,14 @@ test "the forecast stops after eight steps" {
 }
 
 test "what has happened and what's to come are kept apart" {
-  visit = coward_after("bones@C3 poet@B3 walk lion@A4 walk walk")
+  visit = visit_after(:coward, :ordinary, "bones@C3 poet@B3 1: lion@A4 3:")
   expect outline(events_of(visit)) == [(3, "C3", :played(:setup))]
   expect outline(Forecast.of(visit).events)
     == [(4, "B3", :spoiled(:witness, :too_soon)), (6, "A4", :played(:test)), (8, "C4", :got_home)]
 }
 
 test "a doubt is foreseen before it's raised" {
-  visit = coward_after("bones@C3 lion@B3 walk poet@A4 walk walk walk walk walk C2-C3")
+  visit = visit_after(:coward, :ordinary, "bones@C3 lion@B3 1: poet@A4 6: C2-C3")
   expect not events_of(visit).any(event => event.happening is :doubted(_))
   expect Forecast.of(visit).events.any(event => event.step == 8 and event.happening is :doubted(_))
 }

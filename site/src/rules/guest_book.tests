@@ -1,6 +1,7 @@
-import ./meddling { drawn_moves, tidying_moves, timed }
+import ./meddling { drawn_moves, tidying_moves }
 import ./old_book { OldBook }
 import ./parties { Party }
+import ./schedule
 import ./score { model_answer }
 
 const coward = Booking { party: :coward, season: :ordinary }
@@ -13,12 +14,12 @@ fn old_book_with(key: Str, fields: [Str], moves: Str) -> GuestBook {
 }
 
 fn GuestBook.play_all(edit self, moves: Str) {
-  for move in notation.read(moves) { @play(coward, move) }
+  for move in schedule.read(moves) { @play(coward, move) }
 }
 
 test "the best visit outlasts an undo, a fresh start and a worse visit" {
   var book = GuestBook()
-  book.play_all("walk walk walk")
+  book.play_all("3:")
   expect book.best(coward) is none
   book.play_all("walk")
   expect book.best(coward) == Score { laurels: 0, labours: 0 }
@@ -28,7 +29,7 @@ test "the best visit outlasts an undo, a fresh start and a worse visit" {
   book.undo(coward)
   expect book.visit(coward).step == 7
   book.start_over(coward)
-  book.play_all("walk walk walk walk")
+  book.play_all("4:")
   expect book.best(coward) == Score { laurels: 3, labours: 3 }
   expect book.best(Booking { party: :champion, season: :ordinary }) is none
 }
@@ -56,24 +57,45 @@ test "a forged save can't change what's in sight" {
   expect book.visit(coward).maze == Party.coward.arrive().maze
 }
 
-// Perfect visits as people may have saved them, with the party's key, the labours, and a dot for
-// each "walk". If a change breaks one, it takes away laurels, so convert the saves and keep these.
+// Perfect visits as people may have saved them, with the party's key and the labours. They're
+// spelled out word for word, and owe nothing to the model answers or to schedule.stet. If a change
+// breaks one, it takes away laurels, so convert the saves and keep these.
 const saved_visits: List<(Text, Int, Text)> = [
-  ("coward", 3, ". bones@C3 . lion@B3 . poet@A4 . . . . ."),
-  ("champion", 3, ". . . . . B1-C1 . . . D2-E2 . . sphinx@E1 . . . . . . . ."),
-  ("friends", 3, ". . . . . . supper@F2 . apple@F1 . . . . . . . . D3-E3 . . . . . . . . ."),
-  ("miser", 3, ". . . . . . . E2-E3 hoard@E3 . . . . lamb@C4 . . . . . . . . . . ."),
-  ("mourners", 4, ". C4-D4 . . shade@D2 E1-E2 . D4-E4 . . . . . . . . . . . . . . ."),
+  ("coward", 3, "walk bones@C3 walk lion@B3 walk poet@A4 walk walk walk walk walk"),
+  (
+    "champion",
+    3,
+    "walk walk walk walk walk B1-C1 walk walk walk D2-E2 walk walk sphinx@E1 walk walk walk "
+      + "walk walk walk walk walk",
+  ),
+  (
+    "friends",
+    3,
+    "walk walk walk walk walk walk supper@F2 walk apple@F1 walk walk walk walk walk walk "
+      + "walk walk D3-E3 walk walk walk walk walk walk walk walk walk",
+  ),
+  (
+    "miser",
+    3,
+    "walk walk walk walk walk walk walk E2-E3 hoard@E3 walk walk walk walk lamb@C4 walk "
+      + "walk walk walk walk walk walk walk walk walk walk",
+  ),
+  (
+    "mourners",
+    4,
+    "walk C4-D4 walk walk shade@D2 E1-E2 walk D4-E4 walk walk walk walk walk walk walk walk "
+      + "walk walk walk walk walk walk walk",
+  ),
   (
     "legend",
     5,
-    ". . . bones@D4 . host@E4 . lamb@F3 . sphinx@F1 . poet@F2 . . . . . . . . . . . . .",
+    "walk walk walk bones@D4 walk host@E4 walk lamb@F3 walk sphinx@F1 walk poet@F2 walk "
+      + "walk walk walk walk walk walk walk walk walk walk walk walk",
   ),
 ]
 
 test "a visit that was saved by an earlier version keeps its laurels" {
-  (name, labours, steps) = each(saved_visits)
-  moves = steps.replace(".", "walk")
+  (name, labours, moves) = each(saved_visits)
   book = old_book_with(name, ["best"], moves)
   party = Party.from_name(name) else panic("a party's key has changed")
   expect book.best(Booking { party, season: :ordinary }) == Score { laurels: 3, labours }
@@ -85,15 +107,27 @@ const saved_lean_visits: List<(Text, Int, Int, Text)> = [
     "coward",
     4,
     10,
-    "1: C3-C4 bones@C1 5: C3-C4 D2-D3 8: bones@off lion@D1 12: lion@off poet@A3 17: D2-D3 poet@off 18:",
+    "walk C3-C4 bones@C1 walk walk walk walk C3-C4 D2-D3 walk walk walk bones@off lion@D1 "
+      + "walk walk walk walk lion@off poet@A3 walk walk walk walk walk D2-D3 poet@off walk",
   ),
-  ("champion", 4, 6, "2: C1-C2 5: D1-E1 sphinx@D1 12: sphinx@off 13: C1-C2 D1-E1 14:"),
-  ("champion", 3, 3, "2: C1-C2 5: D1-E1 sphinx@D1 14:"),
+  (
+    "champion",
+    4,
+    6,
+    "walk walk C1-C2 walk walk walk D1-E1 sphinx@D1 walk walk walk walk walk walk walk "
+      + "sphinx@off walk C1-C2 D1-E1 walk",
+  ),
+  (
+    "champion",
+    3,
+    3,
+    "walk walk C1-C2 walk walk walk D1-E1 sphinx@D1 walk walk walk walk walk walk walk walk "
+      + "walk",
+  ),
 ]
 
 test "a lean visit that was tidied by hand keeps its score, and is undone a change at a time" {
-  (name, laurels, labours, plan) = each(saved_lean_visits)
-  moves = timed(plan)
+  (name, laurels, labours, moves) = each(saved_lean_visits)
   var book = old_book_with("{name}/lean", ["current", "best"], moves)
   party = Party.from_name(name) else panic("a party's key has changed")
   booking = Booking { party, season: :lean }
@@ -106,12 +140,12 @@ test "a lean visit that was tidied by hand keeps its score, and is undone a chan
 
 test "a lean visit opens with the ordinary visit's first laurel, and stays open" {
   var book = GuestBook()
-  book.play_all("walk walk walk walk")
+  book.play_all("4:")
   expect all_bookings.all(it => book.is_open(it) == (it.season == :ordinary))
 
   // This one loses the second laurel.
   book.start_over(coward)
-  book.play_all("bones@C3 lion@B3 walk poet@A4 walk walk walk walk walk C2-C3 walk")
+  book.play_all("bones@C3 lion@B3 1: poet@A4 6: C2-C3 7:")
   expect not book.is_open(lean_coward)
   book.play_all("walk")
   book.start_over(coward)

@@ -1,10 +1,10 @@
-// A host who meddles at random with one of the six real parties.
+// Helpers that draw moves and visits for other tests: hosts who meddle at random with one of the
+// six real parties.
 import random { Rng }
 import ./encounters { Encounter }
 import ./events { Forecast }
 import ./grid { Direction, Room }
 import ./heroes { Hero, cue_for }
-import ./notation
 import ./parties { Party, heroes_of }
 import ./score { model_answer }
 import ./seasons { Season }
@@ -109,11 +109,6 @@ pub fn drawn_ending(party: Party, seed: u32, season: Season = :ordinary) -> Visi
   party.arrive(season: season).after(drawn_moves(party, seed, season: season))
 }
 
-// How a visit ends if the host makes these moves, and then leaves the party to walk.
-pub fn ending_after(party: Party, moves: Str) -> Visit {
-  party.arrive().after(notation.read(moves + " walk".repeat(party.oil)))
-}
-
 // Fills in the steps of a plan such as "1: C3-C4 bones@C1 5: C3-C4 9:", in which each number says
 // how many steps have been taken by then.
 pub fn timed(plan: Str) -> Text {
@@ -128,11 +123,4 @@ pub fn timed(plan: Str) -> Text {
   }
 
   words.join(" ")
-}
-
-// How a lean visit stands after a timed plan. It fails if a move is refused.
-pub fn lean_visit(party: Party, plan: Str) -> Visit {
-  var visit = party.arrive(season: :lean)
-  for move in notation.read(timed(plan)) { visit.play(move) }
-  visit
 }

@@ -5,6 +5,7 @@ import ./mind { Doubt }
 import ./notation
 import ./referee { Bar, Guest, Referee }
 import ./score { Laurel, Score, has_earned }
+import ./staging { visit_after }
 import ./visit { Move }
 
 const theseus_old_route = "B5 B4 B3 C3 D3 D2 E2"
@@ -156,7 +157,7 @@ test "the drawn visits reach the endings that the rules have to get right" {
 }
 
 test "Theseus doubts a wall on his old map the first time he sees it, and the others don't" {
-  visit = Party.legend.arrive().after(notation.read("B3-C3" + " walk".repeat(3)))
+  visit = visit_after(:legend, :ordinary, "B3-C3 3:")
   wall = Spot.passage(Room { x: 1, y: 2 }.passage(:east))
   expect visit.visitors.map(it => it.mind.doubts.size) == [0, 0, 1]
   expect visit.visitors[2].mind.doubts

@@ -1,15 +1,9 @@
 import ./grid { Room, Spot }
-import ./heroes { Beat, Hero, cue_for }
+import ./heroes { Beat, Hero }
 import ./maze { Maze }
-import ./meddling { lean_visit }
 import ./mind { Doubt, Sighting }
-import ./notation
-import ./story { Scene }
+import ./staging { ending_after, guest_with, visit_after }
 import ./visitor { Visitor }
-
-fn played_out(party: Party, moves: Str) -> Visit {
-  party.arrive().after(notation.read(moves + " walk".repeat(party.oil)))
-}
 
 fn laurels(visit: Visit) -> List<Laurel> { Laurel.all.filter(laurel => has_earned(visit, laurel)) }
 
@@ -21,25 +15,25 @@ test "every party can be given a perfect visit" {
 }
 
 test "a party that's left alone gets no story, and suspects nothing" {
-  visit = played_out(each(Party.all), "")
+  visit = ending_after(each(Party.all), :ordinary, "")
   expect visit.visitors.all(it => it.mind.doubts.is_empty() and not it.story.has_turned())
   expect laurels(visit).is_empty()
 }
 
 test "a doubt costs one laurel, and so does being left in the dark" {
   // Philon inks the doorway north of C3, and looks back from the exit to find it walled up.
-  doubted = played_out(:coward, "bones@C3 lion@B3 walk poet@A4 walk walk walk walk walk C2-C3")
+  doubted = ending_after(:coward, :ordinary, "bones@C3 lion@B3 1: poet@A4 6: C2-C3")
   expect laurels(doubted) == [:told, :home]
 
   // Here the exit is walled in before he has seen it.
-  trapped = played_out(:coward, "C3-C4 B4-C4 walk C4-D4 bones@C3 walk lion@B3 poet@A4")
+  trapped = ending_after(:coward, :ordinary, "C3-C4 B4-C4 1: C4-D4 bones@C3 2: lion@B3 poet@A4")
   expect laurels(trapped) == [:told, :unsuspected]
 }
 
 test "one guest's doubt costs the laurel, though the other is at ease" {
   // Both glimpse the doorway D4-E4, and find it walled up four steps later. Myrrine has forgotten
   // it by then, but Nikias hasn't.
-  visit = played_out(:mourners, "E2-E3 " + notation.write(model_answer(:mourners)))
+  visit = ending_after(:mourners, :ordinary, "E2-E3 1: C4-D4 3: shade@D2 E1-E2 4: D4-E4")
   expect visit.visitors.map(it => it.mind.doubts.size) == [0, 1]
   expect laurels(visit) == [:told, :home]
 }
@@ -47,15 +41,10 @@ test "one guest's doubt costs the laurel, though the other is at ease" {
 type Flaw = untold | doubtful | stranded
 
 // A guest at the end of a perfect visit, but for the flaw.
-fn guest_with(hero: Hero, flaw: Flaw?, maze: Maze) -> Visitor {
-  var guest = Visitor(hero, if flaw == :stranded { maze.entrance } else { maze.exit })
-  for beat in Beat.all {
-    if flaw == :untold and beat == :test { break }
-    cue = cue_for(hero, beat)
-    companions: List<Hero> = if cue.company is :beside(friend) { [friend] } else { [] }
-    _ = guest.story.add(Scene { room: guest.room, encounter: cue.encounter, companions })
-  }
-
+fn flawed_guest(hero: Hero, flaw: Flaw?, maze: Maze) -> Visitor {
+  beats = Beat.all[..if flaw == :untold { 1 } else { 3 }]
+  room = if flaw == :stranded { maze.entrance } else { maze.exit }
+  var guest = guest_with(hero, beats, room: room)
   if flaw == :doubtful {
     guest.mind.observe([Sighting { spot: :room(guest.room), look: :holds(:lion) }], 0)
   }
@@ -67,7 +56,7 @@ test "a laurel is for the whole party, and any one of three guests can lose it" 
   (unlucky, flaw) = (each(Hero.drakon, :phoebe, :theseus), each(Flaw.all))
   maze = Party.legend.arrive().maze
   guests = [Hero.drakon, :phoebe, :theseus].map(
-    hero => guest_with(hero, if hero == unlucky { some(flaw) } else { none }, maze)
+    hero => flawed_guest(hero, if hero == unlucky { some(flaw) } else { none }, maze)
   )
   visit = Visit(maze, guests, [], 0)
   expected: List<Laurel> = match flaw {
@@ -104,7 +93,8 @@ test "every party can be given a perfect lean visit, in par" {
   expect Score.of(visit) == Score { laurels: 4, labours: par(Booking { party, season: :lean }) }
 }
 
-// Each has its labours, and ends with the step at which everyone is home.
+// Each has its labours, and ends with the step at which everyone is home. They're written out apart
+// from the model answers, so that a worse answer can't raise par unnoticed.
 const perfect_lean_visits: List<(Party, Int, Text)> = [
   (
     :coward,
@@ -129,21 +119,22 @@ const perfect_lean_visits: List<(Party, Int, Text)> = [
 ]
 
 test "these lean visits earn four laurels, and par is no higher" {
-  (party, labours, plan) = each(perfect_lean_visits)
-  visit = lean_visit(party, plan)
+  (party, labours, moves) = each(perfect_lean_visits)
+  visit = visit_after(party, :lean, moves)
   expect visit.is_everyone_home() and Score.of(visit) == Score { laurels: 4, labours }
   expect par(Booking { party, season: :lean }) <= labours
 }
 
 test "a player or a passage that's left out costs the fourth laurel alone" {
   ending = each("", "13: C1-C2 D1-E1", "12: sphinx@off 13: C1-C2")
-  visit = lean_visit(:champion, "2: C1-C2 5: D1-E1 sphinx@D1 {ending} 14:")
+  visit = visit_after(:champion, :lean, "2: C1-C2 5: D1-E1 sphinx@D1 {ending} 14:")
   expect laurels(visit) == [:told, :unsuspected, :home]
 }
 
 test "the fourth laurel outlasts a doubt" {
-  visit = lean_visit(
+  visit = visit_after(
     :mourners,
+    :lean,
     "1: C4-D4 4: shade@D2 5: E1-E2 9: E1-E2 D4-E4 10: shade@off 18: C4-D4 D4-E4 19:",
   )
   expect visit.visitors.map(it => it.mind.doubts.map(doubt => (doubt.step, doubt.spot)))
@@ -152,20 +143,23 @@ test "the fourth laurel outlasts a doubt" {
 }
 
 test "the fourth laurel outlasts the lamps" {
-  visit =
-    lean_visit(:friends, "1: supper@C2 6: supper@off apple@F2 13: apple@off D5-E5 27: D5-E5 28:")
+  visit = visit_after(
+    :friends,
+    :lean,
+    "1: supper@C2 6: supper@off apple@F2 13: apple@off D5-E5 27: D5-E5 28:",
+  )
   expect laurels(visit) == [:told, :unsuspected, :tidy]
 }
 
 test "the fourth laurel needs every story told, and is never given in the ordinary season" {
-  expect laurels(lean_visit(:coward, "4:")).is_empty()
+  expect laurels(visit_after(:coward, :lean, "4:")).is_empty()
   tidied = Party.champion.arrive().after(model_answer(:champion, season: :lean))
   expect tidied.maze == Party.champion.arrive().maze
   expect laurels(tidied) == [:told, :unsuspected, :home]
 }
 
 test "a passage that's put back can contradict a map" {
-  visit = lean_visit(:mourners, "1: C4-D4 4: shade@D2 5: E1-E2 9: C4-D4 D4-E4 32:")
+  visit = visit_after(:mourners, :lean, "1: C4-D4 4: shade@D2 5: E1-E2 9: C4-D4 D4-E4 32:")
   spot = Spot.passage(Room { x: 2, y: 3 }.passage(:east))
   doubt = Doubt { spot, believed: :doorway, found: :wall, step: 14, was_inked: true }
   expect visit.visitors.map(it => it.mind.doubts) == [[doubt], [doubt]]

@@ -1,25 +1,25 @@
 import ../helpers { names_spot }
 import ../rules/events { foresight }
 import ../rules/grid { Spot }
-import ../rules/meddling { drawn_moves, lean_visit, one_sided_visit, timed }
-import ../rules/notation
+import ../rules/meddling { drawn_moves, one_sided_visit }
 import ../rules/parties { Party, heroes_of, refereed }
 import ../rules/referee { Referee }
+import ../rules/staging { visit_after }
 import ../rules/visit { Change, Move }
 
-fn advice_after(party: Party, moves: Str) -> Text {
-  visit = party.arrive().after(notation.read(moves.replace(".", "walk")))
-  advice(visit, Forecast.of(visit), none)
+fn advice_after(party: Party, season: Season, moves: Str, held: Encounter? = none) -> Text {
+  visit = visit_after(party, season, moves)
+  advice(visit, Forecast.of(visit), held)
 }
 
 test "it isn't going nicely when the lamps are about to run dry" {
-  moves = ". . supper@C1 . apple@F2 F3-F4 . . . . . E4-E5 . . . . . . . ."
-  expect advice_after(:friends, moves)
+  moves = "2: supper@C1 3: apple@F2 F3-F4 8: E4-E5 16:"
+  expect advice_after(:friends, :ordinary, moves)
     == "In 8 steps, the lamps will run dry with someone still inside."
 }
 
 test "it isn't going nicely when a guest has a doubt" {
-  expect advice_after(:friends, ". . supper@C1 . apple@F2 . . C2-D2 . .")
+  expect advice_after(:friends, :ordinary, "2: supper@C1 3: apple@F2 5: C2-D2 7:")
     == "The stories are in hand, but Ianthe has noticed a change between C2 and D2. I could undo a few steps."
 }
 
@@ -61,36 +61,34 @@ test "what the minotaur says of the next steps comes true, if the host leaves th
   expect reassurances > 0 and alarms > 0 and doubts > 0
 }
 
-fn lean_advice(party: Party, plan: Str, held: Encounter? = none) -> Text {
-  visit = lean_visit(party, plan)
-  advice(visit, Forecast.of(visit), held)
-}
-
 test "when a story needs another player, he says who has to go off, and whether it's time" {
   swap = "Philon needs the lion, so I must first send off the old bones at C1."
-  expect lean_advice(:coward, "1: C3-C4 bones@C1 2:")
+  expect advice_after(:coward, :lean, "1: C3-C4 bones@C1 2:")
     == "{swap} But Philon has yet to play that scene."
-  plan = "1: C3-C4 bones@C1 5: C3-C4 D2-D3 8:"
-  expect lean_advice(:coward, plan) == swap
-  expect lean_advice(:coward, plan, held: :lion)
+  moves = "1: C3-C4 bones@C1 5: C3-C4 D2-D3 8:"
+  expect advice_after(:coward, :lean, moves) == swap
+  expect advice_after(:coward, :lean, moves, held: :lion)
     == "To bring on the lion, I must first send off the old bones at C1."
-  expect lean_advice(:coward, plan, held: :bones) == "Now to choose a dark room for the old bones."
-  expect lean_advice(:coward, "{plan} bones@off").starts_with("Philon needs the lion. I can pick")
+  expect advice_after(:coward, :lean, moves, held: :bones)
+    == "Now to choose a dark room for the old bones."
+  expect advice_after(:coward, :lean, "{moves} bones@off")
+    .starts_with("Philon needs the lion. I can pick")
 }
 
 test "he says so for a guest who isn't first on the list, and when it's he who has to go" {
-  expect lean_advice(:miser, "7: E2-E3 hoard@E4 13:")
+  expect advice_after(:miser, :lean, "7: E2-E3 hoard@E4 13:")
     == "Kreon needs the lost lamb, so I must first send off the hoard at E4."
-  expect lean_advice(:legend, "host@F2")
+  expect advice_after(:legend, :lean, "host@F2")
     == "Drakon needs the old bones, so I must first send off myself at F2."
 }
 
 test "once every story is told, he names what's left to put back, unless he has a warning" {
-  plan = "2: C1-C2 5: D1-E1 sphinx@D1 12: sphinx@off 13: C1-C2"
-  expect lean_advice(:champion, plan)
+  moves = "2: C1-C2 5: D1-E1 sphinx@D1 12: sphinx@off 13: C1-C2"
+  expect advice_after(:champion, :lean, moves)
     == "Every story is told. Still to put back: the passage between D1 and E1."
-  expect lean_advice(:champion, "{plan} D1-E1") == "Every story is told. Now to see them out."
-  expect lean_advice(:mourners, "1: C4-D4 4: shade@D2 5: E1-E2 9: C4-D4 D4-E4 31:")
+  expect advice_after(:champion, :lean, "{moves} D1-E1")
+    == "Every story is told. Now to see them out."
+  expect advice_after(:mourners, :lean, "1: C4-D4 4: shade@D2 5: E1-E2 9: C4-D4 D4-E4 31:")
     == "In 1 step, the lamps will run dry with someone still inside."
 }
 
@@ -135,7 +133,7 @@ const too_late_for_phoebe =
 
 test "he warns that Theseus is leaving while Phoebe needs him, and then gives up on her story" {
   step = each(15..=31)
-  expect advice_after(:legend, timed("{all_but_phoebes_witness} {step}:")) == match step {
+  expect advice_after(:legend, :ordinary, "{all_but_phoebes_witness} {step}:") == match step {
     15 => "Phoebe has yet to meet Theseus again. A shifted wall or two might help."
     16..=18 => "In {20 - step} steps, Theseus will leave while Phoebe still needs him."
     19 => "In 1 step, Theseus will leave while Phoebe still needs him."
@@ -144,16 +142,16 @@ test "he warns that Theseus is leaving while Phoebe needs him, and then gives up
 }
 
 test "he doesn't ask for the poet once it's a later beat that can't be played" {
-  expect advice_after(:legend, timed("{theseus_alone} 20:")) == too_late_for_phoebe
+  expect advice_after(:legend, :ordinary, "{theseus_alone} 20:") == too_late_for_phoebe
 }
 
 test "if whoever is needed has left with no story, he says that" {
-  expect lean_advice(:legend, "bones@B4 1: E1-F1 4: bones@off host@C2 20:")
+  expect advice_after(:legend, :lean, "bones@B4 1: E1-F1 4: bones@off host@C2 20:")
     == "Theseus has gone home without a story. I could undo a few steps."
 }
 
 test "of two guests who will leave together, he speaks of the first on the list" {
-  expect advice_after(:mourners, timed("1: C4-D4 3: shade@D2 E1-E2 11:"))
+  expect advice_after(:mourners, :ordinary, "1: C4-D4 3: shade@D2 E1-E2 11:")
     == "In 4 steps, Myrrine will leave while Nikias still needs her."
 }
 
@@ -292,9 +290,10 @@ test "when he suggests a click, the referee allows one, and otherwise he says wh
 }
 
 test "with a player in hand whom he can't move, he says why in place of asking for a room" {
-  expect lean_advice(:coward, "1: A1-B1 D1-E1", held: :lion)
+  expect advice_after(:coward, :lean, "1: A1-B1 D1-E1", held: :lion)
     == "Two labours a step is my limit. I should let them walk, or undo a change."
-  expect lean_advice(:coward, "bones@C3 2:", held: :bones) == "Not while Philon can see into C3."
-  expect lean_advice(:coward, "bones@C3 D1-E1", held: :bones)
+  expect advice_after(:coward, :lean, "bones@C3 2:", held: :bones)
+    == "Not while Philon can see into C3."
+  expect advice_after(:coward, :lean, "bones@C3 D1-E1", held: :bones)
     == "Now to choose a dark room for the old bones."
 }

@@ -1,12 +1,13 @@
 import ../helpers { names_spot, repeats_in }
 import ../rules/grid { Spot }
-import ../rules/meddling { drawn_moves, lean_visit }
+import ../rules/meddling { drawn_moves }
 import ../rules/parties { refereed }
+import ../rules/staging { ending_after, visit_after }
 
 fn whole(letter: Letter) -> Text { "{letter.paragraphs.join(" ")} {letter.postscript}" }
 
 test "he names what was left out, and not what was put back" {
-  visit = lean_visit(:mourners, "1: C4-D4 4: shade@D2 5: E1-E2 9: C4-D4 D4-E4 32:")
+  visit = visit_after(:mourners, :lean, "1: C4-D4 4: shade@D2 5: E1-E2 9: C4-D4 D4-E4 32:")
   expect company_letter(:mourners, visit).paragraphs[1..] == [
     "Every story was told. She has said her goodbye, and he has named the day.",
     "I confess that I didn't put back the shade at D2, the passage between E1 and E2, and the passage between D4 and E4.",
@@ -14,7 +15,7 @@ test "he names what was left out, and not what was put back" {
 }
 
 test "he says what was left out even if no story was told, and it may be himself" {
-  visit = lean_visit(:legend, "host@A1").after(List.filled(36, :walk))
+  visit = ending_after(:legend, :lean, "host@A1")
   paragraphs = company_letter(:legend, visit).paragraphs
   expect paragraphs[1].starts_with("Not every story was told.")
   expect paragraphs[2] == "I confess that I didn't put back myself at A1."

@@ -2,19 +2,19 @@ import ../helpers { repeats_in, sentences_of }
 import ../rules/grid { Room, Spot }
 import ../rules/heroes { Hero, cue_for }
 import ../rules/maze { Look }
-import ../rules/meddling { drawn_ending, drawn_plays, ending_after }
+import ../rules/meddling { drawn_ending, drawn_plays }
 import ../rules/mind { Sighting }
 import ../rules/parties { Party, refereed }
 import ../rules/score { Score, model_answer }
-import ../rules/story { Scene }
+import ../rules/staging { ending_after, guest_with }
 
 fn letters_after(party: Party, moves: Str) -> List<Letter> {
-  ending_after(party, moves).visitors.map(letter_from)
+  ending_after(party, :ordinary, moves).visitors.map(letter_from)
 }
 
 fn philons_letter(moves: Str) -> Letter { letters_after(:coward, moves)[0] }
 
-const whole_story = "bones@C3 lion@B3 walk poet@A4 walk walk walk walk walk "
+const whole_story = "bones@C3 lion@B3 1: poet@A4 6:"
 
 test "after a perfect visit, every letter tells the whole story and suspects nothing" {
   party = each(Party.all)
@@ -65,22 +65,22 @@ test "an encounter that was twice met in the wrong company has one sentence" {
 }
 
 test "the wrong company is forgotten once the beat has played" {
-  visit = ending_after(:friends, "supper@C1 apple@F2 walk E4-E5")
+  visit = ending_after(:friends, :ordinary, "supper@C1 apple@F2 1: E4-E5")
   expect Score.of(visit) == Score { laurels: 3, labours: 3 }
   expect visit.visitors.map(letter_from)
     == Party.friends.arrive().after(model_answer(:friends)).visitors.map(letter_from)
 }
 
 test "the postscript names what was noticed" {
-  expect philons_letter(whole_story + "C2-C3").postscript
+  expect philons_letter("{whole_story} C2-C3").postscript
     == "One odd thing. My map showed a doorway where I found a wall. It may have been the light."
-  expect philons_letter(whole_story + "C2-D2 B2-C2").postscript
+  expect philons_letter("{whole_story} C2-D2 B2-C2").postscript
     == "My map showed a doorway where I found a wall. My map showed a wall where I found a doorway. "
       + "Somebody was moving things about. I suppose even the fright was laid on for me."
 }
 
 test "a miser who only saw the lamb move doesn't write that the walls did" {
-  moves = "walk walk walk walk lamb@E2 walk hoard@B1 walk walk hoard@F1 walk walk walk walk lamb@G2"
+  moves = "4: lamb@E2 5: hoard@B1 7: hoard@F1 11: lamb@G2"
   postscript = letters_after(:miser, moves)[1].postscript
   expect postscript.starts_with(
     "I clearly remembered the lost lamb where I found an empty room. "
@@ -90,7 +90,7 @@ test "a miser who only saw the lamb move doesn't write that the walls did" {
 }
 
 test "a guest who is left in the dark says so" {
-  letter = philons_letter("C3-C4 B4-C4 walk C4-D4")
+  letter = philons_letter("C3-C4 B4-C4 1: C4-D4")
   expect letter.paragraphs[1].starts_with("In the end the lamp went out")
 }
 
@@ -156,19 +156,6 @@ test "a letter has one true sentence for each encounter that never played" (seed
       }
     }
   }
-}
-
-// A guest who has had just these beats.
-fn guest_with(hero: Hero, beats: [Beat]) -> Visitor {
-  var visitor = Visitor(hero, Room { x: 0, y: 0 })
-  for beat in beats {
-    cue = cue_for(hero, beat)
-    companions: List<Hero> = if cue.company is :beside(friend) { [friend] } else { [] }
-    expect visitor.story.add(Scene { room: visitor.room, encounter: cue.encounter, companions })
-      == beat
-  }
-
-  visitor
 }
 
 // The last thing that a hero tells, if they've had their test and no witness.

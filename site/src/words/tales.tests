@@ -1,8 +1,9 @@
 import ../helpers { names_spot, repeats_in }
 import ../rules/events { events_of }
 import ../rules/grid { Room }
-import ../rules/meddling { drawn_plays, ending_after }
+import ../rules/meddling { drawn_plays }
 import ../rules/parties { refereed }
+import ../rules/staging { ending_after }
 
 fn homecoming(step: Int) -> Event {
   Event { step, hero: :philon, room: Room { x: 0, y: 0 }, happening: :got_home }
@@ -39,7 +40,7 @@ test "news that's cut short still names the place of every doubt, once" {
 }
 
 fn diary_after(party: Party, moves: Str) -> List<(Int, Text)> {
-  events_of(ending_after(party, moves)).map(event => (event.step, narrate(event)))
+  events_of(ending_after(party, :ordinary, moves)).map(event => (event.step, narrate(event)))
 }
 
 test "what's met too soon is too soon, whatever the company" {
@@ -54,7 +55,7 @@ test "each arrival in the wrong company has a line, but only for the guest whose
 }
 
 test "a beat that was met in the wrong company can still play" {
-  expect diary_after(:friends, "supper@C1 apple@F2 walk E4-E5").filter(it => 8 < it.0 <= 14) == [
+  expect diary_after(:friends, "supper@C1 apple@F2 1: E4-E5").filter(it => 8 < it.0 <= 14) == [
     (12, "Melitta reaches the hearth without Ianthe, who has to be there too."),
     (14, narration_of(:ianthe, :witness)),
     (14, narration_of(:melitta, :witness)),

@@ -1,11 +1,12 @@
 import ../helpers { names_spot }
 import ../rules/grid { Spot }
-import ../rules/meddling { lean_visit, tidying_moves }
+import ../rules/meddling { tidying_moves }
 import ../rules/parties { Party, refereed }
 import ../rules/referee { Referee }
+import ../rules/staging { visit_after }
 
-fn account_after(party: Party, plan: Str) -> Text {
-  visit = lean_visit(party, plan)
+fn account_after(party: Party, moves: Str) -> Text {
+  visit = visit_after(party, :lean, moves)
   account_of_press(visit, visit.after([:put_everything_back]))
 }
 
@@ -17,13 +18,13 @@ test "he names all that he put back, which may be himself" {
 }
 
 test "he says why the rest is still out, and gives sight before labours" {
-  plan = "2: C1-C2 5: D1-E1 sphinx@D1"
-  expect account_after(:champion, "{plan} 12: back")
+  moves = "2: C1-C2 5: D1-E1 sphinx@D1"
+  expect account_after(:champion, "{moves} 12: back")
     == "Still out, as I have no labour left: the passage between D1 and E1."
-  expect account_after(:champion, "{plan} 11:")
+  expect account_after(:champion, "{moves} 11:")
     == "I sent off the sphinx at D1, and put back the passage between C1 and C2. "
       + "Still out, in sight of Kallisto: the passage between D1 and E1."
-  expect account_after(:champion, "{plan} 8:")
+  expect account_after(:champion, "{moves} 8:")
     == "Still out, in sight of Kallisto: the sphinx at D1, the passage between C1 and C2, "
       + "and the passage between D1 and E1."
 }
