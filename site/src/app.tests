@@ -1,6 +1,5 @@
 import test_tabs { BrowserTab, css, open_tab, role }
-import ./helpers { click_room, has_label, open_lean, perform, text_of }
-import ./rules/meddling { timed }
+import ./helpers { click_room, has_label, open_lean, perform, text_of, walk_to_the_end }
 
 with test_tabs
 
@@ -66,7 +65,7 @@ test "a change to something remembered is outlined, and its doubt is foreseen" {
 test "a visit outlasts a reload, shows in another tab, and can be undone to the start" {
   tab = open_tab("/?party=coward")
   other = open_tab("/?party=coward")
-  perform(tab, "C3-C4 walk")
+  perform(tab, "C3-C4 1:")
   tab.reload()
   expect has_label(tab, "Philon in B2") and has_label(other, "Philon in B2")
   tab.click("Undo")
@@ -78,7 +77,7 @@ test "a visit outlasts a reload, shows in another tab, and can be undone to the 
 test "the game goes on when nothing can be saved" {
   tab = open_tab("/?party=coward")
   tab.set_storage_full(true)
-  perform(tab, "walk walk")
+  perform(tab, "2:")
   expect has_label(tab, "Philon in C2")
 }
 
@@ -100,7 +99,7 @@ test "a beginner is shown the doorway to wall up, and then what to place" {
 
 test "each spot is colored and described by what the guests know of it" {
   tab = open_tab("/?party=friends")
-  perform(tab, "walk walk")
+  perform(tab, "2:")
   expect tab.attribute(css("#room-0-1.in-sight"), "data-tip") == "Room A2. Ianthe can see it."
   expect tab.attribute(css("#room-0-0.remembered"), "data-tip")
     == "Room A1. Melitta will remember it for 3 more steps."
@@ -115,7 +114,7 @@ test "each spot is colored and described by what the guests know of it" {
 
 test "friends who have parted are each drawn in their own room, with their own trail" {
   tab = open_tab("/?party=friends")
-  perform(tab, "supper@C1 apple@F2" + " walk".repeat(7))
+  perform(tab, "supper@C1 apple@F2 7:")
   expect text_of(tab, ".traits b") == "Drawn to the golden apple. | Following Ianthe."
   perform(tab, "walk walk")
   expect text_of(tab, ".traits b") == "Exploring. | Exploring, alone."
@@ -135,7 +134,7 @@ test "an encounter that would come too soon is crossed out, and uses a labour al
 
 test "the visit ends when the lamps run dry" {
   tab = open_tab("/?party=coward")
-  perform(tab, "C3-C4 B4-C4 walk C4-D4" + " walk".repeat(15))
+  perform(tab, "C3-C4 B4-C4 1: C4-D4 16:")
   expect text_of(tab, "#oil") == "0 steps"
     and text_of(tab, "#advice").starts_with("The lamps have gone out.")
   expect tab.is_visible("Read the letters") and tab.is_disabled("Lion")
@@ -153,7 +152,7 @@ test "the key has each floor and wall that the labyrinth shows, and no colours o
   tab = open_tab("/?party=legend")
 
   // By now the labyrinth has a floor and a wall of every sort.
-  perform(tab, "walk walk walk")
+  perform(tab, "3:")
   var explained = 0
   for (look, label) in [
     ("in-sight", "In sight: can't change"),
@@ -255,7 +254,7 @@ test "the screen says which season it is, and where the actor and each stone are
 
 test "in the ordinary season, three passages can be out of place, and none is marked" {
   tab = open_tab("/?party=mourners")
-  perform(tab, "C4-D4 D4-E4 walk E1-E2")
+  perform(tab, "C4-D4 D4-E4 1: E1-E2")
   for label in ["Doorway between C4 and D4", "Wall between D4 and E4", "Wall between E1 and E2"] {
     expect has_label(tab, label)
   }
@@ -266,13 +265,13 @@ test "in the ordinary season, three passages can be out of place, and none is ma
 
 test "undoing brings back the warning that Theseus is leaving, in time to keep him" {
   tab = open_tab("/?party=legend")
-  perform(tab, timed("bones@B4 lamb@F3 1: host@C2 E1-F1 4: poet@E4 6: sphinx@D5 20:"))
+  perform(tab, "bones@B4 lamb@F3 1: host@C2 E1-F1 4: poet@E4 6: sphinx@D5 20:")
   expect text_of(tab, "#advice").starts_with("Phoebe's story can't be finished")
   for _ in 0..4 { tab.click("Undo") }
   expect text_of(tab, "#advice") == "In 4 steps, Theseus will leave while Phoebe still needs him."
   perform(tab, "bones@D4")
   expect not text_of(tab, "#advice").contains("will leave")
-  while tab.is_visible("Let them walk") { perform(tab, "walk") }
+  walk_to_the_end(tab)
   tab.click("Diary")
   expect text_of(tab, ".diary li").contains("Step 30. Phoebe tells the story")
   tab.click("Read the letters")
@@ -282,7 +281,7 @@ test "undoing brings back the warning that Theseus is leaving, in time to keep h
 test "he only suggests walling up the exit when he has a stone for it" {
   tab = open_lean(:coward)
   stones = "I would wall up a doorway, but both my stones are in use."
-  perform(tab, "walk A1-B1 D1-E1")
+  perform(tab, "1: A1-B1 D1-E1")
   expect text_of(tab, "#advice") == "In 3 steps, Philon will reach the exit with no story. {stones}"
   perform(tab, "walk")
   warning = "In 2 steps, Philon will reach the exit with no story."
@@ -294,7 +293,7 @@ test "he only suggests walling up the exit when he has a stone for it" {
 test "he only suggests walling up the exit when he has a labour for it" {
   tab = open_tab("/?party=coward")
   warning = "In 3 steps, Philon will reach the exit with no story."
-  perform(tab, "walk A1-B1 D1-E1")
+  perform(tab, "1: A1-B1 D1-E1")
   expect text_of(tab, "#advice")
     == "{warning} I would wall up a doorway, but I have no labour left."
   tab.click("Undo")
@@ -305,7 +304,7 @@ test "he only suggests walling up the exit when he has a labour for it" {
 test "in an empty browser, the first visit is won with three labours" {
   tab = open_tab("/")
   tab.click("Receive your first guest")
-  perform(tab, timed("1: bones@C3 2: lion@B3 3: poet@A4 8:"))
+  perform(tab, "1: bones@C3 2: lion@B3 3: poet@A4 8:")
   expect text_of(tab, "#news") == "Philon steps out into the daylight."
   tab.click("Read the letters")
   expect tab.count(css("li.earned")) == 3
@@ -317,7 +316,7 @@ test "an unknown season is the ordinary one, and the title says which screen is 
   tab = open_tab("/?party=coward&season=winter")
   expect text_of(tab, "#oil") == "16 steps"
   expect tab.title() == "One Brave Moment · Ordinary season · The Minotaur Entertains"
-  perform(tab, timed("1: bones@C3 2: lion@B3 3: poet@A4 8:"))
+  perform(tab, "1: bones@C3 2: lion@B3 3: poet@A4 8:")
   tab.click("Read the letters")
   expect tab.title() == "Letters home · The Minotaur Entertains"
   tab.visit("/?party=coward&season=lean")
@@ -333,7 +332,7 @@ test "the links lead to the addresses that people may have bookmarked" {
   tab.click("Guest book")
   tab.click(css(link))
   expect tab.address() == address
-  while tab.is_visible("Let them walk") { perform(tab, "walk") }
+  walk_to_the_end(tab)
   tab.click("Read the letters")
   expect tab.address() == "{address}&letters=open"
 }

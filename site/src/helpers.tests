@@ -5,7 +5,9 @@ import ./rules/encounters { Encounter }
 import ./rules/grid { Spot }
 import ./rules/guest_book { GuestBook }
 import ./rules/parties { Party }
+import ./rules/schedule
 import ./rules/score { model_answer }
+import ./rules/visit { Move }
 
 // Today each visit has its own key, where earlier versions saved the whole book as one text.
 pub type SaveForm = own_keys | one_text
@@ -39,29 +41,37 @@ pub fn open_lean(party: Party) -> BrowserTab {
   tab
 }
 
-// Clicks a passage such as "C3-C4", whether it's a wall or a doorway.
-pub fn shift(tab: BrowserTab, passage: Str) {
-  tab.click(css("[aria-label$='between {passage.replace("-", " and ")}']"))
-}
-
 pub fn click_room(tab: BrowserTab, name: Str) { tab.click(css("[aria-label^='Room {name}']")) }
 
-// Makes moves by clicking. They're written as in notation.stet.
+// Makes the moves of a schedule by clicking. Its numbers count from where it starts, so tests only
+// use them from the start of a visit, and go on from there with "walk".
 pub fn perform(tab: BrowserTab, moves: Str) {
-  for word in moves.words() {
-    if word == "walk" {
-      tab.click("Let them walk")
-    } else if word.cut('@') is (name, some(room)) {
-      tab.click(
-        css(
-          ".player[aria-label='{(Encounter.from_name(name) else panic("no such player")).title}']"
-        )
-      )
-      if room == "off" { tab.click("Send off") } else { click_room(tab, room) }
-    } else {
-      shift(tab, word)
+  for move in schedule.read(moves) { click_move(tab, move) }
+}
+
+pub fn click_move(tab: BrowserTab, move: Move) {
+  match move {
+    :walk => tab.click("Let them walk")
+    :put_everything_back => tab.click("Put everything back")
+    :change(:shift(passage)) =>
+      tab.click(css("[aria-label$='between {passage.room.name()} and {passage.beyond().name()}']"))
+    :change(:place(player, room)) => {
+      click_player(tab, player)
+      click_room(tab, room.name())
+    }
+    :change(:send_off(player)) => {
+      click_player(tab, player)
+      tab.click("Send off")
     }
   }
+}
+
+fn click_player(tab: BrowserTab, player: Encounter) {
+  tab.click(css(".player[aria-label='{player.title}']"))
+}
+
+pub fn walk_to_the_end(tab: BrowserTab) {
+  while tab.is_visible("Let them walk") { click_move(tab, :walk) }
 }
 
 pub fn text_of(tab: BrowserTab, selector: Str) -> Text { tab.texts(css(selector)).join(" | ") }

@@ -3,17 +3,16 @@ import json
 import test_tabs { BrowserTab, css, open_tab, wait }
 import ./helpers { all_stored, click_room, has_label, open_lean, perform, text_of }
 import ./rules/guest_book { Entry, GuestBook }
-import ./rules/meddling { timed }
 import ./rules/parties { Party }
 
 with test_tabs
 
 const button = "Put everything back"
 
-// A lean visit, played by clicks as far as this timed plan goes.
-fn open_at(party: Party, plan: Str) -> BrowserTab {
+// A lean visit, played by clicks as far as these moves go.
+fn open_at(party: Party, moves: Str) -> BrowserTab {
   tab = open_lean(party)
-  perform(tab, timed(plan))
+  perform(tab, moves)
   tab
 }
 
@@ -144,8 +143,8 @@ test "an ordinary visit has neither the button nor the key" {
 }
 
 test "a press stops walking on, and B doesn't while nothing is out" {
-  (plan, oil) = each(("E1-E2", "31 steps"), ("", "30 steps"))
-  tab = open_at(:mourners, plan)
+  (moves, oil) = each(("E1-E2", "31 steps"), ("", "30 steps"))
+  tab = open_at(:mourners, moves)
   tab.press("f")
   tab.press("b")
   wait(500ms)
@@ -200,7 +199,7 @@ test "a landmark stays put, and a player can't be put in its room or the exit" {
 
 test "once the visit is over a click only brings an excuse, and one undo takes back the last step" {
   tab = open_tab("/?party=coward")
-  perform(tab, timed("4:"))
+  perform(tab, "4:")
   if each(true, false) { perform(tab, "A1-B1") } else { click_room(tab, "E1") }
   expect text_of(tab, "#advice") == "The visit is over. I could undo a step, or start again."
   tab.click("Undo")

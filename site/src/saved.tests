@@ -1,9 +1,9 @@
 // Saving, when the storage is full, and when two tabs do it at once.
 import test_tabs { BrowserTab, css, open_blank_tab, open_tab, role, wait }
-import ./helpers { SaveForm, all_stored, open_lean, perform, save_wins, text_of }
-import ./rules/meddling { timed }
+import ./helpers { SaveForm, all_stored, open_lean, perform, save_wins, text_of, walk_to_the_end }
 import ./rules/notation
 import ./rules/parties { Party }
+import ./rules/schedule
 import ./rules/score { model_answer }
 import ./rules/seasons { Season }
 
@@ -31,7 +31,9 @@ test "with storage full the game goes on, each screen warns, and the next save k
   expect not tab.bounding_boxes(css("button, a, .board")).any(it => it.overlaps(warning))
 
   tab.click("Undo")
-  perform(tab, timed("bones@C3 1: lion@B3 2: poet@A4 7:"))
+  perform(tab, "bones@C3 walk lion@B3 walk poet@A4")
+  walk_to_the_end(tab)
+  expect text_of(tab, "#oil") == "8 steps"
   tab.click("Read the letters")
   expect is_warning(tab)
   tab.click("Guest book")
@@ -92,7 +94,7 @@ test "at any size, the letters and the guest book open with the warning in view"
   set_time_limit(120s)
   tab = open_tab("/?party=coward")
   tab.set_storage_full(true)
-  perform(tab, "walk walk walk walk")
+  perform(tab, "4:")
   for link in ["Read the letters", "Guest book"] {
     tab.click(link)
     for (width, height) in sizes {
@@ -106,7 +108,7 @@ test "at any size, the letters and the guest book open with the warning in view"
 
 test "whatever couldn't be saved, the warning lasts until a save works" {
   tab = open_tab("/?party=coward")
-  perform(tab, "walk walk")
+  perform(tab, "2:")
   tab.set_storage_full(true)
   match each("walk", "D1-E1", "lion@E1", "Undo", "Start over") {
     "Undo" => tab.click("Undo")
@@ -162,7 +164,9 @@ fn open_apart(browser: Str, old_save: Str, address: Str) -> BrowserTab {
 // Ordinary and lean VI, from a guest book that was saved as one text. It has ordinary VI won and
 // started over.
 fn open_both_seasons() -> (BrowserTab, BrowserTab) {
-  won = timed("3: bones@D4 4: host@E4 5: lamb@F3 6: sphinx@F1 7: poet@F2 20:")
+  won = notation.write(
+    schedule.read("3: bones@D4 4: host@E4 5: lamb@F3 6: sphinx@F1 7: poet@F2 20:")
+  )
   old_save = `{"entries":{"legend":{"current":"","best":"` + won + `"}}}`
   (
     open_apart("first", old_save, "/?party=legend"),
@@ -258,7 +262,7 @@ fn reloaded(tab: BrowserTab) -> (List<Text>, Int) {
 test "saving what was unsaved erases nothing that another tab has saved since, and keeps a win" {
   tab = open_tab("/?party=coward")
   tab.set_storage_full(true)
-  perform(tab, timed(win_in_one))
+  perform(tab, win_in_one)
   tab.click("Guest book")
   tab.click(css("[data-party=champion]"))
   tab.set_storage_full(false)
@@ -279,7 +283,7 @@ test "saving what was unsaved erases nothing that another tab has saved since, a
 test "a move follows on from another tab's, even one that this tab didn't hear of" {
   tab = open_tab("/?party=coward")
   other = open_tab("/?party=coward", browser: "other")
-  perform(other, timed(win_in_one))
+  perform(other, win_in_one)
   for key, text in all_stored(other) { tab.store(:local, key, text, is_heard: false) }
   tab.press("z")
   expect reloaded(tab) == (["9 steps", "22 steps", "24 steps"], 3)
@@ -288,7 +292,7 @@ test "a move follows on from another tab's, even one that this tab didn't hear o
 test "clearing the storage empties the guest book, unless it's to make room for what's unsaved" {
   tab = open_tab("/?party=coward")
   save_wins(tab, [Booking { party: :friends, season: :ordinary }], form: each(SaveForm.all))
-  perform(tab, timed(win_in_one))
+  perform(tab, win_in_one)
   tab.visit("/?party=champion")
   is_full = each(true, false)
   tab.set_storage_full(is_full)
@@ -321,7 +325,7 @@ test "a visit is saved under its own key, and an earlier version's book is left 
   tab = open_apart("first", nearly_won(), "/?party=coward&season=lean")
   tab.click("Start over")
   tab.click("Start again")
-  perform(tab, "D1-E1 walk")
+  perform(tab, "D1-E1 1:")
   expect tab.stored_keys(:local) == ["guest-book", "guest-book/coward/lean"]
   expect tab.stored(:local, "guest-book") == nearly_won()
   expect tab.stored(:local, "guest-book/coward/lean") == `{"current":"D1-E1 walk","best":""}`
@@ -329,13 +333,13 @@ test "a visit is saved under its own key, and an earlier version's book is left 
 
 test "a visit whose save is damaged is empty, and the others are as they were" {
   tab = open_tab("/?party=coward")
-  perform(tab, timed(win_in_one))
+  perform(tab, win_in_one)
   tab.store(:local, "guest-book/champion", `{"current":"walk wa`)
   expect reloaded(tab) == (["8 steps", "22 steps", "24 steps"], 3)
 }
 
 test "a damaged save hides the earlier version's save of that visit, and of no other" {
-  won = timed(win_in_one)
+  won = notation.write(schedule.read(win_in_one))
   old_save = `{"entries":{"coward":{"current":"`
     + won
     + `","best":"`
@@ -350,7 +354,7 @@ test "a damaged save hides the earlier version's save of that visit, and of no o
   tab.click("Receive your first guest")
   expect text_of(tab, "#oil") == "16 steps"
 
-  perform(tab, won)
+  perform(tab, win_in_one)
   tab.click("Guest book")
   tab.click(css("[data-lean=coward]"))
   gauges = ".spares dd, #labours, #oil"

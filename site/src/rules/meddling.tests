@@ -108,19 +108,3 @@ fn cue_next_player(visit: Visit, hero: Hero) -> List<Move> {
 pub fn drawn_ending(party: Party, seed: u32, season: Season = :ordinary) -> Visit {
   party.arrive(season: season).after(drawn_moves(party, seed, season: season))
 }
-
-// Fills in the steps of a plan such as "1: C3-C4 bones@C1 5: C3-C4 9:", in which each number says
-// how many steps have been taken by then.
-pub fn timed(plan: Str) -> Text {
-  var words = List<Text>(), taken = 0
-  for word in plan.words() {
-    if word.strip_suffix(":")?.to_int() is some(step) {
-      words.append(List.filled(step - taken, Text("walk")))
-      taken = step
-    } else {
-      words.push(word)
-    }
-  }
-
-  words.join(" ")
-}

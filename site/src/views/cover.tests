@@ -8,11 +8,11 @@ test "the guest book keeps the best visit, and offers the first party that's sti
   tab = open_tab("/")
   expect tab.count(css(".booking")) == 6 and tab.count(css(".wreath.earned")) == 0
   tab.click("Receive your first guest")
-  perform(tab, "C3-C4 bones@C3 walk lion@B3 poet@A4" + " walk".repeat(7))
+  perform(tab, "C3-C4 bones@C3 1: lion@B3 poet@A4 8:")
   tab.click("Read the letters")
   tab.click("Try again")
   tab.click("Start again")
-  perform(tab, "walk walk walk walk")
+  perform(tab, "4:")
   tab.click("Guest book")
   expect (tab.count(css("[data-party=coward] .earned")), tab.count(css(".earned"))) == (3, 3)
   expect text_of(tab, ".booking small") == "4 labours, par 3"
@@ -43,7 +43,7 @@ test "a lean visit is shut until its party has a laurel, and then keeps its own 
     == List.filled(6, Text("Lean season: shut until the ordinary visit has a laurel."))
   expect tab.count(css("a[data-lean]")) == 0
   tab.click("Receive your first guest")
-  perform(tab, "walk bones@C3 walk lion@B3 walk poet@A4" + " walk".repeat(5))
+  perform(tab, "1: bones@C3 2: lion@B3 3: poet@A4 8:")
   tab.click("Start over")
   tab.click("Start again")
   perform(tab, "walk")
@@ -52,7 +52,7 @@ test "a lean visit is shut until its party has a laurel, and then keeps its own 
 
   tab.click(css("[data-lean=coward]"))
   expect text_of(tab, "#oil") == "20 steps"
-  perform(tab, "walk walk")
+  perform(tab, "2:")
   tab.reload()
   expect text_of(tab, "#oil") == "18 steps" and has_label(tab, "Philon in C2")
   tab.click("Guest book")

@@ -1,7 +1,7 @@
 import test_tabs { css, open_tab }
-import ../helpers { SaveForm, all_stored, has_label, open_lean, perform, save_wins, text_of }
-import ../rules/meddling { timed }
-import ../rules/notation
+import ../helpers {
+  SaveForm, all_stored, click_move, has_label, open_lean, perform, save_wins, text_of,
+}
 import ../rules/score { model_answer }
 import ../rules/seasons { Season }
 
@@ -10,7 +10,7 @@ with test_tabs
 test "every party can be played by clicks to three laurels" {
   party = each(Party.all)
   tab = open_tab("/?party={party.name}")
-  perform(tab, notation.write(model_answer(party)))
+  for move in model_answer(party) { click_move(tab, move) }
   tab.click("Read the letters")
   expect text_of(tab, "li.earned") == "Every story told | Nobody suspected | Home by lamplight"
   expect tab.count(css(".letter")) == [1, 1, 2, 2, 2, 3][Int(party)]
@@ -19,7 +19,7 @@ test "every party can be played by clicks to three laurels" {
 
 test "a doubt costs a laurel, and shows in the letter" {
   tab = open_tab("/?party=coward")
-  perform(tab, "bones@C3 lion@B3 walk poet@A4 walk walk walk walk walk C2-C3 walk walk")
+  perform(tab, "bones@C3 lion@B3 1: poet@A4 6: C2-C3 8:")
   tab.click("Read the letters")
   expect text_of(tab, "li.earned") == "Every story told | Home by lamplight"
   expect text_of(tab, "#effort") == "You used 4 labours. A perfect visit can be had with 3."
@@ -32,7 +32,7 @@ test "a doubt costs a laurel, and shows in the letter" {
 
 test "when one of two guests has a doubt, it costs the laurel and shows in that letter alone" {
   tab = open_tab("/?party=mourners")
-  perform(tab, "E2-E3 walk C4-D4 walk walk shade@D2 E1-E2 walk D4-E4" + " walk".repeat(13))
+  perform(tab, "E2-E3 1: C4-D4 3: shade@D2 E1-E2 4: D4-E4 17:")
   expect text_of(tab, ".suspicion") == "Suspects nothing | Uneasy"
   tab.click("Read the letters")
   expect text_of(tab, "li.earned") == "Every story told | Home by lamplight"
@@ -45,7 +45,7 @@ test "there are no letters until a visit is over, nor after it's started again" 
   tab = open_tab("/?party=coward&letters=open")
   expect tab.count(css(".letter")) == 0
   tab.visit("/?party=coward")
-  perform(tab, "walk walk walk walk")
+  perform(tab, "4:")
   tab.click("Read the letters")
   expect text_of(tab, ".signature") == "Philon, who is still afraid"
     and tab.count(css("li.earned")) == 0
@@ -58,8 +58,7 @@ test "there are no letters until a visit is over, nor after it's started again" 
   expect tab.count(css(".letter")) == 0
 }
 
-const two_like_doubts =
-  "bones@C3 lion@B3 walk poet@A4 walk walk walk walk walk C3-D3 C2-D2 walk walk"
+const two_like_doubts = "bones@C3 lion@B3 1: poet@A4 6: C3-D3 C2-D2 8:"
 
 test "two like doubts can be told apart, and the postscript doesn't say the same thing twice" {
   tab = open_tab("/?party=coward")
@@ -98,7 +97,7 @@ test "trying again asks first, and declining changes nothing" {
 
 test "the answer still decides, if another tab takes a step back while the question is open" {
   tab = open_tab("/?party=coward")
-  perform(tab, "walk walk walk walk")
+  perform(tab, "4:")
   tab.click("Read the letters")
   tab.click("Try again")
   expect tab.is_visible("Start this visit again?")
@@ -111,7 +110,7 @@ test "the answer still decides, if another tab takes a step back while the quest
 test "every party can be played by clicks to four laurels in the lean season" {
   party = each(Party.all)
   tab = open_lean(party)
-  perform(tab, notation.write(model_answer(party, season: :lean)))
+  for move in model_answer(party, season: :lean) { click_move(tab, move) }
   tab.click("Read the letters")
   expect text_of(tab, "li.earned")
     == "Every story told | Nobody suspected | Home by lamplight | Not a stone out of place"
@@ -149,7 +148,7 @@ test "after a lean visit, the buttons keep to the lean season, and Next needs it
 
 test "what's left out costs a laurel and goes in his letter, until it's undone and put back" {
   tab = open_lean(:champion)
-  perform(tab, timed("2: C1-C2 5: D1-E1 sphinx@D1 14:"))
+  perform(tab, "2: C1-C2 5: D1-E1 sphinx@D1 14:")
   tab.click("Read the letters")
   expect text_of(tab, ".laurels li:not(.earned)") == "Not earned: Not a stone out of place"
   expect text_of(tab, "#effort") == "You used 3 labours. A perfect visit can be had with 6."

@@ -1,6 +1,5 @@
 import test_tabs { css, open_tab, wait }
-import ../helpers { has_label, perform, text_of }
-import ../rules/meddling { timed }
+import ../helpers { has_label, perform, text_of, walk_to_the_end }
 
 with test_tabs
 
@@ -8,7 +7,7 @@ test "a guest's card ticks off the beats in order, and the diary tells what happ
   tab = open_tab("/?party=coward")
   tab.click("Diary")
   expect tab.is_visible("Nothing worth writing down has happened yet.")
-  perform(tab, "bones@C3 poet@B3 walk lion@A4 walk")
+  perform(tab, "bones@C3 poet@B3 1: lion@A4 2:")
   expect text_of(tab, ".traits b") == "Drawn to the old bones."
   perform(tab, "walk walk walk walk")
   expect text_of(tab, ".guest li b") == "✓ Setup | ✓ Test | 3 Witness"
@@ -23,13 +22,13 @@ test "a guest's card ticks off the beats in order, and the diary tells what happ
 test "a map has ink for the rooms walked, and pencil for what's still remembered" {
   tab = open_tab("/?party=coward")
   expect (tab.count(css(".inked")), tab.count(css(".pencilled"))) == (1, 3)
-  perform(tab, "walk walk")
+  perform(tab, "2:")
   expect (tab.count(css(".inked")), tab.count(css(".pencilled"))) == (4, 2)
 }
 
 test "a map stays wrong until its owner sees better, and then they're uneasy" {
   tab = open_tab("/?party=coward")
-  perform(tab, "bones@C3 lion@B3 walk poet@A4 walk walk walk walk walk C2-C3 walk")
+  perform(tab, "bones@C3 lion@B3 1: poet@A4 6: C2-C3 7:")
   new_wall = css(".inked[transform='translate(250 200)']")
   expect tab.count(new_wall) == 0 and text_of(tab, ".suspicion") == "Suspects nothing"
   perform(tab, "walk")
@@ -59,14 +58,14 @@ test "a card says what each beat calls for" {
 
 test "a map traces the way from the entrance" {
   tab = open_tab("/?party=coward")
-  perform(tab, "walk walk")
+  perform(tab, "2:")
   expect tab.attribute(css(".walked"), "points") == "74,157 126,157 174,157 226,157"
 }
 
 test "an encounter in the wrong company is foreseen, stops the walk, and is told of" {
   tab = open_tab("/?party=legend")
   tab.click("Diary")
-  perform(tab, "poet@C4 sphinx@F1" + " walk".repeat(6))
+  perform(tab, "poet@C4 sphinx@F1 6:")
   expect text_of(tab, ".omen[data-room=F1]") == "×"
   tab.click("Walk on until something happens")
   wait(10s)
@@ -75,7 +74,8 @@ test "an encounter in the wrong company is foreseen, stops the walk, and is told
   expect text_of(tab, "#news") == line
   expect tab.texts(css(".diary li")).filter(it => it.starts_with("Step 9.")) == ["Step 9. {line}"]
 
-  perform(tab, "walk ".repeat(7))
+  walk_to_the_end(tab)
+  expect text_of(tab, "#oil") == "16 steps"
   tab.click("Read the letters")
   expect text_of(tab, "[aria-label^=Phoebe] p").contains(
     "all of them were about Grandfather. "
@@ -91,19 +91,19 @@ test "each card says why its guest is going where they are" {
     (12, "Waiting for Theseus. | Following Drakon. | Hurrying to Drakon."),
     (19, "Making for the daylight. |"),
   )
-  perform(tab, timed("3: bones@D4 4: host@E4 5: lamb@F3 6: sphinx@F1 7: poet@F2 {step}:"))
+  perform(tab, "3: bones@D4 4: host@E4 5: lamb@F3 6: sphinx@F1 7: poet@F2 {step}:")
   expect text_of(tab, ".traits b").starts_with(reasons)
 }
 
 test "a card says that its guest has gone home, while the others are still inside" {
   tab = open_tab("/?party=legend")
-  perform(tab, timed("bones@B4 lamb@F3 1: host@C2 E1-F1 20:"))
+  perform(tab, "bones@B4 lamb@F3 1: host@C2 E1-F1 20:")
   expect text_of(tab, "[data-guest=theseus] .traits b") == "Gone home."
 }
 
 test "two doubts in one step take a guest from suspecting nothing to knowing" {
   tab = open_tab("/?party=coward")
-  perform(tab, timed("bones@C3 lion@B3 1: poet@A4 6: C3-D3 C2-D2 7:"))
+  perform(tab, "bones@C3 lion@B3 1: poet@A4 6: C3-D3 C2-D2 7:")
   expect text_of(tab, ".suspicion") == "Suspects nothing"
   perform(tab, "walk")
   expect text_of(tab, ".suspicion") == "Knows it's arranged"

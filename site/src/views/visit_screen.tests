@@ -1,6 +1,5 @@
 import test_tabs { BrowserTab, css, open_tab, wait }
 import ../helpers { all_stored, click_room, has_label, open_lean, perform, text_of }
-import ../rules/meddling { timed }
 import ../rules/parties { Party }
 
 with test_tabs
@@ -84,7 +83,7 @@ test "in either season, putting back a wall or a player costs what the tip leads
   tab = if each(true, false) { open_lean(:coward) } else { open_tab("/?party=coward") }
   (out, back) = each(("D1-E1", "D1-E1"), ("lion@E1", "lion@off"))
   steps = each(0, 1, 2)
-  perform(tab, "{out}{" walk".repeat(steps)} {back}")
+  perform(tab, "{out} {steps}: {back}")
   is_said_to_be_free = steps == 0 or not labours_tip(tab).contains("moved since the last step")
   expect text_of(tab, "#labours") == if is_said_to_be_free { "2 left" } else { "1 left" }
 }
@@ -158,7 +157,7 @@ fn walk_on(tab: BrowserTab) {
 
 test "walking on stops short of the end while there's tidying to do, but not twice" {
   tab = open_lean(:champion)
-  perform(tab, timed("2: C1-C2 5: D1-E1 sphinx@D1 9:"))
+  perform(tab, "2: C1-C2 5: D1-E1 sphinx@D1 9:")
   walk_on(tab)
   expect text_of(tab, "#oil") == "{26 - 13} steps"
   expect text_of(tab, "#advice")
@@ -170,13 +169,13 @@ test "walking on stops short of the end while there's tidying to do, but not twi
 
 test "walking on stops short of the lamps running dry, too" {
   tab = open_lean(:mourners)
-  perform(tab, timed("1: C4-D4 4: shade@D2 5: E1-E2 9: C4-D4 D4-E4 29:"))
+  perform(tab, "1: C4-D4 4: shade@D2 5: E1-E2 9: C4-D4 D4-E4 29:")
   walk_on(tab)
   expect text_of(tab, "#oil") == "1 step"
 }
 
 test "walking on goes to the end if all is tidy, a story is untold, or the season is ordinary" {
-  (party, season, plan) = each(
+  (party, season, moves) = each(
     (Party.friends, "lean", "1: supper@C2 6: supper@off apple@F2 13: apple@off 25:"),
     (:coward, "lean", "D1-E1 lion@E1"),
     (:champion, "ordinary", "2: C1-C2 5: D1-E1 sphinx@D1 9:"),
@@ -188,7 +187,7 @@ test "walking on goes to the end if all is tidy, a story is untold, or the seaso
     tab.click("Start again")
   }
 
-  perform(tab, timed(plan))
+  perform(tab, moves)
   walk_on(tab)
   expect tab.is_visible("Read the letters")
 }
@@ -215,7 +214,7 @@ test "walking on stops at a click on a room, even one that does nothing" {
 test "a refusal isn't repeated once another tab has seen the guest out" {
   tab = open_tab("/?party=coward")
   perform(tab, "lion@B2")
-  perform(open_tab("/?party=coward"), "walk walk walk walk")
+  perform(open_tab("/?party=coward"), "4:")
   expect text_of(tab, "#advice") == "They've gone. The post should be here any day."
 }
 
@@ -276,7 +275,7 @@ test "whatever the host did last, a visit stays as he left it" {
 
 test "a rehearsal plays a solution, and neither touches the real visit nor earns laurels" {
   tab = open_tab("/?party=coward")
-  perform(tab, "D1-E1 walk")
+  perform(tab, "D1-E1 1:")
   tab.click("Watch a solution")
   expect has_label(tab, "Philon in A2")
   press_all(tab, "w z z f 1")
@@ -326,7 +325,7 @@ test "random clicks never break a lean visit" {
 test "the largest visit fits a phone, with its buttons in reach" {
   tab = open_tab("/?party=legend")
   tab.resize(390, 800)
-  perform(tab, "walk walk walk bones@D4 walk host@E4")
+  perform(tab, "3: bones@D4 4: host@E4")
   tab.click("Bones")
   expect not tab.overflows_horizontally(css("html"))
   button = tab.bounding_box("Let them walk")
@@ -344,7 +343,7 @@ test "at any size, no button lies over another or over the labyrinth" {
   tab = open_tab("/?party=legend")
 
   // The most there is to fit: five players, Send off, and news of several guests.
-  perform(tab, "walk walk walk bones@D4 walk host@E4 poet@G1 walk walk")
+  perform(tab, "3: bones@D4 4: host@E4 poet@G1 6:")
   tab.click("Poet")
   for width in [320, 768, 1000, 1100, 1366, 1920] {
     for height in [480, 650, 1080] {
@@ -363,7 +362,7 @@ test "at any size, no button lies over another or over the labyrinth" {
 test "at any size, a lean visit's season and spares are clear of everything else" {
   set_time_limit(120s)
   tab = open_lean(:legend)
-  perform(tab, "sphinx@G1 A1-B1 walk E1-F1")
+  perform(tab, "sphinx@G1 A1-B1 1: E1-F1")
   tab.click("Sphinx")
   for width in [320, 390, 768, 1000, 1100, 1366, 1920] {
     for height in [480, 800] {
