@@ -39,7 +39,7 @@ pub fn Party.arrive(self, season: Season = :ordinary) -> Visit {
 }
 
 // The players that this party's stories call for.
-fn Party.company(self) -> List<Encounter> {
+internal fn Party.company(self) -> List<Encounter> {
   var company = List<Encounter>()
   for hero in heroes_of(self) {
     for beat in Beat.all {
@@ -51,7 +51,7 @@ fn Party.company(self) -> List<Encounter> {
   company
 }
 
-fn drawing_for(party: Party) -> Str {
+internal fn drawing_for(party: Party) -> Str {
   match party {
     :coward => """
       +---+---+---+---+---+

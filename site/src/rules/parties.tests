@@ -3,43 +3,10 @@ import ./grid { Room, Spot }
 import ./meddling { drawn_ending, drawn_moves, tidying_moves }
 import ./mind { Doubt }
 import ./notation
-import ./referee { Bar, Guest, Referee }
+import ./referee { Bar, Referee, refereed }
 import ./score { Laurel, Score, has_earned }
 import ./staging { visit_after }
 import ./visit { Move }
-
-const theseus_old_route = "B5 B4 B3 C3 D3 D2 E2"
-
-fn referee_for(party: Party, season: Season) -> Referee {
-  maze = plan.read(drawing_for(party))
-  var guests = heroes_of(party).map(hero => Guest { hero, room: maze.entrance })
-  for edit guest in guests {
-    if guest.hero != :theseus { continue }
-    for name in theseus_old_route.words() {
-      guest.map_room(maze, Room.named(name) else panic("no such room"))
-    }
-  }
-
-  var referee = Referee {
-    maze,
-    guests,
-    company: party.company(),
-    oil: party.oil + if season == :lean { 4 } else { 0 },
-    season,
-    at_arrival: maze,
-    at_last_step: maze,
-  }
-
-  referee.look_around()
-  referee
-}
-
-// How the referee says that a visit stands after these moves.
-pub fn refereed(party: Party, moves: [Move], season: Season = :ordinary) -> Referee {
-  var referee = referee_for(party, season)
-  for move in moves { referee.play(move) }
-  referee
-}
 
 fn expect_same(visit: Visit, referee: Referee) {
   expect (visit.maze, visit.step, visit.is_over())
@@ -92,7 +59,7 @@ fn bar_to(edit visit: Visit, move: Move, referee: Referee) -> Bar? {
 }
 
 fn expect_as_refereed(party: Party, season: Season, moves: [Move]) {
-  var visit = party.arrive(season: season), referee = referee_for(party, season)
+  var visit = party.arrive(season: season), referee = refereed(party, [], season: season)
   expect_same(visit, referee)
   for move in moves {
     intended = visit.choices()

@@ -1,10 +1,13 @@
 // A slow, plain version of the rules, written from README.md for tests to compare with the real
 // ones. It's told where the labyrinth starts and who is in it, and works out the rest for itself.
+// Tests get one from `refereed`.
 import ./encounters { Encounter }
 import ./grid { Direction, Passage, Room, Spot }
 import ./heroes { Beat, Hero, cue_for }
 import ./maze { Look, Maze }
 import ./mind { Doubt }
+import ./parties { Party, drawing_for, heroes_of }
+import ./plan
 import ./score { Laurel }
 import ./seasons { Season }
 import ./visit { Change, Move }
@@ -51,7 +54,7 @@ pub data Guest {
   walked: Set<Room> = Set(),
 }
 
-pub fn Guest.map_room(edit self, maze: Maze, room: Room) {
+fn Guest.map_room(edit self, maze: Maze, room: Room) {
   for side in sides_of(maze, room) { @map[side] = maze.look(side) }
 }
 
@@ -166,6 +169,40 @@ pub data Referee {
   stones: List<Passage> = [],
 }
 
+const theseus_old_route = "B5 B4 B3 C3 D3 D2 E2"
+
+// It takes the labyrinth's drawing, the guests and the company from parties.stet.
+fn referee_for(party: Party, season: Season) -> Referee {
+  maze = plan.read(drawing_for(party))
+  var guests = heroes_of(party).map(hero => Guest { hero, room: maze.entrance })
+  for edit guest in guests {
+    if guest.hero != :theseus { continue }
+    for name in theseus_old_route.words() {
+      guest.map_room(maze, Room.named(name) else panic("no such room"))
+    }
+  }
+
+  var referee = Referee {
+    maze,
+    guests,
+    company: party.company(),
+    oil: party.oil + if season == :lean { 4 } else { 0 },
+    season,
+    at_arrival: maze,
+    at_last_step: maze,
+  }
+
+  referee.look_around()
+  referee
+}
+
+// How the referee says that a visit stands after these moves.
+pub fn refereed(party: Party, moves: [Move], season: Season = :ordinary) -> Referee {
+  var referee = referee_for(party, season)
+  for move in moves { referee.play(move) }
+  referee
+}
+
 pub fn Referee.is_over(self) -> Bool { @step == @oil or @guests.all(it => it.is_home) }
 
 pub fn Referee.is_watched(self, spot: Spot) -> Bool {
@@ -184,6 +221,12 @@ pub fn Referee.out_of_place(self, maze: Maze) -> List<Spot> {
 
 pub fn Referee.players_on(self, maze: Maze) -> List<Encounter> {
   @company.filter(it => maze.room_of(it) is not none)
+}
+
+// The rooms of the players who are on, and the passages that are out of place.
+pub fn Referee.still_out(self) -> List<Spot> {
+  rooms = @players_on(@maze).filter_map(it => @maze.room_of(it))
+  rooms.map(it => Spot.room(it)) + @out_of_place(@maze)
 }
 
 // What can bar a change, in the order in which the reasons are given. Sight and a taken room are
@@ -306,7 +349,7 @@ pub fn Referee.play(edit self, move: Move) {
   }
 }
 
-pub fn Referee.look_around(edit self) {
+fn Referee.look_around(edit self) {
   inside = @guests.filter(it => not it.is_home)
   for edit guest in @guests {
     if guest.is_home { continue }

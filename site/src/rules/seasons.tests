@@ -1,6 +1,7 @@
 import ./grid { Passage, Room }
 import ./meddling { tidying_moves }
-import ./parties { Party, refereed }
+import ./parties { Party }
+import ./referee { refereed }
 import ./staging { play_all, visit_after }
 import ./visit { Visit }
 

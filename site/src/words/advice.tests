@@ -1,9 +1,8 @@
 import ../helpers { names_spot }
 import ../rules/events { foresight }
-import ../rules/grid { Spot }
 import ../rules/meddling { drawn_moves, one_sided_visit }
-import ../rules/parties { Party, heroes_of, refereed }
-import ../rules/referee { Referee }
+import ../rules/parties { Party, heroes_of }
+import ../rules/referee { Referee, refereed }
 import ../rules/staging { visit_after }
 import ../rules/visit { Change, Move }
 
@@ -104,17 +103,16 @@ test "in a lean visit, he names just what the referee says is on or out of place
         if move != :walk or visit.is_over() { continue }
         text = advice(visit, Forecast.of(visit), none)
         referee = refereed(party, moves[..at + 1], season: :lean)
-        rooms = referee.players_on(referee.maze).filter_map(it => referee.maze.room_of(it))
+        rooms = referee.still_out().filter(it => it is :room(_))
         named = Set.of(visit.maze.spots().filter(it => names_spot(text, it)))
         if text.contains(" needs the ") {
           swaps += rooms.size
-          expect named == Set.of(rooms.map(it => Spot.room(it)))
+          expect named == Set.of(rooms)
         }
 
         if text.starts_with("Every story is told") {
           if named.size > 1 { lists += 1 }
-          expect named
-            == Set.of(rooms.map(it => Spot.room(it)) + referee.out_of_place(referee.maze))
+          expect named == Set.of(referee.still_out())
         }
       }
     }

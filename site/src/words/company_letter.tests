@@ -1,7 +1,6 @@
 import ../helpers { names_spot, repeats_in }
-import ../rules/grid { Spot }
 import ../rules/meddling { drawn_moves }
-import ../rules/parties { refereed }
+import ../rules/referee { refereed }
 import ../rules/staging { ending_after, visit_after }
 
 fn whole(letter: Letter) -> Text { "{letter.paragraphs.join(" ")} {letter.postscript}" }
@@ -37,11 +36,10 @@ test "his letter agrees with the referee, and repeats no sentence" (seed: u32) {
   expect (text.contains("Every story was told"), text.contains("Not every story"))
     == (is_told, not is_told)
 
-  rooms = referee.players_on(referee.maze).filter_map(it => referee.maze.room_of(it))
-  left_out = rooms.map(it => Spot.room(it)) + referee.out_of_place(referee.maze)
-  expect Set.of(referee.maze.spots().filter(it => names_spot(text, it))) == Set.of(left_out)
+  still_out = referee.still_out()
+  expect Set.of(referee.maze.spots().filter(it => names_spot(text, it))) == Set.of(still_out)
   expect (text.contains("Everything is back"), text.contains("I didn't put back"))
-    == (left_out.is_empty(), not left_out.is_empty())
+    == (still_out.is_empty(), not still_out.is_empty())
   expect not text.contains("left out")
   expect repeats_in(text) == []
 }

@@ -4,7 +4,8 @@ import ../rules/heroes { Hero, cue_for }
 import ../rules/maze { Look }
 import ../rules/meddling { drawn_ending, drawn_plays }
 import ../rules/mind { Sighting }
-import ../rules/parties { Party, refereed }
+import ../rules/parties { Party }
+import ../rules/referee { refereed }
 import ../rules/score { Score, model_answer }
 import ../rules/staging { ending_after, guest_with }
 

@@ -2,7 +2,7 @@ import ../helpers { names_spot, repeats_in }
 import ../rules/events { events_of }
 import ../rules/grid { Room }
 import ../rules/meddling { drawn_plays }
-import ../rules/parties { refereed }
+import ../rules/referee { refereed }
 import ../rules/staging { ending_after }
 
 fn homecoming(step: Int) -> Event {

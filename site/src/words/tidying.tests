@@ -1,8 +1,8 @@
 import ../helpers { names_spot }
 import ../rules/grid { Spot }
 import ../rules/meddling { tidying_moves }
-import ../rules/parties { Party, refereed }
-import ../rules/referee { Referee }
+import ../rules/parties { Party }
+import ../rules/referee { refereed }
 import ../rules/staging { visit_after }
 
 fn account_after(party: Party, moves: Str) -> Text {
@@ -29,11 +29,6 @@ test "he says why the rest is still out, and gives sight before labours" {
       + "and the passage between D1 and E1."
 }
 
-fn still_out(referee: Referee) -> List<Spot> {
-  rooms = referee.players_on(referee.maze).filter_map(it => referee.maze.room_of(it))
-  rooms.map(it => Spot.room(it)) + referee.out_of_place(referee.maze)
-}
-
 // The spots that are named in the sentences which start this way.
 fn named_in(text: Str, start: Str, spots: [Spot]) -> Set<Spot> {
   sentences = text.split_text(". ").list().filter(it => it.starts_with(start))
@@ -49,11 +44,11 @@ test "he names just what the referee says went back, is in sight, or has no labo
       spots = visit.maze.spots()
       for move in tidying_moves(party, u32(seed)) {
         if visit.is_over() { break }
-        (before, was_out) = (copy visit, still_out(referee))
+        (before, was_out) = (copy visit, referee.still_out())
         visit = visit.after([move])
         referee.play(move)
         if move != :put_everything_back or was_out.is_empty() { continue }
-        (text, out) = (account_of_press(before, visit), still_out(referee))
+        (text, out) = (account_of_press(before, visit), referee.still_out())
         (seen, unseen) =
           (out.filter(it => referee.is_watched(it)), out.filter(it => not referee.is_watched(it)))
         expect named_in(text, "I ", spots) == Set.of(was_out.filter(it => not out.has(it)))
