@@ -6,8 +6,10 @@ import ./rules/grid { Passage, Room, Spot }
 import ./rules/score { model_answer }
 import ./rules/visit { Move }
 import ./saved
-import ./words/advice { advice, excuse, with_warning }
+import ./words/advice { advice }
+import ./words/excuses { excuse }
 import ./words/tidying { account_of_press }
+import ./words/warnings { with_warning }
 
 // A beginner is shown the doorway that would let the first guest out too soon.
 const first_booking = Booking { party: :coward, season: :ordinary }

@@ -149,6 +149,12 @@ pub fn Forecast.of(visit: Visit) -> Forecast {
   }
 }
 
+// Whether a visitor's beat hasn't played, and won't in the `coming` events.
+pub fn is_to_play(visitor: Visitor, beat: Beat, coming: [Event]) -> Bool {
+  visitor.story.step_of(beat) is none
+    and not coming.any(it => it.hero == visitor.hero() and it.happening == :played(beat))
+}
+
 // Whether all that remains is to tidy up, and the next step would end the visit.
 pub fn is_last_chance_to_tidy(visit: Visit) -> Bool {
   visit.is_every_story_told() and visit.needs_tidying() and visit.after([:walk]).is_over()

@@ -6,8 +6,7 @@ import ../rules/heroes { Beat, cue_for }
 import ../rules/story { Story }
 import ../rules/visitor { Visitor }
 import ../rules/wayfinding { Reason }
-import ../words/advice { describe_cue }
-import ../words/tales { describe_reason, need_of }
+import ../words/tales { describe_cue, describe_reason, need_of }
 
 // There's no `reason` once the visit is over.
 pub view GuestCard(visitor: Visitor, reason: Reason?) {

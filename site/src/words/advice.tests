@@ -1,8 +1,10 @@
 import ../helpers { names_spot }
 import ../rules/events { foresight }
+import ../rules/heroes { Hero }
 import ../rules/meddling { drawn_moves, one_sided_visit }
 import ../rules/parties { Party, heroes_of }
 import ../rules/referee { Referee, refereed }
+import ../rules/seasons { Season }
 import ../rules/staging { visit_after }
 import ../rules/visit { Change, Move }
 

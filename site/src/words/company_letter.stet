@@ -2,7 +2,7 @@
 import ../rules/parties { Party }
 import ../rules/visit { Visit }
 import ./letters { Letter }
-import ./spots { name_leftovers }
+import ./tidying { name_leftovers }
 
 // `told` and `untold` go on from the verdict on the stories. Each line has to be true however the
 // visit went, so `untold` doesn't say which scenes were played, or whose story is missing.

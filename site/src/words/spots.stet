@@ -21,18 +21,6 @@ pub fn name_player(player: Encounter, room: Room) -> Text {
 
 pub fn name_passage(passage: Passage) -> Text { "the passage {whereabouts(:passage(passage))}" }
 
-// The player who is on in a lean visit, and the passages that are out of place, with their names.
-pub fn leftovers_of(visit: Visit) -> List<(Spot, Text)> {
-  var players = List<(Spot, Text)>()
-  if visit.maze.player_on() is some((player, room)) {
-    players.push((:room(room), name_player(player, room)))
-  }
-
-  players + visit.out_of_place.keys().map(it => (Spot.passage(it), name_passage(it)))
-}
-
-pub fn name_leftovers(visit: Visit) -> Text { list_of(leftovers_of(visit).map(it => it.1)) }
-
 // Such as "this, that, and the other". It keeps the last comma, since a passage's name has an
 // "and".
 pub fn list_of(names: [Text]) -> Text {

@@ -1,6 +1,6 @@
 // Who the guests are, and how the minotaur tells what happens to them.
 import ../rules/events { Event }
-import ../rules/heroes { Beat, Hero, cue_for }
+import ../rules/heroes { Beat, Cue, Hero, cue_for }
 import ../rules/maze { Look }
 import ../rules/mind { Doubt }
 import ../rules/parties { Party }
@@ -65,6 +65,11 @@ pub table need_of(hero: Hero) -> Str {
   :drakon   => "A general who needs a good laugh"
   :phoebe   => "An heir who wants a story of her own"
   :theseus  => "A hero who owes two apologies"
+}
+
+pub table him_or_her(hero: Hero) -> Str {
+  :philon or :kreon or :nikias or :drakon or :theseus               => "him"
+  :kallisto or :ianthe or :melitta or :chloe or :myrrine or :phoebe => "her"
 }
 
 table narration_of(hero: Hero, beat: Beat) -> Str {
@@ -170,5 +175,16 @@ pub fn describe_reason(reason: Reason) -> Text {
     :exploring => "Exploring"
     :pacing => "At a loss"
     :at_home => "Gone home"
+  }
+}
+
+// Such as "the lost lamb, without Chloe".
+pub fn describe_cue(cue: Cue) -> Text {
+  match (cue.encounter, cue.company) {
+    (some(encounter), :anyone) => encounter.phrase
+    (some(encounter), :beside(hero)) => "{encounter.phrase}, with {hero.title}"
+    (some(encounter), :away_from(hero)) => "{encounter.phrase}, without {hero.title}"
+    (none, :beside(hero)) => "{hero.title} again"
+    (none, _) => "anyone"
   }
 }

@@ -1,6 +1,25 @@
-// What the minotaur says after a press of "Put everything back".
+// What the minotaur says of what's left to put back, and after a press of "Put everything back".
+import ../rules/grid { Spot }
 import ../rules/visit { Visit }
-import ./spots { leftovers_of, list_of, name_passage, name_player }
+import ./spots { list_of, name_passage, name_player }
+
+// The player who is on in a lean visit, and the passages that are out of place, with their names.
+fn leftovers_of(visit: Visit) -> List<(Spot, Text)> {
+  var players = List<(Spot, Text)>()
+  if visit.maze.player_on() is some((player, room)) {
+    players.push((:room(room), name_player(player, room)))
+  }
+
+  players + visit.out_of_place.keys().map(it => (Spot.passage(it), name_passage(it)))
+}
+
+pub fn name_leftovers(visit: Visit) -> Text { list_of(leftovers_of(visit).map(it => it.1)) }
+
+// His advice once every story is told.
+pub fn last_jobs(visit: Visit) -> Text {
+  if not visit.needs_tidying() { return "Every story is told. Now to see them out." }
+  "Every story is told. Still to put back: {name_leftovers(visit)}."
+}
 
 // What went back between the visit `before` the press and `after` it, and what's still out.
 pub fn account_of_press(before: Visit, after: Visit) -> Text {

@@ -1,5 +1,4 @@
 import ../helpers { names_spot }
-import ../rules/grid { Spot }
 import ../rules/meddling { tidying_moves }
 import ../rules/parties { Party }
 import ../rules/referee { refereed }
