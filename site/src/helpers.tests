@@ -1,8 +1,9 @@
+// Helpers for tests that open the page. Those for the rules are in rules/staging.tests, and those
+// for the words in words/reading.tests.
 import json
 import test_tabs { BrowserTab, css, open_tab }
 import ./rules/booking { Booking }
 import ./rules/encounters { Encounter }
-import ./rules/grid { Spot }
 import ./rules/guest_book { GuestBook }
 import ./rules/parties { Party }
 import ./rules/schedule
@@ -75,31 +76,6 @@ pub fn walk_to_the_end(tab: BrowserTab) {
 }
 
 pub fn text_of(tab: BrowserTab, selector: Str) -> Text { tab.texts(css(selector)).join(" | ") }
-
-// The sentences of a text, less the marks that end them.
-pub fn sentences_of(text: Str) -> List<Text> {
-  text
-    .replace("?", ".")
-    .replace("!", ".")
-    .split('.')
-    .list()
-    .map(it => Text(it.trim()))
-    .filter(it => not it.is_empty())
-}
-
-pub fn repeats_in(text: Str) -> List<Text> {
-  sentences = sentences_of(text)
-  sentences.filter(it => sentences.count(other => other == it) > 1)
-}
-
-// Whether the text names this room, or the rooms on both sides of this passage.
-pub fn names_spot(text: Str, spot: Spot) -> Bool {
-  match spot {
-    :room(room) => text.contains("at {room.name()}")
-    :passage(passage) =>
-      text.contains("between {passage.room.name()} and {passage.beyond().name()}")
-  }
-}
 
 pub fn has_label(tab: BrowserTab, label: Str) -> Bool {
   tab.count(css("[aria-label='{label}']")) == 1

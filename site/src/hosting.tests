@@ -113,10 +113,12 @@ test "once the visit is over nothing goes back, and his letter owns up to it" {
   expect tab.is_disabled(button) and tab.screen() == screen
   tab.click("Read the letters")
   letter = text_of(tab, ".to-company")
+  expect letter.contains(
+    "I didn't put back the sphinx at D1, the passage between C1 and C2, and the passage between D1 and E1."
+  )
+
+  // "I left out the sphinx" would read as if he had skipped her scene.
   expect not letter.contains("left out")
-    and letter.contains(
-      "I didn't put back the sphinx at D1, the passage between C1 and C2, and the passage between D1 and E1."
-    )
 }
 
 test "nothing goes back during a rehearsal" {

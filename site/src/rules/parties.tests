@@ -137,3 +137,7 @@ test "the drawn lean visits reach every score" {
   )
   for laurels in 0..=4 { expect endings.any(it => Score.of(it).laurels == laurels) }
 }
+
+test "the lamps last four steps longer in the lean season" {
+  expect Party.all.map(it => it.arrive(season: :lean).oil) == [20, 26, 28, 32, 32, 36]
+}

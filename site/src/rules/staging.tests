@@ -1,5 +1,5 @@
-// Helpers that set up a visit or a guest for a test. Their `moves` are schedules (schedule.stet),
-// and they fail if the rules refuse one.
+// Helpers that set up a visit or a guest for a test, or read one back. Their `moves` are schedules
+// (schedule.stet), and they fail if the rules refuse one.
 import ./grid { Room }
 import ./heroes { Beat, Hero, cue_for }
 import ./parties { Party }
@@ -25,6 +25,9 @@ pub fn ending_after(party: Party, season: Season, moves: Str) -> Visit {
   visit = visit_after(party, season, moves)
   visit.after(List.filled(visit.oil, Move.walk))
 }
+
+// The passages that are out of place, in the order of the gauges.
+pub fn stones_of(visit: Visit) -> Text { visit.out_of_place.keys().map(it => it.name()).join(" ") }
 
 // A guest who has had just these beats, all in one room.
 pub fn guest_with(hero: Hero, beats: [Beat], room: Room = Room { x: 0, y: 0 }) -> Visitor {

@@ -1,3 +1,5 @@
+// Sight, changes and steps, in a small labyrinth. The lean limits and the press have their tests
+// beside them, in visit/.
 import ./plan
 import ./story { Scene }
 

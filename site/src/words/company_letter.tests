@@ -1,11 +1,11 @@
-import ../helpers { names_spot, repeats_in }
 import ../rules/meddling { drawn_moves }
 import ../rules/referee { refereed }
 import ../rules/staging { ending_after, visit_after }
+import ./reading { names_spot, repeats_in }
 
 fn whole(letter: Letter) -> Text { "{letter.paragraphs.join(" ")} {letter.postscript}" }
 
-test "he names what was left out, and not what was put back" {
+test "he names what he didn't put back, and not what he did" {
   visit = visit_after(:mourners, :lean, "1: C4-D4 4: shade@D2 5: E1-E2 9: C4-D4 D4-E4 32:")
   expect company_letter(:mourners, visit).paragraphs[1..] == [
     "Every story was told. She has said her goodbye, and he has named the day.",
@@ -13,7 +13,7 @@ test "he names what was left out, and not what was put back" {
   ]
 }
 
-test "he says what was left out even if no story was told, and it may be himself" {
+test "he says what he didn't put back even if no story was told, and it may be himself" {
   visit = ending_after(:legend, :lean, "host@A1")
   paragraphs = company_letter(:legend, visit).paragraphs
   expect paragraphs[1].starts_with("Not every story was told.")
@@ -40,6 +40,8 @@ test "his letter agrees with the referee, and repeats no sentence" (seed: u32) {
   expect Set.of(referee.maze.spots().filter(it => names_spot(text, it))) == Set.of(still_out)
   expect (text.contains("Everything is back"), text.contains("I didn't put back"))
     == (still_out.is_empty(), not still_out.is_empty())
+
+  // "I left out the sphinx" would read as if he had skipped her scene.
   expect not text.contains("left out")
   expect repeats_in(text) == []
 }

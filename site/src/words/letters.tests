@@ -1,4 +1,3 @@
-import ../helpers { repeats_in, sentences_of }
 import ../rules/grid { Room, Spot }
 import ../rules/heroes { Hero, cue_for }
 import ../rules/maze { Look }
@@ -8,6 +7,7 @@ import ../rules/parties { Party }
 import ../rules/referee { refereed }
 import ../rules/score { Score, model_answer }
 import ../rules/staging { ending_after, guest_with }
+import ./reading { repeats_in, sentences_of }
 
 fn letters_after(party: Party, moves: Str) -> List<Letter> {
   ending_after(party, :ordinary, moves).visitors.map(letter_from)

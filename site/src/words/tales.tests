@@ -1,9 +1,9 @@
-import ../helpers { names_spot, repeats_in }
 import ../rules/events { events_of }
 import ../rules/grid { Room }
 import ../rules/meddling { drawn_plays }
 import ../rules/referee { refereed }
 import ../rules/staging { ending_after }
+import ./reading { names_spot, repeats_in }
 
 fn homecoming(step: Int) -> Event {
   Event { step, hero: :philon, room: Room { x: 0, y: 0 }, happening: :got_home }

@@ -1,8 +1,8 @@
-import ../helpers { names_spot }
 import ../rules/meddling { tidying_moves }
 import ../rules/parties { Party }
 import ../rules/referee { refereed }
 import ../rules/staging { visit_after }
+import ./reading { names_spot }
 
 fn account_after(party: Party, moves: Str) -> Text {
   visit = visit_after(party, :lean, moves)

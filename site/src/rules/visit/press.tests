@@ -1,59 +1,12 @@
-import ./grid { Passage, Room }
-import ./meddling { tidying_moves }
-import ./parties { Party }
-import ./referee { refereed }
-import ./staging { play_all, visit_after }
-import ./visit { Visit }
-
-fn names_of(passages: [Passage]) -> Text { passages.map(it => it.name()).join(" ") }
-
-test "the lamps last four steps longer in the lean season" {
-  expect Party.all.map(it => it.arrive(season: :lean).oil) == [20, 26, 28, 32, 32, 36]
-}
-
-test "a second player is refused, but the first can be moved or sent off" {
-  var visit = Party.coward.arrive(season: :lean)
-  play_all(edit visit, "bones@C3")
-  expect play_all(edit visit, "lion@B3") fails :already_on(:bones, Room { x: 2, y: 2 })
-  expect visit.labours_left() == 1
-  expect play_all(edit visit, "lion@B2") fails :seen_by(:philon, _)
-  expect play_all(edit visit, "lion@C3") fails :room_taken
-  play_all(edit visit, "bones@C1 bones@off")
-  expect visit.labours_left() == 2
-  play_all(edit visit, "lion@B3 C3-C4")
-  expect play_all(edit visit, "poet@A4") fails :already_on(:lion, _)
-}
-
-test "the minotaur counts as a player, and the weaver doesn't" {
-  var visit = Party.legend.arrive(season: :lean)
-  play_all(edit visit, "host@F2")
-  expect play_all(edit visit, "bones@B4") fails :already_on(:host, _)
-}
-
-test "a third passage is refused until one is put back, which takes a labour" {
-  var visit = Party.mourners.arrive(season: :lean)
-  play_all(edit visit, "C4-D4 D4-E4")
-  expect play_all(edit visit, "E1-E2") fails :no_stone_left([_, _])
-  expect play_all(edit visit, "A3-B3") fails :seen_by(_, _)
-  play_all(edit visit, "walk")
-  expect play_all(edit visit, "E1-E2") fails :no_stone_left([_, _])
-  play_all(edit visit, "D4-E4 E1-E2")
-  expect (visit.labours_left(), names_of(visit.out_of_place.keys())) == (0, "C4-D4 E1-E2")
-  expect play_all(edit visit, "C4-D4") fails :no_labour_left
-}
-
-test "the ordinary season has neither limit" {
-  var mourners = Party.mourners.arrive(), coward = Party.coward.arrive()
-  play_all(edit mourners, "C4-D4 D4-E4 1: E1-E2")
-  expect names_of(mourners.out_of_place.keys()) == "C4-D4 D4-E4 E1-E2"
-  play_all(edit coward, "bones@C3 lion@B3 1: poet@A4")
-  expect coward.maze.encounters.size == 3
-}
+import ../meddling { tidying_moves }
+import ../parties { Party }
+import ../referee { refereed }
+import ../staging { play_all, stones_of, visit_after }
 
 // Who is on, the passages that are out of place, and the labours that are left and spent.
 fn standing(visit: Visit) -> (Text, Text, Int, Int) {
   player = visit.maze.player_on().map(it => Text(it.0.name)) else ""
-  (player, names_of(visit.out_of_place.keys()), visit.labours_left(), visit.labours_spent())
+  (player, stones_of(visit), visit.labours_left(), visit.labours_spent())
 }
 
 test "a press takes the player first, and then the passages in the order of the gauges" {
