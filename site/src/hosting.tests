@@ -1,4 +1,4 @@
-// "Put everything back", as it's pressed on the page.
+// What the host's clicks and keys do.
 import json
 import test_tabs { BrowserTab, css, open_tab, wait }
 import ./helpers { all_stored, click_room, has_label, open_lean, perform, text_of }
@@ -6,6 +6,100 @@ import ./rules/guest_book { Entry, GuestBook }
 import ./rules/parties { Party }
 
 with test_tabs
+
+// Picking up, placing and shifting.
+
+test "a player is placed, picked up from the board, moved and sent off" {
+  tab = open_tab("/?party=coward")
+  perform(tab, "bones@C3")
+  expect has_label(tab, "Room C3, the old bones") and text_of(tab, ".omen[data-room=C3]") == "1"
+  click_room(tab, "C3")
+  click_room(tab, "E1")
+  expect has_label(tab, "Room C3") and has_label(tab, "Room E1, the old bones")
+  perform(tab, "bones@off")
+  expect has_label(tab, "Room E1") and text_of(tab, "#labours") == "2 left"
+}
+
+test "a player stays in hand after a refusal, and is put down by a step" {
+  tab = open_tab("/?party=coward")
+  perform(tab, "lion@B2")
+  expect text_of(tab, "#advice") == "Not while Philon can see into B2."
+  expect tab.attribute("Lion", "aria-pressed") == "true"
+  perform(tab, "walk")
+  click_room(tab, "C3")
+  expect has_label(tab, "Room C3") and text_of(tab, "#advice").starts_with("To fill a room")
+}
+
+test "a second player is refused by naming the first, and costs nothing" {
+  tab = open_lean(:coward)
+  expect tab.count(css(".nudge")) == 0
+  perform(tab, "bones@C3 lion@B3")
+  expect text_of(tab, "#advice")
+    == "Only one of us can be on at a time, and just now that's the old bones at C3."
+  expect text_of(tab, "#labours") == "1 left" and has_label(tab, "Room B3")
+  click_room(tab, "B2")
+  expect text_of(tab, "#advice") == "Not while Philon can see into B2."
+  perform(tab, "bones@C1")
+  expect has_label(tab, "Room C1, the old bones")
+  perform(tab, "bones@off")
+  expect text_of(tab, "#labours") == "2 left"
+  perform(tab, "lion@B3")
+  expect has_label(tab, "Room B3, the lion")
+}
+
+test "a beginner is shown the doorway to wall up, and then what to place" {
+  tab = open_tab("/?party=coward")
+  expect tab.attribute(css(".nudge"), "transform") == "translate(250 300)"
+  perform(tab, "C3-C4")
+  expect tab.count(css(".nudge")) == 0
+  expect text_of(tab, "#advice").starts_with("Philon needs the old bones.")
+  perform(tab, "bones@C3")
+  expect text_of(tab, "#advice") == "That's all I can manage for now. Let them take a step."
+  perform(tab, "walk")
+  expect text_of(tab, "#advice").starts_with("Philon needs the lion.")
+  perform(tab, "lion@A3 poet@A4 walk walk")
+  expect text_of(tab, "#advice") == "It's all going nicely. Let them take a step."
+  expect tab.count(css(".flourish")) == 1
+  expect text_of(tab, ".omen[data-room=A3]") == "2" and text_of(tab, ".omen[data-room=A4]") == "3"
+}
+
+test "a landmark stays put, and a player can't be put in its room or the exit" {
+  tab = open_tab("/?party=champion")
+  click_room(tab, "C1")
+  expect text_of(tab, "#advice")
+    == "That's a landmark, and it stays put. I'll have to bring the guests to it."
+  tab.click("Sphinx")
+  for room in ["C1", "F4"] {
+    click_room(tab, room)
+    expect text_of(tab, "#advice, #labours") == "That room is spoken for. | 2 left"
+    expect tab.attribute("Sphinx", "aria-pressed") == "true"
+  }
+
+  click_room(tab, "E1")
+  expect has_label(tab, "Room E1, the sphinx") and text_of(tab, "#labours") == "1 left"
+}
+
+test "once the visit is over a click only brings an excuse, and one undo takes back the last step" {
+  tab = open_tab("/?party=coward")
+  perform(tab, "4:")
+  if each(true, false) { perform(tab, "A1-B1") } else { click_room(tab, "E1") }
+  expect text_of(tab, "#advice") == "The visit is over. I could undo a step, or start again."
+  tab.click("Undo")
+  expect has_label(tab, "Philon in C3") and text_of(tab, "#oil") == "13 steps"
+}
+
+test "with no labour left a third shift is refused, and a number still picks up or puts down" {
+  tab = open_tab("/?party=coward")
+  perform(tab, "C3-C4 D1-E1 E3-E4")
+  expect text_of(tab, "#advice")
+    == "Two labours a step is my limit. I should let them walk, or put something back."
+  for (key, held) in [("3", "Poet"), ("3", ""), ("4", "")] {
+    tab.press(key)
+    expect text_of(tab, ".player[aria-pressed=true]") == held
+  }
+}
+
+// "Put everything back".
 
 const button = "Put everything back"
 
@@ -181,40 +275,4 @@ test "in a browser, the keys still work after a click has disabled the button" {
   expect tab.is_disabled(button) and not tab.overflows_horizontally(css("html"))
   tab.press("z")
   expect gauges(tab) == "free | C4-D4 | free | 1 left | 32 steps"
-}
-
-test "a landmark stays put, and a player can't be put in its room or the exit" {
-  tab = open_tab("/?party=champion")
-  click_room(tab, "C1")
-  expect text_of(tab, "#advice")
-    == "That's a landmark, and it stays put. I'll have to bring the guests to it."
-  tab.click("Sphinx")
-  for room in ["C1", "F4"] {
-    click_room(tab, room)
-    expect text_of(tab, "#advice, #labours") == "That room is spoken for. | 2 left"
-    expect tab.attribute("Sphinx", "aria-pressed") == "true"
-  }
-
-  click_room(tab, "E1")
-  expect has_label(tab, "Room E1, the sphinx") and text_of(tab, "#labours") == "1 left"
-}
-
-test "once the visit is over a click only brings an excuse, and one undo takes back the last step" {
-  tab = open_tab("/?party=coward")
-  perform(tab, "4:")
-  if each(true, false) { perform(tab, "A1-B1") } else { click_room(tab, "E1") }
-  expect text_of(tab, "#advice") == "The visit is over. I could undo a step, or start again."
-  tab.click("Undo")
-  expect has_label(tab, "Philon in C3") and text_of(tab, "#oil") == "13 steps"
-}
-
-test "with no labour left a third shift is refused, and a number still picks up or puts down" {
-  tab = open_tab("/?party=coward")
-  perform(tab, "C3-C4 D1-E1 E3-E4")
-  expect text_of(tab, "#advice")
-    == "Two labours a step is my limit. I should let them walk, or put something back."
-  for (key, held) in [("3", "Poet"), ("3", ""), ("4", "")] {
-    tab.press(key)
-    expect text_of(tab, ".player[aria-pressed=true]") == held
-  }
 }

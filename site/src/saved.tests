@@ -1,6 +1,8 @@
-// Saving, when the storage is full, and when two tabs do it at once.
+// Saving: across reloads and tabs, when the storage is full, and from earlier versions.
 import test_tabs { BrowserTab, css, open_blank_tab, open_tab, role, wait }
-import ./helpers { SaveForm, all_stored, open_lean, perform, save_wins, text_of, walk_to_the_end }
+import ./helpers {
+  SaveForm, all_stored, has_label, open_lean, perform, save_wins, text_of, walk_to_the_end,
+}
 import ./rules/notation
 import ./rules/parties { Party }
 import ./rules/schedule
@@ -8,6 +10,33 @@ import ./rules/score { model_answer }
 import ./rules/seasons { Season }
 
 with test_tabs
+
+test "a visit outlasts a reload, shows in another tab, and can be undone to the start" {
+  tab = open_tab("/?party=coward")
+  other = open_tab("/?party=coward")
+  perform(tab, "C3-C4 1:")
+  tab.reload()
+  expect has_label(tab, "Philon in B2") and has_label(other, "Philon in B2")
+  tab.click("Undo")
+  expect has_label(tab, "Philon in A2") and has_label(tab, "Wall between C3 and C4")
+  other.click("Undo")
+  expect has_label(tab, "Doorway between C3 and C4") and tab.is_disabled("Undo")
+}
+
+test "two tabs can play a party's two seasons in turn" {
+  lean = open_lean(:coward)
+  ordinary = open_tab("/?party=coward")
+  for _ in 0..2 {
+    perform(lean, "walk")
+    ordinary.click("Undo")
+  }
+
+  lean.reload()
+  expect (text_of(lean, "#oil"), text_of(ordinary, "#oil")) == ("18 steps", "10 steps")
+  lean.click("Start over")
+  lean.click("Start again")
+  expect (text_of(lean, "#oil"), text_of(ordinary, "#oil")) == ("20 steps", "10 steps")
+}
 
 fn is_warning(tab: BrowserTab) -> Bool { tab.texts(role(:alert)).any(it => it.contains("saved")) }
 
@@ -26,7 +55,7 @@ test "with storage full the game goes on, each screen warns, and the next save k
   expect not is_warning(tab)
   tab.set_storage_full(true)
   click_twice(tab, "Let them walk")
-  expect text_of(tab, "#oil") == "14 steps" and is_warning(tab)
+  expect text_of(tab, "#oil") == "14 steps" and has_label(tab, "Philon in C2") and is_warning(tab)
   warning = tab.bounding_box(role(:alert))
   expect not tab.bounding_boxes(css("button, a, .board")).any(it => it.overlaps(warning))
 

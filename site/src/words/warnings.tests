@@ -1,4 +1,6 @@
 // The warnings, as they come through the minotaur's advice.
+import test_tabs { css, open_tab }
+import ../helpers { open_lean, perform, text_of, walk_to_the_end }
 import ../rules/meddling { one_sided_visit }
 import ../rules/parties { Party, heroes_of }
 import ../rules/seasons { Season }
@@ -110,4 +112,41 @@ test "he warns of a guest's leaving, and then gives up, just when another still 
   }
 
   expect Season.all.all(it => warned.has((:legend, it)) and given_up.has((:legend, it)))
+}
+
+test "undoing brings back the warning that Theseus is leaving, in time to keep him" with test_tabs {
+  tab = open_tab("/?party=legend")
+  perform(tab, "bones@B4 lamb@F3 1: host@C2 E1-F1 4: poet@E4 6: sphinx@D5 20:")
+  expect text_of(tab, "#advice").starts_with("Phoebe's story can't be finished")
+  for _ in 0..4 { tab.click("Undo") }
+  expect text_of(tab, "#advice") == "In 4 steps, Theseus will leave while Phoebe still needs him."
+  perform(tab, "bones@D4")
+  expect not text_of(tab, "#advice").contains("will leave")
+  walk_to_the_end(tab)
+  tab.click("Diary")
+  expect text_of(tab, ".diary li").contains("Step 30. Phoebe tells the story")
+  tab.click("Read the letters")
+  expect tab.count(css("li.earned")) == 2
+}
+
+test "he only suggests walling up the exit when he has a stone for it" with test_tabs {
+  tab = open_lean(:coward)
+  stones = "I would wall up a doorway, but both my stones are in use."
+  perform(tab, "1: A1-B1 D1-E1")
+  expect text_of(tab, "#advice") == "In 3 steps, Philon will reach the exit with no story. {stones}"
+  perform(tab, "walk")
+  warning = "In 2 steps, Philon will reach the exit with no story."
+  expect text_of(tab, "#advice") == "{warning} {stones}"
+  perform(tab, "D1-E1")
+  expect text_of(tab, "#advice") == "{warning} A click on a dark doorway would wall it up."
+}
+
+test "he only suggests walling up the exit when he has a labour for it" with test_tabs {
+  tab = open_tab("/?party=coward")
+  warning = "In 3 steps, Philon will reach the exit with no story."
+  perform(tab, "1: A1-B1 D1-E1")
+  expect text_of(tab, "#advice")
+    == "{warning} I would wall up a doorway, but I have no labour left."
+  tab.click("Undo")
+  expect text_of(tab, "#advice") == "{warning} A click on a dark doorway would wall it up."
 }
