@@ -1,7 +1,7 @@
 // Helpers for tests that open the page. Those for the rules are in rules/staging.tests, and those
 // for the words in words/reading.tests.
 import json
-import test_tabs { BrowserTab, css, open_tab }
+import test_tabs { BrowserTab, css, open_tab, role }
 import ./rules/booking { Booking }
 import ./rules/encounters { Encounter }
 import ./rules/guest_book { GuestBook }
@@ -80,3 +80,10 @@ pub fn text_of(tab: BrowserTab, selector: Str) -> Text { tab.texts(css(selector)
 pub fn has_label(tab: BrowserTab, label: Str) -> Bool {
   tab.count(css("[aria-label='{label}']")) == 1
 }
+
+pub fn press_all(tab: BrowserTab, keys: Str) {
+  for key in keys.words() { tab.press(key) }
+}
+
+// Whether the screen says that progress isn't saved.
+pub fn warns_of_unsaved(tab: BrowserTab) -> Bool { tab.texts(role(:alert)).any(it => it.contains("saved")) }

@@ -1,7 +1,7 @@
 // What the host's clicks and keys do.
 import json
 import test_tabs { BrowserTab, css, open_tab, wait }
-import ./helpers { all_stored, click_room, has_label, open_lean, perform, text_of }
+import ./helpers { all_stored, click_room, has_label, open_lean, perform, press_all, text_of }
 import ./rules/guest_book { Entry, GuestBook }
 import ./rules/parties { Party }
 
@@ -97,6 +97,164 @@ test "with no labour left a third shift is refused, and a number still picks up 
     tab.press(key)
     expect text_of(tab, ".player[aria-pressed=true]") == held
   }
+}
+
+test "Escape puts a player down, and nothing is picked up once the visit is over" {
+  tab = open_tab("/?party=coward")
+  tab.press("2")
+  expect text_of(tab, "#advice") == "Now to choose a dark room for the lion."
+  tab.press("escape")
+  expect tab.count(css(".placing")) == 0
+  press_all(tab, "w w w w 2 w")
+  expect tab.count(css(".placing")) == 0 and text_of(tab, "#oil") == "12 steps"
+}
+
+// Walking on.
+
+fn walk_on(tab: BrowserTab) {
+  tab.click("Walk on until something happens")
+  wait(10s)
+}
+
+test "walking on stops at the first thing that happens" {
+  tab = open_tab("/?party=coward")
+  perform(tab, "bones@C3 lion@B3")
+  walk_on(tab)
+  expect has_label(tab, "Philon in C3") and text_of(tab, "#oil") == "13 steps"
+
+  // It can be started again, and here the very next step has news.
+  for oil in ["12 steps", "8 steps"] {
+    walk_on(tab)
+    expect text_of(tab, "#oil") == oil
+  }
+}
+
+test "walking on stops short of the end while there's tidying to do, but not twice" {
+  tab = open_lean(:champion)
+  perform(tab, "2: C1-C2 5: D1-E1 sphinx@D1 9:")
+  walk_on(tab)
+  expect text_of(tab, "#oil") == "{26 - 13} steps"
+  expect text_of(tab, "#advice")
+    == "Every story is told. Still to put back: the sphinx at D1, "
+      + "the passage between C1 and C2, and the passage between D1 and E1."
+  walk_on(tab)
+  expect text_of(tab, "#oil") == "{26 - 14} steps" and tab.is_visible("Read the letters")
+}
+
+test "walking on stops short of the lamps running dry, too" {
+  tab = open_lean(:mourners)
+  perform(tab, "1: C4-D4 4: shade@D2 5: E1-E2 9: C4-D4 D4-E4 29:")
+  walk_on(tab)
+  expect text_of(tab, "#oil") == "1 step"
+}
+
+test "walking on goes to the end if all is tidy, a story is untold, or the season is ordinary" {
+  (party, season, moves) = each(
+    (Party.friends, "lean", "1: supper@C2 6: supper@off apple@F2 13: apple@off 25:"),
+    (:coward, "lean", "D1-E1 lion@E1"),
+    (:champion, "ordinary", "2: C1-C2 5: D1-E1 sphinx@D1 9:"),
+  )
+  tab = open_lean(party)
+  tab.visit("/?party={party.name}&season={season}")
+  if season == "ordinary" {
+    tab.click("Start over")
+    tab.click("Start again")
+  }
+
+  perform(tab, moves)
+  walk_on(tab)
+  expect tab.is_visible("Read the letters")
+}
+
+test "walking on stops when the host does anything else" {
+  tab = open_tab("/?party=champion")
+  tab.press("f")
+  wait(500ms)
+  key = each("f", "escape", "1", "?", "z")
+  tab.press(key)
+  wait(10s)
+  expect text_of(tab, "#oil") == if key == "z" { "21 steps" } else { "20 steps" }
+}
+
+test "walking on stops at a click on a room, even one that does nothing" {
+  tab = open_tab("/?party=coward")
+  tab.press("f")
+  click_room(tab, "E1")
+  wait(10s)
+  expect text_of(tab, "#advice").starts_with("To fill a room")
+  expect text_of(tab, "#oil") == "15 steps"
+}
+
+test "walking on stops when the host goes to the guest book" {
+  tab = open_tab("/?party=champion")
+  tab.press("f")
+  tab.click("Guest book")
+  wait(10s)
+  tab.back()
+  expect text_of(tab, "#oil") == "21 steps"
+}
+
+// Rehearsals.
+
+test "a rehearsal plays a solution, and neither touches the real visit nor earns laurels" {
+  tab = open_tab("/?party=coward")
+  perform(tab, "D1-E1 1:")
+  tab.click("Watch a solution")
+  expect has_label(tab, "Philon in A2")
+  press_all(tab, "w z z f 1")
+  perform(tab, "E3-E4")
+  wait(20s)
+  expect text_of(tab, ".guest li b") == "✓ Setup | ✓ Test | ✓ Witness"
+  tab.click("Stop watching")
+  expect has_label(tab, "Philon in B2") and has_label(tab, "Wall between D1 and E1")
+  expect has_label(tab, "Doorway between E3 and E4")
+  tab.click("Guest book")
+  expect tab.count(css(".wreath.earned")) == 0
+}
+
+test "in the lean season, a rehearsal plays the lean solution" {
+  tab = open_lean(:coward)
+  tab.click("Watch a solution")
+  wait(30s)
+  expect text_of(tab, ".guest li b") == "✓ Setup | ✓ Test | ✓ Witness"
+  expect text_of(tab, "#oil") == "2 steps" and tab.count(css(".figure")) == 0
+  tab.click("Stop watching")
+  expect text_of(tab, "#oil") == "20 steps"
+}
+
+// What the minotaur says and holds when the visit moves on without him.
+
+test "a refusal isn't repeated once another tab has seen the guest out" {
+  tab = open_tab("/?party=coward")
+  perform(tab, "lion@B2")
+  perform(open_tab("/?party=coward"), "4:")
+  expect text_of(tab, "#advice") == "They've gone. The post should be here any day."
+}
+
+// What the minotaur says, and whether he has a player in hand.
+fn mood_of(tab: BrowserTab) -> (Text, Int) { (text_of(tab, "#advice"), tab.count(css(".placing"))) }
+
+test "however the visit moves on, the minotaur speaks of it as it now is" {
+  tab = open_tab("/?party=champion")
+  other = open_tab("/?party=champion")
+  mover = each("hurry", "w", "z")
+  tab.press(if mover == "hurry" { "f" } else { "w" })
+
+  // An empty room, a landmark, a passage in sight and a player to pick up.
+  tab.click(css(each("#room-5-2", "#room-2-0", "#passage-0-2-east", ".player")))
+  (mood, as_clicked) = (mood_of(tab), all_stored(tab))
+  expect mood != mood_of(other)
+  if mover != "hurry" { other.press(mover) }
+  wait(10s)
+  has_moved_on = all_stored(tab) != as_clicked
+  expect mood_of(tab) == if has_moved_on { mood_of(other) } else { mood }
+}
+
+test "playing another party in another tab leaves a player in hand" {
+  tab = open_tab("/?party=coward")
+  tab.click("Lion")
+  perform(open_tab("/?party=champion"), "walk")
+  expect mood_of(tab) == ("Now to choose a dark room for the lion.", 1)
 }
 
 // "Put everything back".

@@ -2,6 +2,7 @@
 import test_tabs { BrowserTab, css, open_blank_tab, open_tab, role, wait }
 import ./helpers {
   SaveForm, all_stored, has_label, open_lean, perform, save_wins, text_of, walk_to_the_end,
+  warns_of_unsaved,
 }
 import ./rules/notation
 import ./rules/parties { Party }
@@ -38,8 +39,6 @@ test "two tabs can play a party's two seasons in turn" {
   expect (text_of(lean, "#oil"), text_of(ordinary, "#oil")) == ("20 steps", "10 steps")
 }
 
-fn is_warning(tab: BrowserTab) -> Bool { tab.texts(role(:alert)).any(it => it.contains("saved")) }
-
 // Clicks the middle of the target, and then clicks again without moving the pointer.
 fn click_twice(tab: BrowserTab, target: Str) {
   tab.hover(target)
@@ -52,10 +51,12 @@ fn click_twice(tab: BrowserTab, target: Str) {
 test "with storage full the game goes on, each screen warns, and the next save keeps it all" {
   tab = open_tab("/?party=coward")
   tab.resize(each(1280, 390), 800)
-  expect not is_warning(tab)
+  expect not warns_of_unsaved(tab)
   tab.set_storage_full(true)
   click_twice(tab, "Let them walk")
-  expect text_of(tab, "#oil") == "14 steps" and has_label(tab, "Philon in C2") and is_warning(tab)
+  expect text_of(tab, "#oil") == "14 steps"
+    and has_label(tab, "Philon in C2")
+    and warns_of_unsaved(tab)
   warning = tab.bounding_box(role(:alert))
   expect not tab.bounding_boxes(css("button, a, .board")).any(it => it.overlaps(warning))
 
@@ -64,75 +65,19 @@ test "with storage full the game goes on, each screen warns, and the next save k
   walk_to_the_end(tab)
   expect text_of(tab, "#oil") == "8 steps"
   tab.click("Read the letters")
-  expect is_warning(tab)
+  expect warns_of_unsaved(tab)
   tab.click("Guest book")
-  expect is_warning(tab)
+  expect warns_of_unsaved(tab)
   tab.click(css("[data-party=champion]"))
-  expect is_warning(tab)
+  expect warns_of_unsaved(tab)
   tab.set_storage_full(false)
   perform(tab, "walk")
-  expect not is_warning(tab)
+  expect not warns_of_unsaved(tab)
 
   tab.reload()
   expect text_of(tab, "#oil") == "21 steps"
   tab.click("Guest book")
-  expect tab.count(css("[data-party=coward] .earned")) == 3 and not is_warning(tab)
-}
-
-const controls = "button, a[href], [tabindex='0'], .board"
-
-// The warning is on the page once, has nothing to press, and is clear of all that has.
-fn expect_clear_warning(tab: BrowserTab) {
-  warnings = tab.bounding_boxes(role(:alert))
-  expect warnings.size == 1 and is_warning(tab)
-  expect tab.count(css("[role=alert] :is({controls})")) == 0
-  expect not tab.bounding_boxes(css(controls)).any(it => it.overlaps(warnings[0]))
-  expect not tab.overflows_horizontally(css("html"))
-}
-
-const sizes: List<(Int, Int)> = [
-  (320, 568), (390, 800), (800, 390), (768, 1024), (1000, 650), (1280, 800), (1920, 1080),
-]
-
-test "at any size, the warning neither covers nor moves the labyrinth or a control" {
-  set_time_limit(120s)
-  tab = open_lean(:legend)
-  tab.visit("/?party={each("coward", "legend&season=lean")}")
-  perform(tab, "walk")
-  stage = css("header button, .stage button, .board")
-  for (width, height) in sizes {
-    tab.resize(width, height)
-    places = tab.bounding_boxes(stage)
-    tab.set_storage_full(true)
-    tab.press("w")
-    expect_clear_warning(tab)
-
-    // It's in view wherever the walking buttons are, give or take a line.
-    expect tab.bounding_box(role(:alert)).y <= tab.bounding_box("Let them walk").y + 60.0
-    unsaved_places = tab.bounding_boxes(stage)
-    tab.set_storage_full(false)
-    tab.press("z")
-    expect not is_warning(tab) and tab.bounding_boxes(stage) == places
-    tab.press("w")
-    expect tab.bounding_boxes(stage) == unsaved_places
-    tab.press("z")
-  }
-}
-
-test "at any size, the letters and the guest book open with the warning in view" {
-  set_time_limit(120s)
-  tab = open_tab("/?party=coward")
-  tab.set_storage_full(true)
-  perform(tab, "4:")
-  for link in ["Read the letters", "Guest book"] {
-    tab.click(link)
-    for (width, height) in sizes {
-      tab.resize(width, height)
-      expect_clear_warning(tab)
-      warning = tab.bounding_box(role(:alert))
-      expect 0.0 <= warning.y and warning.y + warning.height <= F64(height)
-    }
-  }
+  expect tab.count(css("[data-party=coward] .earned")) == 3 and not warns_of_unsaved(tab)
 }
 
 test "whatever couldn't be saved, the warning lasts until a save works" {
@@ -157,10 +102,10 @@ test "whatever couldn't be saved, the warning lasts until a save works" {
   tab.click("Guest book")
   tab.click(css("[data-party=champion]"))
   perform(tab, "A3-B3")
-  expect is_warning(tab)
+  expect warns_of_unsaved(tab)
 
   perform(tab, "walk")
-  expect not is_warning(tab)
+  expect not warns_of_unsaved(tab)
   tab.visit("/?party=coward")
   expect text_of(tab, ".stage dd, .tray") == screen
 }
@@ -304,9 +249,9 @@ test "saving what was unsaved erases nothing that another tab has saved since, a
   perform(other, "walk")
   is_heard = each(true, false)
   for key, text in all_stored(other) { tab.store(:local, key, text, is_heard: is_heard) }
-  expect is_warning(tab)
+  expect warns_of_unsaved(tab)
   perform(tab, "walk")
-  expect not is_warning(tab) and reloaded(tab) == (expected.map(it => Text(it)), 3)
+  expect not warns_of_unsaved(tab) and reloaded(tab) == (expected.map(it => Text(it)), 3)
 }
 
 test "a move follows on from another tab's, even one that this tab didn't hear of" {

@@ -133,3 +133,38 @@ test "in the ordinary season, three passages can be out of place, and none is ma
   expect text_of(tab, "#season") == "Ordinary season"
   expect tab.count(css(".spare-stone, .spares")) == 0
 }
+
+test "holding Enter on a doorway walls it up once" {
+  tab = open_tab("/?party=coward")
+  tab.focus("Doorway between C3 and C4")
+  tab.key_down("enter")
+  tab.key_repeat("enter")
+  tab.key_up("enter")
+  expect has_label(tab, "Wall between C3 and C4")
+}
+
+test "Alt with the left arrow is the browser's Back, and doesn't move the cursor" {
+  tab = open_tab("/?party=coward")
+  tab.focus("Room C3")
+  tab.press("alt+left")
+  expect tab.is_focused("Room C3")
+}
+
+test "in the labyrinth, a chord does nothing, and a held key chooses only once" {
+  tab = open_tab("/?party=coward")
+  key = each("enter", "space", "left", "right", "up", "down")
+  tab.focus("Doorway between C3 and C4")
+  for modifier in ["alt", "ctrl", "meta"] { tab.press("{modifier}+{key}") }
+  expect tab.is_focused("Doorway between C3 and C4") and tab.is_disabled("Undo")
+
+  tab.key_down(key)
+  tab.key_repeat(key)
+  tab.key_up(key)
+  expect tab.is_focused(match key {
+    "left" => "Doorway between A3 and A4"
+    "right" => "Doorway between E3 and E4"
+    "up" => "Doorway between C2 and C3"
+    "down" => "Room C4, the way out"
+    else => "Wall between C3 and C4"
+  })
+}

@@ -1,4 +1,4 @@
-import test_tabs { css, open_tab }
+import test_tabs { css, open_tab, wait }
 import ../helpers { has_label, open_lean, perform, text_of }
 
 with test_tabs
@@ -12,6 +12,23 @@ test "labours run out, and come back with a step or when a wall is put back" {
   perform(tab, "walk")
   expect text_of(tab, "#labours, #oil") == "2 left | 15 steps"
   expect has_label(tab, "Philon in B2")
+}
+
+test "the keyboard finds the tip on labours, and putting something back costs what it says" {
+  tip = "You can move two things between steps. "
+    + "Putting one back is free only if it was moved since the last step."
+  tab = if each(true, false) { open_lean(:coward) } else { open_tab("/?party=coward") }
+  tab.focus("Room A2")
+  tab.press("tab")
+  wait(1s)
+  expect text_of(tab, ".tip") == tip
+
+  (out, back) = each(("D1-E1", "D1-E1"), ("lion@E1", "lion@off"))
+  perform(tab, "{out} {back}")
+  expect text_of(tab, "#labours") == "2 left"
+  perform(tab, "{out} {each(1, 2)}: {back}")
+  expect text_of(tab, "#labours") == "1 left"
+  expect tab.attribute(css("[data-tip]:has(#labours)"), "data-tip") == tip
 }
 
 test "the oil is marked as low for its last four steps" {
