@@ -18,13 +18,15 @@ const first_doorway = Room { x: 2, y: 2 }.passage(:south)
 const hurried_step = 400ms
 const rehearsed_move = 900ms
 
+// What the minotaur said of a press of "Put everything back", and the visit's moves just after it.
+data PressReport { account: Text, moves_after: List<Move> }
+
 pub helper hosting(booking: Booking) {
   // The player that the host has picked up, and why his last click did nothing.
   pub var held: Encounter? = none
   pub var complaint: Text? = none
 
-  // What he said of his last press of "Put everything back", and the moves that it left.
-  var report: (Text, List<Move>)? = none
+  var report: PressReport? = none
 
   pub var is_hurrying = false
 
@@ -61,7 +63,7 @@ pub helper hosting(booking: Booking) {
     "This is only a rehearsal. The real visit is just as I left it."
   } else {
     @complaint
-      else @report.map(it => with_warning(it.0, @visit, @forecast))
+      else @report.map(it => with_warning(it.account, @visit, @forecast))
       else advice(@visit, @forecast, @held)
   }
 
@@ -71,7 +73,9 @@ pub helper hosting(booking: Booking) {
 
     @held = none
     @complaint = none
-    if @report is some((_, left)) and left != @moves { @report = none }
+
+    // A press is itself a move, and so restarts this task. Its report has to outlast that one move.
+    if @report is some(report) and report.moves_after != @moves { @report = none }
   }
 
   task rehearse {
@@ -125,7 +129,7 @@ pub helper hosting(booking: Booking) {
     if refused is some(refusal) {
       @complaint = "{excuse(refusal, booking.season)} {account}"
     } else {
-      @report = (account, @moves)
+      @report = PressReport { account, moves_after: @moves }
     }
   }
 

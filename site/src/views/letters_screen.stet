@@ -10,7 +10,7 @@ import ../rules/visit { Visit }
 import ../rules/visitor { Visitor }
 import ../saved
 import ../words/company_letter { company_letter }
-import ../words/letters { letter_from }
+import ../words/letters { Letter, letter_from }
 import ../words/tales { billing_of }
 import ./links { cover_link, visit_link }
 import ./questions { confirm_starting_over }
@@ -56,7 +56,7 @@ pub view LettersScreen(booking: Booking, visit: Visit) {
     </p>
     <div class="letters">
       for visitor in visit.visitors key visitor.hero() {
-        <LetterSheet visitor={visitor} visit={visit}/>
+        <GuestSheet visitor={visitor} visit={visit}/>
       }
       if visit.season == :lean { <CompanySheet party={booking.party} visit={visit}/> }
     </div>
@@ -73,40 +73,55 @@ pub view LettersScreen(booking: Booking, visit: Visit) {
   </main>
 }
 
-view LetterSheet(visitor: Visitor, visit: Visit) {
-  live letter = letter_from(visitor)
-
-  <article class="letter" aria-label="{visitor.hero().title}'s letter">
-    <div class="enclosure">
-      <SketchMap
-        visitor={visitor}
-        maze={visit.maze}
-        step={visitor.story.scenes.size - 1}
-        is_keepsake={true}
-      />
-    </div>
-    <p>{@letter.greeting}</p>
-    for i, paragraph in @letter.paragraphs key i { <p>{paragraph}</p> }
-    <p class="signature">
-      <PortraitIcon hero={visitor.hero()}/>
-      <span><b>"{visitor.hero().title}, "</b>{@letter.epithet}</span>
-    </p>
-    <p class="postscript" class.suspicious={visitor.mind.suspicion() != :at_ease}>
-      "P.S. {@letter.postscript}"
-    </p>
-  </article>
+view GuestSheet(visitor: Visitor, visit: Visit) {
+  <LetterSheet
+    letter={letter_from(visitor)}
+    writer={visitor.hero().title}
+    is_suspicious={visitor.mind.suspicion() != :at_ease}
+    aria-label="{visitor.hero().title}'s letter"
+  >
+    view likeness() { <PortraitIcon hero={visitor.hero()}/> }
+    view enclosure() {
+      <div class="enclosure">
+        <SketchMap
+          visitor={visitor}
+          maze={visit.maze}
+          step={visitor.story.scenes.size - 1}
+          is_keepsake={true}
+        />
+      </div>
+    }
+  </LetterSheet>
 }
 
 view CompanySheet(party: Party, visit: Visit) {
-  live letter = company_letter(party, visit)
+  <LetterSheet
+    letter={company_letter(party, visit)}
+    writer="The Minotaur"
+    class="to-company"
+    aria-label="The minotaur's letter"
+  >
+    view likeness() { <EmblemIcon encounter={:host}/> }
+  </LetterSheet>
+}
 
-  <article class="letter to-company" aria-label="The minotaur's letter">
-    <p>{@letter.greeting}</p>
-    for i, paragraph in @letter.paragraphs key i { <p>{paragraph}</p> }
+// Any letter, with its writer's `likeness` beside the signature.
+view LetterSheet(
+  letter: Letter,
+  writer: Str,
+  is_suspicious: Bool = false,
+  likeness: view(),
+  enclosure: view() = view() {},
+  ...article,
+) {
+  <article class="letter" ...>
+    enclosure()
+    <p>{letter.greeting}</p>
+    for i, paragraph in letter.paragraphs key i { <p>{paragraph}</p> }
     <p class="signature">
-      <EmblemIcon encounter={:host}/>
-      <span><b>"The Minotaur, "</b>{@letter.epithet}</span>
+      likeness()
+      <span><b>"{writer}, "</b>{letter.epithet}</span>
     </p>
-    <p class="postscript">"P.S. {@letter.postscript}"</p>
+    <p class="postscript" class.suspicious={is_suspicious}>"P.S. {letter.postscript}"</p>
   </article>
 }

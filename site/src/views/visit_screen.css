@@ -49,8 +49,7 @@ h1 { margin: 0; color: var(--terracotta); font-size: 1.05rem; line-height: 1.1 }
 .tidying { display: flex; flex: 1 1 26rem; gap: 0.3rem }
 .tidying button { flex: 0 1 6.4rem; height: auto; min-height: 2.7rem; padding: 0 0.4rem; border: 1px solid var(--terracotta); background: var(--panel); color: var(--cream); font-size: 0.8rem; line-height: 1.15; white-space: normal }
 
-/* The warning of unsaved progress comes up between two clicks, so it goes where it moves neither the
-   labyrinth nor its buttons: beside them, or on a narrow screen just below. */
+/* Only one of the two warnings of unsaved progress is shown. visit_screen.stet says why there are two. */
 .warning-beside { grid-area: warning }
 .warning-below { display: none }
 

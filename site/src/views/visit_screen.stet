@@ -134,6 +134,9 @@ pub view VisitScreen(booking: Booking) {
             </button>
           }
         </div>
+        // The warning comes up between two clicks, so it mustn't move the labyrinth or its buttons.
+        // That takes one place on a narrow screen, here, and another on a wide one, outside the
+        // stage. A style can't move it between them, so it's drawn in both, and one is hidden.
         <div class="warning-below"><SaveWarning/></div>
       </div>
     </section>
