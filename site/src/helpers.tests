@@ -86,4 +86,6 @@ pub fn press_all(tab: BrowserTab, keys: Str) {
 }
 
 // Whether the screen says that progress isn't saved.
-pub fn warns_of_unsaved(tab: BrowserTab) -> Bool { tab.texts(role(:alert)).any(it => it.contains("saved")) }
+pub fn warns_of_unsaved(tab: BrowserTab) -> Bool {
+  tab.texts(role(:alert)).any(it => it.contains("saved"))
+}
